@@ -1,0 +1,84 @@
+// Settles where one straight call ends, and finds what that overrides.
+import ./geometry { Point, noise, turn }
+import ./precedence { Evidence, Ranking }
+
+// What a walk goes by. Two things conflict if they're more than `tolerance` feet apart.
+pub data Rules { ranking: Ranking, tolerance: F64 }
+
+// A landmark as it lies on the ground.
+pub data Mark { kind: Evidence, at: Point }
+
+// The evidence for one line.
+pub data Course { bearing: F64? = none, distance: F64? = none, mark: Mark? = none }
+
+// The difference between an instruction and what was walked.
+pub type Discrepancy =
+  | distance(called: F64, walked: F64)
+  | bearing(called: F64, walked: F64)
+  | landmark(lies_at: Point, stopped_at: Point)
+
+// An instruction that wasn't followed, and the evidence that was followed in its place.
+pub data Override { discrepancy: Discrepancy, prevailing: List<Evidence> }
+
+// A bearing or a distance is kept if it outranks the landmark. Whichever doesn't is bent to come as
+// near to the landmark as it can. Returns none if the evidence doesn't fix a point.
+pub fn Course.end(self, ranking: Ranking, from: Point) -> Point? {
+  mark = @mark else return from.moved(try @bearing, try @distance)
+  kept_bearing = if ranking.outranks(mark.kind, :bearing) { none } else { @bearing }
+  kept_distance = if ranking.outranks(mark.kind, :distance) { none } else { @distance }
+  match (kept_bearing, kept_distance) {
+    (none, none) => mark.at
+    (some(bearing), none) => from.abreast(bearing, mark.at)
+    (some(bearing), some(distance)) => from.moved(bearing, distance)
+    (none, some(distance)) => {
+      // A landmark underfoot gives no direction.
+      is_underfoot = from.distance_to(mark.at) < noise
+      from.moved(if is_underfoot { try @bearing } else { from.bearing_to(mark.at) }, distance)
+    }
+  }
+}
+
+pub fn Rules.conflict(self, called: F64, walked: F64) -> Bool {
+  (walked - called).abs() > @tolerance
+}
+
+// Two directions conflict if lines of this length along them would end too far apart.
+pub fn Rules.directions_conflict(self, called: F64, walked: F64, length: F64) -> Bool {
+  2.0 * length * (turn(called, walked) / 2.0).sin().abs() > @tolerance
+}
+
+// Compares each instruction with the line that was walked. It doesn't ask how the line was settled,
+// so a slip there can't hide an override.
+pub fn Course.overrides(self, rules: Rules, from: Point, to: Point) -> List<Override> {
+  var found = List<Override>()
+  length = from.distance_to(to)
+  heading = from.bearing_to(to)
+  by_mark = @mark_kinds()
+  if @bearing is some(called) and rules.directions_conflict(called, heading, length) {
+    found.push(Override { discrepancy: :bearing(called, heading), prevailing: by_mark })
+  }
+
+  if @distance is some(called) and rules.conflict(called, length) {
+    found.push(Override { discrepancy: :distance(called, length), prevailing: by_mark })
+  }
+
+  if @mark is some(mark) and to.distance_to(mark.at) > rules.tolerance {
+    prevailing = @measures_above(rules.ranking, mark.kind)
+    found.push(Override { discrepancy: :landmark(mark.at, to), prevailing })
+  }
+
+  found
+}
+
+// The landmark's kind, if there is a landmark.
+pub fn Course.mark_kinds(self) -> List<Evidence> {
+  if @mark is some(mark) { [mark.kind] } else { [] }
+}
+
+// Which of this course's bearing and distance outrank a kind of evidence.
+pub fn Course.measures_above(self, ranking: Ranking, kind: Evidence) -> List<Evidence> {
+  var kinds = List<Evidence>()
+  if @bearing is not none and ranking.outranks(:bearing, kind) { kinds.push(:bearing) }
+  if @distance is not none and ranking.outranks(:distance, kind) { kinds.push(:distance) }
+  kinds
+}
