@@ -1,0 +1,31 @@
+fn amount_of(text: Str) -> F64 {
+  var line = Line(1, text)
+  amount = line.amount()
+  line.finish()
+  amount
+}
+
+test "numbers may have thousands and a fraction" {
+  expect amount_of("400") == 400.0
+  expect amount_of(" 1,320.25;  # a quarter mile") == 1320.25
+  bad = each("", "-4", "4.", ".5", "1,5", "1,2345", "1234,567", "1e3", "1.2.3")
+  expect amount_of(bad) fails Problem { line: 1, .. }
+  expect amount_of("9".repeat(400)) fails Problem { message: "that number is too large", .. }
+}
+
+test "a name is a word or is quoted" {
+  var line = Line(1, `to O'Neil-2, "Peña #2" tomorrow`)
+  expect line.eat("to")
+  expect line.name() == "O'Neil-2"
+  expect line.name() == "Peña #2"
+  expect not line.eat("to")
+  expect line.finish() fails Problem {
+    message: "expected the end of the line, but found `tomorrow`",
+    ..,
+  }
+
+  var unclosed = Line(1, `"iron pin`)
+  expect unclosed.name() fails Problem { message: "a quote isn't closed", .. }
+}
+
+expect Line(7, "parcel \u{1b}[2J") fails Problem { line: 7, .. }
