@@ -40,7 +40,7 @@ pub fn Units.define(edit self, edit line: Line) {
   @feet[name] = @length(edit line)
 }
 
-fn Units.unit(self, edit line: Line) -> F64 {
+pub fn Units.unit(self, edit line: Line) -> F64 {
   name: Text = line.peek_word()
   size = @feet.get(name) else fail line.expected("a unit, such as feet, chains or rods")
   line.need(name)

@@ -1,0 +1,32 @@
+// What a transcription says. Landmarks and parcels are referred to by their positions in its lists.
+import ./course { Mark }
+import ./precedence { Ranking }
+
+pub data Deed {
+  tolerance: F64 = 0.01,
+  landmarks: List<Landmark> = [],
+  readings: List<Reading> = [],
+  parcels: List<Parcel> = [],
+}
+
+pub data Landmark { name: Text, mark: Mark }
+
+pub data Reading { name: Text, ranking: Ranking }
+
+pub data Parcel {
+  name: Text,
+  origin: Place,
+  // These lead from the origin to the point of beginning, and aren't part of the outline.
+  ties: List<Call>,
+  calls: List<Call>,
+  stated_area: F64?,
+}
+
+// A point that's known before the parcel is walked.
+pub type Place = landmark(Size)
+
+// What a call runs to.
+pub type Target = place(Place) | beginning
+
+// One instruction, with its line and its words in the file.
+pub data Call { line: Int, text: Text, bearing: F64?, distance: F64?, target: Target? }

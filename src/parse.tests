@@ -1,0 +1,68 @@
+// Most tests start with these four lines.
+pub const preamble = """
+  reading customary: natural > artificial > adjoiner > bearing > distance
+  reading paper: bearing > distance > natural > artificial > adjoiner
+  landmark oak natural at north 0 east 0
+  landmark pin artificial at north 110 east 0
+
+  """
+
+// Returns the problem with some lines that follow the preamble, and counts lines from there.
+pub fn problem_in(text: Str) -> Text {
+  _ = parse(preamble + text) catch e { return "{e.line - 4}: {e.message}" }
+  "none"
+}
+
+test "a whole transcription" {
+  deed = parse(
+    preamble + """
+      tolerance 3 inches  # This is a comment.
+      landmark "old stone" artificial at north -2, east 1.5 chains
+
+      parcel "Lot 1"
+        commence at "old stone"
+        thence to oak
+        begin
+        thence north, 100 feet, to pin;  # So is this.
+        thence to beginning
+        containing 2 acres
+      """
+  )
+  expect deed.tolerance == 0.25
+  expect deed.landmarks[2].mark == Mark { kind: :artificial, at: Point { north: -132, east: 99 } }
+  expect deed.readings[1].ranking.outranks(:distance, :natural)
+  [parcel] = deed.parcels else panic("there's one parcel")
+  expect parcel.origin == :landmark(2) and parcel.ties.size == 1 and parcel.stated_area == 87_120.0
+  expect parcel.calls[0] == Call {
+    line: 12,
+    text: "north, 100 feet, to pin",
+    bearing: 0.0,
+    distance: 100.0,
+    target: :place(:landmark(1)),
+  }
+}
+
+test problem_in {
+  ""                                         => "0: the file has no parcel"
+  "landmark oak natural at north 1 east 1"   => "1: there's already a landmark named `oak`"
+  "landmark beginning natural"               => "1: a landmark can't be named `beginning`"
+  "landmark x natural at north 2000000000 east 1" => "1: a coordinate can't be over 1,000,000,000 feet"
+  "reading r: natural > bearing"             => "1: this reading doesn't rank `artificial`"
+  "reading r: natural > natural"             => "1: `natural` is ranked twice"
+  "reading paper: natural"                   => "1: there's already a reading named `paper`"
+  "tolerance 1 foot\ntolerance 2 feet"       => "2: the tolerance is already set"
+  "unit chain = 100 feet"                    => "1: `chain` is already a unit"
+  "parcel A\nthence to pin"                  => "1: a parcel starts with `begin at` or `commence at`"
+  "parcel A\nbegin at oak"                   => "1: expected a `thence` call"
+  "parcel A\nbegin at elm"                   => "2: no landmark `elm` is declared above"
+  "parcel A\ncommence at oak\nthence to pin" => "2: `commence` needs a `begin` after it"
+  "parcel A\ncommence at oak\nthence to beginning" => "3: the point of beginning isn't known until `begin`"
+  "parcel A\nbegin at oak\nthence north"     => "3: a call needs a bearing and a distance, or something to run to"
+  "parcel A\nbegin at oak\nthence to pin or so" => "3: expected the end of the line, but found `or`"
+  "parcel A\nbegin at oak\nthence to pin\nparcel A" => "4: there's already a parcel named `A`"
+}
+
+test "there's no precedence unless the file declares one" {
+  text = "landmark oak natural at north 0 east 0\nparcel A\nbegin at oak\nthence north 1 foot"
+  expect parse(text) fails Problem { line: 4, .. }
+}
