@@ -85,3 +85,53 @@ pub fn Edge.nearest_fraction(self, point: Point) -> F64 {
 }
 
 pub fn Edge.nearest_point(self, point: Point) -> Point { @point_at(@nearest_fraction(point)) }
+
+// Cuts an arc wherever it heads due north, east, south or west, so that each part stays within the
+// box that its ends span.
+pub fn Edge.quarters(self) -> List<Edge> {
+  if @circle() is none { return [self] }
+  var parts = List<Edge>(), start = 0.0
+  var turned = (-@start_heading() * @sweep.sign()).floor_mod(pi / 2.0)
+  while start < 1.0 {
+    end = min(turned / @sweep.abs(), 1.0)
+    if end > start { parts.push(@part(start, end)) }
+    start = end
+    turned += pi / 2.0
+  }
+
+  parts
+}
+
+// Where two edges would meet if lines went on forever and arcs were whole circles.
+pub fn Edge.meetings(self, other: Edge) -> List<Point> {
+  match (@circle(), other.circle()) {
+    (none, none) => lines_meet(self, other)
+    (none, some(circle)) => circle.meets_line(@from, @chord_bearing())
+    (some(circle), none) => circle.meets_line(other.from, other.chord_bearing())
+    (some(circle), some(second)) => circle.meets_circle(second)
+  }
+}
+
+fn cross(a: Point, b: Point) -> F64 { a.east * b.north - a.north * b.east }
+
+fn lines_meet(a: Edge, b: Edge) -> List<Point> {
+  slant = cross(a.to - a.from, b.to - b.from)
+  if slant.abs() <= 1e-14 * a.chord() * b.chord() { return [] }
+  [a.from + (a.to - a.from) * (cross(b.from - a.from, b.to - b.from) / slant)]
+}
+
+fn Circle.meets_line(self, through: Point, bearing: F64) -> List<Point> {
+  foot = through.moved(bearing, through.ahead(bearing, @center))
+  offset = foot.distance_to(@center)
+  if offset > @radius { return [] }
+  half_chord = ((@radius - offset) * (@radius + offset)).sqrt()
+  [foot.moved(bearing, half_chord), foot.moved(bearing, -half_chord)]
+}
+
+fn Circle.meets_circle(self, other: Circle) -> List<Point> {
+  apart = @center.distance_to(other.center)
+  if apart < noise { return [] }
+  bearing = @center.bearing_to(other.center)
+  to_common_chord = (apart + (@radius - other.radius) * (@radius + other.radius) / apart) / 2.0
+  @meets_line(@center.moved(bearing, to_common_chord), bearing + pi / 2.0)
+}

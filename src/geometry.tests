@@ -50,3 +50,18 @@ test "an edge's parts add up to its length" (a: Spot, b: Spot, sweep: Eighths) {
   edge = edge_of(a, b, sweep)
   expect (edge.part(0.0, 0.3).length() + edge.part(0.3, 1.0).length()).is_near(edge.length(), noise)
 }
+
+test "two circles meet on both sides of their centers" {
+  first = Edge { from: at(0.0, -5.0), to: at(0.0, 5.0), sweep: pi }
+  second = Edge { from: at(0.0, 3.0), to: at(0.0, 13.0), sweep: pi }
+  expect first.meetings(second) is [a, b] and is_at(a, -3.0, 4.0) and is_at(b, 3.0, 4.0)
+  expect first.meetings(first).is_empty()
+}
+
+test "a quarter stays within the box of its ends" (a: Spot, b: Spot, sweep: Eighths) {
+  for part in edge_of(a, b, sweep).quarters() {
+    middle = part.point_at(0.5)
+    expect (middle.north - part.from.north) * (part.to.north - middle.north) > -noise
+    expect (middle.east - part.from.east) * (part.to.east - middle.east) > -noise
+  }
+}
