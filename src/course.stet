@@ -1,5 +1,5 @@
 // Settles where one straight call ends, and finds what that overrides.
-import ./geometry { Point, noise, turn }
+import ./geometry { Edge, Point, noise, turn }
 import ./precedence { Evidence, Ranking }
 
 // What a walk goes by. Two things conflict if they're more than `tolerance` feet apart.
@@ -81,4 +81,17 @@ pub fn Course.measures_above(self, ranking: Ranking, kind: Evidence) -> List<Evi
   if @bearing is not none and ranking.outranks(:bearing, kind) { kinds.push(:bearing) }
   if @distance is not none and ranking.outranks(:distance, kind) { kinds.push(:distance) }
   kinds
+}
+
+// What walking one call drew, where it ended, and what it overrode.
+pub data Step { edges: List<Edge>, end: Point, overrides: List<Override> }
+
+// Why a call can't be walked from where the walker stands.
+pub table Obstacle | message: Str {
+  no_direction     | "its landmark is underfoot, so nothing gives it a direction"
+}
+
+pub fn Course.walk(self, rules: Rules, from: Point) -> Step {
+  end = @end(rules.ranking, from) else fail Obstacle.no_direction
+  Step { edges: [Edge { from, to: end }], end, overrides: @overrides(rules, from, end) }
 }

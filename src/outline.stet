@@ -1,0 +1,27 @@
+// A parcel as it was walked under one reading.
+import ./course { Step }
+import ./geometry { Edge, Point }
+
+// There's a tie or a step for each of the parcel's calls, in the same order.
+pub data Outline { ties: List<Step>, start: Point, steps: List<Step> }
+
+// Corner 1 is the point of beginning, and corner n + 1 is where call n ends.
+pub fn Outline.corner(self, number: Int) -> Point {
+  require 1 <= number <= @steps.size + 1
+
+  if number == 1 { @start } else { @steps[number - 2].end }
+}
+
+// The line from where the last call ends back to the point of beginning.
+pub fn Outline.gap(self) -> Edge { Edge { from: @corner(@steps.size + 1), to: @start } }
+
+pub fn Outline.closes(self, tolerance: F64) -> Bool { @gap().chord() <= tolerance }
+
+pub fn Outline.edges(self) -> List<Edge> { @steps.flat_map(step => step.edges) }
+
+// The edges, and then a line across the gap so that they enclose something. No corner moves.
+pub fn Outline.ring(self) -> List<Edge> { @edges() + [@gap()] }
+
+pub fn Outline.override_count(self) -> Int {
+  @ties.sum(step => step.overrides.size) + @steps.sum(step => step.overrides.size)
+}

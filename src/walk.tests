@@ -1,0 +1,55 @@
+import ./geometry { is_at }
+import ./parse { parse, preamble }
+import ./precedence { Evidence }
+
+// Walks the last parcel in some lines that follow the preamble.
+pub fn outline_of(text: Str, reading: Str) -> Outline {
+  deed = parse(preamble + text)
+  chosen = deed.readings.first_where(each => each.name == reading) else panic("no such reading")
+  survey(deed, chosen).outlines.last() else panic("a deed has a parcel")
+}
+
+const lot = """
+  reading forced: beginning > natural > artificial > adjoiner > bearing > distance
+  parcel Lot
+    begin at oak
+    thence north 100 feet to pin
+    thence east 100 feet
+    thence south 100 feet
+    thence west 100 feet to beginning
+  """
+
+test "a pin that beats a distance leaves a gap, which stays" {
+  outline = outline_of(lot, "customary")
+  expect outline.corner(2) == Point { north: 110.0, east: 0.0 }
+  expect outline.steps[0].overrides[0].discrepancy == :distance(100.0, 110.0)
+  expect is_at(outline.corner(5), 10.0, 0.0) and not outline.closes(0.01)
+  expect outline.steps[3].overrides[0].discrepancy is :landmark(_, _)
+}
+
+test "on paper the same lot closes, and the pin is overridden" {
+  outline = outline_of(lot, "paper")
+  expect outline.closes(0.01) and outline.override_count() == 1
+  expect outline.steps[0].overrides[0].prevailing == [Evidence.bearing, :distance]
+}
+
+test "a reading that ranks the beginning first closes the lot, and says what that overrode" {
+  outline = outline_of(lot, "forced")
+  expect outline.gap().chord() == 0.0
+  expect outline.steps[3].overrides.map(each => each.discrepancy)
+    is [:bearing(_, _), :distance(_, _)]
+}
+
+test "ties lead to the point of beginning, by the same precedence" {
+  text = "parcel Lot\ncommence at oak\nthence north 100 feet to pin\nbegin\nthence east 5 feet"
+  expect is_at(outline_of(text, "customary").start, 110.0, 0.0)
+  expect is_at(outline_of(text, "paper").start, 100.0, 0.0)
+  expect outline_of(text, "paper").edges().size == 1
+}
+
+test "a call with no direction is refused" {
+  expect outline_of("parcel Lot\nbegin at oak\nthence 5 feet to oak", "paper") fails Problem {
+    line: 7,
+    ..,
+  }
+}
