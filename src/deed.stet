@@ -30,3 +30,6 @@ pub type Target = place(Place) | beginning
 
 // One instruction, with its line and its words in the file.
 pub data Call { line: Int, text: Text, bearing: F64?, distance: F64?, target: Target? }
+
+// Whether the call's own figures say where it ends, without help from a landmark.
+pub fn Call.is_measured(self) -> Bool { @bearing is not none and @distance is not none }

@@ -1,0 +1,132 @@
+// Writes what a walk found, for people to read.
+import unicode
+import ./course { Discrepancy, Step }
+import ./deed { Call, Deed, Parcel }
+import ./geometry { Edge, Point, noise, turn }
+import ./land { least_area }
+import ./measures { angle_text, area_text, bearing_text, feet_text, number_text }
+import ./outline { Outline }
+import ./walk { Survey }
+
+pub fn report(deed: Deed, survey: Survey, index: Size) -> Text {
+  parcel = deed.parcels[index]
+  outline = survey.outlines[index]
+  order = survey.reading.ranking.order.map(kind => kind.name).join(" > ")
+  sections = [
+    corners(parcel, outline),
+    closure(parcel, outline, deed.tolerance) + areas(deed, survey, index),
+    overrides(parcel, outline),
+  ]
+
+  "{parcel.name}, under reading {survey.reading.name}\n({order})\n\n{indented(sections.join("\n"))}"
+}
+
+pub fn indented(text: Str) -> Text {
+  text.lines().map(line => if line.is_empty() { "\n" } else { "  {line}\n" }).join("")
+}
+
+fn corners(parcel: Parcel, outline: Outline) -> Text {
+  var rows: List<List<Text>> = [["Corner", "North", "East", "Line", "Reached by"]]
+  for i, tie in outline.ties { rows.append(step_rows("tie", parcel.ties[i], tie)) }
+  rows.push(row("1", outline.start, "", "the point of beginning"))
+  for i, step in outline.steps { rows.append(step_rows("{i + 2}", parcel.calls[i], step)) }
+  unicode.format_table(rows, [:right, :right, :right, :right])
+}
+
+fn step_rows(label: Str, call: Call, step: Step) -> List<List<Text>> {
+  step.edges.map(edge => row(label, edge.to, "{call.line}", edge_text(edge)))
+}
+
+fn row(label: Str, at: Point, line: Str, how: Str) -> List<Text> {
+  [label, number_text(at.north, 2), number_text(at.east, 2), line, how]
+}
+
+// A line with no length has no bearing.
+fn edge_text(edge: Edge) -> Text {
+  if edge.chord() < noise { return feet_text(0.0) }
+  "{bearing_text(edge.chord_bearing())} {feet_text(edge.chord())}"
+}
+
+fn closure(parcel: Parcel, outline: Outline, tolerance: F64) -> Text {
+  gap = "gap back to the beginning is {edge_text(outline.gap())}"
+  if not outline.closes(tolerance) {
+    ratio = outline.edges().sum(edge => edge.length()) / outline.gap().chord()
+    return "DOES NOT CLOSE: the {gap} (1 in {number_text(ratio, 0)}).\n"
+  }
+
+  call = parcel.calls.last() else panic("a parcel has a call")
+  step = outline.steps.last() else panic("each call has a step")
+  if not step.overrides.is_empty() {
+    "Closes, but with its last call overridden: the {gap}.\n"
+  } else if not call.is_measured() {
+    "Closes, but by a last call that isn't fully measured: the {gap}.\n"
+  } else {
+    "Closes: the {gap}.\n"
+  }
+}
+
+fn areas(deed: Deed, survey: Survey, index: Size) -> Text {
+  outline = survey.outlines[index]
+  extent = land.extent(outline)
+  var text = "Area: {area_text(extent.area)}"
+  if not outline.closes(deed.tolerance) {
+    text += ", provisional, with a straight line across the gap"
+  }
+
+  text += ".\n"
+  if deed.parcels[index].stated_area is some(stated) {
+    text += "The deed states {area_text(stated)}. {area_difference(extent.area - stated)}\n"
+  }
+
+  if extent.tangled >= least_area {
+    text += "WARNING: the outline crosses itself, around {area_text(extent.tangled)}.\n"
+  }
+
+  text
+}
+
+fn area_difference(extra: F64) -> Text {
+  if extra.abs() < least_area { return "The walk agrees." }
+  "The walk gives {area_text(extra.abs())} {if extra > 0.0 { "more" } else { "less" }}."
+}
+
+fn overrides(parcel: Parcel, outline: Outline) -> Text {
+  if outline.override_count() == 0 { return "Overridden: nothing.\n" }
+  var text = "Overridden:\n"
+  for i, tie in outline.ties { text += indented(call_overrides(parcel.ties[i], tie)) }
+  for i, step in outline.steps { text += indented(call_overrides(parcel.calls[i], step)) }
+  text
+}
+
+fn call_overrides(call: Call, step: Step) -> Text {
+  if step.overrides.is_empty() { return "" }
+  var text = "Line {call.line}: {call.text}\n"
+  for override in step.overrides {
+    text += "  {discrepancy_text(override.discrepancy)}"
+    winners = override.prevailing.map(kind => kind.label).join(" and ")
+    text += if winners.is_empty() { "\n" } else { "; yields to {winners}\n" }
+  }
+
+  text
+}
+
+fn discrepancy_text(discrepancy: Discrepancy) -> Text {
+  match discrepancy {
+    :distance(called, walked) => "distance: {lengths_text(called, walked)}"
+    :bearing(called, walked) => "bearing: {bearings_text(called, walked)}"
+    :landmark(lies_at, stopped_at) => {
+      "landmark: not reached, and lies {edge_text(Edge { from: stopped_at, to: lies_at })} away"
+    }
+  }
+}
+
+fn lengths_text(called: F64, walked: F64) -> Text {
+  how = "{feet_text((walked - called).abs())} {if walked > called { "longer" } else { "shorter" }}"
+  "called {feet_text(called)}, walked {feet_text(walked)} ({how})"
+}
+
+fn bearings_text(called: F64, walked: F64) -> Text {
+  angle = turn(called, walked)
+  how = "{angle_text(angle)} {if angle > 0.0 { "right" } else { "left" }}"
+  "called {bearing_text(called)}, walked {bearing_text(walked)} ({how})"
+}

@@ -1,0 +1,27 @@
+import ./parse { parse, preamble }
+import ./walk
+
+// Reports on the last parcel in some lines that follow the preamble, under the customary reading.
+pub fn report_of(text: Str) -> Text {
+  deed = parse(preamble + text)
+  report(deed, walk.survey(deed, deed.readings[0]), deed.parcels.size - 1)
+}
+
+const two_sides = "parcel A\nbegin at oak\nthence north 30 feet\nthence east 40 feet\n"
+
+test "an outline that's pulled shut says so" {
+  expect report_of(two_sides + "thence S 53-07-48 W 50 feet").contains("Closes: ")
+  expect report_of(two_sides + "thence S 53-07-48 W 45 feet to oak").contains("call overridden")
+  expect report_of(two_sides + "thence to beginning").contains("isn't fully measured")
+}
+
+test "a gap within the tolerance is still shown" {
+  expect report_of(two_sides + "thence south 30 feet\nthence west 39.996 feet")
+    .contains("Closes: the gap back to the beginning is N 90°00'00\" W 0.004 ft.")
+}
+
+test "both halves of a bow tie count, with a warning" {
+  text = report_of(two_sides + "thence north 30 feet\nthence west 10 feet\nthence to oak")
+  expect text.contains("Area: 750 sq ft")  // A triangle of 225 and a trapezoid of 525.
+  expect text.contains("WARNING: the outline crosses itself, around 225 sq ft")
+}
