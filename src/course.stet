@@ -16,6 +16,12 @@ pub type Discrepancy =
   | distance(called: F64, walked: F64)
   | bearing(called: F64, walked: F64)
   | landmark(lies_at: Point, stopped_at: Point)
+  | figure(Figure, called: F64, walked: F64)
+  | delta(called: F64, walked: F64)
+  | tangent(called: F64, walked: F64)
+
+// The lengths that describe a curve.
+pub type Figure = radius | arc | chord
 
 // An instruction that wasn't followed, and the evidence that was followed in its place.
 pub data Override { discrepancy: Discrepancy, prevailing: List<Evidence> }
@@ -53,26 +59,30 @@ pub fn Course.overrides(self, rules: Rules, from: Point, to: Point) -> List<Over
   var found = List<Override>()
   length = from.distance_to(to)
   heading = from.bearing_to(to)
-  by_mark = @mark_kinds()
   if @bearing is some(called) and rules.directions_conflict(called, heading, length) {
-    found.push(Override { discrepancy: :bearing(called, heading), prevailing: by_mark })
+    prevailing = @mark_above(rules.ranking, :bearing)
+    found.push(Override { discrepancy: :bearing(called, heading), prevailing })
   }
 
   if @distance is some(called) and rules.conflict(called, length) {
-    found.push(Override { discrepancy: :distance(called, length), prevailing: by_mark })
+    prevailing = @mark_above(rules.ranking, :distance)
+    found.push(Override { discrepancy: :distance(called, length), prevailing })
   }
 
-  if @mark is some(mark) and to.distance_to(mark.at) > rules.tolerance {
-    prevailing = @measures_above(rules.ranking, mark.kind)
-    found.push(Override { discrepancy: :landmark(mark.at, to), prevailing })
-  }
-
+  if @missed_mark(rules, to) is some(missed) { found.push(missed) }
   found
 }
 
-// The landmark's kind, if there is a landmark.
-pub fn Course.mark_kinds(self) -> List<Evidence> {
-  if @mark is some(mark) { [mark.kind] } else { [] }
+pub fn Course.missed_mark(self, rules: Rules, end: Point) -> Override? {
+  mark = try @mark
+  if end.distance_to(mark.at) <= rules.tolerance { return none }
+  prevailing = @measures_above(rules.ranking, mark.kind)
+  Override { discrepancy: :landmark(mark.at, end), prevailing }
+}
+
+// The landmark's kind, if there is a landmark and it outranks this kind of evidence.
+pub fn Course.mark_above(self, ranking: Ranking, kind: Evidence) -> List<Evidence> {
+  if @mark is some(mark) and ranking.outranks(mark.kind, kind) { [mark.kind] } else { [] }
 }
 
 // Which of this course's bearing and distance outrank a kind of evidence.
@@ -89,9 +99,16 @@ pub data Step { edges: List<Edge>, end: Point, overrides: List<Override> }
 // Why a call can't be walked from where the walker stands.
 pub table Obstacle | message: Str {
   no_direction     | "its landmark is underfoot, so nothing gives it a direction"
+  no_tangent       | "there's no line before it to be tangent to"
+  wrong_side       | "no tangent curve to that side reaches its landmark"
 }
 
 pub fn Course.walk(self, rules: Rules, from: Point) -> Step {
   end = @end(rules.ranking, from) else fail Obstacle.no_direction
   Step { edges: [Edge { from, to: end }], end, overrides: @overrides(rules, from, end) }
+}
+
+// The way that the step faces at its end. An edge within the tolerance is too short to say.
+pub fn Step.heading(self, tolerance: F64) -> F64? {
+  @edges.last_where(edge => edge.chord() > tolerance)?.end_heading()
 }

@@ -61,6 +61,7 @@ test "no evidence gives way to weaker evidence" (
       :distance(_, _) => :distance
       :bearing(_, _) => :bearing
       :landmark(_, _) => :artificial
+      else => panic("a straight call has no other instructions")
     }
 
     expect not override.prevailing.is_empty()

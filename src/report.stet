@@ -104,7 +104,7 @@ fn call_overrides(call: Call, step: Step) -> Text {
   for override in step.overrides {
     text += "  {discrepancy_text(override.discrepancy)}"
     winners = override.prevailing.map(kind => kind.label).join(" and ")
-    text += if winners.is_empty() { "\n" } else { "; yields to {winners}\n" }
+    text += "; yields to {if winners.is_empty() { "the call's other figures" } else { winners }}\n"
   }
 
   text
@@ -114,6 +114,9 @@ fn discrepancy_text(discrepancy: Discrepancy) -> Text {
   match discrepancy {
     :distance(called, walked) => "distance: {lengths_text(called, walked)}"
     :bearing(called, walked) => "bearing: {bearings_text(called, walked)}"
+    :figure(figure, called, walked) => "{figure.name}: {lengths_text(called, walked)}"
+    :delta(called, walked) => "delta: called {angle_text(called)}, walked {angle_text(walked)}"
+    :tangent(called, walked) => "tangent: {bearings_text(called, walked)}"
     :landmark(lies_at, stopped_at) => {
       "landmark: not reached, and lies {edge_text(Edge { from: stopped_at, to: lies_at })} away"
     }

@@ -1,0 +1,136 @@
+// Walks a call along a circular curve. Its chord is settled like a straight call, and then the arc
+// is drawn over that chord.
+import math { pi, tau }
+import ./course { Course, Discrepancy, Figure, Mark, Obstacle, Override, Rules, Step }
+import ./geometry { Edge, Point, turn }
+import ./precedence { Evidence }
+
+pub table Side | sign: F64 {
+  left         | -1.0
+  right        | 1.0
+}
+
+// The radius, arc, delta and chord all count as distance. Being tangent counts as a bearing.
+pub data Curve {
+  side: Side,
+  radius: F64,
+  is_tangent: Bool = false,
+  arc: F64? = none,
+  delta: F64? = none,
+  chord: F64? = none,
+}
+
+// The angle that the curve turns through: by its arc, or else its delta, or else its chord. Returns
+// none if that doesn't describe part of a circle.
+pub fn Curve.called_angle(self) -> F64? {
+  angle = @arc.map(arc => arc / @radius) else @delta else @angle_over(try @chord)
+  if angle is some(found) and 0.0 < found < tau { found } else { none }
+}
+
+// The smaller angle that spans a chord, if the circle is wide enough to have that chord.
+fn Curve.angle_over(self, chord: F64) -> F64? {
+  if chord > 2.0 * @radius { none } else { 2.0 * (chord / (2.0 * @radius)).asin() }
+}
+
+// `heading` is the way that the previous call was facing when it ended.
+pub fn Curve.walk(
+  self,
+  rules: Rules,
+  from: Point,
+  heading: F64?,
+  chord_bearing: F64?,
+  mark: Mark?,
+) -> Step {
+  if @is_tangent and heading is none { fail Obstacle.no_tangent }
+  tangent = if @is_tangent { heading } else { none }
+  angle = @called_angle() else panic("the parser checks a curve's figures")
+  course = Course {
+    bearing: chord_bearing else tangent.map(start => start + @side.sign * angle / 2.0),
+    distance: 2.0 * @radius * (angle / 2.0).sin(),
+    mark,
+  }
+
+  edge = if tangent is some(start)
+      and chord_bearing is none
+      and mark is some(found)
+      and rules.ranking.outranks(found.kind, :distance) {
+    @tangent_arc_to(rules, from, start, found, angle)
+  } else {
+    @arc_between(from, course.end(rules.ranking, from) else fail Obstacle.no_direction, angle)
+  }
+
+  var overrides = @figure_overrides(rules, edge, course.mark_above(rules.ranking, :distance))
+  turned_by = course.mark_above(rules.ranking, :bearing)
+  if chord_bearing is some(called)
+      and rules.directions_conflict(called, edge.chord_bearing(), edge.chord()) {
+    discrepancy = Discrepancy.bearing(called, edge.chord_bearing())
+    overrides.push(Override { discrepancy, prevailing: turned_by })
+  }
+
+  if tangent is some(called) and not leaves_on(rules, edge, called) {
+    discrepancy = Discrepancy.tangent(called, edge.start_heading())
+    overrides.push(Override { discrepancy, prevailing: turned_by })
+  }
+
+  if course.missed_mark(rules, edge.to) is some(missed) { overrides.push(missed) }
+  Step { edges: [edge], end: edge.to, overrides }
+}
+
+// Keeps the radius, unless the ends are too far apart for it, when it draws a half circle.
+fn Curve.arc_between(self, from: Point, to: Point, called_angle: F64) -> Edge {
+  smaller = @angle_over(from.distance_to(to)) else pi
+  Edge { from, to, sweep: @side.sign * if called_angle > pi { tau - smaller } else { smaller } }
+}
+
+fn leaves_on(rules: Rules, edge: Edge, heading: F64) -> Bool {
+  not rules.directions_conflict(heading, edge.start_heading(), edge.chord())
+}
+
+// A tangent curve's chord bearing comes from its length, so it can't stand against a landmark that
+// outranks distance. The curve runs to the landmark, and keeps the stronger of tangent and radius.
+fn Curve.tangent_arc_to(
+  self,
+  rules: Rules,
+  from: Point,
+  heading: F64,
+  mark: Mark,
+  called_angle: F64,
+) -> Edge {
+  by_radius = @arc_between(from, mark.at, called_angle)
+  if leaves_on(rules, by_radius, heading) or rules.ranking.outranks(:distance, :bearing) {
+    return by_radius
+  }
+
+  if from.ahead(heading + @side.sign * pi / 2.0, mark.at) > rules.tolerance {
+    return Edge { from, to: mark.at, sweep: 2.0 * turn(heading, from.bearing_to(mark.at)) }
+  }
+
+  if rules.ranking.outranks(:bearing, mark.kind) { fail Obstacle.wrong_side }
+  by_radius
+}
+
+fn Curve.figure_overrides(
+  self,
+  rules: Rules,
+  edge: Edge,
+  prevailing: [Evidence],
+) -> List<Override> {
+  var found = List<Discrepancy>()
+  if edge.circle() is some(circle) and rules.conflict(@radius, circle.radius) {
+    found.push(:figure(Figure.radius, @radius, circle.radius))
+  }
+
+  if @arc is some(called) and rules.conflict(called, edge.length()) {
+    found.push(:figure(Figure.arc, called, edge.length()))
+  }
+
+  if @delta is some(called) and rules.conflict(called * @radius, edge.sweep.abs() * @radius) {
+    found.push(:delta(called, edge.sweep.abs()))
+  }
+
+  if @chord is some(called) and rules.conflict(called, edge.chord()) {
+    found.push(:figure(Figure.chord, called, edge.chord()))
+  }
+
+  found.map(discrepancy => Override { discrepancy, prevailing })
+}

@@ -1,0 +1,59 @@
+import ./course { rules_from }
+import ./geometry { at, is_at }
+
+// From the origin, heading north, this ends 100 feet north and 100 feet east.
+fn quarter() -> Curve {
+  Curve { side: :right, radius: 100.0, is_tangent: true, arc: 50.0 * pi }
+}
+
+fn walk_north(curve: Curve, first: [Evidence], pin: Point?) -> Step {
+  mark = pin.map(found => Mark { kind: :artificial, at: found })
+  curve.walk(rules_from(first), at(0.0, 0.0), 0.0, none, mark)
+}
+
+fn overridden(step: Step) -> List<Discrepancy> { step.overrides.map(each => each.discrepancy) }
+
+test "an arc, a delta and a chord give the same curve" {
+  bare = Curve { ..quarter(), arc: none }
+  curve = each(quarter(), Curve { ..bare, delta: pi / 2.0 }, Curve { ..bare, chord: 141.42135624 })
+  step = walk_north(curve, [], none)
+  expect is_at(step.end, 100.0, 100.0) and step.overrides.is_empty()
+  expect is_at(walk_north(Curve { ..curve, side: :left }, [], none).end, 100.0, -100.0)
+}
+
+test "a curve may be more than half a circle" {
+  step = walk_north(Curve { ..quarter(), arc: 150.0 * pi }, [], none)
+  expect is_at(step.end, -100.0, 100.0) and step.overrides.is_empty()
+}
+
+test "figures that disagree with the arc are overridden" {
+  step = walk_north(Curve { ..quarter(), delta: 1.5, chord: 140.0 }, [], none)
+  expect is_at(step.end, 100.0, 100.0)
+  expect overridden(step) is [:delta(_, _), :figure(:chord, _, _)]
+}
+
+test "a pin beats the arc, and the stronger of tangent and radius is kept" {
+  pin = at(120.0, 120.0)
+  by_tangent = walk_north(quarter(), each([], [Evidence.bearing]), pin)
+  expect by_tangent.end == pin
+  expect overridden(by_tangent) is [:figure(:radius, _, radius), :figure(:arc, _, _)]
+    and radius.is_near(120.0, 1e-9)
+  by_radius = walk_north(quarter(), [:artificial, :distance], pin)
+  expect by_radius.end == pin
+  expect overridden(by_radius) is [:figure(:arc, _, _), :tangent(_, _)]
+}
+
+test "on paper the pin is missed" {
+  step = walk_north(quarter(), [:bearing, :distance], at(120.0, 120.0))
+  expect is_at(step.end, 100.0, 100.0) and overridden(step) is [:landmark(_, _)]
+}
+
+test "a radius that can't span the chord gives way" {
+  step = walk_north(Curve { ..quarter(), is_tangent: false }, [], at(0.0, 300.0))
+  expect overridden(step) is [:figure(:radius, _, radius), _] and radius.is_near(150.0, 1e-9)
+}
+
+test "a pin on the wrong side breaks the tangent, if it outranks it" {
+  expect overridden(walk_north(quarter(), [], at(100.0, -100.0))) is [:tangent(_, _)]
+  expect walk_north(quarter(), [:bearing], at(100.0, -100.0)) fails :wrong_side
+}
