@@ -1,5 +1,6 @@
 // What a transcription says. Landmarks and parcels are referred to by their positions in its lists.
 import ./course { Mark }
+import ./curve { Curve }
 import ./precedence { Ranking }
 
 pub data Deed {
@@ -28,8 +29,23 @@ pub type Place = landmark(Size)
 // What a call runs to.
 pub type Target = place(Place) | beginning
 
-// One instruction, with its line and its words in the file.
-pub data Call { line: Int, text: Text, bearing: F64?, distance: F64?, target: Target? }
+// The shape of the line that a call draws.
+pub type Route = straight | curve(Curve)
+
+// One instruction, with its line and its words in the file. A curve's bearing is that of its chord.
+pub data Call {
+  line: Int,
+  text: Text,
+  route: Route = :straight,
+  bearing: F64?,
+  distance: F64?,
+  target: Target?,
+}
 
 // Whether the call's own figures say where it ends, without help from a landmark.
-pub fn Call.is_measured(self) -> Bool { @bearing is not none and @distance is not none }
+pub fn Call.is_measured(self) -> Bool {
+  match @route {
+    :straight => @bearing is not none and @distance is not none
+    :curve(curve) => @bearing is not none or curve.is_tangent
+  }
+}

@@ -1,9 +1,10 @@
 // Reads a transcription. README.md describes the language.
 import ./course { Mark }
-import ./deed { Call, Deed, Landmark, Parcel, Place, Reading, Target }
+import ./curve { Curve, Side }
+import ./deed { Call, Deed, Landmark, Parcel, Place, Reading, Route, Target }
 import ./geometry { Point }
 import ./line { Line, Problem }
-import ./measures { Units, max_feet, read_bearing }
+import ./measures { Units, max_feet, read_bearing, read_degrees }
 import ./precedence { Evidence, Ranking }
 
 const customary = "natural > artificial > adjoiner > bearing > distance"
@@ -183,15 +184,64 @@ fn Parser.calls(self, edit lines: Deque<Line>) -> List<Call> {
 
 fn Parser.call(self, edit line: Line) -> Call {
   start = line.offset()
-  bearing = read_bearing(edit line)
-  distance: F64? = if line.is_at_number() { @units.length(edit line) } else { none }
-  target: Target? = if line.eat("to") { @target(edit line) } else { none }
-  line.finish()
-  if target is none and (bearing is none or distance is none) {
-    fail line.problem("a call needs a bearing and a distance, or something to run to")
+  var route = Route.straight, bearing: F64? = none, distance: F64? = none
+  if line.eat("curve") {
+    route = :curve(@curve(edit line, edit bearing))
+  } else {
+    bearing = read_bearing(edit line)
+    distance = @length_if_any(edit line)
   }
 
-  Call { line: line.number, text: line.text_since(start), bearing, distance, target }
+  target: Target? = if line.eat("to") { @target(edit line) } else { none }
+  line.finish()
+  call = Call { line: line.number, text: line.text_since(start), route, bearing, distance, target }
+  if target is not none or call.is_measured() { return call }
+  fail line.problem(match route {
+    :straight => "a call needs a bearing and a distance, or something to run to"
+    :curve(_) => "a curve needs `tangent`, a chord bearing or something to run to"
+  })
+}
+
+fn Parser.length_if_any(self, edit line: Line) -> F64? {
+  if line.is_at_number() { @units.length(edit line) } else { none }
+}
+
+// Reads a curve's side, and then its terms in any order.
+fn Parser.curve(self, edit line: Line, edit chord_bearing: F64?) -> Curve {
+  side = Side.from_name(line.peek_word()) else fail line.expected("`left` or `right`")
+  line.need(side.name)
+  var curve = Curve { side, radius: 0.0 }, seen = List<Text>()
+  while not line.is_finished() and line.peek_word() != "to" {
+    term: Text = line.peek_word()
+    if seen.has(term) { fail line.problem("`{term}` is given twice") }
+    seen.push(term)
+    if line.eat("tangent") {
+      curve.is_tangent = true
+    } else if line.eat("radius") {
+      curve.radius = @units.length(edit line)
+    } else if line.eat("arc") {
+      curve.arc = @units.length(edit line)
+    } else if line.eat("delta") {
+      degrees = read_degrees(edit line)
+      if not (0.0 < degrees < 360.0) { fail line.problem("a delta is between 0 and 360 degrees") }
+      curve.delta = degrees.to_radians()
+    } else if line.eat("chord") {
+      chord_bearing = read_bearing(edit line)
+      curve.chord = @length_if_any(edit line)
+      if chord_bearing is none and curve.chord is none {
+        fail line.expected("the chord's bearing or length")
+      }
+    } else {
+      fail line.expected("`tangent`, `radius`, `arc`, `delta`, `chord` or `to`")
+    }
+  }
+
+  if not seen.has("radius") { fail line.problem("a curve needs a radius") }
+  if curve.called_angle() is none {
+    fail line.problem("a curve needs an arc, a delta or a chord length that fits its circle")
+  }
+
+  curve
 }
 
 fn Parser.target(self, edit line: Line) -> Target {

@@ -58,6 +58,11 @@ test problem_in {
   "parcel A\ncommence at oak\nthence to pin" => "2: `commence` needs a `begin` after it"
   "parcel A\ncommence at oak\nthence to beginning" => "3: the point of beginning isn't known until `begin`"
   "parcel A\nbegin at oak\nthence north"     => "3: a call needs a bearing and a distance, or something to run to"
+  "parcel A\nbegin at oak\nthence curve left arc 9 feet" => "3: a curve needs a radius"
+  "parcel A\nbegin at oak\nthence curve left arc 9 feet arc 8 feet" => "3: `arc` is given twice"
+  "parcel A\nbegin at oak\nthence curve left radius 1 foot arc 7 feet" => "3: a curve needs an arc, a delta or a chord length that fits its circle"
+  "parcel A\nbegin at oak\nthence curve left radius 1 foot chord 3 feet" => "3: a curve needs an arc, a delta or a chord length that fits its circle"
+  "parcel A\nbegin at oak\nthence curve left radius 9 feet delta 30" => "3: a curve needs `tangent`, a chord bearing or something to run to"
   "parcel A\nbegin at oak\nthence to pin or so" => "3: expected the end of the line, but found `or`"
   "parcel A\nbegin at oak\nthence to pin\nparcel A" => "4: there's already a parcel named `A`"
 }

@@ -44,7 +44,10 @@ fn row(label: Str, at: Point, line: Str, how: Str) -> List<Text> {
 // A line with no length has no bearing.
 fn edge_text(edge: Edge) -> Text {
   if edge.chord() < noise { return feet_text(0.0) }
-  "{bearing_text(edge.chord_bearing())} {feet_text(edge.chord())}"
+  chord = "{bearing_text(edge.chord_bearing())} {feet_text(edge.chord())}"
+  circle = edge.circle() else return chord
+  side = if edge.sweep > 0.0 { "right" } else { "left" }
+  "curve {side}, radius {feet_text(circle.radius)}, arc {feet_text(edge.length())}, chord {chord}"
 }
 
 fn closure(parcel: Parcel, outline: Outline, tolerance: F64) -> Text {

@@ -25,3 +25,21 @@ test "both halves of a bow tie count, with a warning" {
   expect text.contains("Area: 750 sq ft")  // A triangle of 225 and a trapezoid of 525.
   expect text.contains("WARNING: the outline crosses itself, around 225 sq ft")
 }
+
+test "a running track of tangent curves" {
+  text = report_of("""
+    parcel Track
+      begin at oak
+      thence north 200 feet
+      thence curve right tangent, radius 50 feet, delta 180°, arc 157.08 feet
+      thence south 200 feet
+      thence curve right, radius 50 feet, delta 180, chord west 99 feet, to beginning
+    """)
+  expect text.contains("Area: 27,854 sq ft")
+  expect text.contains(
+    "curve right, radius 50.00 ft, arc 157.08 ft, chord N 90°00'00\" W 100.00 ft"
+  )
+  expect text.contains(
+    "chord: called 99.00 ft, walked 100.00 ft (1.00 ft longer); yields to the call's other figures"
+  )
+}

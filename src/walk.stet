@@ -21,37 +21,45 @@ fn Ground.rules(self) -> Rules {
   Rules { ranking: @reading.ranking, tolerance: @deed.tolerance }
 }
 
+// Where the walker stands, and which way the last line was facing.
+data Stance { at: Point, heading: F64? }
+
 fn Ground.walk_parcel(self, parcel: Parcel) -> Outline {
-  origin = @mark_at(parcel.origin).at
-  ties = @walk_calls(parcel.ties, origin)
-  start = ties.last()?.end else origin
-  Outline { ties, start, steps: @walk_calls(parcel.calls, start) }
+  var stance = Stance { at: @mark_at(parcel.origin).at, heading: none }
+  ties = @walk_calls(parcel.ties, edit stance)
+  start = stance.at
+  Outline { ties, start, steps: @walk_calls(parcel.calls, edit stance) }
 }
 
 // Each call starts where the one before it ended, and nothing goes back to adjust a step.
-fn Ground.walk_calls(self, calls: [Call], start: Point) -> List<Step> {
-  var steps = List<Step>(), from = start
+fn Ground.walk_calls(self, calls: [Call], edit stance: Stance) -> List<Step> {
+  beginning = stance.at
+  var steps = List<Step>()
   for call in calls {
-    step = @walk_call(call, from, start) catch obstacle {
+    step = @walk_call(call, stance, beginning) catch obstacle {
       message = "this call can't be walked under reading `{@reading.name}`: {obstacle.message}"
       fail Problem { line: call.line, message }
     }
 
-    from = step.end
+    stance = Stance { at: step.end, heading: step.heading(@deed.tolerance) else stance.heading }
     steps.push(step)
   }
 
   steps
 }
 
-fn Ground.walk_call(self, call: Call, from: Point, beginning: Point) -> Step {
+fn Ground.walk_call(self, call: Call, stance: Stance, beginning: Point) -> Step {
   mark: Mark? = match call.target {
     none => none
     some(:beginning) => Mark { kind: :beginning, at: beginning }
     some(:place(place)) => @mark_at(place)
   }
 
-  Course { bearing: call.bearing, distance: call.distance, mark }.walk(@rules(), from)
+  course = Course { bearing: call.bearing, distance: call.distance, mark }
+  match call.route {
+    :straight => course.walk(@rules(), stance.at)
+    :curve(curve) => curve.walk(@rules(), stance.at, stance.heading, call.bearing, mark)
+  }
 }
 
 fn Ground.mark_at(self, place: Place) -> Mark {

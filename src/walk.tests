@@ -53,3 +53,8 @@ test "a call with no direction is refused" {
     ..,
   }
 }
+
+test "a tangent curve needs a line before it" {
+  text = "parcel Lot\nbegin at oak\nthence curve left tangent radius 5 feet delta 90"
+  expect outline_of(text, "paper") fails Problem { line: 7, .. }
+}
