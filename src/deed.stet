@@ -16,6 +16,8 @@ pub data Reading { name: Text, ranking: Ranking }
 
 pub data Parcel {
   name: Text,
+  // A `boundary` is a line that others refer to, such as a road. It needn't close, and has no area.
+  is_open: Bool,
   origin: Place,
   // These lead from the origin to the point of beginning, and aren't part of the outline.
   ties: List<Call>,
@@ -24,10 +26,10 @@ pub data Parcel {
 }
 
 // A point that's known before the parcel is walked.
-pub type Place = landmark(Size)
+pub type Place = landmark(Size) | corner(parcel: Size, number: Int)
 
 // What a call runs to.
-pub type Target = place(Place) | beginning
+pub type Target = place(Place) | line_of(parcel: Size) | beginning
 
 // The shape of the line that a call draws.
 pub type Route = straight | curve(Curve)
@@ -48,4 +50,9 @@ pub fn Call.is_measured(self) -> Bool {
     :straight => @bearing is not none and @distance is not none
     :curve(curve) => @bearing is not none or curve.is_tangent
   }
+}
+
+// The parcel whose line this call depends on.
+pub fn Call.neighbor(self) -> Size? {
+  if @target is some(:line_of(parcel)) { parcel } else { none }
 }

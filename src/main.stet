@@ -46,7 +46,8 @@ fn run(text: Str, choice: Choice, write: fn(Deed, [Survey], [Size]) -> Text) -> 
   parcels = choose("parcel", deed.parcels.map(parcel => parcel.name), choice.parcels)
   readings = choose("reading", deed.readings.map(reading => reading.name), choice.readings)
   surveys = readings.map(index => walk.survey(deed, deed.readings[index]))
-  all_close = surveys.all(survey => parcels.all(i => survey.outlines[i].closes(deed.tolerance)))
+  all_close =
+    surveys.all(survey => parcels.all(i => not survey.outlines[i].fails_to_close(deed.tolerance)))
   Output { text: write(deed, surveys, parcels), all_close }
 }
 

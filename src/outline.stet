@@ -1,9 +1,10 @@
 // A parcel as it was walked under one reading.
+import ./border { Border }
 import ./course { Step }
 import ./geometry { Edge, Point }
 
 // There's a tie or a step for each of the parcel's calls, in the same order.
-pub data Outline { ties: List<Step>, start: Point, steps: List<Step> }
+pub data Outline { is_open: Bool, ties: List<Step>, start: Point, steps: List<Step> }
 
 // Corner 1 is the point of beginning, and corner n + 1 is where call n ends.
 pub fn Outline.corner(self, number: Int) -> Point {
@@ -15,12 +16,20 @@ pub fn Outline.corner(self, number: Int) -> Point {
 // The line from where the last call ends back to the point of beginning.
 pub fn Outline.gap(self) -> Edge { Edge { from: @corner(@steps.size + 1), to: @start } }
 
-pub fn Outline.closes(self, tolerance: F64) -> Bool { @gap().chord() <= tolerance }
+// An open boundary isn't meant to close, so it has no gap to answer for.
+pub fn Outline.fails_to_close(self, tolerance: F64) -> Bool {
+  not @is_open and @gap().chord() > tolerance
+}
 
 pub fn Outline.edges(self) -> List<Edge> { @steps.flat_map(step => step.edges) }
 
 // The edges, and then a line across the gap so that they enclose something. No corner moves.
 pub fn Outline.ring(self) -> List<Edge> { @edges() + [@gap()] }
+
+// What a neighbor can run to or along.
+pub fn Outline.border(self) -> Border {
+  Border { edges: if @is_open { @edges() } else { @ring() }, is_ring: not @is_open }
+}
 
 pub fn Outline.override_count(self) -> Int {
   @ties.sum(step => step.overrides.size) + @steps.sum(step => step.overrides.size)

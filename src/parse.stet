@@ -52,7 +52,9 @@ fn Parser.statement(edit self, edit line: Line, edit rest: Deque<Line>) {
   } else if line.eat("reading") {
     @reading(edit line)
   } else if line.eat("parcel") {
-    @parcel(edit line, edit rest)
+    @parcel(edit line, edit rest, is_open: false)
+  } else if line.eat("boundary") {
+    @parcel(edit line, edit rest, is_open: true)
   } else if line.eat("unit") {
     @units.define(edit line)
   } else if line.eat("tolerance") {
@@ -60,7 +62,7 @@ fn Parser.statement(edit self, edit line: Line, edit rest: Deque<Line>) {
     @deed.tolerance = @units.length(edit line)
     @has_tolerance = true
   } else {
-    fail line.expected("`landmark`, `reading`, `parcel`, `unit` or `tolerance`")
+    fail line.expected("`landmark`, `reading`, `parcel`, `boundary`, `unit` or `tolerance`")
   }
 
   line.finish()
@@ -131,7 +133,7 @@ fn next_if(edit lines: Deque<Line>, word: Str) -> Line? {
   line
 }
 
-fn Parser.parcel(edit self, edit heading: Line, edit lines: Deque<Line>) {
+fn Parser.parcel(edit self, edit heading: Line, edit lines: Deque<Line>, is_open: Bool) {
   name = heading.name()
   heading.finish()
   if @parcels.has(name) {
@@ -145,14 +147,14 @@ fn Parser.parcel(edit self, edit heading: Line, edit lines: Deque<Line>) {
   }
 
   var stated_area: F64? = none
-  if next_if(edit lines, "containing") is some(found) {
+  if not is_open and next_if(edit lines, "containing") is some(found) {
     var line = copy found
     stated_area = @units.area(edit line)
     line.finish()
   }
 
   @parcels[name] = @deed.parcels.size
-  @deed.parcels.push(Parcel { name, origin, ties, calls, stated_area })
+  @deed.parcels.push(Parcel { name, is_open, origin, ties, calls, stated_area })
 }
 
 // Reads `begin at PLACE`, or else `commence at PLACE`, the ties and `begin`.
@@ -194,6 +196,10 @@ fn Parser.call(self, edit line: Line) -> Call {
 
   target: Target? = if line.eat("to") { @target(edit line) } else { none }
   line.finish()
+  if target is some(:line_of(_)) and route is not :straight {
+    fail line.problem("only a straight call can run to a line, so name a corner or a landmark")
+  }
+
   call = Call { line: line.number, text: line.text_since(start), route, bearing, distance, target }
   if target is not none or call.is_measured() { return call }
   fail line.problem(match route {
@@ -245,10 +251,33 @@ fn Parser.curve(self, edit line: Line, edit chord_bearing: F64?) -> Curve {
 }
 
 fn Parser.target(self, edit line: Line) -> Target {
-  if line.eat("beginning") { :beginning } else { :place(@place(edit line)) }
+  if line.eat("beginning") { return :beginning }
+  if not line.eat("line") { return :place(@place(edit line)) }
+  line.need("of")
+  :line_of(@neighbor(edit line))
 }
 
 fn Parser.place(self, edit line: Line) -> Place {
+  if line.eat("corner") { return @corner(edit line) }
   name = line.name()
   :landmark(@landmarks.get(name) else fail line.problem("no landmark `{name}` is declared above"))
+}
+
+fn Parser.corner(self, edit line: Line) -> Place {
+  amount = line.amount()
+  line.need("of")
+  index = @neighbor(edit line)
+  parcel = @deed.parcels[index]
+  last = parcel.calls.size + 1
+  if amount.to_int(1, last) is some(number) and F64(number) == amount {
+    return :corner(index, number)
+  }
+
+  fail line.problem("the corners of `{parcel.name}` are numbered 1 to {last}")
+}
+
+// A neighbor has to come first in the file, so that no two parcels can depend on each other.
+fn Parser.neighbor(self, edit line: Line) -> Size {
+  name = line.name()
+  @parcels.get(name) else fail line.problem("no parcel or boundary `{name}` is described above")
 }

@@ -63,6 +63,9 @@ test problem_in {
   "parcel A\nbegin at oak\nthence curve left radius 1 foot arc 7 feet" => "3: a curve needs an arc, a delta or a chord length that fits its circle"
   "parcel A\nbegin at oak\nthence curve left radius 1 foot chord 3 feet" => "3: a curve needs an arc, a delta or a chord length that fits its circle"
   "parcel A\nbegin at oak\nthence curve left radius 9 feet delta 30" => "3: a curve needs `tangent`, a chord bearing or something to run to"
+  "parcel A\nbegin at corner 1 of A"         => "2: no parcel or boundary `A` is described above"
+  "parcel A\nbegin at oak\nthence to pin\nparcel B\nbegin at corner 3 of A" => "5: the corners of `A` are numbered 1 to 2"
+  "parcel A\nbegin at oak\nthence to pin\nparcel B\nbegin at corner 1.5 of A" => "5: the corners of `A` are numbered 1 to 2"
   "parcel A\nbegin at oak\nthence to pin or so" => "3: expected the end of the line, but found `or`"
   "parcel A\nbegin at oak\nthence to pin\nparcel A" => "4: there's already a parcel named `A`"
 }

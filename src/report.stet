@@ -12,12 +12,13 @@ pub fn report(deed: Deed, survey: Survey, index: Size) -> Text {
   parcel = deed.parcels[index]
   outline = survey.outlines[index]
   order = survey.reading.ranking.order.map(kind => kind.name).join(" > ")
-  sections = [
-    corners(parcel, outline),
-    closure(parcel, outline, deed.tolerance) + areas(deed, survey, index),
-    overrides(parcel, outline),
-  ]
+  var findings = neighbor_warnings(deed, survey, parcel)
+  if not parcel.is_open {
+    findings = closure(parcel, outline, deed.tolerance) + areas(deed, survey, index) + findings
+  }
 
+  var sections: List<Text> = [corners(parcel, outline), findings, overrides(parcel, outline)]
+  sections.retain(section => not section.is_empty())
   "{parcel.name}, under reading {survey.reading.name}\n({order})\n\n{indented(sections.join("\n"))}"
 }
 
@@ -52,7 +53,7 @@ fn edge_text(edge: Edge) -> Text {
 
 fn closure(parcel: Parcel, outline: Outline, tolerance: F64) -> Text {
   gap = "gap back to the beginning is {edge_text(outline.gap())}"
-  if not outline.closes(tolerance) {
+  if outline.fails_to_close(tolerance) {
     ratio = outline.edges().sum(edge => edge.length()) / outline.gap().chord()
     return "DOES NOT CLOSE: the {gap} (1 in {number_text(ratio, 0)}).\n"
   }
@@ -72,7 +73,7 @@ fn areas(deed: Deed, survey: Survey, index: Size) -> Text {
   outline = survey.outlines[index]
   extent = land.extent(outline)
   var text = "Area: {area_text(extent.area)}"
-  if not outline.closes(deed.tolerance) {
+  if outline.fails_to_close(deed.tolerance) {
     text += ", provisional, with a straight line across the gap"
   }
 
@@ -91,6 +92,17 @@ fn areas(deed: Deed, survey: Survey, index: Size) -> Text {
 fn area_difference(extra: F64) -> Text {
   if extra.abs() < least_area { return "The walk agrees." }
   "The walk gives {area_text(extra.abs())} {if extra > 0.0 { "more" } else { "less" }}."
+}
+
+fn neighbor_warnings(deed: Deed, survey: Survey, parcel: Parcel) -> Text {
+  var text = ""
+  for index in Set.of((parcel.ties + parcel.calls).filter_map(call => call.neighbor())) {
+    if survey.outlines[index].fails_to_close(deed.tolerance) {
+      text += "WARNING: this uses the line of {deed.parcels[index].name}, which doesn't close.\n"
+    }
+  }
+
+  text
 }
 
 fn overrides(parcel: Parcel, outline: Outline) -> Text {

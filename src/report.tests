@@ -43,3 +43,11 @@ test "a running track of tangent curves" {
     "chord: called 99.00 ft, walked 100.00 ft (1.00 ft longer); yields to the call's other figures"
   )
 }
+
+test "an open boundary has no gap or area, but an unclosed neighbor gets a warning" {
+  road = "boundary Road\nbegin at oak\nthence to pin\n"
+  expect not report_of(road).contains("gap") and not report_of(road).contains("Area")
+  next = "parcel B\nbegin at pin\nthence to line of "
+  expect not report_of(road + next + "Road").contains("WARNING")
+  expect report_of(two_sides + next + "A").contains("the line of A, which doesn't close")
+}

@@ -8,12 +8,16 @@ import ./outline { Outline }
 // There's an outline for each of the deed's parcels, in the same order.
 pub data Survey { reading: Reading, outlines: List<Outline> }
 
-// What's known when a parcel is walked.
-data Ground { deed: read Deed, reading: read Reading }
+// What's known when a parcel is walked, which includes the outlines of those before it.
+data Ground { deed: read Deed, reading: read Reading, outlines: [Outline] }
 
 pub fn survey(deed: Deed, reading: Reading) -> Survey {
   var outlines = List<Outline>()
-  for parcel in deed.parcels { outlines.push(Ground { deed, reading }.walk_parcel(parcel)) }
+  for parcel in deed.parcels {
+    outline = Ground { deed, reading, outlines }.walk_parcel(parcel)
+    outlines.push(outline)
+  }
+
   Survey { reading, outlines }
 }
 
@@ -28,7 +32,7 @@ fn Ground.walk_parcel(self, parcel: Parcel) -> Outline {
   var stance = Stance { at: @mark_at(parcel.origin).at, heading: none }
   ties = @walk_calls(parcel.ties, edit stance)
   start = stance.at
-  Outline { ties, start, steps: @walk_calls(parcel.calls, edit stance) }
+  Outline { is_open: parcel.is_open, ties, start, steps: @walk_calls(parcel.calls, edit stance) }
 }
 
 // Each call starts where the one before it ended, and nothing goes back to adjust a step.
@@ -53,6 +57,10 @@ fn Ground.walk_call(self, call: Call, stance: Stance, beginning: Point) -> Step 
     none => none
     some(:beginning) => Mark { kind: :beginning, at: beginning }
     some(:place(place)) => @mark_at(place)
+    some(:line_of(parcel)) => Mark {
+      kind: :adjoiner,
+      at: @outlines[parcel].border().aim(stance.at, call.bearing, @deed.tolerance),
+    }
   }
 
   course = Course { bearing: call.bearing, distance: call.distance, mark }
@@ -65,5 +73,6 @@ fn Ground.walk_call(self, call: Call, stance: Stance, beginning: Point) -> Step 
 fn Ground.mark_at(self, place: Place) -> Mark {
   match place {
     :landmark(index) => @deed.landmarks[index].mark
+    :corner(parcel, number) => Mark { kind: :adjoiner, at: @outlines[parcel].corner(number) }
   }
 }

@@ -23,13 +23,13 @@ test "a pin that beats a distance leaves a gap, which stays" {
   outline = outline_of(lot, "customary")
   expect outline.corner(2) == Point { north: 110.0, east: 0.0 }
   expect outline.steps[0].overrides[0].discrepancy == :distance(100.0, 110.0)
-  expect is_at(outline.corner(5), 10.0, 0.0) and not outline.closes(0.01)
+  expect is_at(outline.corner(5), 10.0, 0.0) and outline.fails_to_close(0.01)
   expect outline.steps[3].overrides[0].discrepancy is :landmark(_, _)
 }
 
 test "on paper the same lot closes, and the pin is overridden" {
   outline = outline_of(lot, "paper")
-  expect outline.closes(0.01) and outline.override_count() == 1
+  expect not outline.fails_to_close(0.01) and outline.override_count() == 1
   expect outline.steps[0].overrides[0].prevailing == [Evidence.bearing, :distance]
 }
 
@@ -57,4 +57,19 @@ test "a call with no direction is refused" {
 test "a tangent curve needs a line before it" {
   text = "parcel Lot\nbegin at oak\nthence curve left tangent radius 5 feet delta 90"
   expect outline_of(text, "paper") fails Problem { line: 7, .. }
+}
+
+test "a neighbor's corners and line are where the same reading puts them" {
+  text = lot + """
+
+    parcel Next
+      begin at corner 3 of Lot
+      thence S 45 E 50 feet
+      thence west 30 feet to line of Lot
+    """
+  customary = outline_of(text, "customary")
+  expect customary.start == outline_of(lot, "customary").corner(3)
+  expect is_at(customary.corner(3), 74.6446609, 100.0)
+  expect customary.steps[1].overrides[0].prevailing == [Evidence.adjoiner]
+  expect is_at(outline_of(text, "paper").corner(3), 64.6446609, 105.3553391)
 }

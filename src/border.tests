@@ -1,0 +1,30 @@
+import math { pi }
+import ./geometry { at, is_at }
+import ./overlay { rectangle }
+
+// This runs clockwise from the origin, and its sides are 100 feet long.
+pub fn square() -> Border {
+  Border { edges: rectangle(0.0, 0.0, 100.0, 100.0), is_ring: true }
+}
+
+test "a point is located on an edge, or at a corner that's within the tolerance" {
+  expect square().locate(at(25.0, -3.0), 0.01) == Station { edge: 0, fraction: 0.25 }
+  expect square().locate(at(99.995, -3.0), 0.01) == Station { edge: 1 }
+  expect square().locate(at(0.0, 0.005), 0.01) == Station { edge: 0 }
+}
+
+test "a bearing is aimed at the first line that it meets" {
+  expect is_at(square().aim(at(40.0, -50.0), pi / 2.0, 0.01), 40.0, 0.0)
+  expect is_at(square().aim(at(40.0, 0.0), pi / 2.0, 0.01), 40.0, 100.0)
+  expect is_at(square().aim(at(40.0, -50.0), none, 0.01), 40.0, 0.0)
+  expect square().aim(at(-10.0, -50.0), pi / 4.0 + 0.8, 0.01) == at(0.0, 0.0)
+}
+
+test "a bearing meets an arc, and not the rest of its circle" {
+  arch = Border {
+    edges: [Edge { from: at(0.0, -5.0), to: at(0.0, 5.0), sweep: pi }],
+    is_ring: false,
+  }
+
+  expect is_at(arch.aim(at(-20.0, 3.0), 0.0, 0.01), 4.0, 3.0)
+}
