@@ -47,3 +47,59 @@ pub fn Border.aim(self, from: Point, bearing: F64?, tolerance: F64) -> Point {
   candidates.min_by(point => from.abreast(heading, point).distance_to(point))
     else panic("there's a candidate")
 }
+
+// The same border, for walking the other way.
+pub fn Border.reversed(self) -> Border {
+  last = @edges.size - 1
+  Border { edges: List.filled_by(@edges.size, i => @edges[last - i].reversed()), is_ring: @is_ring }
+}
+
+// The stretch from one station to a later one. Whole edges are copied, and never worked out again.
+pub fn Border.between(self, start: Station, stop: Station) -> List<Edge> {
+  end = if stop.fraction > 0.0 { stop.edge + 1 } else { stop.edge }
+  var stretch = List<Edge>()
+  for index in start.edge..end {
+    from = if index == start.edge { start.fraction } else { 0.0 }
+    to = if index == stop.edge { stop.fraction } else { 1.0 }
+    stretch.push(@edge(index).part(from, to))
+  }
+
+  stretch
+}
+
+pub fn Border.length(self, start: Station, stop: Station) -> F64 {
+  @between(start, stop).sum(edge => edge.length())
+}
+
+// Where someone who walks on from `start` comes nearest to a point. On a ring, that's a whole lap
+// away if they're there already.
+pub fn Border.next_pass(self, start: Station, point: Point, tolerance: F64) -> Station {
+  var stop = @locate(point, tolerance)
+  is_behind = stop.edge < start.edge or (stop.edge == start.edge and stop.fraction < start.fraction)
+  if not @is_ring {
+    return if is_behind { start } else { stop }
+  }
+
+  if is_behind { stop.edge += @edges.size }
+  if @length(start, stop) <= tolerance { stop.edge += @edges.size }
+  stop
+}
+
+// Walks a distance from `start`, and returns what's left of it if the border ends first. A ring is
+// taken to end at the first corner after a whole lap. A distance that's within the tolerance of a
+// corner stops at that corner.
+pub fn Border.advance(self, start: Station, distance: F64, tolerance: F64) -> (Station, F64) {
+  end = if @is_ring { start.edge + @edges.size + 1 } else { @edges.size }
+  var left = distance + start.fraction * @edge(start.edge).length()
+  for index in start.edge..end {
+    length = @edge(index).length()
+    if left < length - tolerance {
+      return (Station { edge: index, fraction: left / length }, 0.0)
+    }
+
+    if left <= length + tolerance { return (Station { edge: index + 1 }, 0.0) }
+    left -= length
+  }
+
+  (Station { edge: end }, left)
+}

@@ -19,6 +19,9 @@ pub type Discrepancy =
   | figure(Figure, called: F64, walked: F64)
   | delta(called: F64, walked: F64)
   | tangent(called: F64, walked: F64)
+  | line_joined(connector: Edge)
+  | line_left(connector: Edge)
+  | line_ignored(would_end_at: Point, stopped_at: Point)
 
 // The lengths that describe a curve.
 pub type Figure = radius | arc | chord

@@ -71,6 +71,7 @@ pub fn Edge.point_at(self, fraction: F64) -> Point {
 
 // The part between two fractions of the way along.
 pub fn Edge.part(self, start: F64, end: F64) -> Edge {
+  if start == 0.0 and end == 1.0 { return self }
   Edge { from: @point_at(start), to: @point_at(end), sweep: @sweep * (end - start) }
 }
 

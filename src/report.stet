@@ -132,6 +132,12 @@ fn discrepancy_text(discrepancy: Discrepancy) -> Text {
     :figure(figure, called, walked) => "{figure.name}: {lengths_text(called, walked)}"
     :delta(called, walked) => "delta: called {angle_text(called)}, walked {angle_text(walked)}"
     :tangent(called, walked) => "tangent: {bearings_text(called, walked)}"
+    :line_joined(connector) => "start: off the neighbor's line, so {edge_text(connector)} was added"
+    :line_left(connector) => "neighbor's line: left at the end, by {edge_text(connector)}"
+    :line_ignored(would_end_at, stopped_at) => {
+      apart = edge_text(Edge { from: stopped_at, to: would_end_at })
+      "neighbor's line: not followed, and would have ended {apart} away"
+    }
     :landmark(lies_at, stopped_at) => {
       "landmark: not reached, and lies {edge_text(Edge { from: stopped_at, to: lies_at })} away"
     }

@@ -1,0 +1,105 @@
+// Walks a call along a neighbor's boundary.
+import ./border { Border, Station }
+import ./course { Course, Discrepancy, Override, Rules, Step }
+import ./geometry { Edge, Point }
+import ./precedence { Evidence }
+
+// The border has to run in the direction of travel.
+pub fn walk(border: Border, course: Course, rules: Rules, from: Point) -> Step {
+  start = border.locate(from, rules.tolerance)
+  borrowed = follow(border, start, course, rules, from)
+  if not figures_prevail(course, rules, from, border.point(start), borrowed.end) { return borrowed }
+  var straight = course.walk(rules, from)
+  straight.overrides.push(Override {
+    discrepancy: :line_ignored(borrowed.end, straight.end),
+    prevailing: course.measures_above(rules.ranking, :adjoiner),
+  })
+
+  straight
+}
+
+// Whether the call's own figures conflict with the neighbor's line, and outrank it.
+fn figures_prevail(course: Course, rules: Rules, from: Point, foot: Point, end: Point) -> Bool {
+  bearing = course.bearing else return false
+  if not holds_against_line(course, rules, :bearing) { return false }
+  starts_off_line = from.distance_to(foot) > rules.tolerance
+  rules.directions_conflict(bearing, from.bearing_to(end), from.distance_to(end))
+    or (starts_off_line and holds_against_line(course, rules, :distance))
+}
+
+fn holds_against_line(course: Course, rules: Rules, figure: Evidence) -> Bool {
+  course.measures_above(rules.ranking, :adjoiner).has(figure)
+    and course.mark_above(rules.ranking, figure).is_empty()
+}
+
+// Where a call leaves the border, and any point that it then goes straight on to.
+data Exit { station: Station, on_to: Point? = none, is_by_mark: Bool }
+
+fn exit(border: Border, start: Station, course: Course, rules: Rules) -> Exit {
+  if course.mark is some(mark) {
+    station = border.next_pass(start, mark.at, rules.tolerance)
+    is_reached = not rules.ranking.outranks(:adjoiner, mark.kind)
+    by_mark = Exit { station, on_to: if is_reached { mark.at } else { none }, is_by_mark: true }
+    distance = course.distance else return by_mark
+    if rules.ranking.outranks(mark.kind, :distance) { return by_mark }
+    if is_reached and not rules.conflict(distance, border.length(start, station)) { return by_mark }
+  }
+
+  distance = course.distance else panic("the parser asks for a distance or a landmark")
+  (station, left_over) = border.advance(start, distance, rules.tolerance)
+  goes_on = left_over > rules.tolerance and rules.ranking.outranks(:distance, :adjoiner)
+  if not goes_on { return Exit { station, is_by_mark: false } }
+  heading = border.edge(station.edge - 1).end_heading()
+  Exit { station, on_to: border.point(station).moved(heading, left_over), is_by_mark: false }
+}
+
+// The neighbor's points never move. If the walker is off the line at either end, a separate
+// connecting line makes up the difference.
+fn follow(border: Border, start: Station, course: Course, rules: Rules, from: Point) -> Step {
+  Exit { station, on_to, is_by_mark } = exit(border, start, course, rules)
+  join = Edge { from, to: border.point(start) }
+  leave = Edge { from: border.point(station), to: on_to else border.point(station) }
+  edges = unless_empty(join) + border.between(start, station) + unless_empty(leave)
+  var overrides = List<Override>()
+  if join.chord() > rules.tolerance {
+    overrides.push(Override { discrepancy: :line_joined(join), prevailing: [:adjoiner] })
+  }
+
+  whole = Edge { from, to: leave.to }
+  if course.bearing is some(called)
+      and rules.directions_conflict(called, whole.chord_bearing(), whole.chord()) {
+    discrepancy = Discrepancy.bearing(called, whole.chord_bearing())
+    overrides.push(Override { discrepancy, prevailing: stronger_than(course, rules, :bearing) })
+  }
+
+  walked = border.length(start, station) + if is_by_mark { 0.0 } else { leave.chord() }
+  if course.distance is some(called) and rules.conflict(called, walked) {
+    discrepancy = Discrepancy.distance(called, walked)
+    overrides.push(Override { discrepancy, prevailing: stronger_than(course, rules, :distance) })
+  }
+
+  if leave.chord() > rules.tolerance {
+    winner = if is_by_mark and course.mark is some(mark) { mark.kind } else { Evidence.distance }
+    overrides.push(Override { discrepancy: :line_left(leave), prevailing: [winner] })
+  }
+
+  if course.missed_mark(rules, leave.to) is some(missed) {
+    overrides.push(Override {
+      ..missed,
+      prevailing: [if is_by_mark { :adjoiner } else { :distance }],
+    })
+  }
+
+  Step { edges, end: leave.to, overrides }
+}
+
+fn unless_empty(edge: Edge) -> List<Edge> {
+  if edge.from == edge.to { [] } else { [edge] }
+}
+
+// The landmark and the line, so far as they outrank a bearing or a distance.
+fn stronger_than(course: Course, rules: Rules, figure: Evidence) -> List<Evidence> {
+  var kinds = course.mark_above(rules.ranking, figure)
+  if rules.ranking.outranks(:adjoiner, figure) { kinds.push_unique(:adjoiner) }
+  kinds
+}

@@ -1,0 +1,92 @@
+import math { pi }
+import ./border { square }
+import ./course { Mark, rules_from }
+import ./geometry { Eighths, Spot, at, edge_of, is_at, point_of }
+
+fn pin(north: F64, east: F64) -> Mark { Mark { kind: :artificial, at: at(north, east) } }
+
+fn overridden(step: Step) -> List<Discrepancy> { step.overrides.map(each => each.discrepancy) }
+
+fn walk_square(course: Course, first: [Evidence], from: Point) -> Step {
+  walk(square(), course, rules_from(first), from)
+}
+
+test "a distance goes around corners, in either direction" {
+  course = Course { distance: 150.0 }
+  forward = walk_square(course, [], at(0.0, 75.0))
+  expect forward.edges.map(edge => edge.to) == [at(0.0, 0.0), at(75.0, 0.0)]
+  backward = walk(square().reversed(), course, rules_from([]), at(0.0, 75.0))
+  expect backward.edges.map(edge => edge.to) == [at(0.0, 100.0), at(100.0, 100.0), at(100.0, 75.0)]
+  expect forward.overrides.is_empty() and backward.overrides.is_empty()
+}
+
+test "a pin beside the line, under each precedence" {
+  course = Course { distance: 50.0, mark: pin(60.0, -2.0) }
+  by_pin = walk_square(course, [], at(0.0, 0.0))
+  expect by_pin.edges.map(edge => edge.to) == [at(60.0, 0.0), at(60.0, -2.0)]
+  expect overridden(by_pin) is [:distance(_, _), :line_left(_)]
+  by_line = walk_square(course, [:adjoiner], at(0.0, 0.0))
+  expect by_line.end == at(60.0, 0.0) and overridden(by_line) is [:distance(_, _), :landmark(_, _)]
+  by_distance = walk_square(course, [:distance], at(0.0, 0.0))
+  expect by_distance.end == at(50.0, 0.0) and overridden(by_distance) is [:landmark(_, _)]
+}
+
+test "a start off the line is joined to it, unless the figures outrank it" {
+  course = Course { bearing: 0.0, distance: 100.0 }
+  joined = walk_square(course, [], at(0.0, -3.0))
+  expect joined.edges == [Edge { from: at(0.0, -3.0), to: at(0.0, 0.0) }, square().edges[0]]
+  expect overridden(joined) is [:line_joined(_), :bearing(_, _)]
+  from = each(at(0.0, -3.0), at(-3.0, 0.0))
+  on_paper = walk_square(course, [:bearing, :distance], from)
+  expect on_paper.end == from + at(100.0, 0.0) and overridden(on_paper) is [:line_ignored(_, _)]
+}
+
+test "figures that agree with the line still borrow its points" {
+  step =
+    walk_square(Course { bearing: 1e-5, distance: 100.004 }, [:bearing, :distance], at(0.0, 0.0))
+  expect step.edges == [square().edges[0]] and step.overrides.is_empty()
+}
+
+test "a call to where the walker stands goes all the way around" {
+  expect walk_square(Course { mark: pin(0.0, 0.0) }, [], at(0.0, 0.0)).edges == square().edges
+}
+
+test "only a distance that outranks an open boundary goes past its end" {
+  road = Border { edges: [square().edges[0]], is_ring: false }
+  stopped = walk(road, Course { distance: 120.0 }, rules_from([]), at(0.0, 0.0))
+  expect stopped.end == at(100.0, 0.0) and overridden(stopped) == [:distance(120.0, 100.0)]
+  beyond = walk(road, Course { distance: 120.0 }, rules_from([:distance]), at(0.0, 0.0))
+  expect is_at(beyond.end, 120.0, 0.0) and overridden(beyond) is [:line_left(_)]
+}
+
+type Corners = List<(Spot, Eighths)> where 2 <= it.size <= 6
+type Feet = Int where 1 <= it <= 3000
+
+test "whatever the neighbor's shape, the step is unbroken and stays on it" (
+  corners: Corners,
+  is_ring: Bool,
+  first: List<Evidence>,
+  from: Spot,
+  to: Spot?,
+  feet: Feet,
+) {
+  edges = List.filled_by(if is_ring { corners.size } else { corners.size - 1 }, i => {
+    edge_of(corners[i].0, corners[(i + 1) % corners.size].0, corners[i].1)
+  })
+
+  border = Border { edges, is_ring }
+  mark = to.map(spot => Mark { kind: :artificial, at: point_of(spot) })
+  course = Course { distance: F64(feet), mark }
+  step = walk(each(border, border.reversed()), course, rules_from(first), point_of(from))
+  var here = point_of(from)
+  for edge in step.edges {
+    expect edge.from == here
+    here = edge.to
+    middle = edge.point_at(0.5)
+    is_shared = edges.any(each => each.nearest_point(middle).distance_to(middle) < 1e-6)
+    is_listed = overridden(step).any(each => each == :line_joined(edge) or each == :line_left(edge))
+    expect is_shared or is_listed or edge.chord() <= 0.01
+  }
+
+  expect step.end == here
+}
