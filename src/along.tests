@@ -1,4 +1,3 @@
-import math { pi }
 import ./border { square }
 import ./course { Mark, rules_from }
 import ./geometry { Eighths, Spot, at, edge_of, is_at, point_of }

@@ -32,7 +32,10 @@ pub type Place = landmark(Size) | corner(parcel: Size, number: Int)
 pub type Target = place(Place) | line_of(parcel: Size) | beginning
 
 // The shape of the line that a call draws.
-pub type Route = straight | curve(Curve)
+pub type Route = straight | curve(Curve) | along(parcel: Size, Direction)
+
+// With or against the order of the neighbor's own calls.
+pub type Direction = forward | backward
 
 // One instruction, with its line and its words in the file. A curve's bearing is that of its chord.
 pub data Call {
@@ -49,10 +52,12 @@ pub fn Call.is_measured(self) -> Bool {
   match @route {
     :straight => @bearing is not none and @distance is not none
     :curve(curve) => @bearing is not none or curve.is_tangent
+    :along(_, _) => @distance is not none
   }
 }
 
 // The parcel whose line this call depends on.
 pub fn Call.neighbor(self) -> Size? {
+  if @route is :along(parcel, _) { return parcel }
   if @target is some(:line_of(parcel)) { parcel } else { none }
 }

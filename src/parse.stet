@@ -1,7 +1,7 @@
 // Reads a transcription. README.md describes the language.
 import ./course { Mark }
 import ./curve { Curve, Side }
-import ./deed { Call, Deed, Landmark, Parcel, Place, Reading, Route, Target }
+import ./deed { Call, Deed, Direction, Landmark, Parcel, Place, Reading, Route, Target }
 import ./geometry { Point }
 import ./line { Line, Problem }
 import ./measures { Units, max_feet, read_bearing, read_degrees }
@@ -190,6 +190,7 @@ fn Parser.call(self, edit line: Line) -> Call {
   if line.eat("curve") {
     route = :curve(@curve(edit line, edit bearing))
   } else {
+    if line.eat("along") { route = @along(edit line) }
     bearing = read_bearing(edit line)
     distance = @length_if_any(edit line)
   }
@@ -204,8 +205,17 @@ fn Parser.call(self, edit line: Line) -> Call {
   if target is not none or call.is_measured() { return call }
   fail line.problem(match route {
     :straight => "a call needs a bearing and a distance, or something to run to"
+    :along(_, _) => "a call along a line needs a distance, or something to run to"
     :curve(_) => "a curve needs `tangent`, a chord bearing or something to run to"
   })
+}
+
+fn Parser.along(self, edit line: Line) -> Route {
+  neighbor = @neighbor(edit line)
+  direction =
+    Direction.from_name(line.peek_word()) else fail line.expected("`forward` or `backward`")
+  line.need(direction.name)
+  :along(neighbor, direction)
 }
 
 fn Parser.length_if_any(self, edit line: Line) -> F64? {

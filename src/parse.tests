@@ -66,6 +66,9 @@ test problem_in {
   "parcel A\nbegin at corner 1 of A"         => "2: no parcel or boundary `A` is described above"
   "parcel A\nbegin at oak\nthence to pin\nparcel B\nbegin at corner 3 of A" => "5: the corners of `A` are numbered 1 to 2"
   "parcel A\nbegin at oak\nthence to pin\nparcel B\nbegin at corner 1.5 of A" => "5: the corners of `A` are numbered 1 to 2"
+  "parcel A\nbegin at oak\nthence to pin\nparcel B\nbegin at oak\nthence along A to pin" => "6: expected `forward` or `backward`, but found `to`"
+  "parcel A\nbegin at oak\nthence to pin\nparcel B\nbegin at oak\nthence along A forward north" => "6: a call along a line needs a distance, or something to run to"
+  "parcel A\nbegin at oak\nthence to pin\nparcel B\nbegin at oak\nthence along A forward to line of A" => "6: only a straight call can run to a line, so name a corner or a landmark"
   "parcel A\nbegin at oak\nthence to pin or so" => "3: expected the end of the line, but found `or`"
   "parcel A\nbegin at oak\nthence to pin\nparcel A" => "4: there's already a parcel named `A`"
 }

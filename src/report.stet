@@ -34,8 +34,19 @@ fn corners(parcel: Parcel, outline: Outline) -> Text {
   unicode.format_table(rows, [:right, :right, :right, :right])
 }
 
+// A step along a neighbor may have several edges, or none. Only the last ends at a numbered corner.
 fn step_rows(label: Str, call: Call, step: Step) -> List<List<Text>> {
-  step.edges.map(edge => row(label, edge.to, "{call.line}", edge_text(edge)))
+  edges = step.edges.filter(edge => edge.chord() >= noise)
+  if edges.is_empty() { return [row(label, step.end, "{call.line}", feet_text(0.0))] }
+  List.filled_by(edges.size, i => {
+    edge = edges[i]
+    is_connector = step.overrides.any(override => {
+      override.discrepancy is :line_joined(added) | :line_left(added) and added == edge
+    })
+
+    how = edge_text(edge) + if is_connector { ", a connecting line" } else { "" }
+    row(if i == edges.size - 1 { label } else { "" }, edge.to, "{call.line}", how)
+  })
 }
 
 fn row(label: Str, at: Point, line: Str, how: Str) -> List<Text> {

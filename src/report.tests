@@ -51,3 +51,9 @@ test "an open boundary has no gap or area, but an unclosed neighbor gets a warni
   expect not report_of(road + next + "Road").contains("WARNING")
   expect report_of(two_sides + next + "A").contains("the line of A, which doesn't close")
 }
+
+test "a connecting line is marked in the outline and among the overrides" {
+  text = report_of(two_sides + "parcel B\nbegin at pin\nthence along A forward 25 feet")
+  expect text.contains("        30.00   0.00    11  S 0°00'00\" E 80.00 ft, a connecting line\n")
+  expect text.contains("start: off the neighbor's line, so S 0°00'00\" E 80.00 ft was added")
+}

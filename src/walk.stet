@@ -1,4 +1,5 @@
 // Walks each parcel of a deed, call by call, under one reading.
+import ./along
 import ./course { Course, Mark, Rules, Step }
 import ./deed { Call, Deed, Parcel, Place, Reading }
 import ./geometry { Point }
@@ -67,6 +68,10 @@ fn Ground.walk_call(self, call: Call, stance: Stance, beginning: Point) -> Step 
   match call.route {
     :straight => course.walk(@rules(), stance.at)
     :curve(curve) => curve.walk(@rules(), stance.at, stance.heading, call.bearing, mark)
+    :along(parcel, :forward) => along.walk(@outlines[parcel].border(), course, @rules(), stance.at)
+    :along(parcel, :backward) => {
+      along.walk(@outlines[parcel].border().reversed(), course, @rules(), stance.at)
+    }
   }
 }
 

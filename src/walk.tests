@@ -73,3 +73,23 @@ test "a neighbor's corners and line are where the same reading puts them" {
   expect customary.steps[1].overrides[0].prevailing == [Evidence.adjoiner]
   expect is_at(outline_of(text, "paper").corner(3), 64.6446609, 105.3553391)
 }
+
+test "a borrowed boundary has the neighbor's very points, under any reading" {
+  neighbor = """
+    parcel Miller
+      begin at oak
+      thence N 1-02-03 W 100 feet to pin
+      thence curve right tangent radius 61.7 feet arc 83.1 feet
+      thence S 71-13 E 45.67 feet
+      thence to beginning
+
+    """
+  next = """
+    parcel Next
+      begin at corner 4 of Miller
+      thence along Miller backward to corner 1 of Miller
+    """
+  reading = each("customary", "paper")
+  theirs = outline_of(neighbor, reading).edges()[..3].map(edge => edge.reversed()).reversed()
+  expect outline_of(neighbor + next, reading).edges() == theirs
+}
