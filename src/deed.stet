@@ -22,8 +22,12 @@ pub data Parcel {
   // These lead from the origin to the point of beginning, and aren't part of the outline.
   ties: List<Call>,
   calls: List<Call>,
-  stated_area: F64?,
+  exceptions: List<Size> = [],
+  stated_area: StatedArea?,
 }
+
+// An area that's stated before a parcel's exceptions is gross, and one after them is net.
+pub data StatedArea { square_feet: F64, is_gross: Bool }
 
 // A point that's known before the parcel is walked.
 pub type Place = landmark(Size) | corner(parcel: Size, number: Int)
@@ -60,4 +64,21 @@ pub fn Call.is_measured(self) -> Bool {
 pub fn Call.neighbor(self) -> Size? {
   if @route is :along(parcel, _) { return parcel }
   if @target is some(:line_of(parcel)) { parcel } else { none }
+}
+
+// A parcel, its exceptions and theirs, with each after all that are excepted from it. Returns none
+// if they go in a circle.
+pub fn Deed.with_exceptions(self, parcel: Size) -> List<Size>? {
+  var done = Set<Size>(), entered = Set.of([parcel]), path: List<Size> = [parcel]
+  loop {
+    current = path.last() else return done.keys()
+    if @parcels[current].exceptions.first_where(each => not done.has(each)) is some(next) {
+      if entered.has(next) { return none }
+      entered.add(next)
+      path.push(next)
+    } else {
+      done.add(current)
+      _ = path.pop()
+    }
+  }
 }

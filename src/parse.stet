@@ -1,7 +1,7 @@
 // Reads a transcription. README.md describes the language.
 import ./course { Mark }
 import ./curve { Curve, Side }
-import ./deed { Call, Deed, Direction, Landmark, Parcel, Place, Reading, Route, Target }
+import ./deed { Call, Deed, Direction, Landmark, Parcel, Place, Reading, Route, StatedArea, Target }
 import ./geometry { Point }
 import ./line { Line, Problem }
 import ./measures { Units, max_feet, read_bearing, read_degrees }
@@ -18,7 +18,11 @@ type Parser {
   landmarks: Map<Text, Size> = Map(),
   parcels: Map<Text, Size> = Map(),
   has_tolerance: Bool = false,
+  exceptions: List<Exception> = [],
 }
+
+// An exception is usually described after its parcel, so its name is looked up at the end.
+data Exception { line: Int, parcel: Size, name: Text }
 
 pub fn parse(text: Str) -> Deed {
   var lines = Deque<Line>()
@@ -43,7 +47,27 @@ pub fn parse(text: Str) -> Deed {
     fail Problem { line: last_line, message }
   }
 
+  parser.link_exceptions()
   parser.deed
+}
+
+fn Parser.link_exceptions(edit self) {
+  for Exception { line, parcel, name } in @exceptions {
+    index = @parcels.get(name) else fail Problem { line, message: "no parcel is named `{name}`" }
+    if @deed.parcels[index].is_open {
+      fail Problem { line, message: "`{name}` is a boundary, which has no area to except" }
+    }
+
+    if @deed.parcels[parcel].exceptions.has(index) {
+      fail Problem { line, message: "`{name}` is already excepted" }
+    }
+
+    if @deed.with_exceptions(index) is some(within) and within.has(parcel) {
+      fail Problem { line, message: "this would except a parcel from itself" }
+    }
+
+    @deed.parcels[parcel].exceptions.push(index)
+  }
 }
 
 fn Parser.statement(edit self, edit line: Line, edit rest: Deque<Line>) {
@@ -61,6 +85,8 @@ fn Parser.statement(edit self, edit line: Line, edit rest: Deque<Line>) {
     if @has_tolerance { fail line.problem("the tolerance is already set") }
     @deed.tolerance = @units.length(edit line)
     @has_tolerance = true
+  } else if line.peek_word() is "begin" | "commence" | "thence" | "except" | "containing" {
+    fail line.problem("`{line.peek_word()}` is out of place here")
   } else {
     fail line.expected("`landmark`, `reading`, `parcel`, `boundary`, `unit` or `tolerance`")
   }
@@ -146,15 +172,30 @@ fn Parser.parcel(edit self, edit heading: Line, edit lines: Deque<Line>, is_open
     fail (lines.first() else heading).problem("expected a `thence` call")
   }
 
-  var stated_area: F64? = none
-  if not is_open and next_if(edit lines, "containing") is some(found) {
-    var line = copy found
-    stated_area = @units.area(edit line)
+  stated_area = if is_open { none } else { @closing(edit lines) }
+  @parcels[name] = @deed.parcels.size
+  @deed.parcels.push(Parcel { name, is_open, origin, ties, calls, stated_area })
+}
+
+// Reads a parcel's `except` lines, and its `containing` line before or after them.
+fn Parser.closing(edit self, edit lines: Deque<Line>) -> StatedArea? {
+  gross = @stated_area(edit lines)
+  earlier_count = @exceptions.size
+  loop {
+    var line = next_if(edit lines, "except") else break
+    @exceptions.push(Exception { line: line.number, parcel: @deed.parcels.size, name: line.name() })
     line.finish()
   }
 
-  @parcels[name] = @deed.parcels.size
-  @deed.parcels.push(Parcel { name, is_open, origin, ties, calls, stated_area })
+  square_feet = try (gross else @stated_area(edit lines))
+  StatedArea { square_feet, is_gross: gross is not none and @exceptions.size > earlier_count }
+}
+
+fn Parser.stated_area(self, edit lines: Deque<Line>) -> F64? {
+  var line = try next_if(edit lines, "containing")
+  area = @units.area(edit line)
+  line.finish()
+  area
 }
 
 // Reads `begin at PLACE`, or else `commence at PLACE`, the ties and `begin`.

@@ -32,7 +32,9 @@ test "a whole transcription" {
   expect deed.landmarks[2].mark == Mark { kind: :artificial, at: Point { north: -132, east: 99 } }
   expect deed.readings[1].ranking.outranks(:distance, :natural)
   [parcel] = deed.parcels else panic("there's one parcel")
-  expect parcel.origin == :landmark(2) and parcel.ties.size == 1 and parcel.stated_area == 87_120.0
+  expect parcel.origin == :landmark(2)
+    and parcel.ties.size == 1
+    and parcel.stated_area?.square_feet == 87_120.0
   expect parcel.calls[0] == Call {
     line: 12,
     text: "north, 100 feet, to pin",
@@ -69,6 +71,11 @@ test problem_in {
   "parcel A\nbegin at oak\nthence to pin\nparcel B\nbegin at oak\nthence along A to pin" => "6: expected `forward` or `backward`, but found `to`"
   "parcel A\nbegin at oak\nthence to pin\nparcel B\nbegin at oak\nthence along A forward north" => "6: a call along a line needs a distance, or something to run to"
   "parcel A\nbegin at oak\nthence to pin\nparcel B\nbegin at oak\nthence along A forward to line of A" => "6: only a straight call can run to a line, so name a corner or a landmark"
+  "parcel A\nbegin at oak\nthence to pin\nexcept B" => "4: no parcel is named `B`"
+  "parcel A\nbegin at oak\nthence to pin\nexcept A" => "4: this would except a parcel from itself"
+  "parcel A\nbegin at oak\nthence to pin\nexcept B\nparcel B\nbegin at oak\nthence to pin\nexcept A" => "8: this would except a parcel from itself"
+  "boundary A\nbegin at oak\nthence to pin\nparcel B\nbegin at oak\nthence to pin\nexcept A" => "7: `A` is a boundary, which has no area to except"
+  "boundary A\nbegin at oak\nthence to pin\ncontaining 1 acre" => "4: `containing` is out of place here"
   "parcel A\nbegin at oak\nthence to pin or so" => "3: expected the end of the line, but found `or`"
   "parcel A\nbegin at oak\nthence to pin\nparcel A" => "4: there's already a parcel named `A`"
 }

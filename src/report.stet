@@ -3,7 +3,7 @@ import unicode
 import ./course { Discrepancy, Step }
 import ./deed { Call, Deed, Parcel }
 import ./geometry { Edge, Point, noise, turn }
-import ./land { least_area }
+import ./land { Extent, Land, least_area }
 import ./measures { angle_text, area_text, bearing_text, feet_text, number_text }
 import ./outline { Outline }
 import ./walk { Survey }
@@ -81,16 +81,25 @@ fn closure(parcel: Parcel, outline: Outline, tolerance: F64) -> Text {
 }
 
 fn areas(deed: Deed, survey: Survey, index: Size) -> Text {
-  outline = survey.outlines[index]
-  extent = land.extent(outline)
-  var text = "Area: {area_text(extent.area)}"
-  if outline.fails_to_close(deed.tolerance) {
-    text += ", provisional, with a straight line across the gap"
+  parcel = deed.parcels[index]
+  land = Land(deed, survey, index)
+  extent = land.extent()
+  caveat = if land.is_provisional {
+    ", provisional, with a straight line across the gap"
+  } else {
+    ""
   }
 
-  text += ".\n"
-  if deed.parcels[index].stated_area is some(stated) {
-    text += "The deed states {area_text(stated)}. {area_difference(extent.area - stated)}\n"
+  var text = "Area: {area_text(extent.net)}{caveat}.\n" + exceptions(deed, survey, parcel, extent)
+  if parcel.stated_area is some(stated) {
+    (walked, when) = if stated.is_gross {
+      (extent.gross, " before exceptions")
+    } else {
+      (extent.net, "")
+    }
+
+    difference = area_difference(walked - stated.square_feet)
+    text += "The deed states {area_text(stated.square_feet)}{when}. {difference}\n"
   }
 
   if extent.tangled >= least_area {
@@ -98,6 +107,28 @@ fn areas(deed: Deed, survey: Survey, index: Size) -> Text {
   }
 
   text
+}
+
+fn exceptions(deed: Deed, survey: Survey, parcel: Parcel, extent: Extent) -> Text {
+  if parcel.exceptions.is_empty() { return "" }
+  var text = "Within the outline: {area_text(extent.gross)}\n"
+  for i, index in parcel.exceptions {
+    excepted = extent.exceptions[i]
+    text += "Less {deed.parcels[index].name}: {area_text(excepted.inside)}"
+    if excepted.outside >= least_area {
+      text += "; its other {area_text(excepted.outside)} lie outside"
+    }
+
+    if survey.outlines[index].fails_to_close(deed.tolerance) { text += "; it DOES NOT CLOSE" }
+    text += "\n"
+  }
+
+  overlap = extent.exceptions.sum(excepted => excepted.inside) - (extent.gross - extent.net)
+  if overlap >= least_area {
+    text += "Plus their overlap, so it's taken once: {area_text(overlap)}\n"
+  }
+
+  indented(text)
 }
 
 fn area_difference(extra: F64) -> Text {

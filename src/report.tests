@@ -1,3 +1,4 @@
+import ./land { Plot, plot_text }
 import ./parse { parse, preamble }
 import ./walk
 
@@ -56,4 +57,19 @@ test "a connecting line is marked in the outline and among the overrides" {
   text = report_of(two_sides + "parcel B\nbegin at pin\nthence along A forward 25 feet")
   expect text.contains("        30.00   0.00    11  S 0°00'00\" E 80.00 ft, a connecting line\n")
   expect text.contains("start: off the neighbor's line, so S 0°00'00\" E 80.00 ft was added")
+}
+
+test "exceptions are itemized, and a stated area is gross before them and net after them" {
+  holes = plot_text("A", Plot { south: 0, west: 0, height: 2, width: 2 })
+    + plot_text("B", Plot { south: 1, west: 1, height: 6, width: 1 })
+  farm = holes + plot_text("Farm", Plot { south: 0, west: 0, height: 5, width: 5 })
+  expect report_of(farm + "containing 25 square feet\nexcept A\nexcept B").contains(indented("""
+    Area: 18 sq ft (0.0004 acres).
+      Within the outline: 25 sq ft (0.0006 acres)
+      Less A: 4 sq ft (0.0001 acres)
+      Less B: 4 sq ft (0.0001 acres); its other 2 sq ft (0.0000 acres) lie outside
+      Plus their overlap, so it's taken once: 1 sq ft (0.0000 acres)
+    The deed states 25 sq ft (0.0006 acres) before exceptions. The walk agrees.
+    """))
+  expect report_of(farm + "except A\ncontaining 25 square feet").contains("gives 4 sq ft")
 }

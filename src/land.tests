@@ -1,0 +1,63 @@
+import ./parse { parse, preamble }
+import ./walk
+
+type Place = Int where 0 <= it <= 5
+type Span = Int where 1 <= it <= 6
+
+// A rectangle on a grid of one-foot cells.
+pub data Plot { south: Place, west: Place, height: Span, width: Span }
+
+pub fn covers(plot: Plot, north: Int, east: Int) -> Bool {
+  plot.south <= north < plot.south + plot.height and plot.west <= east < plot.west + plot.width
+}
+
+// Plots are set on a slant, so that their shared lines don't fall on round numbers.
+pub fn plot_text(name: Str, plot: Plot) -> Text {
+  """
+    parcel {name}
+      commence at oak
+      thence N 17 E {plot.south + 1} feet
+      thence S 73 E {plot.west + 1} feet
+      begin
+      thence N 17 E {plot.height} feet
+      thence S 73 E {plot.width} feet
+      thence S 17 W {plot.height} feet
+      thence N 73 W {plot.width} feet
+
+    """
+}
+
+// The land of the first parcel in some lines that follow the preamble.
+fn land_of(text: Str) -> Land {
+  deed = parse(preamble + text)
+  Land(deed, walk.survey(deed, deed.readings[0]), 0)
+}
+
+fn count_cells(counts: fn(Int, Int) -> Bool) -> F64 {
+  var total = 0.0
+  for cell in 0..144 {
+    if counts(cell / 12, cell % 12) { total += 1.0 }
+  }
+
+  total
+}
+
+test "exceptions come off as a count of cells says" (farm: Plot, a: Plot, b: Plot, well: Plot) {
+  text = plot_text("Farm", farm) + "except A\nexcept B\n" + plot_text("A", a) + "except Well\n"
+  extent = land_of(text + plot_text("B", b) + plot_text("Well", well)).extent()
+  kept = count_cells((n, e) => {
+    covers(farm, n, e) and not covers(b, n, e) and (not covers(a, n, e) or covers(well, n, e))
+  })
+
+  expect extent.gross.is_near(F64(farm.height * farm.width), 1e-6)
+  expect extent.net.is_near(kept, 1e-6) and extent.tangled < 1e-6
+  outside = count_cells((n, e) => covers(b, n, e) and not covers(farm, n, e))
+  expect extent.exceptions[1].outside.is_near(outside, 1e-6)
+  expect extent.exceptions[1].inside.is_near(F64(b.height * b.width) - outside, 1e-6)
+}
+
+test "an exception that doesn't close makes the area provisional" {
+  farm = plot_text("Farm", Plot { south: 0, west: 0, height: 6, width: 6 })
+  expect not land_of(farm).is_provisional
+  expect land_of(farm + "except A\nparcel A\nbegin at oak\nthence to pin").is_provisional
+}
