@@ -69,3 +69,21 @@ pub fn Land.extent(self) -> Extent {
   extent.tangled = extent.gross - max(once_left, once_right)
   extent
 }
+
+pub data Shares { both: F64 = 0.0, only_first: F64 = 0.0, only_second: F64 = 0.0 }
+
+pub fn Land.share_with(self, other: Land) -> Shares {
+  var shares = Shares {}
+  each_patch(@rings + other.rings, (windings, area) => {
+    is_in_first = @holders(windings[..@rings.size])[@rings.size - 1]
+    is_in_second = other.holders(windings[@rings.size..])[other.rings.size - 1]
+    match (is_in_first, is_in_second) {
+      (true, true) => shares.both += area
+      (true, false) => shares.only_first += area
+      (false, true) => shares.only_second += area
+      (false, false) => {}
+    }
+  })
+
+  shares
+}

@@ -61,3 +61,14 @@ test "an exception that doesn't close makes the area provisional" {
   expect not land_of(farm).is_provisional
   expect land_of(farm + "except A\nparcel A\nbegin at oak\nthence to pin").is_provisional
 }
+
+test "two lands share what a count of cells says" (a: Plot, a_hole: Plot, b: Plot) {
+  first = land_of(plot_text("A", a) + "except Hole\n" + plot_text("Hole", a_hole))
+  second = land_of(plot_text("B", b))
+  shares = first.share_with(second)
+  both = count_cells((n, e) => covers(a, n, e) and not covers(a_hole, n, e) and covers(b, n, e))
+  expect shares.both.is_near(both, 1e-6)
+  expect shares.only_first.is_near(first.extent().net - both, 1e-6)
+  expect shares.only_second.is_near(F64(b.height * b.width) - both, 1e-6)
+  expect second.share_with(first).only_second.is_near(shares.only_first, 1e-6)
+}

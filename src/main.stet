@@ -2,6 +2,7 @@
 import cli
 import io
 import system
+import ./compare { comparison }
 import ./deed { Deed }
 import ./line { Problem }
 import ./parse { parse }
@@ -11,6 +12,7 @@ import ./walk { Survey }
 // Walks the land descriptions in a file. Exits with 1 if an outline doesn't close.
 type Command =
   | walk(file: cli.FileOrDash, Choice)  // print each outline, its area, its gap and its overrides
+  | compare(file: cli.FileOrDash, Choice)  // show how each reading differs from the first
 
 data Choice {
   readings: List<Text>,  // use only this reading (may be repeated)
@@ -41,7 +43,11 @@ fn choose(what: Str, names: [Text], wanted: [Text]) -> List<Size> {
   chosen
 }
 
-fn run(text: Str, choice: Choice, write: fn(Deed, [Survey], [Size]) -> Text) -> Output {
+fn run(
+  text: Str,
+  choice: Choice,
+  write: fn(Deed, [Survey], [Size]) -> Text fails Refusal,
+) -> Output {
   deed = parse(text)
   parcels = choose("parcel", deed.parcels.map(parcel => parcel.name), choice.parcels)
   readings = choose("reading", deed.readings.map(reading => reading.name), choice.readings)
@@ -55,6 +61,14 @@ fn reports(deed: Deed, surveys: [Survey], parcels: [Size]) -> Text {
   parcels.flat_map(index => surveys.map(survey => report(deed, survey, index))).join("\n")
 }
 
+fn comparisons(deed: Deed, surveys: [Survey], parcels: [Size]) -> Text {
+  if surveys.size < 2 {
+    fail Refusal { message: "a comparison needs at least two readings" }
+  }
+
+  parcels.map(index => comparison(deed, surveys, index)).join("\n")
+}
+
 fn read(file: cli.FileOrDash) -> Text {
   var reader = io.reader_or_stdin(file.path())
   reader.read_all().into_text() else fail Refusal { message: "the file isn't UTF-8 text" }
@@ -66,6 +80,7 @@ fn main() -> u8 {
   command = cli.read<Command>("deed") catch e { return cli.report(e) }
   output = match command {
     :walk(file, choice) => run(read(file), choice, reports)
+    :compare(file, choice) => run(read(file), choice, comparisons)
   } catch e {
     return match e {
       Problem(problem) => refuse("line {problem.line}: {problem.message}")

@@ -61,3 +61,29 @@ test "what can't be read or found is refused" with scenarios {
     expect run_command("walk").exit_code == 2
   })
 }
+
+test "a comparison shows the land and the corners that readings disagree on" with scenarios {
+  expected = """
+    Lot
+
+      Reading                           Area       Gap  Overrides
+      paper      10,000 sq ft (0.2296 acres)  0.000 ft          1
+      customary  10,000 sq ft (0.2296 acres)  10.00 ft          2  DOES NOT CLOSE; area is provisional
+
+      From paper to customary:
+        Land under both:       9,000 sq ft (0.2066 acres)
+        Only under paper:      1,000 sq ft (0.0230 acres)
+        Only under customary:  1,000 sq ft (0.0230 acres)
+        Corner 2 moves N 0°00'00" E 10.00 ft
+        Corner 3 moves N 0°00'00" E 10.00 ft
+        Corner 4 moves N 0°00'00" E 10.00 ft
+        Corner 5 moves N 0°00'00" E 10.00 ft
+
+    """
+  with_tool(() => {
+    expect run_command("compare lot.deed -r paper -r customary")
+      == CommandResult { exit_code: 1, stdout: expected }
+    expect run_command("compare lot.deed -r paper")
+      == refused("a comparison needs at least two readings")
+  })
+}

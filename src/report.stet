@@ -54,7 +54,7 @@ fn row(label: Str, at: Point, line: Str, how: Str) -> List<Text> {
 }
 
 // A line with no length has no bearing.
-fn edge_text(edge: Edge) -> Text {
+pub fn edge_text(edge: Edge) -> Text {
   if edge.chord() < noise { return feet_text(0.0) }
   chord = "{bearing_text(edge.chord_bearing())} {feet_text(edge.chord())}"
   circle = edge.circle() else return chord
