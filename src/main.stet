@@ -4,6 +4,7 @@ import io
 import system
 import ./compare { comparison }
 import ./deed { Deed }
+import ./draw { plat }
 import ./line { Problem }
 import ./parse { parse }
 import ./report { report }
@@ -13,10 +14,11 @@ import ./walk { Survey }
 type Command =
   | walk(file: cli.FileOrDash, Choice)  // print each outline, its area, its gap and its overrides
   | compare(file: cli.FileOrDash, Choice)  // show how each reading differs from the first
+  | draw(file: cli.FileOrDash, Choice)  // print the outlines as an SVG picture
 
 data Choice {
-  readings: List<Text>,  // use only this reading (may be repeated)
-  parcels: List<Text>,   // show only this parcel (may be repeated)
+  readings: List<Text>,  // use only this reading
+  parcels: List<Text>,   // show only this parcel
 }
 
 Command is cli.Cli
@@ -81,6 +83,7 @@ fn main() -> u8 {
   output = match command {
     :walk(file, choice) => run(read(file), choice, reports)
     :compare(file, choice) => run(read(file), choice, comparisons)
+    :draw(file, choice) => run(read(file), choice, plat)
   } catch e {
     return match e {
       Problem(problem) => refuse("line {problem.line}: {problem.message}")

@@ -37,6 +37,9 @@ expect_text out 'Area: 10,000 sq ft'
 expect_exit 1 "$PROGRAM" walk - < lot.deed
 expect_text out 'DOES NOT CLOSE'
 
+expect_exit 1 "$PROGRAM" draw lot.deed
+expect_text out 'Lot does not close, by 10.00 ft'
+
 expect_exit 2 "$PROGRAM" walk missing
 expect_text err 'no such file or folder'
 

@@ -1,0 +1,134 @@
+// Draws outlines as an SVG plat, with a color for each reading. North is up.
+import markup
+import ./deed { Deed }
+import ./geometry { Edge, Point }
+import ./measures { feet_text }
+import ./outline { Outline }
+import ./walk { Survey }
+
+const width = 900.0
+const margin = 60.0
+const row_height = 22.0
+
+// Red is kept for gaps.
+const colors: List<Text> = ["#1f5fa8", "#c77700", "#2a8a4a", "#8445a8", "#0b8a8f", "#6b5b45"]
+const gap_color = "#d01818"
+
+// Maps the ground to the page.
+data Frame { north: F64, west: F64, scale: F64, height: F64 }
+
+fn Frame.new(points: [Point]) -> Frame {
+  require points.size > 0
+
+  var low = points[0], high = points[0]
+  for point in points {
+    low = Point { north: min(low.north, point.north), east: min(low.east, point.east) }
+    high = Point { north: max(high.north, point.north), east: max(high.east, point.east) }
+  }
+
+  size = high - low
+  span = max(max(size.north, size.east), 1.0)
+  scale = (width - 2.0 * margin) / span
+  west = low.east - (span - size.east) / 2.0
+  Frame { north: high.north, west, scale, height: (size.north * scale + 2.0 * margin).ceil() }
+}
+
+fn Frame.x(self, point: Point) -> F64 { (margin + (point.east - @west) * @scale).round_to(2) }
+
+fn Frame.y(self, point: Point) -> F64 { (margin + (@north - point.north) * @scale).round_to(2) }
+
+// Arcs are drawn by quarters, since rounding can move the center of a half circle a long way.
+fn Frame.path(self, start: Point, edges: [Edge]) -> Text {
+  var path = "M{@x(start)} {@y(start)}"
+  for edge in edges.flat_map(whole => whole.quarters()) {
+    if edge.circle() is some(circle) {
+      radius = (circle.radius * @scale).round_to(2)
+      path += " A{radius} {radius} 0 0 {Int(edge.sweep > 0.0)} {@x(edge.to)} {@y(edge.to)}"
+    } else {
+      path += " L{@x(edge.to)} {@y(edge.to)}"
+    }
+  }
+
+  path
+}
+
+fn Frame.outline(self, outline: Outline, color: Str, tolerance: F64) -> Html {
+  path = @path(outline.start, outline.edges())
+  var drawn: Html = "<path d='{path}' fill='none' stroke='{color}' stroke-width='1.5'/>\n"
+  if outline.fails_to_close(tolerance) {
+    gap = outline.gap()
+    drawn.add("""
+      <path d='{@path(gap.from, [gap])}' stroke='{gap_color}' stroke-width='2' stroke-dasharray='3 2'/>
+      <circle cx='{@x(gap.from)}' cy='{@y(gap.from)}' r='5' fill='none' stroke='{gap_color}'/>
+
+      """)
+  }
+
+  drawn
+}
+
+fn label(x: F64, y: F64, anchor: Str, color: Str, text: Str) -> Html {
+  "<text x='{x}' y='{y}' text-anchor='{anchor}' fill='{color}'>{text}</text>\n"
+}
+
+// An outline's length-weighted middle, where its name goes.
+fn middle(outline: Outline) -> Point {
+  var total = Point { north: 0.0, east: 0.0 }, length = 0.0
+  for edge in outline.edges() {
+    total += edge.point_at(0.5) * edge.length()
+    length += edge.length()
+  }
+
+  if length > 0.0 { total / length } else { outline.start }
+}
+
+pub fn plat(deed: Deed, surveys: [Survey], parcels: [Size]) -> Text {
+  require surveys.size > 0, parcels.size > 0
+
+  edges = surveys.flat_map(survey => parcels.flat_map(index => survey.outlines[index].ring()))
+  frame = Frame(edges.flat_map(edge => edge.quarters()).map(edge => edge.from))
+  var shapes = List<Html>(), legend = List<(Text, Text)>()
+  for i, survey in reverse surveys {
+    for index in parcels {
+      shapes.push(frame.outline(survey.outlines[index], colors[i % colors.size], deed.tolerance))
+    }
+  }
+
+  for i, survey in surveys {
+    legend.push((colors[i % colors.size], "Reading {survey.reading.name}"))
+    for index in parcels.filter(each => survey.outlines[each].fails_to_close(deed.tolerance)) {
+      gap = feet_text(survey.outlines[index].gap().chord())
+      legend.push((gap_color, "{deed.parcels[index].name} does not close, by {gap}"))
+    }
+  }
+
+  for index in parcels {
+    at = middle(surveys[0].outlines[index])
+    is_excepted = deed.parcels.any(parcel => parcel.exceptions.has(index))
+    shapes.push(label(frame.x(at), frame.y(at), "middle", "black", deed.parcels[index].name))
+    if is_excepted {
+      shapes.push(label(frame.x(at), frame.y(at) + 15.0, "middle", "gray", "excepted"))
+    }
+  }
+
+  for landmark in deed.landmarks {
+    (x, y) = (frame.x(landmark.mark.at), frame.y(landmark.mark.at))
+    if not (0.0 <= x <= width and 0.0 <= y <= frame.height) { continue }
+    shapes.push("<circle cx='{x}' cy='{y}' r='3'/>\n")
+    shapes.push(label(x, y - 9.0, "middle", "black", landmark.name))
+  }
+
+  legend.push(("gray", "North is up. The page is {feet_text(width / frame.scale)} wide."))
+  for i, (color, text) in legend {
+    shapes.push(label(margin, frame.height + row_height * F64(i), "start", color, text))
+  }
+
+  height = frame.height + row_height * F64(legend.size)
+  svg: Html = """
+    <svg xmlns='http://www.w3.org/2000/svg' viewBox='0 0 {width} {height}' font-family='sans-serif' font-size='13'>
+    <rect width='{width}' height='{height}' fill='white'/>
+    {shapes}</svg>
+
+    """
+  svg.xml()
+}
