@@ -50,12 +50,41 @@ pub fn Border.aim(self, from: Point, bearing: F64?, tolerance: F64) -> Point {
 
 // The same border, for walking the other way.
 pub fn Border.reversed(self) -> Border {
+  claim result.edges.size == @edges.size
+  claim every i, edge in result.edges {
+    identical(edge.from, @edges[@edges.size - 1 - i].to)
+      and identical(edge.to, @edges[@edges.size - 1 - i].from)
+      and identical(edge.sweep, -@edges[@edges.size - 1 - i].sweep)
+  }
+
   last = @edges.size - 1
   Border { edges: List.filled_by(@edges.size, i => @edges[last - i].reversed()), is_ring: @is_ring }
 }
 
 // The stretch from one station to a later one. Whole edges are copied, and never worked out again.
 pub fn Border.between(self, start: Station, stop: Station) -> List<Edge> {
+  // No corner is skipped, and each edge that lies wholly between the stations is the neighbor's
+  // own.
+  claim result.size == max(stop.edge + Int(stop.fraction > 0.0) - start.edge, 0)
+  claim every i, edge in result {
+    if (i > 0 or start.fraction == 0.0) and start.edge + i < stop.edge {
+      identical(edge, @edges[(start.edge + i) % @edges.size])
+    }
+  }
+
+  // A part of an edge still ends at the neighbor's own corner, where it reaches one.
+  claim every i, edge in result {
+    if start.edge + i < stop.edge {
+      identical(edge.to, @edges[(start.edge + i) % @edges.size].to)
+    }
+  }
+
+  claim every i, edge in result {
+    if i > 0 or start.fraction == 0.0 {
+      identical(edge.from, @edges[(start.edge + i) % @edges.size].from)
+    }
+  }
+
   end = if stop.fraction > 0.0 { stop.edge + 1 } else { stop.edge }
   var stretch = List<Edge>()
   for index in start.edge..end {

@@ -85,6 +85,8 @@ pub fn Course.missed_mark(self, rules: Rules, end: Point) -> Override? {
 
 // The landmark's kind, if there is a landmark and it outranks this kind of evidence.
 pub fn Course.mark_above(self, ranking: Ranking, kind: Evidence) -> List<Evidence> {
+  claim result.is_empty() == not (@mark is some(mark) and ranking.outranks(mark.kind, kind))
+
   if @mark is some(mark) and ranking.outranks(mark.kind, kind) { [mark.kind] } else { [] }
 }
 
@@ -106,7 +108,62 @@ pub table Obstacle | message: Str {
   wrong_side       | "no tangent curve to that side reaches its landmark"
 }
 
+// Where a landmark puts the end of a line when distance has no say: at the landmark itself, or
+// abreast of it if there's a bearing that it doesn't outrank.
+pub spec fn is_fixed_by(
+  mark: Mark,
+  ranking: Ranking,
+  from: Point,
+  bearing: F64?,
+  end: Point,
+) -> Bool {
+  if bearing is some(kept) and not ranking.outranks(mark.kind, :bearing) {
+    identical(end, from.abreast(kept, mark.at))
+  } else {
+    identical(end, mark.at)
+  }
+}
+
+pub spec fn Step.shows(self, discrepancy: Discrepancy) -> Bool {
+  any override in @overrides { identical(override.discrepancy, discrepancy) }
+}
+
 pub fn Course.walk(self, rules: Rules, from: Point) -> Step {
+  // A landmark that ranks above distance always beats it.
+  claim if @mark is some(mark) and rules.ranking.outranks(mark.kind, :distance) {
+    succeeds and is_fixed_by(mark, rules.ranking, from, @bearing, result.end)
+  }
+
+  // Nothing weaker moves a measured line, which includes a call back to the beginning.
+  claim if @bearing is some(bearing)
+      and @distance is some(distance)
+      and @mark_above(rules.ranking, :bearing).is_empty()
+      and @mark_above(rules.ranking, :distance).is_empty() {
+    succeeds and identical(result.end, from.moved(bearing, distance))
+  }
+
+  // Whatever the ranking, an instruction that the drawn line doesn't meet is shown.
+  claim if succeeds { identical(result.edges, [Edge { from, to: result.end }]) }
+  claim if succeeds
+      and @distance is some(called)
+      and (from.distance_to(result.end) - called).abs() > rules.tolerance {
+    result.shows(:distance(called, from.distance_to(result.end)))
+  }
+
+  claim if succeeds
+      and @bearing is some(called)
+      and rules.directions_conflict(
+        called,
+        from.bearing_to(result.end),
+        from.distance_to(result.end),
+      ) {
+    result.shows(:bearing(called, from.bearing_to(result.end)))
+  }
+
+  claim if succeeds and @mark is some(mark) and result.end.distance_to(mark.at) > rules.tolerance {
+    result.shows(:landmark(mark.at, result.end))
+  }
+
   end = @end(rules.ranking, from) else fail Obstacle.no_direction
   Step { edges: [Edge { from, to: end }], end, overrides: @overrides(rules, from, end) }
 }

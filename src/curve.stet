@@ -1,7 +1,7 @@
 // Walks a call along a circular curve. Its chord is settled like a straight call, and then the arc
 // is drawn over that chord.
 import math { pi, tau }
-import ./course { Course, Discrepancy, Figure, Mark, Obstacle, Override, Rules, Step }
+import ./course { Course, Discrepancy, Figure, Mark, Obstacle, Override, Rules, Step, is_fixed_by }
 import ./geometry { Edge, Point, turn }
 import ./precedence { Evidence }
 
@@ -41,6 +41,26 @@ pub fn Curve.walk(
   chord_bearing: F64?,
   mark: Mark?,
 ) -> Step {
+  // A landmark that ranks above distance always beats the curve's figures.
+  claim if succeeds and mark is some(found) and rules.ranking.outranks(found.kind, :distance) {
+    is_fixed_by(found, rules.ranking, from, chord_bearing, result.end)
+  }
+
+  // An arc length or a landmark that the drawn curve doesn't meet is shown.
+  claim if succeeds {
+    result.edges.size == 1 and identical(result.edges[0].to, result.end)
+  }
+
+  claim if succeeds
+      and @arc is some(called)
+      and (result.edges[0].length() - called).abs() > rules.tolerance {
+    result.shows(:figure(:arc, called, result.edges[0].length()))
+  }
+
+  claim if succeeds and mark is some(found) and result.end.distance_to(found.at) > rules.tolerance {
+    result.shows(:landmark(found.at, result.end))
+  }
+
   if @is_tangent and heading is none { fail Obstacle.no_tangent }
   tangent = if @is_tangent { heading } else { none }
   angle = @called_angle() else panic("the parser checks a curve's figures")
