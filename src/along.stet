@@ -1,11 +1,51 @@
 // Walks a call along a neighbor's boundary.
 import ./border { Border, Station }
-import ./course { Course, Discrepancy, Override, Rules, Step }
+import ./course { Course, Discrepancy, Mark, Override, Rules, Step, is_fixed_by }
 import ./geometry { Edge, Point }
 import ./precedence { Evidence }
 
+// The step is a stretch of the border, with at most a connecting line at each end.
+spec fn borrows(step: Step, border: Border, course: Course, rules: Rules, from: Point) -> Bool {
+  start = border.locate(from, rules.tolerance)
+  stop = exit(border, start, course, rules).station
+  join = Edge { from, to: border.point(start) }
+  leave = Edge { from: border.point(stop), to: step.end }
+  identical(step.edges, unless_empty(join) + border.between(start, stop) + unless_empty(leave))
+}
+
+// Where following the border to a landmark ends.
+spec fn by_line(border: Border, mark: Mark, rules: Rules, from: Point) -> Point {
+  if not rules.ranking.outranks(:adjoiner, mark.kind) { return mark.at }
+  border.point(border.next_pass(border.locate(from, rules.tolerance), mark.at, rules.tolerance))
+}
+
 // The border has to run in the direction of travel.
 pub fn walk(border: Border, course: Course, rules: Rules, from: Point) -> Step {
+  // The line is borrowed, unless a bearing outranks it and the step shows that it was ignored.
+  claim if succeeds {
+    borrows(result, border, course, rules, from)
+      or (course.bearing is not none
+        and rules.ranking.outranks(:bearing, :adjoiner)
+        and result.overrides.last() is some(last)
+        and last.discrepancy is :line_ignored(_, _))
+  }
+
+  // A landmark that ranks above distance always beats it. Only the line or a bearing can keep the
+  // walker from the landmark itself.
+  claim if course.mark is some(mark) and rules.ranking.outranks(mark.kind, :distance) {
+    succeeds
+      and (is_fixed_by(mark, rules.ranking, from, course.bearing, result.end)
+        or identical(result.end, by_line(border, mark, rules, from)))
+  }
+
+  claim if succeeds
+      and course.mark is some(mark)
+      and rules.ranking.outranks(mark.kind, :distance)
+      and rules.ranking.outranks(mark.kind, :bearing)
+      and not rules.ranking.outranks(:adjoiner, mark.kind) {
+    identical(result.end, mark.at)
+  }
+
   start = border.locate(from, rules.tolerance)
   borrowed = follow(border, start, course, rules, from)
   if not figures_prevail(course, rules, from, border.point(start), borrowed.end) { return borrowed }
