@@ -1,6 +1,10 @@
 // These tests run the real main on a simulated machine.
+import tasks
 import server/scenarios { CommandResult, run_command }
+import ./course { Discrepancy }
+import ./geometry { Spot }
 import ./parse { preamble }
+import ./precedence { Evidence, ranking_from }
 
 const lot = """
   parcel Lot
@@ -86,4 +90,151 @@ test "a comparison shows the land and the corners that readings disagree on" wit
     expect run_command("compare lot.deed -r paper")
       == refused("a comparison needs at least two readings")
   })
+}
+
+const example: [u8] = embed "../examples/harlan.deed"
+
+// Runs each command on a transcription, and checks that no arithmetic went astray.
+fn try_commands(text: Str) {
+  choice = Choice { readings: [], parcels: [] }
+  for output in [
+    run(text, choice, reports),
+    run(text, choice, comparisons),
+    run(text, choice, plat),
+  ] {
+    expect not output.text.contains("NaN") and not output.text.contains("Infinity")
+  }
+}
+
+test "a damaged transcription is walked or refused" (position: u16, new_byte: u8?) {
+  var input = copy example
+  index = Int(position) % input.size
+  if new_byte is some(byte) { input[index] = byte } else { input.truncate(index) }
+  text = input.utf8() else return
+  tasks.isolated(limits: tasks.Limits { cpu: :total(5s) }, () => try_commands(text) catch _ {})
+}
+
+// Lengths include the extremes, and ones that fall just beside the generated landmarks.
+table Length | text: Str {
+  least      | "0.001 feet"
+  short      | "0.02 feet"
+  cell       | "50 feet"
+  near       | "100.004 feet"
+  odd        | "137.29 feet"
+  long       | "6 chains"
+  most       | "1,000,000,000 feet"
+}
+
+table Heading | text: Str {
+  north       | "north"
+  east        | "east"
+  south       | "S 0-00-01 W"
+  west        | "west"
+  slant       | "southeast"
+  odd         | "N 31-07 W"
+}
+
+table Goal  | text: Str {
+  tree      | "tree"
+  post      | "post"
+  corner    | "corner 2 of Miller"
+  beginning | "beginning"
+}
+
+type Delta = Int where 1 <= it <= 359
+
+type AnyCall =
+  | measured(Heading, Length, Goal?)
+  | toward(Heading?, Length?, Goal)
+  | to_line(Heading?, Length?)
+  | curve(is_left: Bool, chord: Heading?, radius: Length, Delta, Goal?)
+  | along(is_forward: Bool, Heading?, Length, Goal?)
+
+type Calls = List<AnyCall> where it.size <= 6
+
+fn call_text(call: AnyCall) -> Text {
+  match call {
+    :measured(heading, length, goal) => "{heading.text} {length.text} {to(goal)}"
+    :toward(heading, length, goal) => "{heading?.text else ""} {length?.text else ""} {to(goal)}"
+    :to_line(heading, length) => "{heading?.text else ""} {length?.text else ""} to line of Miller"
+    :curve(is_left, chord, radius, delta, goal) => {
+      aim: Text = if chord is some(heading) { "chord {heading.text}" } else { "tangent" }
+      side = if is_left { "left" } else { "right" }
+      "curve {side} {aim} radius {radius.text} delta {delta} {to(goal)}"
+    }
+    :along(is_forward, heading, length, goal) => {
+      direction = if is_forward { "forward" } else { "backward" }
+      "along Miller {direction} {heading?.text else ""} {length.text} {to(goal)}"
+    }
+  }
+}
+
+fn to(goal: Goal?) -> Text {
+  if goal is some(found) { "to {found.text}" } else { "" }
+}
+
+fn any_deed(first: [Evidence], tree: Spot, post: Spot, calls: [AnyCall]) -> Text {
+  preamble + """
+    reading any: {ranking_from(first).order.map(kind => kind.name).join(" > ")}
+    landmark tree natural at north {tree.north * 50} east {tree.east * 50}
+    landmark post artificial at north {post.north * 50} east {post.east * 50}
+    parcel Miller
+      begin at oak
+      thence north 100 feet to pin
+      thence curve right tangent radius 50 feet delta 180
+      thence south 100 feet
+      thence west 100 feet to beginning
+    parcel Lot
+      begin at post
+      thence west 50 feet
+    {calls.map(call => "thence {call_text(call)}").join("\n")}
+      except Miller
+    """
+}
+
+// The kind of evidence that an override went against, if it went against any.
+fn loser(discrepancy: Discrepancy, call: deed.Call, source: Deed) -> Evidence? {
+  match discrepancy {
+    :distance(_, _) | :figure(_, _, _) | :delta(_, _) => :distance
+    :bearing(_, _) | :tangent(_, _) => :bearing
+    :line_left(_) | :line_ignored(_, _) => :adjoiner
+    :line_joined(_) => none
+    :landmark(_, _) => match try call.target {
+      :place(:landmark(index)) => source.landmarks[index].mark.kind
+      :place(:corner(_, _)) | :line_of(_) => :adjoiner
+      :beginning => :beginning
+    }
+  }
+}
+
+test "any deed walks unbroken, and nothing yields to weaker evidence" (
+  first: List<Evidence>,
+  tree: Spot,
+  post: Spot,
+  calls: Calls,
+) {
+  set_time_limit(120s)
+  text = any_deed(first, tree, post, calls)
+  try_commands(text) catch Problem(problem) {
+    expect problem.message.starts_with("this call can't be walked")
+    return
+  }
+
+  source = parse(text)
+  ranking = source.readings[2].ranking
+  outline = walk.survey(source, source.readings[2]).outlines[1]
+  var here = outline.start
+  for i, step in outline.steps {
+    for edge in step.edges {
+      expect edge.from == here
+      here = edge.to
+    }
+
+    expect step.end == here
+    for override in step.overrides {
+      kind = loser(override.discrepancy, source.parcels[1].calls[i], source) else continue
+      expect not override.prevailing.is_empty()
+      expect override.prevailing.all(winner => not ranking.outranks(kind, winner))
+    }
+  }
 }
