@@ -2,7 +2,7 @@
 // is drawn over that chord.
 import math { pi, tau }
 import ./course { Course, Discrepancy, Figure, Mark, Obstacle, Override, Rules, Step, is_fixed_by }
-import ./geometry { Edge, Point, turn }
+import ./geometry { Edge, Point, noise, turn }
 import ./precedence { Evidence }
 
 pub table Side | sign: F64 {
@@ -26,6 +26,8 @@ pub fn Curve.called_angle(self) -> F64? {
   angle = @arc.map(arc => arc / @radius) else @delta else @angle_over(try @chord)
   if angle is some(found) and 0.0 < found < tau { found } else { none }
 }
+
+fn Curve.chord_under(self, angle: F64) -> F64 { 2.0 * @radius * (angle / 2.0).sin() }
 
 // The smaller angle that spans a chord, if the circle is wide enough to have that chord.
 fn Curve.angle_over(self, chord: F64) -> F64? {
@@ -66,7 +68,7 @@ pub fn Curve.walk(
   angle = @called_angle() else panic("the parser checks a curve's figures")
   course = Course {
     bearing: chord_bearing else tangent.map(start => start + @side.sign * angle / 2.0),
-    distance: 2.0 * @radius * (angle / 2.0).sin(),
+    distance: @chord_under(angle),
     mark,
   }
 
@@ -98,6 +100,12 @@ pub fn Curve.walk(
 
 // Keeps the radius, unless the ends are too far apart for it, when it draws a half circle.
 fn Curve.arc_between(self, from: Point, to: Point, called_angle: F64) -> Edge {
+  // Near a half circle, working the angle out from the chord would magnify its rounding.
+  is_as_called = from.distance_to(to).is_near(@chord_under(called_angle), noise)
+  if is_as_called and called_angle > pi / 2.0 {
+    return Edge { from, to, sweep: @side.sign * called_angle }
+  }
+
   smaller = @angle_over(from.distance_to(to)) else pi
   Edge { from, to, sweep: @side.sign * if called_angle > pi { tau - smaller } else { smaller } }
 }

@@ -57,3 +57,9 @@ test "a pin on the wrong side breaks the tangent, if it outranks it" {
   expect overridden(walk_north(quarter(), [], at(100.0, -100.0))) is [:tangent(_, _)]
   expect walk_north(quarter(), [:bearing], at(100.0, -100.0)) fails :wrong_side
 }
+
+test "a half circle keeps its length on a grid with large coordinates" {
+  half = Curve { side: :right, radius: 20_000.0, is_tangent: true, delta: pi }
+  step = half.walk(rules_from([]), at(13_456_789.1, 2_345_678.9), F64(each(1..20)), none, none)
+  expect step.overrides.is_empty() and step.edges[0].length().is_near(20_000.0 * pi, 1e-4)
+}

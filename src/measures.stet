@@ -2,7 +2,7 @@
 import math { pi }
 import ./line { Line }
 
-// Within these limits, rounding in the arithmetic stays far below the last digit that's printed.
+// Within these limits, rounding moves a point by far less than the last digit that's printed.
 pub const min_feet = 0.001
 pub const max_feet = 1e9
 
