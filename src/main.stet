@@ -5,6 +5,7 @@ import system
 import ./compare { comparison }
 import ./deed { Deed }
 import ./draw { plat }
+import ./land { Land }
 import ./line { Problem }
 import ./parse { parse }
 import ./report { report }
@@ -55,7 +56,7 @@ fn run(
   readings = choose("reading", deed.readings.map(reading => reading.name), choice.readings)
   surveys = readings.map(index => walk.survey(deed, deed.readings[index]))
   all_close =
-    surveys.all(survey => parcels.all(i => not survey.outlines[i].fails_to_close(deed.tolerance)))
+    surveys.all(survey => parcels.all(index => not Land(deed, survey, index).is_provisional))
   Output { text: write(deed, surveys, parcels), all_close }
 }
 

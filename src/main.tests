@@ -238,3 +238,11 @@ test "any deed walks unbroken, and nothing yields to weaker evidence" (
     }
   }
 }
+
+test "an exception that doesn't close fails the run, even if it isn't shown" with scenarios {
+  input = preamble + lot + "\nexcept Well\nparcel Well\nbegin at oak\nthence east 5 feet"
+  with_tool(() => {
+    outcome = run_command("walk - -r paper -p Lot", input: input)
+    expect outcome.exit_code == 1 and outcome.stdout.contains("it DOES NOT CLOSE")
+  })
+}
