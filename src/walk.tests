@@ -93,3 +93,17 @@ test "a borrowed boundary has the neighbor's very points, under any reading" {
   theirs = outline_of(neighbor, reading).edges()[..3].map(edge => edge.reversed()).reversed()
   expect outline_of(neighbor + next, reading).edges() == theirs
 }
+
+test "a curve after a pin beside a neighbor's line is tangent to that line" {
+  text = """
+    landmark stake artificial at north 50 east 0.5
+    boundary Road
+      begin at oak
+      thence to pin
+    parcel Lot
+      begin at oak
+      thence along Road forward to stake
+      thence curve right tangent radius 10 feet delta 90
+    """
+  expect is_at(outline_of(text, "customary").corner(3), 60.0, 10.5)
+}
