@@ -117,15 +117,15 @@ pub fn read_bearing(edit line: Line) -> F64? {
     return F64(Int(point)) * pi / 4.0
   }
 
-  is_north = line.eat_sign("N")
-  if not is_north and not line.eat_sign("S") { return none }
+  is_north = line.eat("North") or line.eat_sign("N")
+  if not is_north and not (line.eat("South") or line.eat_sign("S")) { return none }
   degrees = read_degrees(edit line)
   if degrees > 90.0 {
     fail line.problem("a bearing's angle can't be over 90 degrees")
   }
 
-  is_east = line.eat("E")
-  if not is_east and not line.eat("W") { fail line.expected("`E` or `W`") }
+  is_east = line.eat("East") or line.eat("E")
+  if not is_east and not (line.eat("West") or line.eat("W")) { fail line.expected("`E` or `W`") }
   from_north = if is_north { degrees } else { 180.0 - degrees }
   (if is_east { from_north } else { -from_north }).to_radians()
 }

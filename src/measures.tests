@@ -30,19 +30,21 @@ test "a file's own unit measures lengths and areas" {
 }
 
 test bearing_of {
-  `N 45°30'15" E`  => `N 45°30'15" E`
-  `S45° 30' 15"W`  => `S 45°30'15" W`
-  "S 5-03 E"       => `S 5°03'00" E`
-  "N 12.5 W"       => `N 12°30'00" W`
-  "N 44-59-59.7 E" => `N 45°00'00" E`
-  "southwest"      => `S 45°00'00" W`
-  "west"           => `N 90°00'00" W`
-  "south"          => `S 0°00'00" E`
-  "N 90-00-01 E"   => fails Problem { .. }
-  "N 10-60 E"      => fails Problem { .. }
-  "N 10.5-30 E"    => fails Problem { .. }
-  `N 10°30" E`     => fails Problem { .. }
-  "N 10"           => fails Problem { .. }
+  `N 45°30'15" E`   => `N 45°30'15" E`
+  `S45° 30' 15"W`   => `S 45°30'15" W`
+  "S 5-03 E"        => `S 5°03'00" E`
+  "N 12.5 W"        => `N 12°30'00" W`
+  "N 44-59-59.7 E"  => `N 45°00'00" E`
+  "South 5°3' West" => `S 5°03'00" W`
+  "North 7 East"    => `N 7°00'00" E`
+  "southwest"       => `S 45°00'00" W`
+  "west"            => `N 90°00'00" W`
+  "south"           => `S 0°00'00" E`
+  "N 90-00-01 E"    => fails Problem { .. }
+  "N 10-60 E"       => fails Problem { .. }
+  "N 10.5-30 E"     => fails Problem { .. }
+  `N 10°30" E`      => fails Problem { .. }
+  "N 10"            => fails Problem { .. }
 }
 
 type Seconds = Int where 0 < it < 324_000
