@@ -27,7 +27,7 @@ fn refused(message: Str) -> CommandResult {
 test "a walk shows the outline, the gap, the area and each override" with scenarios {
   expected = """
     Lot, under reading customary
-    (natural > artificial > adjoiner > bearing > distance > beginning)
+    (natural > artificial > adjoiner > bearing > distance > beginning; tolerance 0.010 ft)
 
       Corner   North    East  Line  Reached by
            1    0.00    0.00        the point of beginning

@@ -19,7 +19,8 @@ pub fn report(deed: Deed, survey: Survey, index: Size) -> Text {
 
   var sections: List<Text> = [corners(parcel, outline), findings, overrides(parcel, outline)]
   sections.retain(section => not section.is_empty())
-  "{parcel.name}, under reading {survey.reading.name}\n({order})\n\n{indented(sections.join("\n"))}"
+  terms = "({order}; tolerance {feet_text(deed.tolerance)})"
+  "{parcel.name}, under reading {survey.reading.name}\n{terms}\n\n{indented(sections.join("\n"))}"
 }
 
 pub fn indented(text: Str) -> Text {
