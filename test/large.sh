@@ -1,0 +1,34 @@
+#!/bin/sh
+# Walks a creek of 50,000 calls, which a neighbor borrows, and a tract with 1,000 excepted lots.
+set -eu
+
+awk 'BEGIN {
+  print "reading customary: natural > artificial > adjoiner > bearing > distance"
+  print "reading paper: bearing > distance > natural > artificial > adjoiner"
+  print "landmark oak natural at north 13000000 east 2000000"
+  print "parcel South\nbegin at oak"
+  for (i = 0; i < 25000; i++) print "thence N 45 E 10 feet\nthence S 45 E 10 feet"
+  print "thence south 100 feet\nthence west 353,553.39 feet\nthence north 100 feet to beginning"
+  print "parcel North\nbegin at oak\nthence along South forward to corner 50001 of South"
+  print "thence north 100 feet\nthence west 353,553.39 feet\nthence south 100 feet to beginning"
+  print "parcel Tract\nbegin at oak\nthence north 200 feet\nthence east 50,000 feet"
+  print "thence south 200 feet\nthence west 50,000 feet to beginning"
+  for (i = 0; i < 1000; i++) print "except Lot" i
+  for (i = 0; i < 1000; i++) {
+    print "parcel Lot" i "\ncommence at oak\nthence east " (i * 50 + 1) " feet\nbegin"
+    print "thence north 100 feet\nthence east 40 feet\nthence south 100 feet to line of Tract"
+    print "thence along Tract forward 40 feet to beginning"
+  }
+}' > large.deed
+
+# The strip on each side of the creek is 35,355,339 square feet, and its bends hold 1,250,000.
+"$PROGRAM" walk large.deed > walked
+grep -qF 'Area: 36,605,339 sq ft' walked
+grep -qF 'Area: 34,105,339 sq ft' walked
+grep -qF 'Area: 6,000,000 sq ft' walked
+
+"$PROGRAM" compare large.deed > compared
+[ "$(grep -c 'No corner moves' compared)" = 1003 ]
+
+"$PROGRAM" draw large.deed > drawn
+grep -qF '</svg>' drawn
