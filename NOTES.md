@@ -19,3 +19,34 @@ SPEC.md is a short brief. These are the choices that the owner is likeliest to w
 4. An outline that fails to close is never quietly adjusted: its gap is shown as it was walked.
 5. Excepted land is taken off once, and only where it lies inside the parcel.
 6. No part of a transcription is skipped or guessed at. What can't be read is refused, with its line.
+
+## Other rules
+- The ground is a flat grid, with one north for every bearing. A meter is 1/0.3048 feet.
+- A bearing conflicts with a line if it would put the line's end more than the tolerance away.
+- Nobody walks backward on a kept bearing. If the landmark is behind, the call has no length.
+- A gap within the tolerance counts as closed, and is still printed.
+- An outline that closes by a last call that was overridden, or that isn't fully measured, says so.
+- An outline that crosses itself counts each enclosed patch once, and gets a warning.
+- A call that can't be walked under a chosen reading refuses the whole run, with its line. That's a
+  tangent curve with no line before it, a kept distance toward a landmark that's underfoot, or a
+  kept tangent whose landmark is on the wrong side.
+- A curve's radius, arc, delta and chord length all count as distance, and `tangent` as a bearing.
+  Among its own figures, the arc beats the delta, the delta beats the chord length, and a chord
+  bearing beats `tangent`. A curve that's sized by its chord alone is the shorter arc.
+- When a landmark moves a curve's end, the radius is kept if it can span the chord, and otherwise
+  the curve is a half circle. But a tangent curve with no chord bearing keeps whichever of tangent
+  and radius ranks higher, and always reaches a landmark that outranks distance.
+- A tangent curve continues the line before it as that was walked, ignoring connecting lines.
+- `to line of` aims at the first place where the bearing meets that line. If it never does, it aims
+  at the corner that it passes nearest, and with no bearing, at the nearest place.
+- On a neighbor's line, a place within the tolerance of a corner is that corner.
+- Along a neighbor, the distance is measured on the neighbor's line, and the bearing from the
+  call's start to its end. A call to the place where it starts goes once around a parcel.
+- A call along a neighbor steps off the line to its landmark, unless `adjoiner` outranks that.
+- A call along a neighbor is walked straight if its bearing outranks `adjoiner` and conflicts with
+  the line, or if its bearing and distance both outrank it and the call starts off the line. A
+  figure that the call's landmark outranks doesn't count for this.
+- A distance stops at the end of an open boundary, unless it outranks `adjoiner`, when it goes
+  straight on.
+- The line of a neighbor that doesn't close includes its gap, and using it gets a warning.
+- An exception takes off the other parcel's land after that parcel's own exceptions.
