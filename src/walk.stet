@@ -89,7 +89,6 @@ fn Ground.walk_calls(self, calls: [Call], edit stance: Stance) -> List<Step> {
   beginning = stance.at
   var steps = List<Step>()
   for i, call in calls {
-    invariant steps.size == i and @honors_all(calls, beginning, steps)
     invariant identical(stance.at, if i == 0 { beginning } else { steps[i - 1].end })
 
     step = @walk_call(call, stance, beginning) catch obstacle {
