@@ -40,6 +40,7 @@ SPEC.md is a short brief. These are the choices that the owner is likeliest to w
 - `to line of` aims at the first place where the bearing meets that line. If it never does, it aims
   at the corner that it passes nearest, and with no bearing, at the nearest place.
 - On a neighbor's line, a place within the tolerance of a corner is that corner.
+- A connecting line within the tolerance is in the outline, but doesn't count as an override.
 - Along a neighbor, the distance is measured on the neighbor's line, and the bearing from the
   call's start to its end. A call to the place where it starts goes once around a parcel.
 - A call along a neighbor steps off the line to its landmark, unless `adjoiner` outranks that.
