@@ -26,9 +26,10 @@ pub fn Outline.edges(self) -> List<Edge> { @steps.flat_map(step => step.edges) }
 // The edges, and then a line across the gap so that they enclose something. No corner moves.
 pub fn Outline.ring(self) -> List<Edge> { @edges() + [@gap()] }
 
-// What a neighbor can run to or along.
+// What a neighbor can run to or along. A boundary that never left its beginning is just that point.
 pub fn Outline.border(self) -> Border {
-  Border { edges: if @is_open { @edges() } else { @ring() }, is_ring: not @is_open }
+  edges = @edges()
+  Border { edges: if @is_open and edges.size > 0 { edges } else { @ring() }, is_ring: not @is_open }
 }
 
 pub fn Outline.override_count(self) -> Int {

@@ -107,3 +107,19 @@ test "a curve after a pin beside a neighbor's line is tangent to that line" {
     """
   expect is_at(outline_of(text, "customary").corner(3), 60.0, 10.5)
 }
+
+// Stub is walked along the road to where it already stands, so it has no edges.
+const stub = """
+  boundary Road
+    begin at oak
+    thence to pin
+  boundary Stub
+    begin at oak
+    thence along Road forward to oak
+
+  """
+
+test "a call can run to a boundary that never left its beginning" {
+  text = stub + "parcel Lot\nbegin at pin\nthence to line of Stub"
+  expect outline_of(text, "customary").corner(2) == Point { north: 0.0, east: 0.0 }
+}
