@@ -28,8 +28,9 @@ SPEC.md is a short brief. These are the choices that the owner is likeliest to w
 - An outline that closes by a last call that was overridden, or that isn't fully measured, says so.
 - An outline that crosses itself counts each enclosed patch once, and gets a warning.
 - A call that can't be walked under a chosen reading refuses the whole run, with its line. That's a
-  tangent curve with no line before it, a kept distance toward a landmark that's underfoot, or a
-  kept tangent whose landmark is on the wrong side.
+  tangent curve with no line before it, a kept distance toward a landmark that's underfoot or past
+  the end of a neighbor's line that has no length, or a kept tangent whose landmark is on the wrong
+  side.
 - A curve's radius, arc, delta and chord length all count as distance, and `tangent` as a bearing.
   Among its own figures, the arc beats the delta, the delta beats the chord length, and a chord
   bearing beats `tangent`. A curve that's sized by its chord alone is the shorter arc.
@@ -48,6 +49,7 @@ SPEC.md is a short brief. These are the choices that the owner is likeliest to w
   the line, or if its bearing and distance both outrank it and the call starts off the line. A
   figure that the call's landmark outranks doesn't count for this.
 - A distance stops at the end of an open boundary, unless it outranks `adjoiner`, when it goes
-  straight on.
+  straight on from the last edge that's longer than the tolerance. A parcel's line ends, in the same
+  way, at the first corner after a whole lap.
 - The line of a neighbor that doesn't close includes its gap, and using it gets a warning.
 - An exception takes off the other parcel's land after that parcel's own exceptions.

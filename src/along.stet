@@ -1,13 +1,13 @@
 // Walks a call along a neighbor's boundary.
 import ./border { Border, Station }
-import ./course { Course, Discrepancy, Mark, Override, Rules, Step, is_fixed_by }
+import ./course { Course, Discrepancy, Mark, Obstacle, Override, Rules, Step, is_fixed_by }
 import ./geometry { Edge, Point }
 import ./precedence { Evidence }
 
 // The step is a stretch of the border, with at most a connecting line at each end.
 spec fn borrows(step: Step, border: Border, course: Course, rules: Rules, from: Point) -> Bool {
   start = border.locate(from, rules.tolerance)
-  stop = exit(border, start, course, rules).station
+  stop = exit(border, start, course, rules).station catch _ { return false }
   join = Edge { from, to: border.point(start) }
   leave = Edge { from: border.point(stop), to: step.end }
   identical(step.edges, unless_empty(join) + border.between(start, stop) + unless_empty(leave))
@@ -89,7 +89,7 @@ fn exit(border: Border, start: Station, course: Course, rules: Rules) -> Exit {
   (station, left_over) = border.advance(start, distance, rules.tolerance)
   goes_on = left_over > rules.tolerance and rules.ranking.outranks(:distance, :adjoiner)
   if not goes_on { return Exit { station, is_by_mark: false } }
-  heading = border.edge(station.edge - 1).end_heading()
+  heading = border.heading_at(station.edge, rules.tolerance) else fail Obstacle.no_line
   Exit { station, on_to: border.point(station).moved(heading, left_over), is_by_mark: false }
 }
 

@@ -58,6 +58,13 @@ test "only a distance that outranks an open boundary goes past its end" {
   expect is_at(beyond.end, 120.0, 0.0) and overridden(beyond) is [:line_left(_)]
 }
 
+test "a last edge within the tolerance doesn't turn a walk that goes straight on" {
+  jog = Edge { from: at(100.0, 100.0), to: at(each(100.0, 99.996), 100.0) }
+  road = Border { edges: [square().edges[1], jog], is_ring: false }
+  step = walk(road, Course { distance: 150.0 }, rules_from([:distance]), at(100.0, 0.0))
+  expect step.end.distance_to(at(100.0, 150.0)) < 0.01
+}
+
 type Corners = List<(Spot, Eighths)> where 2 <= it.size <= 6
 type Feet = Int where 1 <= it <= 3000
 
@@ -76,7 +83,12 @@ test "whatever the neighbor's shape, the step is unbroken and stays on it" (
   border = Border { edges, is_ring }
   mark = to.map(spot => Mark { kind: :artificial, at: point_of(spot) })
   course = Course { distance: F64(feet), mark }
-  step = walk(each(border, border.reversed()), course, rules_from(first), point_of(from))
+  rules = rules_from(first)
+  step = walk(each(border, border.reversed()), course, rules, point_of(from)) catch :no_line {
+    expect edges.all(edge => edge.from == edge.to) and rules.ranking.outranks(:distance, :adjoiner)
+    return
+  }
+
   var here = point_of(from)
   for edge in step.edges {
     expect edge.from == here

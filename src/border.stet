@@ -100,6 +100,16 @@ pub fn Border.length(self, start: Station, stop: Station) -> F64 {
   @between(start, stop).sum(edge => edge.length())
 }
 
+// The way that someone faces on reaching a corner. An edge within the tolerance is too short to
+// say.
+pub fn Border.heading_at(self, corner: Size, tolerance: F64) -> F64? {
+  for index in reverse 0..corner {
+    if @edge(index).length() > tolerance { return @edge(index).end_heading() }
+  }
+
+  none
+}
+
 // Where someone who walks on from `start` comes nearest to a point. On a ring, that's a whole lap
 // away if they're there already.
 pub fn Border.next_pass(self, start: Station, point: Point, tolerance: F64) -> Station {

@@ -104,6 +104,7 @@ pub data Step { edges: List<Edge>, end: Point, overrides: List<Override> }
 // Why a call can't be walked from where the walker stands.
 pub table Obstacle | message: Str {
   no_direction     | "its landmark is underfoot, so nothing gives it a direction"
+  no_line          | "the neighbor's line is too short to give it a direction"
   no_tangent       | "there's no line before it to be tangent to"
   wrong_side       | "no tangent curve to that side reaches its landmark"
 }

@@ -123,3 +123,9 @@ test "a call can run to a boundary that never left its beginning" {
   text = stub + "parcel Lot\nbegin at pin\nthence to line of Stub"
   expect outline_of(text, "customary").corner(2) == Point { north: 0.0, east: 0.0 }
 }
+
+test "a boundary with no length gives no direction to go on in" {
+  text = stub + "parcel Lot\nbegin at oak\nthence along Stub forward 10 feet"
+  expect outline_of(text, "customary").corner(2) == Point { north: 0.0, east: 0.0 }
+  expect outline_of(text, "paper") fails Problem { line: 13, .. }
+}
