@@ -11,6 +11,9 @@ SPEC.md is a short brief. These are the choices that the owner is likeliest to w
   straight line across the gap, and marked so wherever it's printed.
 - **Can the acreage in a deed prevail?** No. It's compared with the walked area, and never moves a
   line, since nothing says which line should move.
+- **Which pass is meant, where a neighbor's line goes through one place twice?** A call goes by
+  places, and not by corner numbers. It joins the line at the first pass, and leaves at the first
+  that's ahead of it. To borrow a line through such a place, end a call between the passes.
 
 ## Rules that must always hold
 1. A landmark that ranks above distance always beats a conflicting distance.
@@ -43,7 +46,8 @@ SPEC.md is a short brief. These are the choices that the owner is likeliest to w
 - On a neighbor's line, a place within the tolerance of a corner is that corner.
 - A connecting line within the tolerance is in the outline, but doesn't count as an override.
 - Along a neighbor, the distance is measured on the neighbor's line, and the bearing from the
-  call's start to its end. A call to the place where it starts goes once around a parcel.
+  call's start to its end. A call to the place where it starts goes once around a parcel,
+  or around a boundary's loop.
 - A call along a neighbor steps off the line to its landmark, unless `adjoiner` outranks that.
 - A call along a neighbor is walked straight if its bearing outranks `adjoiner` and conflicts with
   the line, or if its bearing and distance both outrank it and the call starts off the line. A

@@ -1,5 +1,5 @@
 // A neighbor's boundary, and the places on it.
-import ./geometry { Edge, Point }
+import ./geometry { Edge, Point, noise }
 
 // Each edge starts where the one before it ends. In a ring, the first starts where the last ends.
 pub data Border { edges: List<Edge>, is_ring: Bool } where edges.size > 0
@@ -116,12 +116,27 @@ pub fn Border.next_pass(self, start: Station, point: Point, tolerance: F64) -> S
   var stop = @locate(point, tolerance)
   is_behind = stop.edge < start.edge or (stop.edge == start.edge and stop.fraction < start.fraction)
   if not @is_ring {
-    return if is_behind { start } else { stop }
+    return if is_behind or stop == start {
+      @return_to(start, @point(stop)) else start
+    } else {
+      stop
+    }
   }
 
+  if is_behind and @return_to(start, @point(stop)) is some(again) { return again }
   if is_behind { stop.edge += @edges.size }
   if @length(start, stop) <= tolerance { stop.edge += @edges.size }
   stop
+}
+
+// A border that touches itself may come back to a point, at one of the corners after `start`.
+fn Border.return_to(self, start: Station, point: Point) -> Station? {
+  end = if @is_ring { @edges.size } else { @edges.size + 1 }
+  for edge in start.edge + 1..end {
+    if @point(Station { edge }).distance_to(point) < noise { return Station { edge } }
+  }
+
+  none
 }
 
 // Walks a distance from `start`, and returns what's left of it if the border ends first. A ring is

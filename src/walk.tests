@@ -129,3 +129,30 @@ test "a boundary with no length gives no direction to go on in" {
   expect outline_of(text, "customary").corner(2) == Point { north: 0.0, east: 0.0 }
   expect outline_of(text, "paper") fails Problem { line: 13, .. }
 }
+
+// Its corners 2 and 5 are both at the pin.
+const loop_road = """
+  landmark post artificial at north 150 east 30
+  landmark stake artificial at north 150 east -30
+  boundary Road
+    begin at oak
+    thence to pin
+    thence to post
+    thence to stake
+    thence to pin
+
+  """
+
+test "a line that comes back to a corner is followed to it" {
+  road = loop_road.replace("boundary", each("boundary", "parcel"))
+  next = "parcel Lot\nbegin at post\nthence along Road forward to corner 5 of Road"
+  outline = outline_of(road + next, "customary")
+  expect outline.edges() == outline_of(road, "customary").edges()[2..]
+  expect outline.override_count() == 0
+}
+
+test "a call to where it starts goes around a boundary's loop" {
+  next = "parcel Lot\nbegin at pin\nthence along Road forward to pin"
+  theirs = outline_of(loop_road, "customary").edges()[1..]
+  expect outline_of(loop_road + next, "customary").edges() == theirs
+}
