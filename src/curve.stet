@@ -137,6 +137,11 @@ fn Curve.tangent_arc_to(
   by_radius
 }
 
+// An edge with no circle is drawn as its chord, however far it was meant to turn.
+fn Curve.drawn_angle(self, edge: Edge) -> F64 {
+  if edge.circle() is none { edge.chord() / @radius } else { edge.sweep.abs() }
+}
+
 fn Curve.figure_overrides(
   self,
   rules: Rules,
@@ -152,8 +157,8 @@ fn Curve.figure_overrides(
     found.push(:figure(Figure.arc, called, edge.length()))
   }
 
-  if @delta is some(called) and rules.conflict(called * @radius, edge.sweep.abs() * @radius) {
-    found.push(:delta(called, edge.sweep.abs()))
+  if @delta is some(called) and rules.conflict(called * @radius, @drawn_angle(edge) * @radius) {
+    found.push(:delta(called, @drawn_angle(edge)))
   }
 
   if @chord is some(called) and rules.conflict(called, edge.chord()) {

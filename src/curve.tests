@@ -63,3 +63,9 @@ test "a half circle keeps its length on a grid with large coordinates" {
   step = half.walk(rules_from([]), at(13_456_789.1, 2_345_678.9), F64(each(1..20)), none, none)
   expect step.overrides.is_empty() and step.edges[0].length().is_near(20_000.0 * pi, 1e-4)
 }
+
+test "a curve that's cut to nothing by a pin underfoot hasn't turned at all" {
+  delta = each(90.0, 270.0, 359.999).to_radians()
+  step = walk_north(Curve { side: :right, radius: 100.0, delta }, [], at(0.0, 0.0))
+  expect step.edges[0].length() == 0.0 and overridden(step) == [:delta(delta, 0.0)]
+}
