@@ -169,7 +169,7 @@ fn discrepancy_text(discrepancy: Discrepancy) -> Text {
     :distance(called, walked) => "distance: {lengths_text(called, walked)}"
     :bearing(called, walked) => "bearing: {bearings_text(called, walked)}"
     :figure(figure, called, walked) => "{figure.name}: {lengths_text(called, walked)}"
-    :delta(called, walked) => "delta: called {angle_text(called)}, walked {angle_text(walked)}"
+    :delta(called, walked) => "delta: {angles_text(called, walked)}"
     :tangent(called, walked) => "tangent: {bearings_text(called, walked)}"
     :line_joined(connector) => "start: off the neighbor's line, so {edge_text(connector)} was added"
     :line_left(connector) => "neighbor's line: left at the end, by {edge_text(connector)}"
@@ -188,8 +188,18 @@ fn lengths_text(called: F64, walked: F64) -> Text {
   "called {feet_text(called)}, walked {feet_text(walked)} ({how})"
 }
 
+fn angles_text(called: F64, walked: F64) -> Text {
+  how = "{difference_text(walked - called)} {if walked > called { "more" } else { "less" }}"
+  "called {angle_text(called)}, walked {angle_text(walked)} ({how})"
+}
+
 fn bearings_text(called: F64, walked: F64) -> Text {
   angle = turn(called, walked)
-  how = "{angle_text(angle)} {if angle > 0.0 { "right" } else { "left" }}"
+  how = "{difference_text(angle)} {if angle > 0.0 { "right" } else { "left" }}"
   "called {bearing_text(called)}, walked {bearing_text(walked)} ({how})"
+}
+
+// On a long line, even an angle that rounds to nothing is a conflict.
+fn difference_text(angle: F64) -> Text {
+  if angle.abs().to_degrees() * 3600.0 < 1.0 { "under a second" } else { angle_text(angle) }
 }

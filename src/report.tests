@@ -1,3 +1,4 @@
+import ./geometry { at }
 import ./land { Plot, plot_text }
 import ./parse { parse, preamble }
 import ./walk
@@ -72,4 +73,27 @@ test "exceptions are itemized, and a stated area is gross before them and net af
     The deed states 25 sq ft (0.0006 acres) before exceptions. The walk agrees.
     """))
   expect report_of(farm + "except A\ncontaining 25 square feet").contains("gives 4 sq ft")
+}
+
+fn degrees(angle: F64) -> F64 { angle.to_radians() }
+
+const slant = Edge { from: at(1.0, 1.0), to: at(4.0, 5.0) }
+
+test discrepancy_text {
+  :distance(400.0, 397.5)                 => "distance: called 400.00 ft, walked 397.50 ft (2.50 ft shorter)"
+  :figure(:radius, 50.0, 50.011)          => "radius: called 50.00 ft, walked 50.01 ft (0.011 ft longer)"
+  :bearing(degrees(1.0), degrees(358.0))  => `bearing: called N 1°00'00" E, walked N 2°00'00" W (3°00'00" left)`
+  :tangent(degrees(90.0), degrees(90.5))  => `tangent: called N 90°00'00" E, walked S 89°30'00" E (0°30'00" right)`
+  :delta(degrees(90.0), degrees(80.0))    => `delta: called 90°00'00", walked 80°00'00" (10°00'00" less)`
+  :delta(degrees(90.0), degrees(90.0001)) => `delta: called 90°00'00", walked 90°00'00" (under a second more)`
+  :landmark(slant.to, slant.from)         => `landmark: not reached, and lies N 53°07'48" E 5.00 ft away`
+  :line_joined(slant)                     => `start: off the neighbor's line, so N 53°07'48" E 5.00 ft was added`
+  :line_left(slant)                       => `neighbor's line: left at the end, by N 53°07'48" E 5.00 ft`
+  :line_ignored(slant.to, slant.from)     => `neighbor's line: not followed, and would have ended N 53°07'48" E 5.00 ft away`
+}
+
+test "a bearing that's barely missed on a long line isn't said to be off by nothing" {
+  far = "landmark far natural at north 5280 east 0.012\n"
+  text = report_of(far + "parcel A\nbegin at oak\nthence north 1 mile to far")
+  expect text.contains(`walked N 0°00'00" E (under a second right)`)
 }
