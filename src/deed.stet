@@ -69,8 +69,20 @@ pub fn Call.neighbor(self) -> Size? {
 // A parcel, its exceptions and theirs, with each after all that are excepted from it. Returns none
 // if they go in a circle.
 pub fn Deed.with_exceptions(self, parcel: Size) -> List<Size>? {
+  // No exception is left out.
+  claim if result is some(order) {
+    order.has(parcel) and every owner in order {
+      owner < @parcels.size and every hole in @parcels[owner].exceptions { order.has(hole) }
+    }
+  }
+
   var done = Set<Size>(), entered = Set.of([parcel]), path: List<Size> = [parcel]
   loop {
+    invariant done.has(parcel) or (path.size > 0 and path[0] == parcel)
+    invariant every owner in done {
+      owner < @parcels.size and every hole in @parcels[owner].exceptions { done.has(hole) }
+    }
+
     current = path.last() else return done.keys()
     if @parcels[current].exceptions.first_where(each => not done.has(each)) is some(next) {
       if entered.has(next) { return none }

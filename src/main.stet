@@ -5,7 +5,7 @@ import system
 import ./compare { comparison }
 import ./deed { Deed }
 import ./draw { plat }
-import ./land { Land }
+import ./land { Land, closes_throughout }
 import ./line { Problem }
 import ./parse { parse }
 import ./report { report }
@@ -46,18 +46,45 @@ fn choose(what: Str, names: [Text], wanted: [Text]) -> List<Size> {
   chosen
 }
 
+// A deed as it was walked under each chosen reading, and the positions of the chosen parcels.
+data Chosen { deed: Deed, surveys: List<Survey>, parcels: List<Size> }
+
+fn Chosen.new(text: Str, choice: Choice) -> Chosen {
+  deed = parse(text)
+  parcels = choose("parcel", deed.parcels.map(parcel => parcel.name), choice.parcels)
+  readings = choose("reading", deed.readings.map(reading => reading.name), choice.readings)
+  surveys = readings.map(index => walk.survey(deed, deed.readings[index]))
+  Chosen { deed, surveys, parcels }
+}
+
+fn Chosen.all_close(self) -> Bool {
+  claim result == every survey in @surveys {
+    every index in @parcels { closes_throughout(@deed, survey, index) }
+  }
+
+  for survey in @surveys {
+    for index in @parcels {
+      if Land(@deed, survey, index).is_provisional { return false }
+    }
+  }
+
+  true
+}
+
 fn run(
   text: Str,
   choice: Choice,
   write: fn(Deed, [Survey], [Size]) -> Text fails Refusal,
 ) -> Output {
-  deed = parse(text)
-  parcels = choose("parcel", deed.parcels.map(parcel => parcel.name), choice.parcels)
-  readings = choose("reading", deed.readings.map(reading => reading.name), choice.readings)
-  surveys = readings.map(index => walk.survey(deed, deed.readings[index]))
-  all_close =
-    surveys.all(survey => parcels.all(index => not Land(deed, survey, index).is_provisional))
-  Output { text: write(deed, surveys, parcels), all_close }
+  // The verdict is about the very outlines that were written.
+  claim if succeeds {
+    Chosen(text, choice) returns walked
+      and result.text == write(walked.deed, walked.surveys, walked.parcels)
+      and result.all_close == walked.all_close()
+  }
+
+  chosen = Chosen(text, choice)
+  Output { text: write(chosen.deed, chosen.surveys, chosen.parcels), all_close: chosen.all_close() }
 }
 
 fn reports(deed: Deed, surveys: [Survey], parcels: [Size]) -> Text {
@@ -80,6 +107,14 @@ fn read(file: cli.FileOrDash) -> Text {
 fn refuse(message: Str) -> u8 { io.report(2, "deed: {system.unquoted_line(message)}") }
 
 fn main() -> u8 {
+  // The exit code is 0 or 1 only once all of the output is printed, and it says whether all closed.
+  // The other ways out are for a usage message, a refusal and lost output.
+  claim cli.report called
+    or (result >= 2 and io.report called)
+    or (last run returned output
+      and result == Int(not output.all_close)
+      and io.printed() == output.text.bytes)
+
   command = cli.read<Command>("deed") catch e { return cli.report(e) }
   output = match command {
     :walk(file, choice) => run(read(file), choice, reports)

@@ -246,3 +246,51 @@ test "an exception that doesn't close fails the run, even if it isn't shown" wit
     expect outcome.exit_code == 1 and outcome.stdout.contains("it DOES NOT CLOSE")
   })
 }
+
+// A triangle whose last side stops short of the beginning.
+fn triangle(name: Str, gap: F64) -> Text {
+  """
+    parcel {name}
+      begin at oak
+      thence east 40 feet
+      thence to pin
+      thence south {110.0 - gap} feet
+
+    """
+}
+
+test "every command's verdict turns at the tolerance" with scenarios {
+  (setting, gap, code) = each(
+    ("", 0.009, u8(0)),
+    ("", 0.011, u8(1)),
+    ("tolerance 2 feet\n", 2.0, u8(0)),
+    ("tolerance 2 feet\n", 2.001, u8(1)),
+  )
+  input = preamble + setting + triangle("Lot", gap)
+  with_tool(() => {
+    for command in ["walk -", "compare -", "draw -"] {
+      outcome = run_command(command, input: input)
+      expect outcome.exit_code == code
+      expect outcome.stdout.lower_ascii().contains("does not close") == (code == 1)
+    }
+  })
+}
+
+test "the exit code answers for the chosen parcels and their exceptions, and no others"
+    with scenarios {
+  input = preamble + """
+    {triangle("Farm", 0.0)}except Yard
+    {triangle("Yard", 0.0)}except Well
+    {triangle("Well", 1.0)}{triangle("Field", 0.0)}
+    boundary Road
+      begin at oak
+      thence to pin
+    """
+  with_tool(() => {
+    expect run_command("walk - -p Field -p Road", input: input).exit_code == 0
+    for chosen in ["", "-p Farm", "-p Field -p Well", "-p Well -p Field"] {
+      outcome = run_command("walk - {chosen}", input: input)
+      expect outcome.exit_code == 1 and outcome.stdout.contains("provisional")
+    }
+  })
+}

@@ -10,15 +10,34 @@ pub data Outline { is_open: Bool, ties: List<Step>, start: Point, steps: List<St
 pub fn Outline.corner(self, number: Int) -> Point {
   require 1 <= number <= @steps.size + 1
 
+  claim identical(result, end_of(@start, @steps[..number - 1]))
+
   if number == 1 { @start } else { @steps[number - 2].end }
 }
 
+// Where the walker stands after the last step.
+pub spec fn end_of(start: Point, steps: [Step]) -> Point {
+  if steps.size == 0 { start } else { steps[steps.size - 1].end }
+}
+
 // The line from where the last call ends back to the point of beginning.
-pub fn Outline.gap(self) -> Edge { Edge { from: @corner(@steps.size + 1), to: @start } }
+pub fn Outline.gap(self) -> Edge {
+  claim identical(result, Edge { from: end_of(@start, @steps), to: @start })
+
+  Edge { from: @corner(@steps.size + 1), to: @start }
+}
+
+// It ends within the tolerance of its beginning, or is a boundary that needn't.
+pub spec fn Outline.owes_no_gap(self, tolerance: F64) -> Bool {
+  @is_open or end_of(@start, @steps).distance_to(@start) <= tolerance
+}
 
 // An open boundary isn't meant to close, so it has no gap to answer for.
 pub fn Outline.fails_to_close(self, tolerance: F64) -> Bool {
-  not @is_open and @gap().chord() > tolerance
+  claim result == not @owes_no_gap(tolerance)
+
+  // This way round, a gap that isn't a number can't pass for a small one.
+  not (@is_open or @gap().chord() <= tolerance)
 }
 
 pub fn Outline.edges(self) -> List<Edge> { @steps.flat_map(step => step.edges) }

@@ -47,5 +47,8 @@ printf '\377' > binary
 expect_exit 2 "$PROGRAM" walk binary
 expect_text err "isn't UTF-8"
 
+expect_exit 3 sh -c '"$PROGRAM" walk lot.deed --reading paper > /dev/full'
+expect_text err 'the output is incomplete'
+
 expect_exit 0 "$PROGRAM" --help
 expect_text out usage
