@@ -129,6 +129,32 @@ pub spec fn Step.shows(self, discrepancy: Discrepancy) -> Bool {
   any override in @overrides { identical(override.discrepancy, discrepancy) }
 }
 
+// Each of these three says that one instruction is met within the tolerance, or else is shown.
+pub spec fn Step.answers_for_distance(self, rules: Rules, distance: F64?, walked: F64) -> Bool {
+  called = distance else return true
+  not ((walked - called).abs() > rules.tolerance) or @shows(:distance(called, walked))
+}
+
+pub spec fn Step.answers_for_bearing(self, rules: Rules, bearing: F64?, from: Point) -> Bool {
+  called = bearing else return true
+  walked = from.bearing_to(@end)
+  not rules.directions_conflict(called, walked, from.distance_to(@end))
+    or @shows(:bearing(called, walked))
+}
+
+pub spec fn Step.answers_for_mark(self, rules: Rules, mark: Mark?) -> Bool {
+  found = mark else return true
+  @end.distance_to(found.at) <= rules.tolerance or @shows(:landmark(found.at, @end))
+}
+
+// The step is one straight line, and it shows each instruction that this line doesn't meet.
+pub spec fn Course.is_shown_by(self, step: Step, rules: Rules, from: Point) -> Bool {
+  identical(step.edges, [Edge { from, to: step.end }])
+    and step.answers_for_distance(rules, @distance, from.distance_to(step.end))
+    and step.answers_for_bearing(rules, @bearing, from)
+    and step.answers_for_mark(rules, @mark)
+}
+
 pub fn Course.walk(self, rules: Rules, from: Point) -> Step {
   // A landmark that ranks above distance always beats it.
   claim if @mark is some(mark) and rules.ranking.outranks(mark.kind, :distance) {
@@ -143,27 +169,8 @@ pub fn Course.walk(self, rules: Rules, from: Point) -> Step {
     succeeds and identical(result.end, from.moved(bearing, distance))
   }
 
-  // Whatever the ranking, an instruction that the drawn line doesn't meet is shown.
-  claim if succeeds { identical(result.edges, [Edge { from, to: result.end }]) }
-  claim if succeeds
-      and @distance is some(called)
-      and (from.distance_to(result.end) - called).abs() > rules.tolerance {
-    result.shows(:distance(called, from.distance_to(result.end)))
-  }
-
-  claim if succeeds
-      and @bearing is some(called)
-      and rules.directions_conflict(
-        called,
-        from.bearing_to(result.end),
-        from.distance_to(result.end),
-      ) {
-    result.shows(:bearing(called, from.bearing_to(result.end)))
-  }
-
-  claim if succeeds and @mark is some(mark) and result.end.distance_to(mark.at) > rules.tolerance {
-    result.shows(:landmark(mark.at, result.end))
-  }
+  // This holds whatever the ranking.
+  claim if succeeds { @is_shown_by(result, rules, from) }
 
   end = @end(rules.ranking, from) else fail Obstacle.no_direction
   Step { edges: [Edge { from, to: end }], end, overrides: @overrides(rules, from, end) }

@@ -1,3 +1,4 @@
+import math { tau }
 import ./geometry { Spot, at, is_at, point_of }
 import ./precedence { ranking_from }
 
@@ -67,4 +68,17 @@ test "no evidence gives way to weaker evidence" (
     expect not override.prevailing.is_empty()
     expect override.prevailing.all(winner => rules.ranking.outranks(winner, loser))
   }
+}
+
+// The claims about bearings all lean on this test of a conflict.
+test "two directions conflict if lines along them end over the tolerance apart" (
+  called: Degrees,
+  walked: Degrees,
+  feet: Feet,
+) {
+  (a, b) = (F64(called).to_radians(), F64(walked).to_radians() + each(-tau, 0.0, 1e-5, tau))
+  apart = origin.moved(a, F64(feet)).distance_to(origin.moved(b, F64(feet)))
+  rules = rules_from([])
+  expect Rules { ..rules, tolerance: apart - 1e-6 }.directions_conflict(a, b, F64(feet))
+  expect not Rules { ..rules, tolerance: apart + 1e-6 }.directions_conflict(a, b, F64(feet))
 }

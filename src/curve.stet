@@ -34,6 +34,72 @@ fn Curve.angle_over(self, chord: F64) -> F64? {
   if chord > 2.0 * @radius { none } else { 2.0 * (chord / (2.0 * @radius)).asin() }
 }
 
+// The end lies a chord away, on the chord bearing or else half the angle off the tangent.
+pub spec fn Curve.ends_as_measured(
+  self,
+  from: Point,
+  heading: F64?,
+  chord_bearing: F64?,
+  end: Point,
+) -> Bool {
+  angle = @called_angle() else return false
+  chord = 2.0 * @radius * (angle / 2.0).sin()
+  if chord_bearing is some(bearing) { return identical(end, from.moved(bearing, chord)) }
+  not @is_tangent
+    or (heading is some(start)
+      and identical(end, from.moved(start + @side.sign * angle / 2.0, chord)))
+}
+
+// The step is one arc, and it shows each instruction that this arc doesn't meet.
+pub spec fn Curve.is_shown_by(
+  self,
+  step: Step,
+  rules: Rules,
+  from: Point,
+  heading: F64?,
+  chord_bearing: F64?,
+  mark: Mark?,
+) -> Bool {
+  [edge] = step.edges else return false
+  identical(edge.from, from)
+    and identical(edge.to, step.end)
+    and @figures_are_shown(step, rules, edge)
+    and step.answers_for_bearing(rules, chord_bearing, from)
+    and step.answers_for_mark(rules, mark)
+    and (not @is_tangent
+      or (heading is some(called) and answers_for_tangent(step, rules, called, edge)))
+}
+
+// An edge with no circle has no radius to compare, but its other figures are still held to it.
+spec fn Curve.figures_are_shown(self, step: Step, rules: Rules, edge: Edge) -> Bool {
+  (if edge.circle() is some(circle) {
+    answers_for(step, rules, :radius, @radius, circle.radius)
+  } else {
+    true
+  })
+    and answers_for(step, rules, :arc, @arc, edge.length())
+    and answers_for(step, rules, :chord, @chord, edge.chord())
+    and @answers_for_delta(step, rules, edge)
+}
+
+spec fn answers_for(step: Step, rules: Rules, figure: Figure, length: F64?, walked: F64) -> Bool {
+  called = length else return true
+  not ((walked - called).abs() > rules.tolerance) or step.shows(:figure(figure, called, walked))
+}
+
+// Two angles conflict if they'd give arcs of the called radius that differ in length.
+spec fn Curve.answers_for_delta(self, step: Step, rules: Rules, edge: Edge) -> Bool {
+  called = @delta else return true
+  walked = if edge.circle() is none { edge.chord() / @radius } else { edge.sweep.abs() }
+  not ((walked * @radius - called * @radius).abs() > rules.tolerance)
+    or step.shows(:delta(called, walked))
+}
+
+spec fn answers_for_tangent(step: Step, rules: Rules, called: F64, edge: Edge) -> Bool {
+  not rules.directions_conflict(called, edge.start_heading(), edge.chord())
+    or step.shows(:tangent(called, edge.start_heading()))
+}
+
 // `heading` is the way that the previous call was facing when it ended.
 pub fn Curve.walk(
   self,
@@ -48,19 +114,25 @@ pub fn Curve.walk(
     is_fixed_by(found, rules.ranking, from, chord_bearing, result.end)
   }
 
-  // An arc length or a landmark that the drawn curve doesn't meet is shown.
-  claim if succeeds {
-    result.edges.size == 1 and identical(result.edges[0].to, result.end)
+  // Only a tangent can make it refuse such a landmark.
+  claim if mark is some(found)
+      and rules.ranking.outranks(found.kind, :distance)
+      and (not @is_tangent
+        or (heading is not none and not rules.ranking.outranks(:bearing, found.kind))) {
+    succeeds
   }
 
+  // Nothing weaker moves a measured curve, which includes one back to the beginning.
   claim if succeeds
-      and @arc is some(called)
-      and (result.edges[0].length() - called).abs() > rules.tolerance {
-    result.shows(:figure(:arc, called, result.edges[0].length()))
+      and not (mark is some(found)
+        and (rules.ranking.outranks(found.kind, :bearing)
+          or rules.ranking.outranks(found.kind, :distance))) {
+    @ends_as_measured(from, heading, chord_bearing, result.end)
   }
 
-  claim if succeeds and mark is some(found) and result.end.distance_to(found.at) > rules.tolerance {
-    result.shows(:landmark(found.at, result.end))
+  // This holds whatever the ranking.
+  claim if succeeds {
+    @is_shown_by(result, rules, from, heading, chord_bearing, mark)
   }
 
   if @is_tangent and heading is none { fail Obstacle.no_tangent }

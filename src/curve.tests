@@ -69,3 +69,28 @@ test "a curve that's cut to nothing by a pin underfoot hasn't turned at all" {
   step = walk_north(Curve { side: :right, radius: 100.0, delta }, [], at(0.0, 0.0))
   expect step.edges[0].length() == 0.0 and overridden(step) == [:delta(delta, 0.0)]
 }
+
+test "a chord bearing yields to a pin that outranks it, and otherwise holds" {
+  curve = Curve { side: :right, radius: 100.0, chord: 100.0 }
+  mark = Mark { kind: :artificial, at: at(60.0, 80.0) }
+  by_pin = curve.walk(rules_from([]), at(0.0, 0.0), none, 0.0, mark)
+  expect by_pin.end == mark.at
+  expect overridden(by_pin) == [:bearing(0.0, 80.0.atan2(60.0))]
+  by_bearing = curve.walk(rules_from([:bearing]), at(0.0, 0.0), none, 0.0, mark)
+  expect is_at(by_bearing.end, 60.0, 0.0)
+  expect overridden(by_bearing) is [:figure(:chord, _, _), :landmark(_, _)]
+}
+
+test "a chord bearing beats the tangent" {
+  step = quarter().walk(rules_from([]), at(0.0, 0.0), 0.0, pi / 2.0, none)
+  expect is_at(step.end, 0.0, 141.42135624)
+  expect overridden(step) is [:tangent(_, walked)] and walked.is_near(pi / 4.0, 1e-9)
+}
+
+test "a kept curve toward a pin underfoot has no direction" {
+  expect walk_north(
+    Curve { ..quarter(), is_tangent: false },
+    [:distance],
+    at(0.0, 0.0),
+  ) fails :no_direction
+}
