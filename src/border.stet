@@ -10,13 +10,47 @@ pub data Station { edge: Size, fraction: F64 = 0.0 }
 
 pub fn Border.edge(self, index: Size) -> Edge { @edges[index % @edges.size] }
 
+pub spec fn Border.has_point(self, point: Point) -> Bool {
+  any edge in @edges {
+    identical(point, edge.from)
+      or identical(point, edge.to)
+      or any fraction: F64 { identical(point, edge.point_at(fraction)) }
+  }
+}
+
 pub fn Border.point(self, station: Station) -> Point {
+  claim @has_point(result)
+
+  // A corner is the neighbor's own point, and isn't worked out again.
+  claim if station.fraction == 0.0 {
+    if @is_ring or station.edge != @edges.size {
+      identical(result, @edges[station.edge % @edges.size].from)
+    } else {
+      identical(result, @edges[@edges.size - 1].to)
+    }
+  }
+
   if station.edge == @edges.size and not @is_ring { return @edges[@edges.size - 1].to }
   @edge(station.edge).point_at(station.fraction)
 }
 
+// The station is the nearest point of an edge that no other edge is nearer than, or else it's a
+// corner within the tolerance of that point.
+pub spec fn Border.is_near(self, station: Station, point: Point, tolerance: F64) -> Bool {
+  any edge in @edges {
+    foot = edge.nearest_point(point)
+    (every other in @edges {
+      not (other.nearest_point(point).distance_to(point) < foot.distance_to(point))
+    })
+      and (identical(@point(station), foot)
+        or (station.fraction == 0.0 and @point(station).distance_to(foot) <= tolerance))
+  }
+}
+
 // The place that's nearest to a point. One that's within the tolerance of a corner is that corner.
 pub fn Border.locate(self, point: Point, tolerance: F64) -> Station {
+  claim @is_near(result, point, tolerance)
+
   index = @edges.find_min_by(edge => edge.nearest_point(point).distance_to(point))
     else panic("a border has an edge")
   fraction = @edges[index].nearest_fraction(point)
@@ -31,6 +65,8 @@ pub fn Border.locate(self, point: Point, tolerance: F64) -> Station {
 // Where a call "to the line" is aimed: the first place at which its bearing meets the border, or
 // else the corner that it passes nearest. With no bearing, it's the nearest place.
 pub fn Border.aim(self, from: Point, bearing: F64?, tolerance: F64) -> Point {
+  claim @has_point(result)
+
   nearest = @point(@locate(from, tolerance))
   heading = bearing else return nearest
   sight = Edge { from, to: from.moved(heading, 1e6) }
@@ -113,6 +149,12 @@ pub fn Border.heading_at(self, corner: Size, tolerance: F64) -> F64? {
 // Where someone who walks on from `start` comes nearest to a point. On a ring, that's a whole lap
 // away if they're there already.
 pub fn Border.next_pass(self, start: Station, point: Point, tolerance: F64) -> Station {
+  // It's the nearest place, unless that lies behind on an open border.
+  spec nearest = @locate(point, tolerance)
+  claim identical(@point(result), @point(nearest))
+    or @point(result).distance_to(@point(nearest)) < noise
+    or (not @is_ring and nearest.edge <= start.edge and identical(result, start))
+
   var stop = @locate(point, tolerance)
   is_behind = stop.edge < start.edge or (stop.edge == start.edge and stop.fraction < start.fraction)
   if not @is_ring {

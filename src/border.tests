@@ -28,3 +28,30 @@ test "a bearing meets an arc, and not the rest of its circle" {
 
   expect is_at(arch.aim(at(-20.0, 3.0), 0.0, 0.01), 4.0, 3.0)
 }
+
+test "a place is a corner up to the tolerance, and no farther" {
+  expect square().locate(at(98.0, -3.0), 2.001) == Station { edge: 1 }
+  expect square().locate(at(98.0, -3.0), 1.999) == Station { edge: 0, fraction: 0.98 }
+}
+
+test "a distance stops at a corner up to the tolerance, and no farther" {
+  start = Station { edge: 0, fraction: 0.5 }
+  expect square().advance(start, each(48.0, 52.0), 2.001) == (Station { edge: 1 }, 0.0)
+  expect square().advance(start, 48.0, 1.999) == (Station { edge: 0, fraction: 0.98 }, 0.0)
+  expect square().advance(start, 52.0, 1.999) == (Station { edge: 1, fraction: 0.02 }, 0.0)
+}
+
+test "a ring ends at the first corner after a lap" {
+  expect square().advance(Station { edge: 1, fraction: 0.5 }, 500.0, 0.01)
+    == (Station { edge: 6 }, 50.0)
+}
+
+test "a place that's behind is a lap away on a ring, and out of reach on an open border" {
+  start = Station { edge: 0, fraction: 0.5 }
+  expect square().next_pass(start, at(75.0, 0.0), 0.01) == Station { edge: 0, fraction: 0.75 }
+  expect square().next_pass(start, at(25.0, 0.0), 0.01) == Station { edge: 4, fraction: 0.25 }
+  expect square().next_pass(start, at(50.009, 0.0), 0.01).edge == 4
+  expect square().next_pass(start, at(50.011, 0.0), 0.01).edge == 0
+  open = Border { edges: square().edges[..3], is_ring: false }
+  expect open.next_pass(start, at(25.0, 0.0), 0.01) == start
+}
