@@ -4,13 +4,91 @@ import ./course { Course, Discrepancy, Mark, Obstacle, Override, Rules, Step, is
 import ./geometry { Edge, Point }
 import ./precedence { Evidence }
 
-// The step is a stretch of the border, with at most a connecting line at each end.
-spec fn borrows(step: Step, border: Border, course: Course, rules: Rules, from: Point) -> Bool {
+// The line is borrowed as far as the landmark or the distance, or else it's shown to be ignored.
+// Either way, the step shows each instruction that it doesn't meet.
+pub spec fn is_along(
+  step: Step,
+  border: Border,
+  course: Course,
+  rules: Rules,
+  from: Point,
+) -> Bool {
+  borrows_to_mark(step, border, course, rules, from)
+    or borrows_for_distance(step, border, course, rules, from)
+    or ignores_line(step, course, rules, from)
+}
+
+// A distance that the landmark doesn't outrank has to agree with it.
+spec fn borrows_to_mark(
+  step: Step,
+  border: Border,
+  course: Course,
+  rules: Rules,
+  from: Point,
+) -> Bool {
+  mark = course.mark else return false
   start = border.locate(from, rules.tolerance)
-  stop = exit(border, start, course, rules).station catch _ { return false }
+  stop = border.next_pass(start, mark.at, rules.tolerance)
+  length = border.length(start, stop)
+  keeps_to_line = rules.ranking.outranks(:adjoiner, mark.kind)
+  if course.distance is some(called)
+      and not rules.ranking.outranks(mark.kind, :distance)
+      and (keeps_to_line or (length - called).abs() > rules.tolerance) {
+    return false
+  }
+
+  borrows(step, border, course, rules, from, stop)
+    and identical(step.end, if keeps_to_line { border.point(stop) } else { mark.at })
+    and step.answers_for_distance(rules, course.distance, length)
+}
+
+// Only a distance that outranks the line goes on past its end.
+spec fn borrows_for_distance(
+  step: Step,
+  border: Border,
+  course: Course,
+  rules: Rules,
+  from: Point,
+) -> Bool {
+  distance = course.distance else return false
+  if course.mark is some(mark) and rules.ranking.outranks(mark.kind, :distance) { return false }
+  start = border.locate(from, rules.tolerance)
+  stop = border.advance(start, distance, rules.tolerance).0
+  beyond = border.point(stop).distance_to(step.end)
+  borrows(step, border, course, rules, from, stop)
+    and (identical(step.end, border.point(stop)) or rules.ranking.outranks(:distance, :adjoiner))
+    and step.answers_for_distance(rules, distance, border.length(start, stop) + beyond)
+}
+
+// The step is a stretch of the border, with at most a connecting line at each end.
+spec fn borrows(
+  step: Step,
+  border: Border,
+  course: Course,
+  rules: Rules,
+  from: Point,
+  stop: Station,
+) -> Bool {
+  start = border.locate(from, rules.tolerance)
   join = Edge { from, to: border.point(start) }
   leave = Edge { from: border.point(stop), to: step.end }
-  identical(step.edges, unless_empty(join) + border.between(start, stop) + unless_empty(leave))
+  identical(step.edges, if_drawn(join) + border.between(start, stop) + if_drawn(leave))
+    and (not (join.chord() > rules.tolerance) or step.shows(:line_joined(join)))
+    and (not (leave.chord() > rules.tolerance) or step.shows(:line_left(leave)))
+    and step.answers_for_bearing(rules, course.bearing, from)
+    and step.answers_for_mark(rules, course.mark)
+}
+
+spec fn if_drawn(connector: Edge) -> [Edge] {
+  if connector.from == connector.to { [] } else { [connector] }
+}
+
+spec fn ignores_line(step: Step, course: Course, rules: Rules, from: Point) -> Bool {
+  course.bearing is not none
+    and rules.ranking.outranks(:bearing, :adjoiner)
+    and course.is_shown_by(step, rules, from)
+    and step.overrides.last() is some(last)
+    and last.discrepancy is :line_ignored(_, _)
 }
 
 // Where following the border to a landmark ends.
@@ -21,14 +99,7 @@ spec fn by_line(border: Border, mark: Mark, rules: Rules, from: Point) -> Point 
 
 // The border has to run in the direction of travel.
 pub fn walk(border: Border, course: Course, rules: Rules, from: Point) -> Step {
-  // The line is borrowed, unless a bearing outranks it and the step shows that it was ignored.
-  claim if succeeds {
-    borrows(result, border, course, rules, from)
-      or (course.bearing is not none
-        and rules.ranking.outranks(:bearing, :adjoiner)
-        and result.overrides.last() is some(last)
-        and last.discrepancy is :line_ignored(_, _))
-  }
+  claim if succeeds { is_along(result, border, course, rules, from) }
 
   // A landmark that ranks above distance always beats it. Only the line or a bearing can keep the
   // walker from the landmark itself.
@@ -96,6 +167,13 @@ fn exit(border: Border, start: Station, course: Course, rules: Rules) -> Exit {
 // The neighbor's points never move. If the walker is off the line at either end, a separate
 // connecting line makes up the difference.
 fn follow(border: Border, start: Station, course: Course, rules: Rules, from: Point) -> Step {
+  proved require identical(start, border.locate(from, rules.tolerance))
+
+  claim if succeeds {
+    borrows_to_mark(result, border, course, rules, from)
+      or borrows_for_distance(result, border, course, rules, from)
+  }
+
   Exit { station, on_to, is_by_mark } = exit(border, start, course, rules)
   join = Edge { from, to: border.point(start) }
   leave = Edge { from: border.point(station), to: on_to else border.point(station) }
@@ -112,7 +190,8 @@ fn follow(border: Border, start: Station, course: Course, rules: Rules, from: Po
     overrides.push(Override { discrepancy, prevailing: stronger_than(course, rules, :bearing) })
   }
 
-  walked = border.length(start, station) + if is_by_mark { 0.0 } else { leave.chord() }
+  length = border.length(start, station)
+  walked = if is_by_mark { length } else { length + leave.chord() }
   if course.distance is some(called) and rules.conflict(called, walked) {
     discrepancy = Discrepancy.distance(called, walked)
     overrides.push(Override { discrepancy, prevailing: stronger_than(course, rules, :distance) })
@@ -130,7 +209,14 @@ fn follow(border: Border, start: Station, course: Course, rules: Rules, from: Po
     })
   }
 
-  Step { edges, end: leave.to, overrides }
+  step = Step { edges, end: leave.to, overrides }
+  prove step.answers_for_bearing(rules, course.bearing, from)
+  prove step.answers_for_mark(rules, course.mark)
+  prove step.answers_for_distance(rules, course.distance, walked)
+  prove borrows(step, border, course, rules, from, station)
+  prove if is_by_mark { borrows_to_mark(step, border, course, rules, from) }
+  prove if not is_by_mark { borrows_for_distance(step, border, course, rules, from) }
+  step
 }
 
 fn unless_empty(edge: Edge) -> List<Edge> {
