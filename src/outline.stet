@@ -47,6 +47,15 @@ pub fn Outline.ring(self) -> List<Edge> { @edges() + [@gap()] }
 
 // What a neighbor can run to or along. A boundary that never left its beginning is just that point.
 pub fn Outline.border(self) -> Border {
+  // It's the edges that were walked, and only a gap is added.
+  spec walked = @steps.flat_map(step => step.edges)
+  claim result.is_ring == not @is_open
+  claim if @is_open and walked.size > 0 {
+    identical(result.edges, walked)
+  } else {
+    identical(result.edges, walked + [Edge { from: end_of(@start, @steps), to: @start }])
+  }
+
   edges = @edges()
   Border { edges: if @is_open and edges.size > 0 { edges } else { @ring() }, is_ring: not @is_open }
 }

@@ -1,10 +1,11 @@
 // Walks each parcel of a deed, call by call, under one reading.
 import ./along
-import ./course { Course, Mark, Rules, Step }
+import ./course { Course, Mark, Rules, Step, is_fixed_by }
 import ./deed { Call, Deed, Parcel, Place, Reading }
 import ./geometry { Point }
 import ./line { Problem }
-import ./outline { Outline }
+import ./outline { Outline, end_of }
+import ./precedence { Ranking }
 
 // There's an outline for each of the deed's parcels, in the same order.
 pub data Survey { reading: Reading, outlines: List<Outline> }
@@ -13,8 +14,27 @@ pub data Survey { reading: Reading, outlines: List<Outline> }
 data Ground { deed: read Deed, reading: read Reading, outlines: [Outline] }
 
 pub fn survey(deed: Deed, reading: Reading) -> Survey {
+  claim if succeeds {
+    identical(result.reading, reading) and result.outlines.size == deed.parcels.size
+  }
+
+  // Each parcel is walked among its neighbors as this same reading walked them, and never changed
+  // afterward. So `walk_parcel`'s claim holds of every outline.
+  claim if succeeds {
+    every i, outline in result.outlines {
+      Ground { deed, reading, outlines: result.outlines[..i] }.walk_parcel(
+        deed.parcels[i]
+      ) returns walked and identical(outline, walked)
+    }
+  }
+
   var outlines = List<Outline>()
-  for parcel in deed.parcels {
+  for count, parcel in deed.parcels {
+    invariant outlines.size == count and every i, outline in outlines {
+      Ground { deed, reading, outlines: outlines[..i] }.walk_parcel(deed.parcels[i]) returns walked
+        and identical(outline, walked)
+    }
+
     outline = Ground { deed, reading, outlines }.walk_parcel(parcel)
     outlines.push(outline)
   }
@@ -29,50 +49,115 @@ fn Ground.rules(self) -> Rules {
 // Where the walker stands, and which way the last line was facing.
 data Stance { at: Point, heading: F64? }
 
-// What holds of a call's step, wherever in a description the call comes.
-spec fn Ground.honors(self, call: Call, from: Point, end: Point) -> Bool {
-  ranking = @reading.ranking
-  match call.target {
-    // A landmark that outranks all else in the call is the corner.
-    some(:place(:landmark(index))) => {
-      if @deed.landmarks.get(index) is some(landmark)
-          and ranking.outranks(landmark.mark.kind, :distance)
-          and ranking.outranks(landmark.mark.kind, :bearing)
-          and not (call.route is :along(_, _) and ranking.outranks(:adjoiner, landmark.mark.kind)) {
-        identical(end, landmark.mark.at)
-      } else {
-        true
-      }
+// The stance after some steps. One with no heading leaves the walker facing as before.
+spec fn Stance.after(self, steps: [Step], tolerance: F64) -> Stance {
+  claim identical(result.at, end_of(@at, steps))
+
+  last = steps.last() else return self
+  before = @after(steps[..steps.size - 1], tolerance)
+  Stance { at: last.end, heading: last.heading(tolerance) else before.heading }
+}
+
+// A neighbor's corner is where its own walk put it.
+spec fn Ground.place(self, place: Place) -> Mark? {
+  match place {
+    :landmark(index) => @deed.landmarks.get(index)?.mark
+    :corner(parcel, number) => {
+      neighbor = try @outlines.get(parcel)
+      if not (1 <= number <= neighbor.steps.size + 1) { return none }
+      Mark { kind: :adjoiner, at: end_of(neighbor.start, neighbor.steps[..number - 1]) }
     }
-    // A measured line isn't bent toward the beginning, unless the reading ranks that higher.
-    some(:beginning) => {
-      ranking.outranks(:beginning, :bearing)
-        or ranking.outranks(:beginning, :distance)
-        or is_as_measured(call, from, end)
-    }
-    none => is_as_measured(call, from, end)
-    else => true
   }
 }
 
-spec fn is_as_measured(call: Call, from: Point, end: Point) -> Bool {
-  if call.route is :straight and call.bearing is some(bearing) and call.distance is some(distance) {
-    identical(end, from.moved(bearing, distance))
-  } else {
-    true
+// What the call runs to.
+spec fn Ground.goal(self, call: Call, from: Point, beginning: Point) -> Mark? {
+  match try call.target {
+    :place(place) => @place(place)
+    :beginning => Mark { kind: :beginning, at: beginning }
+    :line_of(parcel) => {
+      neighbor = try @outlines.get(parcel)
+      Mark { kind: :adjoiner, at: neighbor.border().aim(from, call.bearing, @deed.tolerance) }
+    }
   }
 }
 
-spec fn Ground.honors_all(self, calls: [Call], start: Point, steps: [Step]) -> Bool {
-  steps.size <= calls.size and every i, step in steps {
-    @honors(calls[i], if i == 0 { start } else { steps[i - 1].end }, step.end)
+// The step ends where the reading says, borrows any line from the neighbor that the call names, and
+// shows each instruction that it doesn't meet.
+spec fn Ground.honors(self, call: Call, stance: Stance, beginning: Point, step: Step) -> Bool {
+  opaque
+
+  rules = Rules { ranking: @reading.ranking, tolerance: @deed.tolerance }
+  mark = @goal(call, stance.at, beginning)
+  course = Course { bearing: call.bearing, distance: call.distance, mark }
+  if not ends_rightly(call, mark, rules.ranking, stance, step.end) { return false }
+  match call.route {
+    :straight => course.is_shown_by(step, rules, stance.at)
+    :curve(curve) => curve.is_shown_by(step, rules, stance.at, stance.heading, call.bearing, mark)
+    :along(parcel, direction) => {
+      neighbor = @outlines.get(parcel) else return false
+      line = if direction is :forward { neighbor.border() } else { neighbor.border().reversed() }
+      along.is_along(step, line, course, rules, stance.at)
+    }
   }
+}
+
+spec fn ends_rightly(
+  call: Call,
+  mark: Mark?,
+  ranking: Ranking,
+  stance: Stance,
+  end: Point,
+) -> Bool {
+  found = mark else return is_as_measured(call, stance, end)
+
+  // Nothing weaker bends a measured line, and that includes the point of beginning.
+  if not ranking.outranks(found.kind, :distance) {
+    return ranking.outranks(found.kind, :bearing) or is_as_measured(call, stance, end)
+  }
+
+  // A landmark beats the distance. Along a neighbor, the line or a bearing may keep the walker
+  // from reaching it.
+  if call.route is not :along(_, _) {
+    return is_fixed_by(found, ranking, stance.at, call.bearing, end)
+  }
+
+  identical(end, found.at)
+    or ranking.outranks(:adjoiner, found.kind)
+    or is_fixed_by(found, ranking, stance.at, call.bearing, end)
+}
+
+spec fn is_as_measured(call: Call, stance: Stance, end: Point) -> Bool {
+  match call.route {
+    :straight => {
+      (some(bearing), some(distance)) = (call.bearing, call.distance) else return true
+      identical(end, stance.at.moved(bearing, distance))
+    }
+    :curve(curve) => curve.ends_as_measured(stance.at, stance.heading, call.bearing, end)
+    :along(_, _) => true
+  }
+}
+
+// Each call has a step, which starts where the one before it ended.
+spec fn Ground.honors_all(self, calls: [Call], start: Stance, steps: [Step]) -> Bool {
+  steps.size == calls.size and every i, step in steps {
+    @honors(calls[i], start.after(steps[..i], @deed.tolerance), start.at, step)
+  }
+}
+
+// The ties lead from the parcel's origin to its point of beginning, and the calls go on from there.
+spec fn Ground.honors_parcel(self, parcel: Parcel, outline: Outline) -> Bool {
+  place = @place(parcel.origin) else return false
+  origin = Stance { at: place.at, heading: none }
+  start = origin.after(outline.ties, @deed.tolerance)
+  outline.is_open == parcel.is_open
+    and @honors_all(parcel.ties, origin, outline.ties)
+    and identical(outline.start, start.at)
+    and @honors_all(parcel.calls, start, outline.steps)
 }
 
 fn Ground.walk_parcel(self, parcel: Parcel) -> Outline {
-  claim if succeeds {
-    result.steps.size == parcel.calls.size and @honors_all(parcel.calls, result.start, result.steps)
-  }
+  claim if succeeds { @honors_parcel(parcel, result) }
 
   var stance = Stance { at: @mark_at(parcel.origin).at, heading: none }
   ties = @walk_calls(parcel.ties, edit stance)
@@ -82,14 +167,16 @@ fn Ground.walk_parcel(self, parcel: Parcel) -> Outline {
 
 // Each call starts where the one before it ended, and nothing goes back to adjust a step.
 fn Ground.walk_calls(self, calls: [Call], edit stance: Stance) -> List<Step> {
+  claim if succeeds { @honors_all(calls, old stance, result) }
   claim if succeeds {
-    result.size == calls.size and @honors_all(calls, old stance.at, result)
+    identical(stance, (old stance).after(result, @deed.tolerance))
   }
 
   beginning = stance.at
   var steps = List<Step>()
   for i, call in calls {
-    invariant identical(stance.at, if i == 0 { beginning } else { steps[i - 1].end })
+    invariant identical(stance, (old stance).after(steps, @deed.tolerance))
+    invariant @honors_all(calls[..i], old stance, steps)
 
     step = @walk_call(call, stance, beginning) catch obstacle {
       message = "this call can't be walked under reading `{@reading.name}`: {obstacle.message}"
@@ -104,7 +191,7 @@ fn Ground.walk_calls(self, calls: [Call], edit stance: Stance) -> List<Step> {
 }
 
 fn Ground.walk_call(self, call: Call, stance: Stance, beginning: Point) -> Step {
-  claim if succeeds { @honors(call, stance.at, result.end) }
+  claim if succeeds { @honors(call, stance, beginning, result) }
 
   mark: Mark? = match call.target {
     none => none
