@@ -88,7 +88,19 @@ fn run(
 }
 
 fn reports(deed: Deed, surveys: [Survey], parcels: [Size]) -> Text {
-  parcels.flat_map(index => surveys.map(survey => report(deed, survey, index))).join("\n")
+  claim every index in parcels {
+    every survey in surveys { result.contains(report(deed, survey, index)) }
+  }
+
+  var text = ""
+  for index in parcels {
+    for survey in surveys {
+      if not text.is_empty() { text += "\n" }
+      text += report(deed, survey, index)
+    }
+  }
+
+  text
 }
 
 fn comparisons(deed: Deed, surveys: [Survey], parcels: [Size]) -> Text {

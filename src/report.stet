@@ -1,6 +1,6 @@
 // Writes what a walk found, for people to read.
 import unicode
-import ./course { Discrepancy, Step }
+import ./course { Discrepancy, Override, Step }
 import ./deed { Call, Deed, Parcel }
 import ./geometry { Edge, Point, noise, turn }
 import ./land { Extent, Land, least_area }
@@ -9,18 +9,24 @@ import ./outline { Outline }
 import ./walk { Survey }
 
 pub fn report(deed: Deed, survey: Survey, index: Size) -> Text {
+  // A parcel's gap is always printed, and so is every override of its ties and its calls.
+  claim deed.parcels[index].is_open
+    or result.contains(closure(deed.parcels[index], survey.outlines[index], deed.tolerance))
+  claim result.ends_with(overrides(deed.parcels[index], survey.outlines[index]))
+
   parcel = deed.parcels[index]
   outline = survey.outlines[index]
   order = survey.reading.ranking.order.map(kind => kind.name).join(" > ")
-  var findings = neighbor_warnings(deed, survey, parcel)
+  var findings = indented(neighbor_warnings(deed, survey, parcel))
   if not parcel.is_open {
-    findings = closure(parcel, outline, deed.tolerance) + areas(deed, survey, index) + findings
+    verdict = closure(parcel, outline, deed.tolerance)
+    findings = "  " + verdict + indented(areas(deed, survey, index)) + findings
   }
 
-  var sections: List<Text> = [corners(parcel, outline), findings, overrides(parcel, outline)]
-  sections.retain(section => not section.is_empty())
+  if not findings.is_empty() { findings += "\n" }
   terms = "({order}; tolerance {feet_text(deed.tolerance)})"
-  "{parcel.name}, under reading {survey.reading.name}\n{terms}\n\n{indented(sections.join("\n"))}"
+  heading = "{parcel.name}, under reading {survey.reading.name}\n{terms}\n\n"
+  heading + indented(corners(parcel, outline)) + "\n" + findings + overrides(parcel, outline)
 }
 
 pub fn indented(text: Str) -> Text {
@@ -60,6 +66,9 @@ pub fn edge_text(edge: Edge) -> Text {
 }
 
 fn closure(parcel: Parcel, outline: Outline, tolerance: F64) -> Text {
+  claim result.starts_with(if outline.owes_no_gap(tolerance) { "Closes" } else { "DOES NOT CLOSE" })
+  claim result.contains(edge_text(outline.gap()))
+
   gap = "gap back to the beginning is {edge_text(outline.gap())}"
   if outline.fails_to_close(tolerance) {
     ratio = outline.edges().sum(edge => edge.length()) / outline.gap().chord()
@@ -144,24 +153,39 @@ fn neighbor_warnings(deed: Deed, survey: Survey, parcel: Parcel) -> Text {
   text
 }
 
+// These lines carry their own indentation, so the claims can follow them into the report.
 fn overrides(parcel: Parcel, outline: Outline) -> Text {
-  if outline.override_count() == 0 { return "Overridden: nothing.\n" }
-  var text = "Overridden:\n"
-  for i, tie in outline.ties { text += indented(call_overrides(parcel.ties[i], tie)) }
-  for i, step in outline.steps { text += indented(call_overrides(parcel.calls[i], step)) }
-  text
+  claim every step in outline.ties + outline.steps {
+    every override in step.overrides { result.contains(override_line(override)) }
+  }
+
+  if outline.override_count() == 0 { return "  Overridden: nothing.\n" }
+  "  Overridden:\n"
+    + call_overrides(parcel.ties, outline.ties)
+    + call_overrides(parcel.calls, outline.steps)
 }
 
-fn call_overrides(call: Call, step: Step) -> Text {
-  if step.overrides.is_empty() { return "" }
-  var text = "Line {call.line}: {call.text}\n"
-  for override in step.overrides {
-    text += "  {discrepancy_text(override.discrepancy)}"
-    winners = override.prevailing.map(kind => kind.label).join(" and ")
-    text += "; yields to {if winners.is_empty() { "the call's other figures" } else { winners }}\n"
+fn call_overrides(calls: [Call], steps: [Step]) -> Text {
+  claim every step in steps {
+    every override in step.overrides { result.contains(override_line(override)) }
+  }
+
+  var text = ""
+  for i, step in steps {
+    if step.overrides.is_empty() { continue }
+    text += "    Line {calls[i].line}: {calls[i].text}\n"
+    for override in step.overrides { text += override_line(override) }
   }
 
   text
+}
+
+fn override_line(override: Override) -> Text {
+  claim result.contains(discrepancy_text(override.discrepancy))
+
+  winners = override.prevailing.map(kind => kind.label).join(" and ")
+  cause = if winners.is_empty() { "the call's other figures" } else { winners }
+  "      {discrepancy_text(override.discrepancy)}; yields to {cause}\n"
 }
 
 fn discrepancy_text(discrepancy: Discrepancy) -> Text {

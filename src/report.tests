@@ -97,3 +97,22 @@ test "a bearing that's barely missed on a long line isn't said to be off by noth
   text = report_of(far + "parcel A\nbegin at oak\nthence north 1 mile to far")
   expect text.contains(`walked N 0°00'00" E (under a second right)`)
 }
+
+test "a tie's overrides are listed under its own line, before those of the calls" {
+  ties = "parcel A\ncommence at oak\nthence north 100 feet to pin\nbegin\n"
+  tie_lines = """
+    Overridden:
+      Line 7: north 100 feet to pin
+        distance: called 100.00 ft, walked 110.00 ft (10.00 ft longer); yields to the artificial landmark
+
+    """
+  call_lines = indented("""
+    Line 9: south 111 feet to oak
+      distance: called 111.00 ft, walked 110.00 ft (1.00 ft shorter); yields to the natural landmark
+    """)
+  text = report_of(ties + "thence to oak")
+  expect text.ends_with(indented(tie_lines))
+  expect text.contains("     tie  110.00  0.00     7  N 0°00'00\" E 110.00 ft\n")
+  expect report_of(ties + "thence south 111 feet to oak")
+    .ends_with(indented(tie_lines + call_lines))
+}
