@@ -20,6 +20,23 @@ test "lengths in old units" {
   expect length_of(bad) fails Problem { .. }
 }
 
+test "every standard unit makes up a mile" {
+  mile = each(
+    "1 mile",
+    "80 chains",
+    "320 rods",
+    "320 poles",
+    "320 perches",
+    "1,760 yards",
+    "5,280 feet",
+    "5280 ft",
+    "8,000 links",
+    "63,360 inches",
+    "1609.344 meters",
+  )
+  expect length_of(mile).is_near(5280.0, 1e-9)
+}
+
 test "a file's own unit measures lengths and areas" {
   var units = Units.standard(), line = Line(1, "varas = 33 inches, and 4 varas, and 4 square varas")
   units.define(edit line)

@@ -202,7 +202,9 @@ fn Parser.stated_area(self, edit lines: Deque<Line>) -> F64? {
 fn Parser.opening(self, heading: Line, edit lines: Deque<Line>) -> (Place, List<Call>) {
   has_ties = lines.first()?.peek_word() == "commence"
   var first = next_if(edit lines, if has_ties { "commence" } else { "begin" })
-    else fail heading.problem("a parcel starts with `begin at` or `commence at`")
+    else fail (lines.first() else heading).problem(
+      "a parcel starts with `begin at` or `commence at`"
+    )
   first.need("at")
   origin = @place(edit first)
   first.finish()
@@ -212,7 +214,8 @@ fn Parser.opening(self, heading: Line, edit lines: Deque<Line>) -> (Place, List<
     fail Problem { line: tie.line, message: "the point of beginning isn't known until `begin`" }
   }
 
-  last = next_if(edit lines, "begin") else fail first.problem("`commence` needs a `begin` after it")
+  last = next_if(edit lines, "begin")
+    else fail (lines.first() else first).problem("`commence` needs a `begin` after it")
   last.finish()
   (origin, ties)
 }

@@ -1,3 +1,5 @@
+import math { pi }
+
 // Most tests start with these four lines.
 pub const preamble = """
   reading customary: natural > artificial > adjoiner > bearing > distance
@@ -54,8 +56,10 @@ test problem_in {
   "reading paper: natural"                   => "1: there's already a reading named `paper`"
   "tolerance 1 foot\ntolerance 2 feet"       => "2: the tolerance is already set"
   "unit chain = 100 feet"                    => "1: `chain` is already a unit"
-  "parcel A\nthence to pin"                  => "1: a parcel starts with `begin at` or `commence at`"
+  "parcel A\nthence to pin"                  => "2: a parcel starts with `begin at` or `commence at`"
   "parcel A\nbegin at oak"                   => "1: expected a `thence` call"
+  "parcel A"                                 => "1: a parcel starts with `begin at` or `commence at`"
+  "parcel A\ncommence at oak\nthence to pin\nthense to oak\nbegin" => "4: `commence` needs a `begin` after it"
   "parcel A\nbegin at elm"                   => "2: no landmark `elm` is declared above"
   "parcel A\ncommence at oak\nthence to pin" => "2: `commence` needs a `begin` after it"
   "parcel A\ncommence at oak\nthence to beginning" => "3: the point of beginning isn't known until `begin`"
@@ -65,6 +69,13 @@ test problem_in {
   "parcel A\nbegin at oak\nthence curve left radius 1 foot arc 7 feet" => "3: a curve needs an arc, a delta or a chord length that fits its circle"
   "parcel A\nbegin at oak\nthence curve left radius 1 foot chord 3 feet" => "3: a curve needs an arc, a delta or a chord length that fits its circle"
   "parcel A\nbegin at oak\nthence curve left radius 9 feet delta 30" => "3: a curve needs `tangent`, a chord bearing or something to run to"
+  "unit varas 33 inches"                     => "1: expected `=`, but found `33`"
+  "parcel A\nbegin at oak\nthence curve radius 9 feet" => "3: expected `left` or `right`, but found `radius`"
+  "parcel A\nbegin at oak\nthence curve left tangent radius 9 feet arc 1 foot delta 360" => "3: a delta is between 0 and 360 degrees"
+  "parcel A\nbegin at oak\nthence curve left radius 9 feet delta 30 chord to pin" => "3: expected the chord's bearing or length, but found `to`"
+  "parcel A\nbegin at oak\nthence to pin\nparcel B\nbegin at oak\nthence to pin\nexcept A\nexcept A" => "8: `A` is already excepted"
+  "parcel A\nbegin at oak\nthence to pin\ncontaining 1 acre\ncontaining 2 acres" => "5: `containing` is out of place here"
+  "parcel A\nbegin at oak\nthence to pin\ncontaining 90,000,000,000,000 acres" => "4: that area is too large"
   "parcel A\nbegin at corner 1 of A"         => "2: no parcel or boundary `A` is described above"
   "parcel A\nbegin at oak\nthence to pin\nparcel B\nbegin at corner 3 of A" => "5: the corners of `A` are numbered 1 to 2"
   "parcel A\nbegin at oak\nthence to pin\nparcel B\nbegin at corner 1.5 of A" => "5: the corners of `A` are numbered 1 to 2"
@@ -83,4 +94,103 @@ test problem_in {
 test "there's no precedence unless the file declares one" {
   text = "landmark oak natural at north 0 east 0\nparcel A\nbegin at oak\nthence north 1 foot"
   expect parse(text) fails Problem { line: 4, .. }
+}
+
+// This has every kind of statement and call, and nothing in it restates a default.
+const everything = """
+  tolerance 3 inches
+  unit varas = 33 inches
+  reading forced: beginning > distance > bearing > adjoiner > artificial > natural
+  landmark oak natural at north 1 east -2
+  landmark pin artificial at north 3 east 4 chains
+  boundary Road
+  begin at oak
+  thence N 10-20-30 W 4 chains 25 links
+  parcel Miller
+  begin at corner 2 of Road
+  thence South 5 East 8 varas to pin
+  thence west to line of Road
+  containing 9 square rods
+  parcel Lot
+  commence at pin
+  thence to corner 3 of Miller
+  begin
+  thence along Miller backward south 6 feet to oak
+  thence along Road forward 7 feet
+  thence curve left tangent radius 50 feet arc 20 feet delta 30 chord east 19 feet to beginning
+  containing 2 acres
+  except Miller
+  """
+
+// What a transcription says, without the words that its calls were written in.
+fn meaning(text: Str) -> Deed {
+  var deed = parse(text)
+  for edit parcel in deed.parcels {
+    for edit call in parcel.ties { call.text = "" }
+    for edit call in parcel.calls { call.text = "" }
+  }
+
+  deed
+}
+
+// `everything`, with some words of one line replaced.
+fn reworded(line: Size, start: Size, end: Size, new_words: [Text]) -> Text {
+  var lines: List<Text> = everything.lines().map(each => "{each}")
+  words: List<Text> = lines[line].words().map(word => "{word}")
+  lines[line] = (words[..start] + new_words + words[end..]).join(" ")
+  lines.join("\n")
+}
+
+test "a stray word anywhere is refused, with its line" {
+  for line, text in everything.lines() {
+    for at in 0..=text.words().count() {
+      for stray in ["about", "?"] {
+        expect parse(reworded(line, at, at, [stray])) fails Problem { line: number, .. }
+          and number == line + 1
+      }
+    }
+  }
+}
+
+test "no run of words can be left out without changing the deed" {
+  whole = meaning(everything)
+  for line, text in everything.lines() {
+    for end in 1..=text.words().count() {
+      for start in 0..end {
+        shorter = meaning(reworded(line, start, end, [])) catch _ { continue }
+        expect shorter != whole
+      }
+    }
+  }
+}
+
+test "each part of a call goes where it belongs" {
+  lot = meaning(everything).parcels[2]
+  expect lot.ties[0].target == :place(:corner(1, 3)) and lot.exceptions == [1]
+  expect lot.calls[0] == Call {
+    line: 18,
+    text: "",
+    route: :along(1, :backward),
+    bearing: pi,
+    distance: 6.0,
+    target: :place(:landmark(0)),
+  }
+
+  expect lot.calls[1].route == :along(0, :forward)
+  delta = 30.0.to_radians()
+  expect lot.calls[2] == Call {
+    line: 20,
+    text: "",
+    route: :curve(Curve {
+      side: :left,
+      radius: 50.0,
+      is_tangent: true,
+      arc: 20.0,
+      delta,
+      chord: 19.0,
+    }),
+    bearing: pi / 2.0,
+    distance: none,
+    target: :beginning,
+  }
 }
