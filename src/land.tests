@@ -72,3 +72,47 @@ test "two lands share what a count of cells says" (a: Plot, a_hole: Plot, b: Plo
   expect shares.only_second.is_near(F64(b.height * b.width) - both, 1e-6)
   expect second.share_with(first).only_second.is_near(shares.only_first, 1e-6)
 }
+
+// Each plot may except any of the plots after it, so one can be reached by several routes.
+data Holding { plot: Plot, excepts: [Bool; 4] }
+
+fn holes_of(holdings: [Holding], owner: Int) -> List<Int> {
+  var holes = List<Int>()
+  for later in reverse owner + 1..holdings.size {
+    if holdings[owner].excepts[later - 1] { holes.push(later) }
+  }
+
+  holes
+}
+
+fn owns(holdings: [Holding], owner: Int, north: Int, east: Int) -> Bool {
+  covers(holdings[owner].plot, north, east)
+    and not holes_of(holdings, owner).any(hole => owns(holdings, hole, north, east))
+}
+
+test "however exceptions nest, a cell is taken off once or not at all" (holdings: [Holding; 5]) {
+  var text = ""
+  for i, holding in holdings {
+    text += plot_text("P{i}", holding.plot)
+    for hole in holes_of(holdings, i) { text += "except P{hole}\n" }
+  }
+
+  extent = land_of(text).extent()
+  expect extent.net.is_near(count_cells((n, e) => owns(holdings, 0, n, e)), 1e-6)
+  for i, hole in holes_of(holdings, 0) {
+    inside = count_cells((n, e) => owns(holdings, hole, n, e) and covers(holdings[0].plot, n, e))
+    whole = count_cells((n, e) => owns(holdings, hole, n, e))
+    expect extent.exceptions[i].inside.is_near(inside, 1e-6)
+    expect extent.exceptions[i].outside.is_near(whole - inside, 1e-6)
+  }
+}
+
+test "an exception comes off whichever way each outline runs" {
+  clockwise = "north N feet\nthence east N feet\nthence south N feet\nthence west N feet"
+  counterclockwise = "east N feet\nthence north N feet\nthence west N feet\nthence south N feet"
+  farm = each(clockwise, counterclockwise).replace("N", "10")
+  yard = each(clockwise, counterclockwise).replace("N", "3")
+  text = "parcel Farm\nbegin at oak\nthence {farm}\nexcept Yard\n"
+  extent = land_of(text + "parcel Yard\nbegin at oak\nthence {yard}").extent()
+  expect extent.net.is_near(91.0, 1e-6) and extent.tangled < 1e-6
+}
