@@ -101,3 +101,26 @@ test "whatever the neighbor's shape, the step is unbroken and stays on it" (
 
   expect step.end == here
 }
+
+test "the edges that are drawn add up to the distance, or else to what's shown in its place" (
+  corners: Corners,
+  from: Spot,
+  feet: Feet,
+) {
+  edges = List.filled_by(corners.size, i => {
+    edge_of(corners[i].0, corners[(i + 1) % corners.size].0, corners[i].1)
+  })
+
+  border = Border { edges, is_ring: each(true, false) }
+  step = walk(border, Course { distance: F64(feet) }, rules_from([]), point_of(from))
+  drawn = step.edges.sum(edge => edge.length())
+  match overridden(step) {
+    [] => expect drawn.is_near(F64(feet), 0.02)
+    [:line_joined(join)] => expect drawn.is_near(join.chord() + F64(feet), 0.02)
+    [:distance(_, walked)] => expect drawn.is_near(walked, 0.02) and walked < F64(feet)
+    [:line_joined(join), :distance(_, walked)] => {
+      expect drawn.is_near(join.chord() + walked, 0.02) and walked < F64(feet)
+    }
+    else => panic("nothing else can be overridden")
+  }
+}

@@ -2,7 +2,7 @@
 import tasks
 import server/scenarios { CommandResult, run_command }
 import ./course { Discrepancy }
-import ./geometry { Spot }
+import ./geometry { Spot, at }
 import ./parse { preamble }
 import ./precedence { Evidence, ranking_from }
 
@@ -293,4 +293,57 @@ test "the exit code answers for the chosen parcels and their exceptions, and no 
       expect outcome.exit_code == 1 and outcome.stdout.contains("provisional")
     }
   })
+}
+
+// How far apart, in feet, an override says that the call and the walk are.
+fn size_of(discrepancy: Discrepancy, call: deed.Call, chord: F64) -> F64 {
+  match discrepancy {
+    :distance(called, walked) | :figure(_, called, walked) => (walked - called).abs()
+    :bearing(called, walked) | :tangent(called, walked) => {
+      at(0.0, 0.0).moved(called, chord).distance_to(at(0.0, 0.0).moved(walked, chord))
+    }
+    :delta(called, walked) => {
+      :curve(curve) = call.route else panic("only a curve has a delta")
+      (walked - called).abs() * curve.radius
+    }
+    :landmark(lies_at, stopped_at) => lies_at.distance_to(stopped_at)
+    :line_joined(connector) | :line_left(connector) => connector.chord()
+    // A line that's ignored because the call starts off it may still end at the same place.
+    :line_ignored(_, _) => F64.infinity()
+  }
+}
+
+test "only real conflicts are listed, each under its own call" (
+  first: List<Evidence>,
+  tree: Spot,
+  post: Spot,
+  calls: Calls,
+) {
+  set_time_limit(120s)
+  text = any_deed(first, tree, post, calls)
+  output = run(text, Choice { readings: ["any"], parcels: ["Lot"] }, reports) catch e {
+    expect e is Problem(problem) and problem.message.starts_with("this call can't be walked")
+    return
+  }
+
+  source = parse(text)
+  outline = walk.survey(source, source.readings[2]).outlines[1]
+  var printed = Deque<Str>()
+  for line in (output.text.cut_text("Overridden:").1 else "").lines()[1..] {
+    printed.push_back(line)
+  }
+
+  for i, call in source.parcels[1].calls {
+    overrides = outline.steps[i].overrides
+    if overrides.is_empty() { continue }
+    expect printed.pop_front() == "    Line {call.line}: {call.text}"
+    chord = outline.corner(i + 1).distance_to(outline.corner(i + 2))
+    for override in overrides {
+      expect size_of(override.discrepancy, call, chord) > source.tolerance - 1e-5
+      expect printed.pop_front() is some(line)
+        and override.prevailing.all(winner => line.contains(winner.label))
+    }
+  }
+
+  expect printed.is_empty()
 }
