@@ -65,6 +65,29 @@ test "a last edge within the tolerance doesn't turn a walk that goes straight on
   expect step.end.distance_to(at(100.0, 150.0)) < 0.01
 }
 
+test "a distance that agrees with a weaker pin still steps off the line to it" {
+  step = walk_square(Course { distance: 60.0, mark: pin(60.0, -2.0) }, [:distance], at(0.0, 0.0))
+  expect step.end == at(60.0, -2.0) and overridden(step) is [:line_left(_)]
+}
+
+test "a start just off the line is joined to it, unless both figures outrank it" {
+  course = Course { bearing: 0.0, distance: 100.0 }
+  joined = walk_square(course, [:bearing], at(-0.011, 0.0))
+  expect joined.overrides is [only]
+    and only.discrepancy is :line_joined(_)
+    and only.prevailing == [Evidence.adjoiner]
+  expect overridden(walk_square(course, [:bearing, :distance], at(-0.011, 0.0)))
+    is [:line_ignored(_, _)]
+  expect walk_square(course, [:bearing, :distance], at(-0.009, 0.0)).end == at(100.0, 0.0)
+}
+
+test "an edge and a distance that are just over the tolerance both count" {
+  jog = Edge { from: at(100.0, 0.0), to: at(100.0, 0.02) }
+  road = Border { edges: [square().edges[0], jog], is_ring: false }
+  step = walk(road, Course { distance: 100.04 }, rules_from([:distance]), at(0.0, 0.0))
+  expect is_at(step.end, 100.0, 0.04) and overridden(step) is [:line_left(_)]
+}
+
 type Corners = List<(Spot, Eighths)> where 2 <= it.size <= 6
 type Feet = Int where 1 <= it <= 3000
 

@@ -55,3 +55,16 @@ test "a place that's behind is a lap away on a ring, and out of reach on an open
   open = Border { edges: square().edges[..3], is_ring: false }
   expect open.next_pass(start, at(25.0, 0.0), 0.01) == start
 }
+
+test "a bearing meets a line that's just ahead, and not one that it just misses" {
+  expect is_at(square().aim(at(40.0, -0.02), pi / 2.0, 0.01), 40.0, 0.0)
+  hook = Border {
+    edges: [
+      Edge { from: at(10.0, 0.02), to: at(10.0, 5.0) },
+      Edge { from: at(10.0, 5.0), to: at(20.0, -5.0) },
+    ],
+    is_ring: false,
+  }
+
+  expect is_at(hook.aim(at(0.0, 0.0), 0.0, 0.01), 15.0, 0.0)
+}

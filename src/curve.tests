@@ -94,3 +94,13 @@ test "a kept curve toward a pin underfoot has no direction" {
     at(0.0, 0.0),
   ) fails :no_direction
 }
+
+test "a curve of over half a circle stays one when a pin moves its end" {
+  step = walk_north(Curve { side: :right, radius: 100.0, delta: 1.5 * pi }, [], at(0.0, 100.0))
+  expect overridden(step) is [:delta(_, walked)] and walked.is_near(5.0 * pi / 3.0, 1e-9)
+}
+
+test "a pin that's barely to the curve's side still keeps its tangent" {
+  step = walk_north(quarter(), [:bearing], at(100.0, 0.02))
+  expect step.edges[0].start_heading().is_near(0.0, 1e-9)
+}

@@ -156,3 +156,16 @@ test "a call to where it starts goes around a boundary's loop" {
   theirs = outline_of(loop_road, "customary").edges()[1..]
   expect outline_of(loop_road + next, "customary").edges() == theirs
 }
+
+test "a tangent curve continues the last line that's longer than the tolerance" {
+  (jog, north, east) = each((0.009, 20.0, 10.009), (0.011, 0.0, 10.011))
+  text = """
+    parcel Lot
+      commence at oak
+      thence north 10 feet
+      thence east {jog} feet
+      begin
+      thence curve right tangent radius 10 feet delta 90
+    """
+  expect is_at(outline_of(text, "customary").corner(2), north, east)
+}
