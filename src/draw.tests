@@ -22,3 +22,40 @@ test "north is up, a right curve is clockwise, and a gap is left open" {
 test "a parcel with no size can be drawn" {
   expect not plat_of("parcel A\nbegin at oak\nthence to oak").contains("NaN")
 }
+
+test "a gap just over the tolerance is ringed" {
+  there_and_back = "parcel A\nbegin at oak\nthence east 100 feet\nthence west "
+  expect plat_of(there_and_back + "99.989 feet").contains("stroke-dasharray")
+  expect not plat_of(there_and_back + "99.991 feet").contains("stroke-dasharray")
+}
+
+test "a plat is centered, and names its parcels, its readings and the landmarks on the page" {
+  deed = parse(
+    preamble + """
+      landmark post artificial at north 1000 east 2000
+      parcel Farm
+        begin at post
+        thence north 780 feet
+        thence east 390 feet
+        thence south 780 feet
+        thence west 390 feet
+      parcel Tract
+        begin at oak
+        thence to pin
+        except Farm
+      """
+  )
+  expect plat(deed, [walk.survey(deed, deed.readings[0])], [0]) == """
+    <svg xmlns='http://www.w3.org/2000/svg' viewBox='0 0 900 944' font-family='sans-serif' font-size='13'>
+    <rect width='900' height='944' fill='white'/>
+    <path d='M255 840 L255 60 L645 60 L645 840 L255 840' fill='none' stroke='#1f5fa8' stroke-width='1.5'/>
+    <text x='450' y='450' text-anchor='middle' fill='black'>Farm</text>
+    <text x='450' y='465' text-anchor='middle' fill='gray'>excepted</text>
+    <circle cx='255' cy='840' r='3'/>
+    <text x='255' y='831' text-anchor='middle' fill='black'>post</text>
+    <text x='60' y='900' text-anchor='start' fill='#1f5fa8'>Reading customary</text>
+    <text x='60' y='922' text-anchor='start' fill='gray'>North is up. The page is 900.00 ft wide.</text>
+    </svg>
+
+    """
+}

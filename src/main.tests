@@ -51,7 +51,8 @@ test "a walk shows the outline, the gap, the area and each override" with scenar
     expect run_command("walk lot.deed -r customary")
       == CommandResult { exit_code: 1, stdout: expected }
     expect run_command("walk lot.deed -r paper").exit_code == 0
-    expect run_command("walk lot.deed").stdout.count("Lot, under reading") == 2
+    expect run_command("walk lot.deed").stdout
+      == expected + "\n" + run_command("walk lot.deed -r paper").stdout
   })
 }
 
@@ -346,4 +347,25 @@ test "only real conflicts are listed, each under its own call" (
   }
 
   expect printed.is_empty()
+}
+
+test "a comparison gives net areas, warns of a crossing, and lists even a small move" {
+  text = preamble + """
+    landmark post artificial at north 20.02 east 0
+    parcel Bow
+      begin at oak
+      thence north 20 feet to post
+      thence S 45 E 28.28 feet
+      thence north 20 feet
+      thence to beginning
+      except Well
+    parcel Well
+      begin at oak
+      thence north 6 feet
+      thence east 2 feet
+      thence to beginning
+    """
+  output = run(text, Choice { readings: [], parcels: ["Bow"] }, comparisons).text
+  expect output.count("194 sq ft") == 3 and output.count("crosses itself") == 2
+  expect output.contains(`Corner 2 moves S 0°00'00" E 0.020 ft`)
 }

@@ -116,3 +116,19 @@ test "a tie's overrides are listed under its own line, before those of the calls
   expect report_of(ties + "thence south 111 feet to oak")
     .ends_with(indented(tie_lines + call_lines))
 }
+
+test "a gap just over the tolerance is flagged wherever the outline is used" {
+  ajar = two_sides + "thence south 30 feet\nthence west 39.989 feet\n"
+  text = report_of(ajar + "parcel B\nbegin at oak\nthence along A forward 10 feet\nexcept A")
+  expect text.contains("WARNING: this uses the line of A, which doesn't close.")
+  expect text.contains("; it DOES NOT CLOSE")
+}
+
+test "a call with no length still has its corner" {
+  expect report_of("boundary A\nbegin at oak\nthence to oak").ends_with(indented("""
+         2   0.00  0.00     7  0.000 ft
+
+    Overridden: nothing.
+    """))
+  expect report_of("parcel A\nbegin at oak\nthence to oak").contains("the beginning is 0.000 ft.")
+}
