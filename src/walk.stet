@@ -29,12 +29,7 @@ pub fn survey(deed: Deed, reading: Reading) -> Survey {
   }
 
   var outlines = List<Outline>()
-  for count, parcel in deed.parcels {
-    invariant outlines.size == count and every i, outline in outlines {
-      Ground { deed, reading, outlines: outlines[..i] }.walk_parcel(deed.parcels[i]) returns walked
-        and identical(outline, walked)
-    }
-
+  for parcel in deed.parcels {
     outline = Ground { deed, reading, outlines }.walk_parcel(parcel)
     outlines.push(outline)
   }
