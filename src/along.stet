@@ -83,7 +83,14 @@ spec fn if_drawn(connector: Edge) -> [Edge] {
   if connector.from == connector.to { [] } else { [connector] }
 }
 
+// The call is walked straight, and a landmark still beats its distance.
 spec fn ignores_line(step: Step, course: Course, rules: Rules, from: Point) -> Bool {
+  if course.mark is some(mark)
+      and rules.ranking.outranks(mark.kind, :distance)
+      and not is_fixed_by(mark, rules.ranking, from, course.bearing, step.end) {
+    return false
+  }
+
   course.bearing is not none
     and rules.ranking.outranks(:bearing, :adjoiner)
     and course.is_shown_by(step, rules, from)

@@ -86,7 +86,7 @@ pub fn Border.aim(self, from: Point, bearing: F64?, tolerance: F64) -> Point {
 
 // The same border, for walking the other way.
 pub fn Border.reversed(self) -> Border {
-  claim result.edges.size == @edges.size
+  claim result.edges.size == @edges.size and result.is_ring == @is_ring
   claim every i, edge in result.edges {
     identical(edge.from, @edges[@edges.size - 1 - i].to)
       and identical(edge.to, @edges[@edges.size - 1 - i].from)
