@@ -132,3 +132,14 @@ test "a call with no length still has its corner" {
     """))
   expect report_of("parcel A\nbegin at oak\nthence to oak").contains("the beginning is 0.000 ft.")
 }
+
+test "a gap of just the tolerance closes, however long the sides are" {
+  feet = each(100, 200)
+  there_and_back = "thence east {feet} feet\nthence west {feet - 1}.99 feet"
+  expect report_of("parcel A\nbegin at oak\n" + there_and_back).contains("Closes: ")
+}
+
+test "a half circle's chord fits it, whatever units they're in" {
+  text = "boundary A\nbegin at oak\nthence curve right radius 3.3 feet chord east 2.2 yards"
+  expect report_of(text).contains("radius 3.30 ft, arc 10.37 ft")
+}
