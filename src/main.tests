@@ -369,3 +369,49 @@ test "a comparison gives net areas, warns of a crossing, and lists even a small 
   expect output.count("194 sq ft") == 3 and output.count("crosses itself") == 2
   expect output.contains(`Corner 2 moves S 0°00'00" E 0.020 ft`)
 }
+
+type Hundredths = Int where 5000 <= it <= 500_000
+
+// Each line or parcel here misses one kind of figure, or its own beginning, by `miss` feet.
+fn near_misses(feet: F64, miss: F64) -> Text {
+  (exact, long) = (feet.to_fixed(2), (feet + miss).to_fixed(3))
+  """
+    landmark post artificial at north {exact} east 0
+    landmark beside artificial at north {exact} east {miss.to_fixed(3)}
+    landmark beyond artificial at north {long} east 0
+    boundary Road
+      begin at oak
+      thence to post
+    boundary Distance
+      begin at oak
+      thence north {long} feet to post
+    boundary Bearing
+      begin at oak
+      thence north to beside
+    boundary Chord
+      begin at oak
+      thence curve left radius {exact} feet delta 60 chord north {long} feet
+    boundary Join
+      begin at beyond
+      thence along Road backward to oak
+    parcel Gap
+      begin at oak
+      thence east {long} feet
+      thence west {exact} feet
+    """
+}
+
+test "a miss of just the tolerance is never a conflict, and a thousandth more always is" (
+  hundredths: Hundredths,
+) {
+  (setting, tolerance) = each(("", 0.01), ("tolerance 0.05 feet\n", 0.05))
+  is_over = each(false, true)
+  miss = if is_over { tolerance + 0.001 } else { tolerance }
+  text = preamble + setting + near_misses(F64(hundredths) / 100.0, miss)
+  for name in ["Distance", "Bearing", "Chord", "Join", "Gap"] {
+    for reading in ["customary", "paper"] {
+      output = run(text, Choice { readings: [reading], parcels: [name] }, reports)
+      expect (output.all_close and output.text.contains("Overridden: nothing")) != is_over
+    }
+  }
+}
