@@ -31,7 +31,8 @@ fn Curve.chord_under(self, angle: F64) -> F64 { 2.0 * @radius * (angle / 2.0).si
 
 // The smaller angle that spans a chord, if the circle is wide enough to have that chord.
 fn Curve.angle_over(self, chord: F64) -> F64? {
-  if chord > 2.0 * @radius { none } else { 2.0 * (chord / (2.0 * @radius)).asin() }
+  if chord > 2.0 * @radius + noise { return none }
+  2.0 * min(chord / (2.0 * @radius), 1.0).asin()
 }
 
 // The end lies a chord away, on the chord bearing or else half the angle off the tangent.

@@ -1,10 +1,12 @@
 // What a transcription says. Landmarks and parcels are referred to by their positions in its lists.
 import ./course { Mark }
 import ./curve { Curve }
+import ./geometry { noise }
 import ./precedence { Ranking }
 
 pub data Deed {
-  tolerance: F64 = 0.01,
+  // This is a hair over what the file says, so rounding can't turn a tie into a conflict.
+  tolerance: F64 = 0.01 + noise,
   landmarks: List<Landmark> = [],
   readings: List<Reading> = [],
   parcels: List<Parcel> = [],

@@ -2,7 +2,7 @@
 import ./course { Mark }
 import ./curve { Curve, Side }
 import ./deed { Call, Deed, Direction, Landmark, Parcel, Place, Reading, Route, StatedArea, Target }
-import ./geometry { Point }
+import ./geometry { Point, noise }
 import ./line { Line, Problem }
 import ./measures { Units, max_feet, read_bearing, read_degrees }
 import ./precedence { Evidence, Ranking }
@@ -83,7 +83,7 @@ fn Parser.statement(edit self, edit line: Line, edit rest: Deque<Line>) {
     @units.define(edit line)
   } else if line.eat("tolerance") {
     if @has_tolerance { fail line.problem("the tolerance is already set") }
-    @deed.tolerance = @units.length(edit line)
+    @deed.tolerance = @units.length(edit line) + noise
     @has_tolerance = true
   } else if line.peek_word() is "begin" | "commence" | "thence" | "except" | "containing" {
     fail line.problem("`{line.peek_word()}` is out of place here")

@@ -30,7 +30,7 @@ test "a whole transcription" {
         containing 2 acres
       """
   )
-  expect deed.tolerance == 0.25
+  expect deed.tolerance == 0.25 + noise
   expect deed.landmarks[2].mark == Mark { kind: :artificial, at: Point { north: -132, east: 99 } }
   expect deed.readings[1].ranking.outranks(:distance, :natural)
   [parcel] = deed.parcels else panic("there's one parcel")
