@@ -104,3 +104,9 @@ test "a pin that's barely to the curve's side still keeps its tangent" {
   step = walk_north(quarter(), [:bearing], at(100.0, 0.02))
   expect step.edges[0].start_heading().is_near(0.0, 1e-9)
 }
+
+test "a pin within the tolerance of a half circle's end leaves it a half circle" {
+  half = Curve { side: :right, radius: 1000.0, delta: pi }
+  step = walk_north(half, [], at(0.0, 1999.995))
+  expect step.edges[0].length().is_near(1000.0 * pi, 0.01) and step.overrides.is_empty()
+}
