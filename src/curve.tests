@@ -110,3 +110,21 @@ test "a pin within the tolerance of a half circle's end leaves it a half circle"
   step = walk_north(half, [], at(0.0, 1999.995))
   expect step.edges[0].length().is_near(1000.0 * pi, 0.01) and step.overrides.is_empty()
 }
+
+type Radius = Int where 10 <= it <= 20_000
+type Degrees = Int where 1 <= it <= 359
+
+test "a pin that agrees with a curve overrides nothing, whatever its angle" (
+  first: List<Evidence>,
+  radius: Radius,
+  toward: Degrees,
+  is_tangent: Bool,
+) {
+  for degrees in 1..360 {
+    called = Curve { side: :right, radius: F64(radius), delta: F64(degrees).to_radians() }
+    on_paper = walk_north(Curve { ..called, is_tangent: true }, [], none)
+    curve = Curve { ..called, is_tangent, arc: on_paper.edges[0].length() }
+    step = walk_north(curve, first, on_paper.end.moved(F64(toward).to_radians(), 0.003))
+    expect step.overrides.is_empty()
+  }
+}
