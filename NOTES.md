@@ -40,6 +40,7 @@ SPEC.md is a short brief. These are the choices that the owner is likeliest to w
 - When a landmark moves a curve's end, the radius is kept if it can span the chord, and otherwise
   the curve is a half circle. But a tangent curve with no chord bearing keeps whichever of tangent
   and radius ranks higher, and always reaches a landmark that outranks distance.
+- A curve of 90° to 225° keeps its angle if a landmark changes its chord by the tolerance or less.
 - A curve that a landmark brings back to its own start has no length, and its figures are overridden.
 - A tangent curve continues the line before it as that was walked, ignoring connecting lines.
 - `to line of` aims at the first place where the bearing meets that line. If it never does, it aims

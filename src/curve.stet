@@ -151,7 +151,8 @@ pub fn Curve.walk(
       and rules.ranking.outranks(found.kind, :distance) {
     @tangent_arc_to(rules, from, start, found, angle)
   } else {
-    @arc_between(from, course.end(rules.ranking, from) else fail Obstacle.no_direction, angle)
+    end = course.end(rules.ranking, from) else fail Obstacle.no_direction
+    @arc_between(rules, from, end, angle)
   }
 
   var overrides = @figure_overrides(rules, edge, course.mark_above(rules.ranking, :distance))
@@ -172,10 +173,11 @@ pub fn Curve.walk(
 }
 
 // Keeps the radius, unless the ends are too far apart for it, when it draws a half circle.
-fn Curve.arc_between(self, from: Point, to: Point, called_angle: F64) -> Edge {
-  // Near a half circle, working the angle out from the chord would magnify its rounding.
-  is_as_called = from.distance_to(to).is_near(@chord_under(called_angle), noise)
-  if is_as_called and called_angle > pi / 2.0 {
+fn Curve.arc_between(self, rules: Rules, from: Point, to: Point, called_angle: F64) -> Edge {
+  // Around a half circle, keeping the radius would turn a hair's difference in the chord into feet
+  // of arc. So there, a chord that's as called keeps the angle, and the radius takes up the hair.
+  is_as_called = not rules.conflict(@chord_under(called_angle), from.distance_to(to))
+  if is_as_called and 0.5 * pi < called_angle < 1.25 * pi {
     return Edge { from, to, sweep: @side.sign * called_angle }
   }
 
@@ -197,7 +199,7 @@ fn Curve.tangent_arc_to(
   mark: Mark,
   called_angle: F64,
 ) -> Edge {
-  by_radius = @arc_between(from, mark.at, called_angle)
+  by_radius = @arc_between(rules, from, mark.at, called_angle)
   if leaves_on(rules, by_radius, heading) or rules.ranking.outranks(:distance, :bearing) {
     return by_radius
   }
