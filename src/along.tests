@@ -147,3 +147,12 @@ test "the edges that are drawn add up to the distance, or else to what's shown i
     else => panic("nothing else can be overridden")
   }
 }
+
+test "a pin past the neighbor's corner is that much farther than the corner" {
+  to_corner = Course { distance: 100.0, mark: pin(110.0, 0.0) }
+  expect walk_square(to_corner, [:distance], at(0.0, 0.0)).end == at(100.0, 0.0)
+  expect walk_square(to_corner, [], at(0.0, 0.0)).overrides[0].discrepancy
+    == :distance(100.0, 110.0)
+  to_pin = Course { ..to_corner, distance: 110.0 }
+  expect overridden(walk_square(to_pin, [], at(0.0, 0.0))) is [:line_left(_)]
+}
