@@ -156,3 +156,30 @@ test "a pin past the neighbor's corner is that much farther than the corner" {
   to_pin = Course { ..to_corner, distance: 110.0 }
   expect overridden(walk_square(to_pin, [], at(0.0, 0.0))) is [:line_left(_)]
 }
+
+fn distances(step: Step) -> List<Discrepancy> {
+  overridden(step).filter(each => each is :distance(_, _))
+}
+
+type Tens = Int where 1 <= it <= 20
+
+test "a line that ranks last and leads toward a pin changes nothing about the call to it" (
+  first: List<Evidence>,
+  road: Tens,
+  called: Tens,
+  found: Tens,
+) {
+  line = Edge { from: at(0.0, 0.0), to: at(10.0 * F64(road), 0.0) }
+  mark = pin(10.0 * F64(found), 0.0)
+  course = Course { bearing: each(none, 0.0), distance: 10.0 * F64(called), mark }
+  rules = rules_from(first.filter(kind => kind != :adjoiner) + [:artificial, :bearing, :distance])
+  step = walk(Border { edges: [line], is_ring: false }, course, rules, line.from)
+  straight = course.walk(rules, line.from)
+  expect step.end.distance_to(straight.end) < 1e-6
+  match distances(straight) {
+    [:distance(_, truly)] => {
+      expect distances(step) is [:distance(_, walked)] and walked.is_near(truly, 1e-6)
+    }
+    else => expect distances(step).is_empty()
+  }
+}
