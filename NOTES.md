@@ -47,9 +47,11 @@ SPEC.md is a short brief. These are the choices that the owner is likeliest to w
   at the corner that it passes nearest, and with no bearing, at the nearest place.
 - On a neighbor's line, a place within the tolerance of a corner is that corner.
 - A connecting line within the tolerance is in the outline, but doesn't count as an override.
-- Along a neighbor, the distance is measured on the neighbor's line, and the bearing from the
-  call's start to its end. A call to the place where it starts goes once around a parcel,
-  or around a boundary's loop.
+- Along a neighbor, the distance is measured on the neighbor's line, and straight on from there if
+  the call leaves at a corner for a landmark that's past it. A sideways step doesn't count. The
+  bearing is measured from the call's start to its end.
+- A call along a neighbor to the place where it starts goes once around a parcel, or around a
+  boundary's loop.
 - A call along a neighbor steps off the line to its landmark, unless `adjoiner` outranks that.
 - A call along a neighbor is walked straight if its bearing outranks `adjoiner` and conflicts with
   the line, or if its bearing and distance both outrank it and the call starts off the line. A

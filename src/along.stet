@@ -29,7 +29,7 @@ spec fn borrows_to_mark(
   mark = course.mark else return false
   start = border.locate(from, rules.tolerance)
   stop = border.next_pass(start, mark.at, rules.tolerance)
-  length = border.length(start, stop)
+  length = border.length(start, stop) + border.overshoot(stop, step.end, rules.tolerance)
   keeps_to_line = rules.ranking.outranks(:adjoiner, mark.kind)
   if course.distance is some(called)
       and not rules.ranking.outranks(mark.kind, :distance)
@@ -153,6 +153,19 @@ fn holds_against_line(course: Course, rules: Rules, figure: Evidence) -> Bool {
 // Where a call leaves the border, and any point that it then goes straight on to.
 data Exit { station: Station, on_to: Point? = none, is_by_mark: Bool }
 
+// What the call's distance is held to. A sideways step to a landmark doesn't count, but going on
+// past a corner does.
+fn Exit.distance(self, border: Border, start: Station, rules: Rules) -> F64 {
+  foot = border.point(@station)
+  end = @on_to else foot
+  border.length(start, @station)
+    + if @is_by_mark {
+      border.overshoot(@station, end, rules.tolerance)
+    } else {
+      foot.distance_to(end)
+    }
+}
+
 fn exit(border: Border, start: Station, course: Course, rules: Rules) -> Exit {
   if course.mark is some(mark) {
     station = border.next_pass(start, mark.at, rules.tolerance)
@@ -160,7 +173,9 @@ fn exit(border: Border, start: Station, course: Course, rules: Rules) -> Exit {
     by_mark = Exit { station, on_to: if is_reached { mark.at } else { none }, is_by_mark: true }
     distance = course.distance else return by_mark
     if rules.ranking.outranks(mark.kind, :distance) { return by_mark }
-    if is_reached and not rules.conflict(distance, border.length(start, station)) { return by_mark }
+    if is_reached and not rules.conflict(distance, by_mark.distance(border, start, rules)) {
+      return by_mark
+    }
   }
 
   distance = course.distance else panic("the parser asks for a distance or a landmark")
@@ -181,7 +196,8 @@ fn follow(border: Border, start: Station, course: Course, rules: Rules, from: Po
       or borrows_for_distance(result, border, course, rules, from)
   }
 
-  Exit { station, on_to, is_by_mark } = exit(border, start, course, rules)
+  way_out = exit(border, start, course, rules)
+  Exit { station, on_to, is_by_mark } = way_out
   join = Edge { from, to: border.point(start) }
   leave = Edge { from: border.point(station), to: on_to else border.point(station) }
   edges = unless_empty(join) + border.between(start, station) + unless_empty(leave)
@@ -197,8 +213,7 @@ fn follow(border: Border, start: Station, course: Course, rules: Rules, from: Po
     overrides.push(Override { discrepancy, prevailing: stronger_than(course, rules, :bearing) })
   }
 
-  length = border.length(start, station)
-  walked = if is_by_mark { length } else { length + leave.chord() }
+  walked = way_out.distance(border, start, rules)
   if course.distance is some(called) and rules.conflict(called, walked) {
     discrepancy = Discrepancy.distance(called, walked)
     overrides.push(Override { discrepancy, prevailing: stronger_than(course, rules, :distance) })

@@ -146,6 +146,13 @@ pub fn Border.heading_at(self, corner: Size, tolerance: F64) -> F64? {
   none
 }
 
+// How far past a corner a point lies, for someone who gets there and keeps straight on.
+pub fn Border.overshoot(self, station: Station, point: Point, tolerance: F64) -> F64 {
+  if station.fraction > 0.0 { return 0.0 }
+  heading = @heading_at(station.edge, tolerance) else return 0.0
+  max(@point(station).ahead(heading, point), 0.0)
+}
+
 // Where someone who walks on from `start` comes nearest to a point. On a ring, that's a whole lap
 // away if they're there already.
 pub fn Border.next_pass(self, start: Station, point: Point, tolerance: F64) -> Station {
