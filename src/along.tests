@@ -194,3 +194,24 @@ test "a pin off to one side doesn't cost a line that agrees with the kept bearin
     and last.discrepancy is :landmark(_, _)
     and last.prevailing == [Evidence.bearing]
 }
+
+test "a line that a call's figures agree with is borrowed, wherever its pin lies" (
+  corners: Corners,
+  is_ring: Bool,
+  first: List<Evidence>,
+  to: Spot,
+) {
+  edges = List.filled_by(if is_ring { corners.size } else { corners.size - 1 }, i => {
+    edge_of(corners[i].0, corners[(i + 1) % corners.size].0, corners[i].1)
+  })
+
+  (border, from) = (Border { edges, is_ring }, edges[0].from)
+  mark = Mark { kind: :artificial, at: point_of(to) }
+  theirs = walk(border, Course { mark }, rules_from([:adjoiner]), from)
+  length = theirs.edges.sum(edge => edge.length())
+  course = Course { bearing: from.bearing_to(theirs.end), distance: each(none, length), mark }
+  step = walk(border, course, rules_from(first), from)
+  expect not overridden(step).any(each => each is :line_ignored(_, _))
+  borrowed = step.edges.filter(edge => not step.is_connector(edge))
+  expect borrowed.sum(edge => edge.length()).is_near(length, 0.02)
+}
