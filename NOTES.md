@@ -53,6 +53,8 @@ SPEC.md is a short brief. These are the choices that the owner is likeliest to w
 - A call along a neighbor to the place where it starts goes once around a parcel, or around a
   boundary's loop.
 - A call along a neighbor steps off the line to its landmark, unless `adjoiner` outranks that.
+  If a bearing outranks the landmark, and agrees with the line but not with the landmark, the call
+  follows the line and ends on the bearing, abreast of the landmark.
 - A call along a neighbor is walked straight if its bearing outranks `adjoiner` and conflicts with
   the line, or if its bearing and distance both outrank it and the call starts off the line. A
   figure that the call's landmark outranks doesn't count for this.

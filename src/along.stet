@@ -38,8 +38,20 @@ spec fn borrows_to_mark(
   }
 
   borrows(step, border, course, rules, from, stop)
-    and identical(step.end, if keeps_to_line { border.point(stop) } else { mark.at })
+    and (if keeps_to_line {
+      identical(step.end, border.point(stop))
+    } else {
+      identical(step.end, mark.at) or is_abreast(mark, rules, from, course.bearing, step.end)
+    })
     and step.answers_for_distance(rules, course.distance, length)
+}
+
+// A bearing is kept against the landmark, and the end is within the tolerance of where it says.
+pub spec fn is_abreast(mark: Mark, rules: Rules, from: Point, bearing: F64?, end: Point) -> Bool {
+  kept = bearing else return false
+  abreast = from.abreast(kept, mark.at)
+  not rules.ranking.outranks(mark.kind, :bearing)
+    and (identical(end, abreast) or end.distance_to(abreast) <= rules.tolerance)
 }
 
 // Only a distance that outranks the line goes on past its end.
@@ -112,7 +124,8 @@ pub fn walk(border: Border, course: Course, rules: Rules, from: Point) -> Step {
   // walker from the landmark itself.
   claim if course.mark is some(mark) and rules.ranking.outranks(mark.kind, :distance) {
     succeeds
-      and (is_fixed_by(mark, rules.ranking, from, course.bearing, result.end)
+      and (is_abreast(mark, rules, from, course.bearing, result.end)
+        or identical(result.end, mark.at)
         or identical(result.end, by_line(border, mark, rules, from)))
   }
 
@@ -141,7 +154,7 @@ fn figures_prevail(course: Course, rules: Rules, from: Point, foot: Point, end: 
   bearing = course.bearing else return false
   if not holds_against_line(course, rules, :bearing) { return false }
   starts_off_line = from.distance_to(foot) > rules.tolerance
-  rules.directions_conflict(bearing, from.bearing_to(end), from.distance_to(end))
+  is_off_bearing(rules, from, bearing, end)
     or (starts_off_line and holds_against_line(course, rules, :distance))
 }
 
@@ -166,14 +179,34 @@ fn Exit.distance(self, border: Border, start: Station, rules: Rules) -> F64 {
     }
 }
 
-fn exit(border: Border, start: Station, course: Course, rules: Rules) -> Exit {
+// Where a call steps to from `foot`, which is the place on the line that's nearest its landmark. A
+// bearing that the line meets and the landmark doesn't is held against the landmark alone.
+fn step_off(course: Course, mark: Mark, rules: Rules, from: Point, foot: Point) -> Point? {
+  if rules.ranking.outranks(:adjoiner, mark.kind) { return none }
+  if course.bearing is some(kept)
+      and not rules.ranking.outranks(mark.kind, :bearing)
+      and is_off_bearing(rules, from, kept, mark.at)
+      and not is_off_bearing(rules, from, kept, foot) {
+    abreast = from.abreast(kept, mark.at)
+    return if foot.distance_to(abreast) <= rules.tolerance { none } else { abreast }
+  }
+
+  mark.at
+}
+
+fn is_off_bearing(rules: Rules, from: Point, bearing: F64, end: Point) -> Bool {
+  rules.directions_conflict(bearing, from.bearing_to(end), from.distance_to(end))
+}
+
+fn exit(border: Border, start: Station, course: Course, rules: Rules, from: Point) -> Exit {
   if course.mark is some(mark) {
     station = border.next_pass(start, mark.at, rules.tolerance)
-    is_reached = not rules.ranking.outranks(:adjoiner, mark.kind)
-    by_mark = Exit { station, on_to: if is_reached { mark.at } else { none }, is_by_mark: true }
+    on_to = step_off(course, mark, rules, from, border.point(station))
+    by_mark = Exit { station, on_to, is_by_mark: true }
     distance = course.distance else return by_mark
     if rules.ranking.outranks(mark.kind, :distance) { return by_mark }
-    if is_reached and not rules.conflict(distance, by_mark.distance(border, start, rules)) {
+    if not rules.ranking.outranks(:adjoiner, mark.kind)
+        and not rules.conflict(distance, by_mark.distance(border, start, rules)) {
       return by_mark
     }
   }
@@ -196,7 +229,7 @@ fn follow(border: Border, start: Station, course: Course, rules: Rules, from: Po
       or borrows_for_distance(result, border, course, rules, from)
   }
 
-  way_out = exit(border, start, course, rules)
+  way_out = exit(border, start, course, rules, from)
   Exit { station, on_to, is_by_mark } = way_out
   join = Edge { from, to: border.point(start) }
   leave = Edge { from: border.point(station), to: on_to else border.point(station) }
@@ -224,11 +257,14 @@ fn follow(border: Border, start: Station, course: Course, rules: Rules, from: Po
     overrides.push(Override { discrepancy: :line_left(leave), prevailing: [winner] })
   }
 
-  if course.missed_mark(rules, leave.to) is some(missed) {
-    overrides.push(Override {
-      ..missed,
-      prevailing: [if is_by_mark { :adjoiner } else { :distance }],
-    })
+  if course.mark is some(mark) and course.missed_mark(rules, leave.to) is some(missed) {
+    holder: Evidence = if rules.ranking.outranks(:adjoiner, mark.kind) {
+      :adjoiner
+    } else {
+      :bearing
+    }
+
+    overrides.push(Override { ..missed, prevailing: [if is_by_mark { holder } else { :distance }] })
   }
 
   step = Step { edges, end: leave.to, overrides }

@@ -187,12 +187,13 @@ test "a line that ranks last and leads toward a pin changes nothing about the ca
 test "a pin off to one side doesn't cost a line that agrees with the kept bearing" {
   // From the origin, the square's far corner is 200 feet along its line, and due northeast.
   course = Course { bearing: 1.0.atan2(1.0), distance: 200.0, mark: pin(100.5, 100.0) }
-  step = walk_square(course, each([Evidence.bearing], [:bearing, :distance]), at(0.0, 0.0))
+  kept = each(Evidence.bearing, :distance)
+  step = walk_square(course, [:bearing, kept], at(0.0, 0.0))
   expect step.edges.first_items(2) == square().edges[..2]
   expect step.end.distance_to(at(100.0, 100.0)) < 0.5
   expect step.overrides.last() is some(last)
     and last.discrepancy is :landmark(_, _)
-    and last.prevailing == [Evidence.bearing]
+    and last.prevailing == [kept]
 }
 
 test "a line that a call's figures agree with is borrowed, wherever its pin lies" (

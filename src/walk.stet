@@ -5,7 +5,6 @@ import ./deed { Call, Deed, Parcel, Place, Reading }
 import ./geometry { Point }
 import ./line { Problem }
 import ./outline { Outline, end_of }
-import ./precedence { Ranking }
 
 // There's an outline for each of the deed's parcels, in the same order.
 pub data Survey { reading: Reading, outlines: List<Outline> }
@@ -85,7 +84,7 @@ spec fn Ground.honors(self, call: Call, stance: Stance, beginning: Point, step: 
   rules = Rules { ranking: @reading.ranking, tolerance: @deed.tolerance }
   mark = @goal(call, stance.at, beginning)
   course = Course { bearing: call.bearing, distance: call.distance, mark }
-  if not ends_rightly(call, mark, rules.ranking, stance, step.end) { return false }
+  if not ends_rightly(call, mark, rules, stance, step.end) { return false }
   match call.route {
     :straight => course.is_shown_by(step, rules, stance.at)
     :curve(curve) => curve.is_shown_by(step, rules, stance.at, stance.heading, call.bearing, mark)
@@ -97,13 +96,8 @@ spec fn Ground.honors(self, call: Call, stance: Stance, beginning: Point, step: 
   }
 }
 
-spec fn ends_rightly(
-  call: Call,
-  mark: Mark?,
-  ranking: Ranking,
-  stance: Stance,
-  end: Point,
-) -> Bool {
+spec fn ends_rightly(call: Call, mark: Mark?, rules: Rules, stance: Stance, end: Point) -> Bool {
+  ranking = rules.ranking
   found = mark else return is_as_measured(call, stance, end)
 
   // Nothing weaker bends a measured line, and that includes the point of beginning.
@@ -119,7 +113,7 @@ spec fn ends_rightly(
 
   identical(end, found.at)
     or ranking.outranks(:adjoiner, found.kind)
-    or is_fixed_by(found, ranking, stance.at, call.bearing, end)
+    or along.is_abreast(found, rules, stance.at, call.bearing, end)
 }
 
 spec fn is_as_measured(call: Call, stance: Stance, end: Point) -> Bool {
