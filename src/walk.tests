@@ -169,3 +169,38 @@ test "a tangent curve continues the last line that's longer than the tolerance" 
     """
   expect is_at(outline_of(text, "customary").corner(2), north, east)
 }
+
+// As a measured loop does, this ends near its beginning and not just on it: 0.001 feet short.
+const measured_loop = """
+  boundary Pond
+    begin at oak
+    thence north 100 feet
+    thence east 100 feet
+    thence S 45 W 141.42 feet
+
+  """
+
+test "a loop that closes within the tolerance is followed to its end, and from it" {
+  (start, call, length) = each(
+    ("corner 2 of Pond", "forward to oak", 241.42),
+    ("oak", "backward to corner 2 of Pond", 241.42),
+    ("oak", "forward to oak", 341.42),
+  )
+  next = "parcel Lot\nbegin at {start}\nthence along Pond {call}"
+  outline = outline_of(measured_loop + next, "customary")
+  expect outline.edges().sum(edge => edge.length()).is_near(length, 0.01)
+  expect outline.override_count() == 0
+}
+
+test "a line that doubles back is followed to a pin on its way back" {
+  text = """
+    boundary Lane
+      begin at oak
+      thence north 220 feet
+      thence to oak
+    parcel Lot
+      begin at corner 2 of Lane
+      thence along Lane forward to pin
+    """
+  expect outline_of(text, "customary").override_count() == 0
+}
