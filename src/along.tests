@@ -216,3 +216,50 @@ test "a line that a call's figures agree with is borrowed, wherever its pin lies
   borrowed = step.edges.filter(edge => not step.is_connector(edge))
   expect borrowed.sum(edge => edge.length()).is_near(length, 0.02)
 }
+
+// Each corner is set a little apart from the others, as if it had been measured.
+fn measured_edges(corners: Corners) -> List<Edge> {
+  List.filled_by(corners.size - 1, i => {
+    var edge = edge_of(corners[i].0, corners[i + 1].0, corners[i].1)
+    if edge.chord() == 0.0 { edge.sweep = 0.0 }
+    Edge {
+      ..edge,
+      from: edge.from + at(0.001, 0.0005) * F64(i),
+      to: edge.to + at(0.001, 0.0005) * F64(i + 1),
+    }
+  })
+}
+
+type Tenths = Int where 1 <= it <= 9
+
+test "a pin on the line ahead is reached along the line, however often it's passed" (
+  corners: Corners,
+  tenths: Tenths,
+) {
+  // The way back retraces the way out.
+  out = measured_edges(corners)
+  edges = out + out.reversed().map(edge => edge.reversed())
+  border = Border { edges, is_ring: each(false, true) }
+  for i, start in edges {
+    for later in edges[i..] {
+      for point in [later.point_at(F64(tenths) / 10.0), later.to] {
+        mark = Mark { kind: :artificial, at: point }
+        expect walk(border, Course { mark }, rules_from([]), start.from).overrides.is_empty()
+      }
+    }
+  }
+}
+
+test "a loop that closes within the tolerance is gone around" (corners: Corners) {
+  if corners.size > 5 { return }
+  edges = measured_edges(corners + [corners[0]])
+  if edges.any(edge => edge.chord() < 1.0) { return }
+  border = Border { edges, is_ring: false }
+  for way in [border, border.reversed()] {
+    for end in [edges[0].from, edges[edges.size - 1].to] {
+      course = Course { mark: Mark { kind: :artificial, at: end } }
+      step = walk(way, course, rules_from([]), end)
+      expect step.overrides.is_empty() and step.edges.sum(edge => edge.length()) > 1.0
+    }
+  }
+}
