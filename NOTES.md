@@ -45,7 +45,8 @@ SPEC.md is a short brief. These are the choices that the owner is likeliest to w
 - A tangent curve continues the line before it as that was walked, ignoring connecting lines.
 - `to line of` aims at the first place where the bearing meets that line. If it never does, it aims
   at the corner that it passes nearest, and with no bearing, at the nearest place.
-- On a neighbor's line, a place within the tolerance of a corner is that corner.
+- On a neighbor's line, a place within the tolerance of a corner is that corner. The line passes a
+  place again if it runs right over it, or for a corner, comes within the tolerance of it.
 - A connecting line within the tolerance is in the outline, but doesn't count as an override.
 - Along a neighbor, the distance is measured on the neighbor's line, and straight on from there if
   the call leaves at a corner for a landmark that's past it. A sideways step doesn't count. The

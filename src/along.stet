@@ -27,7 +27,7 @@ spec fn borrows_to_mark(
   from: Point,
 ) -> Bool {
   mark = course.mark else return false
-  start = border.locate(from, rules.tolerance)
+  start = border.first_pass(from, rules.tolerance)
   stop = border.next_pass(start, mark.at, rules.tolerance)
   length = border.length(start, stop) + border.overshoot(stop, step.end, rules.tolerance)
   keeps_to_line = rules.ranking.outranks(:adjoiner, mark.kind)
@@ -64,7 +64,7 @@ spec fn borrows_for_distance(
 ) -> Bool {
   distance = course.distance else return false
   if course.mark is some(mark) and rules.ranking.outranks(mark.kind, :distance) { return false }
-  start = border.locate(from, rules.tolerance)
+  start = border.first_pass(from, rules.tolerance)
   stop = border.advance(start, distance, rules.tolerance).0
   beyond = border.point(stop).distance_to(step.end)
   borrows(step, border, course, rules, from, stop)
@@ -81,7 +81,7 @@ spec fn borrows(
   from: Point,
   stop: Station,
 ) -> Bool {
-  start = border.locate(from, rules.tolerance)
+  start = border.first_pass(from, rules.tolerance)
   join = Edge { from, to: border.point(start) }
   leave = Edge { from: border.point(stop), to: step.end }
   identical(step.edges, if_drawn(join) + border.between(start, stop) + if_drawn(leave))
@@ -113,7 +113,7 @@ spec fn ignores_line(step: Step, course: Course, rules: Rules, from: Point) -> B
 // Where following the border to a landmark ends.
 spec fn by_line(border: Border, mark: Mark, rules: Rules, from: Point) -> Point {
   if not rules.ranking.outranks(:adjoiner, mark.kind) { return mark.at }
-  border.point(border.next_pass(border.locate(from, rules.tolerance), mark.at, rules.tolerance))
+  border.point(border.next_pass(border.first_pass(from, rules.tolerance), mark.at, rules.tolerance))
 }
 
 // The border has to run in the direction of travel.
@@ -137,7 +137,7 @@ pub fn walk(border: Border, course: Course, rules: Rules, from: Point) -> Step {
     identical(result.end, mark.at)
   }
 
-  start = border.locate(from, rules.tolerance)
+  start = border.first_pass(from, rules.tolerance)
   borrowed = follow(border, start, course, rules, from)
   if not figures_prevail(course, rules, from, border.point(start), borrowed.end) { return borrowed }
   var straight = course.walk(rules, from)
@@ -222,7 +222,7 @@ fn exit(border: Border, start: Station, course: Course, rules: Rules, from: Poin
 // The neighbor's points never move. If the walker is off the line at either end, a separate
 // connecting line makes up the difference.
 fn follow(border: Border, start: Station, course: Course, rules: Rules, from: Point) -> Step {
-  proved require identical(start, border.locate(from, rules.tolerance))
+  proved require identical(start, border.first_pass(from, rules.tolerance))
 
   claim if succeeds {
     borrows_to_mark(result, border, course, rules, from)

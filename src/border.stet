@@ -8,6 +8,14 @@ pub data Border { edges: List<Edge>, is_ring: Bool } where edges.size > 0
 // start of the edge after it. In a ring, `edge` keeps counting on a second lap.
 pub data Station { edge: Size, fraction: F64 = 0.0 }
 
+fn Station.is_before(self, other: Station) -> Bool {
+  @edge < other.edge or (@edge == other.edge and @fraction < other.fraction)
+}
+
+fn Border.corner_count(self) -> Size {
+  if @is_ring { @edges.size } else { @edges.size + 1 }
+}
+
 pub fn Border.edge(self, index: Size) -> Edge { @edges[index % @edges.size] }
 
 pub spec fn Border.has_point(self, point: Point) -> Bool {
@@ -55,8 +63,7 @@ pub fn Border.locate(self, point: Point, tolerance: F64) -> Station {
     else panic("a border has an edge")
   fraction = @edges[index].nearest_fraction(point)
   foot = @edges[index].point_at(fraction)
-  corner_count = if @is_ring { @edges.size } else { @edges.size + 1 }
-  corners = List.filled_by(corner_count, i => @point(Station { edge: i }).distance_to(foot))
+  corners = List.filled_by(@corner_count(), i => @point(Station { edge: i }).distance_to(foot))
   corner = corners.find_min_by(distance => distance) else panic("a border has a corner")
   if corners[corner] <= tolerance { return Station { edge: corner } }
   Station { edge: index, fraction }
@@ -153,39 +160,82 @@ pub fn Border.overshoot(self, station: Station, point: Point, tolerance: F64) ->
   max(@point(station).ahead(heading, point), 0.0)
 }
 
-// Where someone who walks on from `start` comes nearest to a point. On a ring, that's a whole lap
-// away if they're there already.
-pub fn Border.next_pass(self, start: Station, point: Point, tolerance: F64) -> Station {
-  // It's the nearest place, unless that lies behind on an open border.
-  spec nearest = @locate(point, tolerance)
-  claim identical(@point(result), @point(nearest))
-    or @point(result).distance_to(@point(nearest)) < noise
-    or (not @is_ring and nearest.edge <= start.edge and identical(result, start))
-
-  var stop = @locate(point, tolerance)
-  is_behind = stop.edge < start.edge or (stop.edge == start.edge and stop.fraction < start.fraction)
-  if not @is_ring {
-    return if is_behind or stop == start {
-      @return_to(start, @point(stop)) else start
-    } else {
-      stop
-    }
-  }
-
-  if is_behind and @return_to(start, @point(stop)) is some(again) { return again }
-  if is_behind { stop.edge += @edges.size }
-  if @length(start, stop) <= tolerance { stop.edge += @edges.size }
-  stop
+// The station is at the same place as `nearest`, though it may be on another pass.
+pub spec fn Border.is_at(self, station: Station, nearest: Station, tolerance: F64) -> Bool {
+  apart = @point(station).distance_to(@point(nearest))
+  identical(@point(station), @point(nearest)) or apart <= tolerance or apart <= noise
 }
 
-// A border that touches itself may come back to a point, at one of the corners after `start`.
-fn Border.return_to(self, start: Station, point: Point) -> Station? {
-  end = if @is_ring { @edges.size } else { @edges.size + 1 }
-  for edge in start.edge + 1..end {
-    if @point(Station { edge }).distance_to(point) < noise { return Station { edge } }
+// Where someone at a point gets onto the border: its first pass through the nearest place.
+pub fn Border.first_pass(self, point: Point, tolerance: F64) -> Station {
+  claim @is_at(result, @locate(point, tolerance), tolerance)
+
+  nearest = @locate(point, tolerance)
+  @first_of(@passes(nearest, tolerance), nearest, tolerance)
+}
+
+// Where someone who walks on from `start` next passes the place that's nearest to a point. On a
+// ring, that may be a whole lap away, as it is if they're there already.
+pub fn Border.next_pass(self, start: Station, point: Point, tolerance: F64) -> Station {
+  // It's the nearest place, unless that lies behind on an open border.
+  spec located = @locate(point, tolerance)
+  claim @is_at(result, located, tolerance)
+    or (not @is_ring and located.edge <= start.edge and identical(result, start))
+
+  nearest = @locate(point, tolerance)
+  passes = @passes(nearest, tolerance)
+  ahead = passes.find_where(pass => start.is_before(pass) and @length(start, pass) > tolerance)
+  if ahead is some(index) { return @first_of(passes[index..], nearest, tolerance) }
+  if @is_ring { return @lap_after(nearest) }
+  if start.is_before(nearest) { nearest } else { start }
+}
+
+// Each station at which the border goes through the same place as `nearest`, in order. A ring is
+// gone around three times, since a pass can straddle the end of a lap.
+fn Border.passes(self, nearest: Station, tolerance: F64) -> List<Station> {
+  claim every station in result { @is_at(station, nearest, tolerance) }
+
+  // Only a corner gets the tolerance, or the two sides of a narrow point would count as one line.
+  place = @point(nearest)
+  reach = if nearest.fraction == 0.0 { tolerance } else { noise }
+  var found = List<Station>()
+  for index in 0..@corner_count() {
+    station = if index == nearest.edge {
+      nearest
+    } else {
+      @station_by(index, place, reach) else continue
+    }
+
+    if station == nearest or @point(station).distance_to(place) <= reach { found.push(station) }
   }
 
-  none
+  if not @is_ring { return found }
+  again = found.map(station => @lap_after(station))
+  found + again + again.map(station => @lap_after(station))
+}
+
+// The station from this corner up to the next that could be at a place. A corner is preferred.
+fn Border.station_by(self, corner: Size, place: Point, reach: F64) -> Station? {
+  start = Station { edge: corner }
+  if @point(start).distance_to(place) <= reach { return start }
+  edge = try @edges.get(corner)
+  if edge.to.distance_to(place) <= reach { return none }
+  Station { edge: corner, fraction: edge.nearest_fraction(place) }
+}
+
+fn Border.lap_after(self, station: Station) -> Station {
+  claim if @is_ring { identical(@point(result), @point(station)) }
+
+  Station { ..station, edge: station.edge + @edges.size }
+}
+
+// Short edges can put several corners in the first pass, and then it's the one nearest the place.
+fn Border.first_of(self, passes: [Station], nearest: Station, tolerance: F64) -> Station {
+  claim any pass in passes { identical(result, pass) }
+
+  count = passes.find_where(pass => @length(passes[0], pass) > 2.0 * tolerance) else passes.size
+  passes[..count].min_by(pass => @point(pass).distance_to(@point(nearest)))
+    else panic("a border passes its own places")
 }
 
 // Walks a distance from `start`, and returns what's left of it if the border ends first. A ring is
