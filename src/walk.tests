@@ -204,3 +204,12 @@ test "a line that doubles back is followed to a pin on its way back" {
     """
   expect outline_of(text, "customary").override_count() == 0
 }
+
+test "a corner that's named by its number is that pass of the line" {
+  road = loop_road + "thence north 70 feet\n"
+  theirs = outline_of(road, "customary").edges()
+  to_it = "parcel Lot\nbegin at oak\nthence along Road forward to corner 5 of Road"
+  expect outline_of(road + to_it, "customary").edges() == theirs[..4]
+  from_it = "parcel Lot\nbegin at corner 5 of Road\nthence along Road forward 70 feet"
+  expect outline_of(road + from_it, "customary").edges() == theirs[4..]
+}
