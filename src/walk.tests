@@ -213,3 +213,44 @@ test "a corner that's named by its number is that pass of the line" {
   from_it = "parcel Lot\nbegin at corner 5 of Road\nthence along Road forward 70 feet"
   expect outline_of(road + from_it, "customary").edges() == theirs[4..]
 }
+
+// With so few places to go, a line often comes back to one.
+type Stop = oak | pin | post
+type Stops = List<Stop> where 2 <= it.size <= 6
+
+test "between any corners that it names, a call has just the neighbor's edges" (stops: Stops) {
+  var route = [Stop.oak] + stops
+  route.dedup()
+  if route.size < 2 { return }
+  neighbor = """
+    landmark post artificial at north 150 east 30
+    {each("boundary", "parcel")} Road
+    begin at oak
+    {route[1..].map(stop => "thence to {stop.name}").join("\n")}
+
+    """
+  theirs = outline_of(neighbor, "customary").edges()
+  for low in 1..route.size {
+    for high in low + 1..=route.size {
+      forward = theirs[low - 1..high - 1]
+      backward = forward.reversed().map(edge => edge.reversed())
+      for (from, way, to, edges) in [
+        (low, "forward", high, copy forward),
+        (high, "backward", low, backward),
+      ] {
+        // A corner can be named by `begin`, by a tie or by the call before.
+        corner = "corner {from} of Road"
+        for opening in [
+          "begin at {corner}",
+          "commence at oak\nthence to {corner}\nbegin",
+          "begin at oak\nthence to {corner}",
+        ] {
+          call = "thence along Road {way} to corner {to} of Road"
+          outline = outline_of("{neighbor}parcel Lot\n{opening}\n{call}", "customary")
+          step = outline.steps[outline.steps.size - 1]
+          expect step.edges.filter(edge => edge.chord() > 0.0) == edges
+        }
+      }
+    }
+  }
+}
