@@ -11,9 +11,10 @@ SPEC.md is a short brief. These are the choices that the owner is likeliest to w
   straight line across the gap, and marked so wherever it's printed.
 - **Can the acreage in a deed prevail?** No. It's compared with the walked area, and never moves a
   line, since nothing says which line should move.
-- **Which pass is meant, where a neighbor's line goes through one place twice?** A call goes by
-  places, and not by corner numbers. It joins the line at the first pass, and leaves at the first
-  that's ahead of it. To borrow a line through such a place, end a call between the passes.
+- **Which pass is meant, where a neighbor's line goes through one place twice?** If the call runs
+  to one of that neighbor's corners by number, or starts from one, it's that corner's pass.
+  Otherwise, as for a landmark, it joins the line at the first pass and leaves at the first that's
+  ahead of it, with no warning. The alternative is to refuse such a call until it names a corner.
 
 ## Rules that must always hold
 1. A landmark that ranks above distance always beats a conflicting distance.

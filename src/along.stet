@@ -27,8 +27,8 @@ spec fn borrows_to_mark(
   from: Point,
 ) -> Bool {
   mark = course.mark else return false
-  start = border.first_pass(from, rules.tolerance)
-  stop = border.next_pass(start, mark.at, rules.tolerance)
+  start = border.first_pass(from, rules.tolerance, course.start_corner)
+  stop = border.next_pass(start, mark.at, rules.tolerance, course.end_corner)
   length = border.length(start, stop) + border.overshoot(stop, step.end, rules.tolerance)
   keeps_to_line = rules.ranking.outranks(:adjoiner, mark.kind)
   if course.distance is some(called)
@@ -64,7 +64,7 @@ spec fn borrows_for_distance(
 ) -> Bool {
   distance = course.distance else return false
   if course.mark is some(mark) and rules.ranking.outranks(mark.kind, :distance) { return false }
-  start = border.first_pass(from, rules.tolerance)
+  start = border.first_pass(from, rules.tolerance, course.start_corner)
   stop = border.advance(start, distance, rules.tolerance).0
   beyond = border.point(stop).distance_to(step.end)
   borrows(step, border, course, rules, from, stop)
@@ -81,7 +81,7 @@ spec fn borrows(
   from: Point,
   stop: Station,
 ) -> Bool {
-  start = border.first_pass(from, rules.tolerance)
+  start = border.first_pass(from, rules.tolerance, course.start_corner)
   join = Edge { from, to: border.point(start) }
   leave = Edge { from: border.point(stop), to: step.end }
   identical(step.edges, if_drawn(join) + border.between(start, stop) + if_drawn(leave))
@@ -111,9 +111,10 @@ spec fn ignores_line(step: Step, course: Course, rules: Rules, from: Point) -> B
 }
 
 // Where following the border to a landmark ends.
-spec fn by_line(border: Border, mark: Mark, rules: Rules, from: Point) -> Point {
+spec fn by_line(border: Border, course: Course, mark: Mark, rules: Rules, from: Point) -> Point {
   if not rules.ranking.outranks(:adjoiner, mark.kind) { return mark.at }
-  border.point(border.next_pass(border.first_pass(from, rules.tolerance), mark.at, rules.tolerance))
+  start = border.first_pass(from, rules.tolerance, course.start_corner)
+  border.point(border.next_pass(start, mark.at, rules.tolerance, course.end_corner))
 }
 
 // The border has to run in the direction of travel.
@@ -126,7 +127,7 @@ pub fn walk(border: Border, course: Course, rules: Rules, from: Point) -> Step {
     succeeds
       and (is_abreast(mark, rules, from, course.bearing, result.end)
         or identical(result.end, mark.at)
-        or identical(result.end, by_line(border, mark, rules, from)))
+        or identical(result.end, by_line(border, course, mark, rules, from)))
   }
 
   claim if succeeds
@@ -137,7 +138,7 @@ pub fn walk(border: Border, course: Course, rules: Rules, from: Point) -> Step {
     identical(result.end, mark.at)
   }
 
-  start = border.first_pass(from, rules.tolerance)
+  start = border.first_pass(from, rules.tolerance, course.start_corner)
   borrowed = follow(border, start, course, rules, from)
   if not figures_prevail(course, rules, from, border.point(start), borrowed.end) { return borrowed }
   var straight = course.walk(rules, from)
@@ -200,7 +201,7 @@ fn is_off_bearing(rules: Rules, from: Point, bearing: F64, end: Point) -> Bool {
 
 fn exit(border: Border, start: Station, course: Course, rules: Rules, from: Point) -> Exit {
   if course.mark is some(mark) {
-    station = border.next_pass(start, mark.at, rules.tolerance)
+    station = border.next_pass(start, mark.at, rules.tolerance, course.end_corner)
     on_to = step_off(course, mark, rules, from, border.point(station))
     by_mark = Exit { station, on_to, is_by_mark: true }
     distance = course.distance else return by_mark
@@ -222,7 +223,7 @@ fn exit(border: Border, start: Station, course: Course, rules: Rules, from: Poin
 // The neighbor's points never move. If the walker is off the line at either end, a separate
 // connecting line makes up the difference.
 fn follow(border: Border, start: Station, course: Course, rules: Rules, from: Point) -> Step {
-  proved require identical(start, border.first_pass(from, rules.tolerance))
+  proved require identical(start, border.first_pass(from, rules.tolerance, course.start_corner))
 
   claim if succeeds {
     borrows_to_mark(result, border, course, rules, from)

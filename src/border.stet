@@ -166,17 +166,27 @@ pub spec fn Border.is_at(self, station: Station, nearest: Station, tolerance: F6
   identical(@point(station), @point(nearest)) or apart <= tolerance or apart <= noise
 }
 
-// Where someone at a point gets onto the border: its first pass through the nearest place.
-pub fn Border.first_pass(self, point: Point, tolerance: F64) -> Station {
+// Where someone at a point gets onto the border: its first pass through the nearest place, or
+// the one at a corner that they name. The end of an open border leads nowhere, so it isn't chosen.
+pub fn Border.first_pass(self, point: Point, tolerance: F64, corner: Size? = none) -> Station {
   claim @is_at(result, @locate(point, tolerance), tolerance)
 
   nearest = @locate(point, tolerance)
-  @first_of(@passes(nearest, tolerance), nearest, tolerance)
+  passes = @passes(nearest, tolerance)
+  named = passes.first_where(pass => @is_corner(pass, corner) and pass.edge < @edges.size)
+  named else @first_of(passes, nearest, tolerance)
 }
 
 // Where someone who walks on from `start` next passes the place that's nearest to a point. On a
-// ring, that may be a whole lap away, as it is if they're there already.
-pub fn Border.next_pass(self, start: Station, point: Point, tolerance: F64) -> Station {
+// ring, that may be a whole lap away, as it is if they're there already. If they name a corner
+// that's still ahead, they go on to that pass.
+pub fn Border.next_pass(
+  self,
+  start: Station,
+  point: Point,
+  tolerance: F64,
+  corner: Size? = none,
+) -> Station {
   // It's the nearest place, unless that lies behind on an open border.
   spec located = @locate(point, tolerance)
   claim @is_at(result, located, tolerance)
@@ -185,7 +195,11 @@ pub fn Border.next_pass(self, start: Station, point: Point, tolerance: F64) -> S
   nearest = @locate(point, tolerance)
   passes = @passes(nearest, tolerance)
   ahead = passes.find_where(pass => start.is_before(pass) and @length(start, pass) > tolerance)
-  if ahead is some(index) { return @first_of(passes[index..], nearest, tolerance) }
+  if ahead is some(index) {
+    named = passes[index..].first_where(pass => @is_corner(pass, corner))
+    return named else @first_of(passes[index..], nearest, tolerance)
+  }
+
   if @is_ring { return @lap_after(nearest) }
   if start.is_before(nearest) { nearest } else { start }
 }
@@ -221,6 +235,11 @@ fn Border.station_by(self, corner: Size, place: Point, reach: F64) -> Station? {
   edge = try @edges.get(corner)
   if edge.to.distance_to(place) <= reach { return none }
   Station { edge: corner, fraction: edge.nearest_fraction(place) }
+}
+
+fn Border.is_corner(self, station: Station, corner: Size?) -> Bool {
+  index = corner else return false
+  station.fraction == 0.0 and station.edge % @corner_count() == index % @corner_count()
 }
 
 fn Border.lap_after(self, station: Station) -> Station {

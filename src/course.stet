@@ -9,7 +9,15 @@ pub data Rules { ranking: Ranking, tolerance: F64 }
 pub data Mark { kind: Evidence, at: Point }
 
 // The evidence for one line.
-pub data Course { bearing: F64? = none, distance: F64? = none, mark: Mark? = none }
+pub data Course {
+  bearing: F64? = none,
+  distance: F64? = none,
+  mark: Mark? = none,
+  // Along a neighbor, the corners of that line which the deed names for this one's ends. They're
+  // counted from 0 in the direction of travel, and tell one pass through a place from another.
+  start_corner: Size? = none,
+  end_corner: Size? = none,
+}
 
 // The difference between an instruction and what was walked.
 pub type Discrepancy =

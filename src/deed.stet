@@ -51,6 +51,8 @@ pub data Call {
   bearing: F64?,
   distance: F64?,
   target: Target?,
+  // The place that the call before ran to, or else where the parcel starts.
+  start: Place? = none,
 }
 
 // Whether the call's own figures say where it ends, without help from a landmark.
@@ -60,6 +62,11 @@ pub fn Call.is_measured(self) -> Bool {
     :curve(curve) => @bearing is not none or curve.is_tangent
     :along(_, _) => @distance is not none
   }
+}
+
+// The place that the call runs to, if it names one.
+pub fn Call.end(self) -> Place? {
+  if @target is some(:place(place)) { place } else { none }
 }
 
 // The parcel whose line this call depends on.

@@ -60,6 +60,11 @@ pub fn Outline.border(self) -> Border {
   Border { edges: if @is_open and edges.size > 0 { edges } else { @ring() }, is_ring: not @is_open }
 }
 
+// How many of the border's edges come before a numbered corner.
+pub fn Outline.edges_before(self, number: Int) -> Size {
+  @steps[..number - 1].sum(step => step.edges.size)
+}
+
 pub fn Outline.override_count(self) -> Int {
   @ties.sum(step => step.overrides.size) + @steps.sum(step => step.overrides.size)
 }

@@ -167,7 +167,7 @@ fn Parser.parcel(edit self, edit heading: Line, edit lines: Deque<Line>, is_open
   }
 
   (origin, ties) = @opening(heading, edit lines)
-  calls = @calls(edit lines)
+  calls = @calls(edit lines, if ties.last() is some(tie) { tie.end() } else { origin })
   if calls.is_empty() {
     fail (lines.first() else heading).problem("expected a `thence` call")
   }
@@ -209,7 +209,7 @@ fn Parser.opening(self, heading: Line, edit lines: Deque<Line>) -> (Place, List<
   origin = @place(edit first)
   first.finish()
   if not has_ties { return (origin, []) }
-  ties = @calls(edit lines)
+  ties = @calls(edit lines, origin)
   if ties.first_where(tie => tie.target is some(:beginning)) is some(tie) {
     fail Problem { line: tie.line, message: "the point of beginning isn't known until `begin`" }
   }
@@ -220,11 +220,12 @@ fn Parser.opening(self, heading: Line, edit lines: Deque<Line>) -> (Place, List<
   (origin, ties)
 }
 
-fn Parser.calls(self, edit lines: Deque<Line>) -> List<Call> {
+fn Parser.calls(self, edit lines: Deque<Line>, first_start: Place?) -> List<Call> {
   var calls = List<Call>()
   loop {
     var line = next_if(edit lines, "thence") else return calls
-    calls.push(@call(edit line))
+    start = if calls.last() is some(before) { before.end() } else { first_start }
+    calls.push(Call { ..@call(edit line), start })
   }
 }
 

@@ -43,6 +43,7 @@ test "a whole transcription" {
     bearing: 0.0,
     distance: 100.0,
     target: :place(:landmark(1)),
+    start: :landmark(0),
   }
 }
 
@@ -174,6 +175,7 @@ test "each part of a call goes where it belongs" {
     bearing: pi,
     distance: 6.0,
     target: :place(:landmark(0)),
+    start: :corner(1, 3),
   }
 
   expect lot.calls[1].route == :along(0, :forward)

@@ -1,7 +1,7 @@
 // Walks each parcel of a deed, call by call, under one reading.
 import ./along
 import ./course { Course, Mark, Rules, Step, is_fixed_by }
-import ./deed { Call, Deed, Parcel, Place, Reading }
+import ./deed { Call, Deed, Parcel, Place, Reading, Route }
 import ./geometry { Point }
 import ./line { Problem }
 import ./outline { Outline, end_of }
@@ -83,7 +83,7 @@ spec fn Ground.honors(self, call: Call, stance: Stance, beginning: Point, step: 
 
   rules = Rules { ranking: @reading.ranking, tolerance: @deed.tolerance }
   mark = @goal(call, stance.at, beginning)
-  course = Course { bearing: call.bearing, distance: call.distance, mark }
+  course = @course(call, mark)
   if not ends_rightly(call, mark, rules, stance, step.end) { return false }
   match call.route {
     :straight => course.is_shown_by(step, rules, stance.at)
@@ -192,7 +192,7 @@ fn Ground.walk_call(self, call: Call, stance: Stance, beginning: Point) -> Step 
     }
   }
 
-  course = Course { bearing: call.bearing, distance: call.distance, mark }
+  course = @course(call, mark)
   match call.route {
     :straight => course.walk(@rules(), stance.at)
     :curve(curve) => curve.walk(@rules(), stance.at, stance.heading, call.bearing, mark)
@@ -201,6 +201,30 @@ fn Ground.walk_call(self, call: Call, stance: Stance, beginning: Point) -> Step 
       along.walk(@outlines[parcel].border().reversed(), course, @rules(), stance.at)
     }
   }
+}
+
+fn Ground.course(self, call: Call, mark: Mark?) -> Course {
+  claim identical(
+    (result.bearing, result.distance, result.mark),
+    (call.bearing, call.distance, mark),
+  )
+
+  Course {
+    bearing: call.bearing,
+    distance: call.distance,
+    mark,
+    start_corner: @corner_on(call.route, call.start),
+    end_corner: @corner_on(call.route, call.end()),
+  }
+}
+
+// Which corner a place is on the line that a call runs along, if it's named as one of that line's.
+fn Ground.corner_on(self, route: Route, place: Place?) -> Size? {
+  :along(neighbor, direction) = route else return none
+  :corner(parcel, number) = try place else return none
+  if parcel != neighbor { return none }
+  before = @outlines[parcel].edges_before(number)
+  if direction is :forward { before } else { @outlines[parcel].border().edges.size - before }
 }
 
 fn Ground.mark_at(self, place: Place) -> Mark {
