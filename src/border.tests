@@ -68,3 +68,14 @@ test "a bearing meets a line that's just ahead, and not one that it just misses"
 
   expect is_at(hook.aim(at(0.0, 0.0), 0.0, 0.01), 15.0, 0.0)
 }
+
+test "a bearing that runs along a line, or grazes it, meets it where it first touches" {
+  fence = Border { edges: square().edges[..2], is_ring: false }
+  expect fence.aim(at(-50.0, 0.0), 0.0, 0.01) == at(0.0, 0.0)
+  arch = Border {
+    edges: [Edge { from: at(0.0, -50.0), to: at(0.0, 50.0), sweep: pi }],
+    is_ring: false,
+  }
+
+  expect is_at(arch.aim(at(50.001, -200.0), pi / 2.0, 0.01), 50.0, 0.0)
+}
