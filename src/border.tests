@@ -1,5 +1,5 @@
 import math { pi }
-import ./geometry { at, is_at }
+import ./geometry { Eighths, Spot, at, edge_of, is_at, point_of }
 import ./overlay { rectangle }
 
 // This runs clockwise from the origin, and its sides are 100 feet long.
@@ -78,4 +78,25 @@ test "a bearing that runs along a line, or grazes it, meets it where it first to
   }
 
   expect is_at(arch.aim(at(50.001, -200.0), pi / 2.0, 0.01), 50.0, 0.0)
+}
+
+type Corners = List<(Spot, Eighths)> where 2 <= it.size <= 5
+
+test "a bearing that leads to a point of a line meets it there or sooner" (corners: Corners) {
+  edges =
+    List.filled_by(corners.size - 1, i => { edge_of(corners[i].0, corners[i + 1].0, corners[i].1) })
+
+  for edge in edges {
+    for fraction in [0.0, 0.3, 1.0] {
+      point = edge.point_at(fraction)
+      for eighths in 0..8 {
+        // The first of these runs along the edge, or just touches it if it's a curve.
+        bearing = edge.start_heading() + edge.sweep * fraction + F64(eighths) * pi / 4.0
+        start = point.moved(bearing, -20_000.0)
+        aimed = Border { edges, is_ring: false }.aim(start, bearing, 0.01)
+        expect start.abreast(bearing, aimed).distance_to(aimed) <= 0.02
+        expect start.distance_to(aimed) <= 20_000.02
+      }
+    }
+  }
 }
