@@ -44,8 +44,9 @@ SPEC.md is a short brief. These are the choices that the owner is likeliest to w
 - A curve of 90° to 225° keeps its angle if a landmark changes its chord by the tolerance or less.
 - A curve that a landmark brings back to its own start has no length, and its figures are overridden.
 - A tangent curve continues the line before it as that was walked, ignoring connecting lines.
-- `to line of` aims at the first place where the bearing meets that line. If it never does, it aims
-  at the corner that it passes nearest, and with no bearing, at the nearest place.
+- `to line of` aims at the first place where the bearing meets that line, which includes running
+  along it or grazing a curve within the tolerance. If it never does, it aims at the corner that it
+  passes nearest, and with no bearing, at the nearest place.
 - On a neighbor's line, a place within the tolerance of a corner is that corner. The line passes a
   place again if it runs right over it, or for a corner, comes within the tolerance of it.
 - A connecting line within the tolerance is in the outline, but doesn't count as an override.

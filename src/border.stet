@@ -1,4 +1,5 @@
 // A neighbor's boundary, and the places on it.
+import math { pi }
 import ./geometry { Edge, Point, noise }
 
 // Each edge starts where the one before it ends. In a ring, the first starts where the last ends.
@@ -76,8 +77,7 @@ pub fn Border.aim(self, from: Point, bearing: F64?, tolerance: F64) -> Point {
 
   nearest = @point(@locate(from, tolerance))
   heading = bearing else return nearest
-  sight = Edge { from, to: from.moved(heading, 1e6) }
-  crossings = @edges.flat_map(edge => sight.meetings(edge).filter(point => {
+  crossings = @edges.flat_map(edge => contacts(edge, from, heading, tolerance).filter(point => {
     from.ahead(heading, point) > tolerance
       and edge.nearest_point(point).distance_to(point) <= tolerance
   }))
@@ -89,6 +89,19 @@ pub fn Border.aim(self, from: Point, bearing: F64?, tolerance: F64) -> Point {
   candidates = [nearest] + @edges.flat_map(edge => [edge.from, edge.to])
   candidates.min_by(point => from.abreast(heading, point).distance_to(point))
     else panic("there's a candidate")
+}
+
+// Where a line of sight could meet an edge: where it crosses that edge's line or circle, where it
+// comes nearest to a circle that it doesn't cross, or at the ends of an edge that it runs along.
+fn contacts(edge: Edge, from: Point, heading: F64, tolerance: F64) -> List<Point> {
+  crossings = Edge { from, to: from.moved(heading, 1e6) }.meetings(edge)
+  if edge.circle() is some(circle) {
+    return if crossings.is_empty() { [from.abreast(heading, circle.center)] } else { crossings }
+  }
+
+  ends: List<Point> = [edge.from, edge.to]
+  is_along = ends.all(end => from.ahead(heading + pi / 2.0, end).abs() <= tolerance)
+  if is_along { ends } else { crossings }
 }
 
 // The same border, for walking the other way.
