@@ -100,3 +100,15 @@ test "a bearing that leads to a point of a line meets it there or sooner" (corne
     }
   }
 }
+
+// A line due north, with a corner at each of these distances.
+fn fence_with_corners(feet: [F64]) -> Border {
+  edges =
+    List.filled_by(feet.size - 1, i => Edge { from: at(feet[i], 0.0), to: at(feet[i + 1], 0.0) })
+  Border { edges, is_ring: false }
+}
+
+test "a distance that reaches a corner doesn't stop at one that's just before it" {
+  fence = fence_with_corners([0.0, 98.5, 100.0, 150.0])
+  expect fence.advance(Station { edge: 0 }, 100.0, 2.0) == (Station { edge: 2 }, 0.0)
+}
