@@ -112,3 +112,22 @@ test "a distance that reaches a corner doesn't stop at one that's just before it
   fence = fence_with_corners([0.0, 98.5, 100.0, 150.0])
   expect fence.advance(Station { edge: 0 }, 100.0, 2.0) == (Station { edge: 2 }, 0.0)
 }
+
+type Span = Int where 1 <= it <= 6
+type Spans = List<Span> where 1 <= it.size <= 6
+
+test "a distance stops at the nearest corner within the tolerance, or else where it runs out" (
+  spans: Spans,
+) {
+  var corners: List<F64> = [0.0]
+  for i, span in spans { corners.push(corners[i] + F64(span)) }
+  fence = fence_with_corners(corners)
+  part = each(0.25, 0.75)
+  for whole in 2..spans.sum() {
+    distance = F64(whole) + part
+    nearest = try corners.min_by(corner => (corner - distance).abs())
+    expected = if (nearest - distance).abs() <= 2.0 { nearest } else { distance }
+    stop = fence.advance(Station { edge: 0 }, distance, 2.0).0
+    expect is_at(fence.point(stop), expected, 0.0)
+  }
+}
