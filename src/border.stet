@@ -272,7 +272,7 @@ fn Border.first_of(self, passes: [Station], nearest: Station, tolerance: F64) ->
 
 // Walks a distance from `start`, and returns what's left of it if the border ends first. A ring is
 // taken to end at the first corner after a whole lap. A distance that's within the tolerance of a
-// corner stops at that corner.
+// corner stops at the nearest one.
 pub fn Border.advance(self, start: Station, distance: F64, tolerance: F64) -> (Station, F64) {
   end = if @is_ring { start.edge + @edges.size + 1 } else { @edges.size }
   var left = distance + start.fraction * @edge(start.edge).length()
@@ -282,7 +282,11 @@ pub fn Border.advance(self, start: Station, distance: F64, tolerance: F64) -> (S
       return (Station { edge: index, fraction: left / length }, 0.0)
     }
 
-    if left <= length + tolerance { return (Station { edge: index + 1 }, 0.0) }
+    is_next_nearer = index + 1 < end and left - length > @edge(index + 1).length() / 2.0
+    if left <= length + tolerance and not is_next_nearer {
+      return (Station { edge: index + 1 }, 0.0)
+    }
+
     left -= length
   }
 
