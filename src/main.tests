@@ -415,3 +415,30 @@ test "a miss of just the tolerance is never a conflict, and a thousandth more al
     }
   }
 }
+
+const forced = "reading forced: beginning > natural > artificial > adjoiner > bearing > distance\n"
+
+test "a comparison and a drawing say that an outline was pulled shut" with scenarios {
+  input = preamble + forced + lot.replace("west 100", "west 60")
+  with_tool(() => {
+    for command in ["compare - -r forced -r paper", "draw - -r forced"] {
+      expect run_command(command, input: input).stdout.contains("last call overridden")
+    }
+  })
+}
+
+test "a run that fails for an exception's gap shows that gap" with scenarios {
+  input = preamble + "{triangle("Farm", 0.0)}except Well\n{triangle("Well", 7.0)}"
+  command = each("walk", "compare", "draw")
+  with_tool(() => {
+    outcome = run_command("{command} - -p Farm", input: input)
+    expect outcome.exit_code == 1 and outcome.stdout.contains("Well does not close, by 7.00 ft")
+  })
+}
+
+test "the land that readings share is provisional if either's area is" with scenarios {
+  with_tool(() => {
+    printed = run_command("compare lot.deed").stdout
+    expect printed.cut_text("From customary").1 is some(shares) and shares.contains("provisional")
+  })
+}
