@@ -442,3 +442,45 @@ test "the land that readings share is provisional if either's area is" with scen
     expect printed.cut_text("From customary").1 is some(shares) and shares.contains("provisional")
   })
 }
+
+// The ways that a triangle's last side can end, under a reading that ranks the beginning first.
+table Ending | call: Str                     | words: Str {
+  closed     | "south 110 feet"              | ""
+  short      | "south 103 feet"              | "7.00 ft"
+  pulled     | "south 103 feet to beginning" | "last call overridden"
+  unmeasured | "to beginning"                | "isn't fully measured"
+}
+
+test "every command says how each outline in a parcel's land fell short" {
+  names: List<Text> = ["Farm", "Yard", "Well"]
+  endings = [each(Ending.all), each(Ending.all), each(Ending.all)]
+  var text = preamble + forced + forced.replace("forced", "again")
+  for i, name in names {
+    text += "parcel {name}\nbegin at oak\nthence east {40 - 10 * i} feet\nthence to pin\n"
+    text += "thence {endings[i].call}\n"
+    if names.get(i + 1) is some(inner) { text += "except {inner}\n" }
+  }
+
+  choice = Choice { readings: ["forced", "again"], parcels: ["Farm"] }
+  (walked, compared) = (run(text, choice, reports), run(text, choice, comparisons))
+  for output in [walked, compared, run(text, choice, plat)] {
+    expect output.all_close != endings.has(:short)
+    for ending in Ending.all[1..] {
+      expect output.text.contains(ending.words) == endings.has(ending)
+    }
+
+    for i in 1..3 {
+      if endings[i] == :closed { continue }
+      expect output.text.lines()
+        .any(line => { line.contains(names[i]) and line.contains(endings[i].words) })
+    }
+  }
+
+  for areas in [
+    walked.text[..],
+    compared.text.cut_text("From").0,
+    try compared.text.cut_text("From").1,
+  ] {
+    expect areas.contains("provisional") == endings.has(:short)
+  }
+}
