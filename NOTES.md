@@ -29,7 +29,9 @@ SPEC.md is a short brief. These are the choices that the owner is likeliest to w
 - A bearing conflicts with a line if it would put the line's end more than the tolerance away.
 - Nobody walks backward on a kept bearing. If the landmark is behind, the call has no length.
 - A gap within the tolerance counts as closed, and is still printed.
-- An outline that closes by a last call that was overridden, or that isn't fully measured, says so.
+- An outline that closes by a last call that was overridden, or that isn't fully measured, says so in
+  every command. Each command says that, or gives the gap, for a chosen parcel's exceptions too, at
+  any depth, and `draw` draws them.
 - An outline that crosses itself counts each enclosed patch once, and gets a warning.
 - A call that can't be walked under a chosen reading refuses the whole run, with its line. That's a
   tangent curve with no line before it, a kept distance toward a landmark that's underfoot or past

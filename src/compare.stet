@@ -1,5 +1,6 @@
 // Sets side by side the parcels that different readings produce.
 import unicode
+import ./caveat { closed_by, exception_caveats }
 import ./deed { Deed }
 import ./geometry { Edge }
 import ./land { Land, least_area }
@@ -30,7 +31,12 @@ fn summary(deed: Deed, surveys: [Survey], index: Size) -> Text {
     land = Land(deed, survey, index)
     extent = land.extent()
     var remarks = List<Text>()
-    if outline.fails_to_close(deed.tolerance) { remarks.push("DOES NOT CLOSE") }
+    if outline.fails_to_close(deed.tolerance) {
+      remarks.push("DOES NOT CLOSE")
+    } else if closed_by(deed.parcels[index], outline) is some(how) {
+      remarks.push("closes, but {how}")
+    }
+
     if extent.tangled >= least_area { remarks.push("crosses itself") }
     if land.is_provisional { remarks.push("area is provisional") }
     rows.push([
@@ -42,18 +48,28 @@ fn summary(deed: Deed, surveys: [Survey], index: Size) -> Text {
     ])
   }
 
-  unicode.format_table(rows, [:left, :right, :right, :right])
+  var text = unicode.format_table(rows, [:left, :right, :right, :right])
+  for survey in surveys {
+    for words in exception_caveats(deed, survey, index) {
+      text += "Under {survey.reading.name}, the exception {words}.\n"
+    }
+  }
+
+  text
 }
 
 fn shared_land(deed: Deed, first: Survey, second: Survey, index: Size) -> Text {
-  shares = Land(deed, first, index).share_with(Land(deed, second, index))
+  (land, other) = (Land(deed, first, index), Land(deed, second, index))
+  shares = land.share_with(other)
   rows: List<List<Text>> = [
     ["Land under both:", area_text(shares.both)],
     ["Only under {first.reading.name}:", area_text(shares.only_first)],
     ["Only under {second.reading.name}:", area_text(shares.only_second)],
   ]
 
+  is_provisional = land.is_provisional or other.is_provisional
   unicode.format_table(rows, [:left, :right])
+    + if is_provisional { "These areas are provisional.\n" } else { "" }
 }
 
 fn moved_corners(deed: Deed, first: Survey, second: Survey, index: Size) -> Text {

@@ -103,3 +103,9 @@ pub fn Deed.with_exceptions(self, parcel: Size) -> List<Size>? {
     }
   }
 }
+
+// A parcel's exceptions, and theirs.
+pub fn Deed.exceptions_within(self, parcel: Size) -> List<Size> {
+  order = @with_exceptions(parcel) else panic("the parser refuses circular exceptions")
+  order.filter(index => index != parcel)
+}

@@ -1,5 +1,6 @@
 // Draws outlines as an SVG plat, with a color for each reading. North is up.
 import markup
+import ./caveat { caveat }
 import ./deed { Deed }
 import ./geometry { Edge, Point }
 import ./measures { feet_text }
@@ -82,9 +83,11 @@ fn middle(outline: Outline) -> Point {
   if length > 0.0 { total / length } else { outline.start }
 }
 
-pub fn plat(deed: Deed, surveys: [Survey], parcels: [Size]) -> Text {
-  require surveys.size > 0, parcels.size > 0
+// A parcel is drawn with its exceptions, or it would seem to have their land.
+pub fn plat(deed: Deed, surveys: [Survey], chosen: [Size]) -> Text {
+  require surveys.size > 0, chosen.size > 0
 
+  parcels = Set.of(chosen + chosen.flat_map(index => deed.exceptions_within(index))).keys()
   edges = surveys.flat_map(survey => parcels.flat_map(index => survey.outlines[index].ring()))
   frame = Frame(edges.flat_map(edge => edge.quarters()).map(edge => edge.from))
   var shapes = List<Html>(), legend = List<(Text, Text)>()
@@ -96,9 +99,10 @@ pub fn plat(deed: Deed, surveys: [Survey], parcels: [Size]) -> Text {
 
   for i, survey in surveys {
     legend.push((colors[i % colors.size], "Reading {survey.reading.name}"))
-    for index in parcels.filter(each => survey.outlines[each].fails_to_close(deed.tolerance)) {
-      gap = feet_text(survey.outlines[index].gap().chord())
-      legend.push((gap_color, "{deed.parcels[index].name} does not close, by {gap}"))
+    for index in parcels {
+      words = caveat(deed, survey, index) else continue
+      is_ajar = survey.outlines[index].fails_to_close(deed.tolerance)
+      legend.push((if is_ajar { gap_color } else { "gray" }, "{deed.parcels[index].name} {words}"))
     }
   }
 

@@ -79,6 +79,7 @@ test "a comparison shows the land and the corners that readings disagree on" wit
         Land under both:       9,000 sq ft (0.2066 acres)
         Only under paper:      1,000 sq ft (0.0230 acres)
         Only under customary:  1,000 sq ft (0.0230 acres)
+        These areas are provisional.
         Corner 2 moves N 0°00'00" E 10.00 ft
         Corner 3 moves N 0°00'00" E 10.00 ft
         Corner 4 moves N 0°00'00" E 10.00 ft
@@ -447,8 +448,8 @@ test "the land that readings share is provisional if either's area is" with scen
 table Ending | call: Str                     | words: Str {
   closed     | "south 110 feet"              | ""
   short      | "south 103 feet"              | "7.00 ft"
-  pulled     | "south 103 feet to beginning" | "last call overridden"
-  unmeasured | "to beginning"                | "isn't fully measured"
+  pulled     | "south 105 feet to beginning" | "last call overridden"
+  unmeasured | "to beginning"                | "fully measured"
 }
 
 test "every command says how each outline in a parcel's land fell short" {

@@ -1,5 +1,6 @@
 // Writes what a walk found, for people to read.
 import unicode
+import ./caveat { closed_by, exception_caveats }
 import ./course { Discrepancy, Override, Step }
 import ./deed { Call, Deed, Parcel }
 import ./geometry { Edge, Point, noise, turn }
@@ -75,15 +76,8 @@ fn closure(parcel: Parcel, outline: Outline, tolerance: F64) -> Text {
     return "DOES NOT CLOSE: the {gap} (1 in {number_text(ratio, 0)}).\n"
   }
 
-  call = parcel.calls.last() else panic("a parcel has a call")
-  step = outline.steps.last() else panic("each call has a step")
-  if not step.overrides.is_empty() {
-    "Closes, but with its last call overridden: the {gap}.\n"
-  } else if not call.is_measured() {
-    "Closes, but by a last call that isn't fully measured: the {gap}.\n"
-  } else {
-    "Closes: the {gap}.\n"
-  }
+  how = closed_by(parcel, outline) else return "Closes: the {gap}.\n"
+  "Closes, but {how}: the {gap}.\n"
 }
 
 fn areas(deed: Deed, survey: Survey, index: Size) -> Text {
@@ -108,6 +102,7 @@ fn areas(deed: Deed, survey: Survey, index: Size) -> Text {
     text += "The deed states {area_text(stated.square_feet)}{when}. {difference}\n"
   }
 
+  for words in exception_caveats(deed, survey, index) { text += "The exception {words}.\n" }
   if extent.tangled >= least_area {
     text += "WARNING: the outline crosses itself, around {area_text(extent.tangled)}.\n"
   }

@@ -1,0 +1,35 @@
+// What has to be said wherever an outline is used, if its own figures didn't close it.
+import ./deed { Deed, Parcel }
+import ./measures { feet_text }
+import ./outline { Outline }
+import ./walk { Survey }
+
+// These words follow the parcel's name.
+pub fn caveat(deed: Deed, survey: Survey, index: Size) -> Text? {
+  // No gap goes without one, and it gives the gap's size.
+  claim survey.outlines[index].owes_no_gap(deed.tolerance)
+    or (result is some(words) and words.contains(feet_text(survey.outlines[index].gap().chord())))
+
+  outline = survey.outlines[index]
+  if outline.fails_to_close(deed.tolerance) {
+    return "does not close, by " + feet_text(outline.gap().chord())
+  }
+
+  "closes, but {try closed_by(deed.parcels[index], outline)}"
+}
+
+// How an outline that closes was helped to.
+pub fn closed_by(parcel: Parcel, outline: Outline) -> Text? {
+  if outline.is_open { return none }
+  call = parcel.calls.last() else panic("a parcel has a call")
+  step = outline.steps.last() else panic("each call has a step")
+  if not step.overrides.is_empty() { return "with its last call overridden" }
+  if call.is_measured() { none } else { "by a last call that isn't fully measured" }
+}
+
+// Each of a parcel's exceptions, at any depth, that has a caveat, as its name and those words.
+pub fn exception_caveats(deed: Deed, survey: Survey, parcel: Size) -> List<Text> {
+  deed.exceptions_within(parcel).filter_map(index => {
+    "{deed.parcels[index].name} {try caveat(deed, survey, index)}"
+  })
+}
