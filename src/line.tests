@@ -29,3 +29,5 @@ test "a name is a word or is quoted" {
 }
 
 expect Line(7, "parcel \u{1b}[2J") fails Problem { line: 7, .. }
+
+expect amount_of("0,125") fails Problem { line: 1, .. }
