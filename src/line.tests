@@ -31,3 +31,15 @@ test "a name is a word or is quoted" {
 expect Line(7, "parcel \u{1b}[2J") fails Problem { line: 7, .. }
 
 expect amount_of("0,125") fails Problem { line: 1, .. }
+
+test "a number with a comma is read just when it's written as thousands are" (after: u16) {
+  digits = "{Int(after) % 10_000}".pad_start(each(1, 3), '0')
+  before = each("0", "00", "01", "1", "12", "123", "1234")
+  text = "{before},{digits}"
+  value = try "{before}{digits}".to_int()
+  if value.with_commas() == text {
+    expect amount_of(text) == F64(value)
+  } else {
+    expect amount_of(text) fails Problem { .. }
+  }
+}
