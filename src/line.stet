@@ -81,7 +81,7 @@ pub fn Line.name(edit self) -> Text {
 pub fn Line.amount(edit self) -> F64 {
   if not @is_at_number() { fail @expected("a number") }
   var text: Text = @scanner.eat_while(digits)
-  is_grouped_well = text.size <= 3
+  is_grouped_well = text.size <= 3 and not text.starts_with("0")
   while @scanner.rest.starts_with(",") and @scanner.rest.skip(1, digits) > 1 {
     _ = @scanner.eat(",")
     group = @scanner.eat_while(digits)
