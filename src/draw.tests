@@ -59,3 +59,14 @@ test "a plat is centered, and names its parcels, its readings and the landmarks 
 
     """
 }
+
+test "a landmark is drawn just if it's on the page" {
+  // The square takes 780 of the page's 900 units each way, so the margin is 60 feet wide.
+  square = "parcel A\nbegin at oak\nthence north 780 feet\nthence east 780 feet"
+  for (offset, is_drawn) in [(-61, false), (-59, true), (839, true), (841, false)] {
+    for (north, east) in [(offset, 400), (400, offset)] {
+      far = "landmark cairn natural at north {north} east {east}\n"
+      expect plat_of(far + square).contains("cairn") == is_drawn
+    }
+  }
+}
