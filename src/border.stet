@@ -207,13 +207,15 @@ pub fn Border.next_pass(
 
   nearest = @locate(point, tolerance)
   passes = @passes(nearest, tolerance)
-  ahead = passes.find_where(pass => start.is_before(pass) and @length(start, pass) > tolerance)
-  if ahead is some(index) {
-    named = passes[index..].first_where(pass => @is_corner(pass, corner))
-    return named else @first_of(passes[index..], nearest, tolerance)
+  first = passes.find_where(pass => start.is_before(pass) and @length(start, pass) > tolerance)
+  ahead = passes[(first else passes.size)..]
+  if ahead.first_where(pass => @is_corner(pass, corner)) is some(named) { return named }
+  if @is_ring and @point(start).distance_to(@point(nearest)) <= tolerance {
+    return @lap_after(start)
   }
 
-  if @is_ring { return @lap_after(nearest) }
+  if not ahead.is_empty() { return @first_of(ahead, nearest, tolerance) }
+  if @is_ring { panic("a ring passes each of its places on every lap") }
   if start.is_before(nearest) { nearest } else { start }
 }
 

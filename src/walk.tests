@@ -254,3 +254,11 @@ test "between any corners that it names, a call has just the neighbor's edges" (
     }
   }
 }
+
+test "a call to where it starts goes around a parcel, even one that touches itself there" {
+  overshot = lot.replace("to pin", "").replace("west 100 feet", "west 105 feet")
+  way = each("forward", "backward")
+  next = "\nparcel Next\nbegin at oak\nthence along Lot {way} to beginning"
+  edges = outline_of(overshot + next, "customary").edges()
+  expect edges.sum(edge => edge.length()).is_near(410.0, 1e-6)
+}
