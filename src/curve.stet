@@ -169,7 +169,14 @@ pub fn Curve.walk(
   }
 
   if course.missed_mark(rules, edge.to) is some(missed) { overrides.push(missed) }
-  Step { edges: [edge], end: edge.to, overrides }
+  step = Step { edges: [edge], end: edge.to, overrides }
+
+  // One kind of instruction at a time is much quicker to prove than all of them at once.
+  prove @figures_are_shown(step, rules, edge)
+  prove step.answers_for_bearing(rules, chord_bearing, from)
+  prove step.answers_for_mark(rules, mark)
+  prove if tangent is some(called) { answers_for_tangent(step, rules, called, edge) }
+  step
 }
 
 // Keeps the radius, unless the ends are too far apart for it, when it draws a half circle.
