@@ -15,6 +15,11 @@ SPEC.md is a short brief. These are the choices that the owner is likeliest to w
   to one of that neighbor's corners by number, or starts from one, it's that corner's pass.
   Otherwise, as for a landmark, it joins the line at the first pass and leaves at the first that's
   ahead of it, with no warning. The alternative is to refuse such a call until it names a corner.
+- **Should `--parcel` list the overrides of that parcel's exceptions?** It doesn't, though they can
+  change its area. It only says if one doesn't close, or closes by its last call giving way.
+- **Should `compare` show that a boundary bends differently between its corners?** It lists only the
+  numbered corners that move. A parcel's shared land shows the rest, but a boundary has none, so it
+  can say "No corner moves" of a curve or a borrowed line that differs.
 
 ## Rules that must always hold
 1. A landmark that ranks above distance always beats a conflicting distance.
