@@ -210,8 +210,8 @@ pub fn Border.next_pass(
   first = passes.find_where(pass => start.is_before(pass) and @length(start, pass) > tolerance)
   ahead = passes[(first else passes.size)..]
   if ahead.first_where(pass => @is_corner(pass, corner)) is some(named) { return named }
-  if @is_ring and @point(start).distance_to(@point(nearest)) <= tolerance {
-    return @lap_after(start)
+  if @is_ring and passes.find_where(pass => @completes_lap(start, pass, tolerance)) is some(lap) {
+    return @first_of(passes[lap..], nearest, tolerance)
   }
 
   if not ahead.is_empty() { return @first_of(ahead, nearest, tolerance) }
@@ -261,6 +261,13 @@ fn Border.lap_after(self, station: Station) -> Station {
   claim if @is_ring { identical(@point(result), @point(station)) }
 
   Station { ..station, edge: station.edge + @edges.size }
+}
+
+// Whether `stop` is one lap on from `start`, to within the tolerance.
+fn Border.completes_lap(self, start: Station, stop: Station, tolerance: F64) -> Bool {
+  lap = @lap_after(start)
+  apart = if stop.is_before(lap) { @length(stop, lap) } else { @length(lap, stop) }
+  start.is_before(stop) and apart <= tolerance
 }
 
 // Short edges can put several corners in the first pass, and then it's the one nearest the place.

@@ -262,3 +262,10 @@ test "a call to where it starts goes around a parcel, even one that touches itse
   edges = outline_of(overshot + next, "customary").edges()
   expect edges.sum(edge => edge.length()).is_near(410.0, 1e-6)
 }
+
+test "a lap ends on the corner nearest its landmark, and doesn't pass it and step back" {
+  pond = measured_loop.replace("boundary", "parcel")
+  theirs = outline_of(pond, "customary").edges().reversed().map(edge => edge.reversed())
+  next = "parcel Lot\nbegin at corner 4 of Pond\nthence along Pond backward to oak"
+  expect outline_of(pond + next, "customary").edges() == theirs
+}
