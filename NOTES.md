@@ -1,20 +1,6 @@
 # Notes
 
 ## Open questions
-SPEC.md is a short brief. These are the choices that the owner is likeliest to want changed.
-
-- **Does "to the point of beginning" force an outline shut?** Not by default. It ranks below all
-  other evidence, so the gap shows. A reading may rank `beginning` higher, and then what it
-  overrides is listed.
-- **How small a difference is a conflict?** More than 0.01 ft, unless the file sets a `tolerance`.
-- **Does an outline that doesn't close have an area?** It gets a provisional one, measured with a
-  straight line across the gap, and marked so wherever it's printed.
-- **Can the acreage in a deed prevail?** No. It's compared with the walked area, and never moves a
-  line, since nothing says which line should move.
-- **Which pass is meant, where a neighbor's line goes through one place twice?** If the call runs
-  to one of that neighbor's corners by number, or starts from one, it's that corner's pass.
-  Otherwise, as for a landmark, it joins the line at the first pass and leaves at the first that's
-  ahead of it, with no warning. The alternative is to refuse such a call until it names a corner.
 - **Should `--parcel` list the overrides of that parcel's exceptions?** It doesn't, though they can
   change its area. It only says if one doesn't close, or closes by its last call giving way.
 - **Should `compare` show that a boundary bends differently between its corners?** It lists only the
@@ -31,17 +17,22 @@ SPEC.md is a short brief. These are the choices that the owner is likeliest to w
 
 ## Other rules
 - The ground is a flat grid, with one north for every bearing. A meter is 1/0.3048 feet.
+- Two things conflict if they're more than the tolerance apart, which is 0.01 ft by default.
 - A bearing conflicts with a line if it would put the line's end more than the tolerance away.
 - Nobody walks backward on a kept bearing. If the landmark is behind, the call has no length.
+- `beginning` ranks last unless a reading ranks it, so "to beginning" doesn't force an outline shut.
+- An outline that doesn't close has a provisional area, and exit code 1. The area is measured with a
+  straight line across the gap, and is marked provisional wherever it's printed.
+- Stated acreage is compared with the walked area, and never moves a line.
 - A gap within the tolerance counts as closed, and is still printed.
 - An outline that closes by a last call that was overridden, or that isn't fully measured, says so in
   every command. Each command says that, or gives the gap, for a chosen parcel's exceptions too, at
   any depth, and `draw` draws them.
 - An outline that crosses itself counts each enclosed patch once, and gets a warning.
-- A call that can't be walked under a chosen reading refuses the whole run, with its line. That's a
-  tangent curve with no line before it, a kept distance toward a landmark that's underfoot or past
-  the end of a neighbor's line that has no length, or a kept tangent whose landmark is on the wrong
-  side.
+- A call that can't be walked under a chosen reading refuses the whole run, with its line, whichever
+  parcels are chosen. That's a tangent curve with no line before it, a kept distance toward a
+  landmark that's underfoot or past the end of a neighbor's line that has no length, or a kept
+  tangent whose landmark is on the wrong side.
 - A curve's radius, arc, delta and chord length all count as distance, and `tangent` as a bearing.
   Among its own figures, the arc beats the delta, the delta beats the chord length, and a chord
   bearing beats `tangent`. A curve that's sized by its chord alone is the shorter arc.
@@ -56,6 +47,9 @@ SPEC.md is a short brief. These are the choices that the owner is likeliest to w
   passes nearest, and with no bearing, at the nearest place.
 - On a neighbor's line, a place within the tolerance of a corner is that corner. The line passes a
   place again if it runs right over it, or for a corner, comes within the tolerance of it.
+- Where a neighbor's line passes a place twice, a call that names no corner takes the first pass,
+  and isn't refused: it joins the line at the first pass, and leaves at the first that's ahead of
+  it. A call that runs to one of that neighbor's corners, or starts from one, takes that pass.
 - A connecting line within the tolerance is in the outline, but doesn't count as an override.
 - Along a neighbor, the distance is measured on the neighbor's line, and straight on from there if
   the call leaves at a corner for a landmark that's past it. A sideways step doesn't count. The

@@ -67,6 +67,17 @@ test "what can't be read or found is refused" with scenarios {
   })
 }
 
+test "a call that can't be walked refuses the run, whichever parcels are chosen" with scenarios {
+  road = "\nboundary Road\nbegin at oak\nthence curve left tangent radius 50 feet delta 90"
+  command = each("walk", "compare", "draw")
+  with_tool(() => {
+    expect run_command("{command} - -p Lot", input: preamble + lot + road) == refused(
+      "line 14: this call can't be walked under reading `customary`: "
+        + "there's no line before it to be tangent to"
+    )
+  })
+}
+
 test "a comparison shows the land and the corners that readings disagree on" with scenarios {
   expected = """
     Lot

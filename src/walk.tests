@@ -214,6 +214,15 @@ test "a corner that's named by its number is that pass of the line" {
   expect outline_of(road + from_it, "customary").edges() == theirs[4..]
 }
 
+test "a call that names no corner takes the first pass" {
+  road = loop_road + "thence north 70 feet\n"
+  theirs = outline_of(road, "customary").edges()
+  to_it = "parcel Lot\nbegin at oak\nthence along Road forward to pin"
+  expect outline_of(road + to_it, "customary").edges() == theirs[..1]
+  from_it = "parcel Lot\nbegin at pin\nthence along Road forward to post"
+  expect outline_of(road + from_it, "customary").edges() == theirs[1..2]
+}
+
 // With so few places to go, a line often comes back to one.
 type Stop = oak | pin | post
 type Stops = List<Stop> where 2 <= it.size <= 6
