@@ -496,3 +496,169 @@ test "every command says how each outline in a parcel's land fell short" {
     expect areas.contains("provisional") == endings.has(:short)
   }
 }
+
+fn expect_output(command: Str, input: Str, stdout: Str, exit_code: Int = 0) {
+  with_tool(() => {
+    expect run_command(command, input: input) == CommandResult { exit_code, stdout }
+  })
+}
+
+// The pin stretches the church lot by 30 feet, which costs the farm 3,000 square feet.
+const farm_and_church = """
+  reading customary: natural > artificial > adjoiner > bearing > distance
+  reading taped: distance > natural > artificial > adjoiner > bearing
+  landmark oak natural at north 0 east 0
+  landmark pin artificial at north 130 east 0
+  parcel Farm
+    begin at oak
+    thence north 400 feet
+    thence east 400 feet
+    thence south 400 feet
+    thence west 400 feet to beginning
+    except Church
+  parcel Church
+    begin at oak
+    thence north 100 feet to pin
+    thence east 100 feet
+    thence south 100 feet to line of Farm
+    thence west 100 feet to beginning
+  """
+
+test "a parcel's report lists what was overridden in its exception" with scenarios {
+  expected = """
+    Farm, under reading customary
+    (natural > artificial > adjoiner > bearing > distance > beginning; tolerance 0.010 ft)
+
+      Corner   North    East  Line  Reached by
+           1    0.00    0.00        the point of beginning
+           2  400.00    0.00     7  N 0°00'00" E 400.00 ft
+           3  400.00  400.00     8  N 90°00'00" E 400.00 ft
+           4    0.00  400.00     9  S 0°00'00" E 400.00 ft
+           5    0.00    0.00    10  N 90°00'00" W 400.00 ft
+
+      Closes: the gap back to the beginning is 0.000 ft.
+      Area: 147,000 sq ft (3.3747 acres).
+        Within the outline: 160,000 sq ft (3.6731 acres)
+        Less Church: 13,000 sq ft (0.2984 acres)
+
+      Overridden: nothing.
+      Overridden in the exception Church:
+        Line 14: north 100 feet to pin
+          distance: called 100.00 ft, walked 130.00 ft (30.00 ft longer); yields to the artificial landmark
+        Line 16: south 100 feet to line of Farm
+          distance: called 100.00 ft, walked 130.00 ft (30.00 ft longer); yields to the neighbor's boundary
+
+    """
+  expect_output("walk - --parcel Farm --reading customary", farm_and_church, expected)
+}
+
+test "a comparison counts the overrides in a parcel's exception" with scenarios {
+  expected = """
+    Farm
+
+      Reading                            Area       Gap  Overrides
+      customary  147,000 sq ft (3.3747 acres)  0.000 ft          2
+      taped      150,000 sq ft (3.4435 acres)  0.000 ft          1
+
+      From customary to taped:
+        Land under both:       147,000 sq ft (3.3747 acres)
+        Only under customary:        0 sq ft (0.0000 acres)
+        Only under taped:        3,000 sq ft (0.0689 acres)
+        No corner moves.
+
+    """
+  expect_output("compare - --parcel Farm", farm_and_church, expected)
+}
+
+test "an exception that's reached twice gets one block, and a neighbor gets none" with scenarios {
+  input = """
+    reading customary: natural > artificial > adjoiner > bearing > distance
+    landmark oak natural at north 0 east 0
+    landmark stone artificial at north 0 east 410
+    landmark pin artificial at north 55 east 0
+    landmark post artificial at north 0 east 100
+    boundary Road
+      begin at oak
+      thence east 400 feet to stone
+    parcel Well
+      commence at oak
+      thence north 50 feet to pin
+      begin
+      thence north 10 feet
+      thence east 10 feet
+      thence south 10 feet
+      thence west 10 feet to beginning
+    parcel Farm
+      begin at oak
+      thence along Road forward 300 feet
+      thence north 300 feet
+      thence west 300 feet
+      thence south 300 feet to beginning
+      except School
+      except Yard
+    parcel Yard
+      begin at oak
+      thence east 98 feet to post
+      thence north 100 feet
+      thence west 100 feet
+      thence south 100 feet to beginning
+      except Well
+    parcel School
+      begin at pin
+      thence north 20 feet
+      thence east 20 feet
+      thence south 20 feet
+      thence west 20 feet to beginning
+      except Well
+    """
+  expected = """
+    Farm, under reading customary
+    (natural > artificial > adjoiner > bearing > distance > beginning; tolerance 0.010 ft)
+
+      Corner   North    East  Line  Reached by
+           1    0.00    0.00        the point of beginning
+           2    0.00  300.00    19  N 90°00'00" E 300.00 ft
+           3  300.00  300.00    20  N 0°00'00" E 300.00 ft
+           4  300.00    0.00    21  N 90°00'00" W 300.00 ft
+           5    0.00    0.00    22  S 0°00'00" E 300.00 ft
+
+      Closes: the gap back to the beginning is 0.000 ft.
+      Area: 80,100 sq ft (1.8388 acres).
+        Within the outline: 90,000 sq ft (2.0661 acres)
+        Less School: 300 sq ft (0.0069 acres)
+        Less Yard: 9,900 sq ft (0.2273 acres)
+        Plus their overlap, so it's taken once: 300 sq ft (0.0069 acres)
+
+      Overridden: nothing.
+      Overridden in the exception Well:
+        Line 11: north 50 feet to pin
+          distance: called 50.00 ft, walked 55.00 ft (5.00 ft longer); yields to the artificial landmark
+      Overridden in the exception Yard:
+        Line 27: east 98 feet to post
+          distance: called 98.00 ft, walked 100.00 ft (2.00 ft longer); yields to the artificial landmark
+
+    Yard, under reading customary
+    (natural > artificial > adjoiner > bearing > distance > beginning; tolerance 0.010 ft)
+
+      Corner   North    East  Line  Reached by
+           1    0.00    0.00        the point of beginning
+           2    0.00  100.00    27  N 90°00'00" E 100.00 ft
+           3  100.00  100.00    28  N 0°00'00" E 100.00 ft
+           4  100.00    0.00    29  N 90°00'00" W 100.00 ft
+           5    0.00    0.00    30  S 0°00'00" E 100.00 ft
+
+      Closes: the gap back to the beginning is 0.000 ft.
+      Area: 9,900 sq ft (0.2273 acres).
+        Within the outline: 10,000 sq ft (0.2296 acres)
+        Less Well: 100 sq ft (0.0023 acres)
+
+      Overridden:
+        Line 27: east 98 feet to post
+          distance: called 98.00 ft, walked 100.00 ft (2.00 ft longer); yields to the artificial landmark
+      Overridden in the exception Well:
+        Line 11: north 50 feet to pin
+          distance: called 50.00 ft, walked 55.00 ft (5.00 ft longer); yields to the artificial landmark
+
+    """
+  expect_output("walk - --parcel Farm --parcel Yard", input, expected)
+}
