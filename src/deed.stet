@@ -106,6 +106,10 @@ pub fn Deed.with_exceptions(self, parcel: Size) -> List<Size>? {
 
 // A parcel's exceptions, and theirs.
 pub fn Deed.exceptions_within(self, parcel: Size) -> List<Size> {
+  claim every owner in [parcel] + result {
+    every hole in @parcels[owner].exceptions { hole == parcel or result.has(hole) }
+  }
+
   order = @with_exceptions(parcel) else panic("the parser refuses circular exceptions")
   order.filter(index => index != parcel)
 }

@@ -662,3 +662,99 @@ test "an exception that's reached twice gets one block, and a neighbor gets none
     """
   expect_output("walk - --parcel Farm --parcel Yard", input, expected)
 }
+
+type Depth = Int where 0 <= it <= 3
+
+// A triangle from the pin. It may except any tract that's deeper, wherever that is in the file, and
+// may borrow its first side from the tract before it.
+data Tract { depth: Depth, excepts: [Bool; 5], borrows: Bool, tie_misses: Bool, side_misses: Bool }
+
+const tract_lines = 12
+
+fn excepts(tracts: [Tract], owner: Int, hole: Int) -> Bool {
+  tracts[owner].excepts[hole] and tracts[hole].depth > tracts[owner].depth
+}
+
+fn is_within(tracts: [Tract], owner: Int, hole: Int) -> Bool {
+  List.filled_by(tracts.size, i => i).any(inner => {
+    excepts(tracts, owner, inner) and (inner == hole or is_within(tracts, inner, hole))
+  })
+}
+
+fn tracts_text(tracts: [Tract]) -> Text {
+  var text: Text = preamble
+  for i, tract in tracts {
+    way: Text = if tract.borrows and i > 0 { "along T{i - 1} forward" } else { "east" }
+    text += """
+      parcel T{i}
+        commence at oak
+        thence north {if tract.tie_misses { 100 } else { 110 }} feet to pin
+        begin
+        thence {way} 40 feet
+        thence to oak
+        thence {if tract.side_misses { "N 1 E 115 feet" } else { "north 110 feet" }} to pin
+
+      """
+    for hole in reverse 0..tracts.size {
+      text += if excepts(tracts, i, hole) { "except T{hole}\n" } else { "\n" }
+    }
+  }
+
+  text
+}
+
+// What the customary reading overrides in one tract.
+fn tract_overrides(tracts: [Tract], index: Int) -> Text {
+  heading_line = preamble.lines().size + 1 + index * tract_lines
+  why = "yields to the artificial landmark"
+  var text = ""
+  if tracts[index].tie_misses {
+    text += "    Line {heading_line + 2}: north 100 feet to pin\n"
+    text += "      distance: called 100.00 ft, walked 110.00 ft (10.00 ft longer); {why}\n"
+  }
+
+  if tracts[index].side_misses {
+    text += "    Line {heading_line + 6}: N 1 E 115 feet to pin\n"
+    text += "      bearing: called N 1°00'00\" E, walked N 0°00'00\" E (1°00'00\" left); {why}\n"
+    text += "      distance: called 115.00 ft, walked 110.00 ft (5.00 ft shorter); {why}\n"
+  }
+
+  text
+}
+
+test "a report has each override in a parcel or its exceptions once, whatever else is chosen" (
+  tracts: [Tract; 5],
+) {
+  text = tracts_text(tracts)
+  var each_alone = List<Text>()
+  for owner in 0..tracts.size {
+    own = tract_overrides(tracts, owner)
+    var expected: Text = if own.is_empty() { " nothing.\n" } else { "\n{own}" }
+    for hole in 0..tracts.size {
+      lines = tract_overrides(tracts, hole)
+      if is_within(tracts, owner, hole) and not lines.is_empty() {
+        expected += "  Overridden in the exception T{hole}:\n{lines}"
+      }
+    }
+
+    alone = run(text, Choice { readings: ["customary"], parcels: ["T{owner}"] }, reports).text
+    expect alone.cut_text("Overridden:").1 == expected
+    each_alone.push(alone)
+  }
+
+  expect run(text, Choice { readings: ["customary"], parcels: [] }, reports).text
+    == each_alone.join("\n")
+}
+
+test "a comparison counts the overrides that each reading's report lists" (tracts: [Tract; 5]) {
+  text = tracts_text(tracts)
+  for owner in 0..tracts.size {
+    compared = run(text, Choice { readings: [], parcels: ["T{owner}"] }, comparisons).text
+    for reading in ["customary", "paper"] {
+      walked = run(text, Choice { readings: [reading], parcels: ["T{owner}"] }, reports).text
+      row = try compared.lines().first_where(line => line.starts_with("  {reading} "))
+      after_gap = try row.cut_text(" ft  ").1
+      expect after_gap.words().first() == "{walked.count("; yields to")}"
+    }
+  }
+}

@@ -10,10 +10,10 @@ import ./outline { Outline }
 import ./walk { Survey }
 
 pub fn report(deed: Deed, survey: Survey, index: Size) -> Text {
-  // A parcel's gap is always printed, and so is every override of its ties and its calls.
+  // A parcel's gap is always printed, and so are its overrides.
   claim deed.parcels[index].is_open
     or result.contains(closure(deed.parcels[index], survey.outlines[index], deed.tolerance))
-  claim result.ends_with(overrides(deed.parcels[index], survey.outlines[index]))
+  claim result.ends_with(overrides(deed, survey, index))
 
   parcel = deed.parcels[index]
   outline = survey.outlines[index]
@@ -27,7 +27,7 @@ pub fn report(deed: Deed, survey: Survey, index: Size) -> Text {
   if not findings.is_empty() { findings += "\n" }
   terms = "({order}; tolerance {feet_text(deed.tolerance)})"
   heading = "{parcel.name}, under reading {survey.reading.name}\n{terms}\n\n"
-  heading + indented(corners(parcel, outline)) + "\n" + findings + overrides(parcel, outline)
+  heading + indented(corners(parcel, outline)) + "\n" + findings + overrides(deed, survey, index)
 }
 
 pub fn indented(text: Str) -> Text {
@@ -148,12 +148,21 @@ fn neighbor_warnings(deed: Deed, survey: Survey, parcel: Parcel) -> Text {
   text
 }
 
+spec fn lists_overrides(text: Str, outline: Outline) -> Bool {
+  every step in outline.ties + outline.steps {
+    every override in step.overrides { text.contains(override_line(override)) }
+  }
+}
+
 // These lines carry their own indentation, so the claims can follow them into the report.
-fn overrides(parcel: Parcel, outline: Outline) -> Text {
-  claim every step in outline.ties + outline.steps {
-    every override in step.overrides { result.contains(override_line(override)) }
+fn overrides(deed: Deed, survey: Survey, index: Size) -> Text {
+  // No override is left out, in the parcel or in its exceptions at any depth.
+  claim lists_overrides(result, survey.outlines[index])
+  claim every hole in deed.exceptions_within(index) {
+    lists_overrides(result, survey.outlines[hole])
   }
 
+  (parcel, outline) = (deed.parcels[index], survey.outlines[index])
   if outline.override_count() == 0 { return "  Overridden: nothing.\n" }
   "  Overridden:\n"
     + call_overrides(parcel.ties, outline.ties)
