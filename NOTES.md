@@ -1,15 +1,14 @@
 # Notes
 
 ## Open questions
-- **Should `--parcel` list the overrides of that parcel's exceptions?** It doesn't, though they can
-  change its area. It only says if one doesn't close, or closes by its last call giving way.
 - **Should `compare` show that a boundary bends differently between its corners?** It lists only the
   numbered corners that move. A parcel's shared land shows the rest, but a boundary has none, so it
   can say "No corner moves" of a curve or a borrowed line that differs.
 
 ## Rules that must always hold
 1. A landmark that ranks above distance always beats a conflicting distance.
-2. Every instruction that was overridden is shown, with the size of the discrepancy.
+2. Every instruction that was overridden in a parcel or in its exceptions, at any depth, is in that
+   parcel's report once, with its size.
 3. A boundary borrowed from a neighbor uses exactly the neighbor's points.
 4. An outline that fails to close is never quietly adjusted: its gap is shown as it was walked.
 5. Excepted land is taken off once, and only where it lies inside the parcel.
@@ -67,3 +66,6 @@
   way, at the first corner after a whole lap.
 - The line of a neighbor that doesn't close includes its gap, and using it gets a warning.
 - An exception takes off the other parcel's land after that parcel's own exceptions.
+- A parcel's report is the same whichever other parcels are chosen.
+- An exception's overrides have the same lines as in its own report, tie lines included. One that's
+  reached twice gets one block, and one with no overrides gets none.

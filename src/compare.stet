@@ -43,7 +43,7 @@ fn summary(deed: Deed, surveys: [Survey], index: Size) -> Text {
       survey.reading.name,
       area_text(extent.net),
       feet_text(outline.gap().chord()),
-      "{outline.override_count()}",
+      "{override_count(deed, survey, index)}",
       remarks.join("; "),
     ])
   }
@@ -56,6 +56,11 @@ fn summary(deed: Deed, surveys: [Survey], index: Size) -> Text {
   }
 
   text
+}
+
+// As in the parcel's report, its exceptions' overrides count as well as its own.
+fn override_count(deed: Deed, survey: Survey, index: Size) -> Int {
+  ([index] + deed.exceptions_within(index)).sum(part => survey.outlines[part].override_count())
 }
 
 fn shared_land(deed: Deed, first: Survey, second: Survey, index: Size) -> Text {

@@ -326,6 +326,26 @@ fn size_of(discrepancy: Discrepancy, call: deed.Call, chord: F64) -> F64 {
   }
 }
 
+// The lines are just one parcel's overrides, and each of those is a real conflict.
+fn expect_listed(lines: [Str], source: Deed, survey: Survey, parcel: Size) {
+  outline = survey.outlines[parcel]
+  var printed = Deque<Str>()
+  for line in lines { printed.push_back(line) }
+  for i, call in source.parcels[parcel].calls {
+    overrides = outline.steps[i].overrides
+    if overrides.is_empty() { continue }
+    expect printed.pop_front() == "    Line {call.line}: {call.text}"
+    chord = outline.corner(i + 1).distance_to(outline.corner(i + 2))
+    for override in overrides {
+      expect size_of(override.discrepancy, call, chord) > source.tolerance - 1e-5
+      expect printed.pop_front() is some(line)
+        and override.prevailing.all(winner => line.contains(winner.label))
+    }
+  }
+
+  expect printed.is_empty()
+}
+
 test "only real conflicts are listed, each under its own call" (
   first: List<Evidence>,
   tree: Spot,
@@ -340,25 +360,11 @@ test "only real conflicts are listed, each under its own call" (
   }
 
   source = parse(text)
-  outline = walk.survey(source, source.readings[2]).outlines[1]
-  var printed = Deque<Str>()
-  for line in (output.text.cut_text("Overridden:").1 else "").lines()[1..] {
-    printed.push_back(line)
-  }
-
-  for i, call in source.parcels[1].calls {
-    overrides = outline.steps[i].overrides
-    if overrides.is_empty() { continue }
-    expect printed.pop_front() == "    Line {call.line}: {call.text}"
-    chord = outline.corner(i + 1).distance_to(outline.corner(i + 2))
-    for override in overrides {
-      expect size_of(override.discrepancy, call, chord) > source.tolerance - 1e-5
-      expect printed.pop_front() is some(line)
-        and override.prevailing.all(winner => line.contains(winner.label))
-    }
-  }
-
-  expect printed.is_empty()
+  survey = walk.survey(source, source.readings[2])
+  (own, excepted) = output.text.cut_text("  Overridden in the exception Miller:\n")
+  own_lines = (own.cut_text("Overridden:").1 else "").lines()[1..]
+  expect_listed(own_lines, source, survey, 1)
+  expect_listed((excepted else "").lines(), source, survey, 0)
 }
 
 test "a comparison gives net areas, warns of a crossing, and lists even a small move" {

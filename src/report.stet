@@ -162,11 +162,24 @@ fn overrides(deed: Deed, survey: Survey, index: Size) -> Text {
     lists_overrides(result, survey.outlines[hole])
   }
 
-  (parcel, outline) = (deed.parcels[index], survey.outlines[index])
-  if outline.override_count() == 0 { return "  Overridden: nothing.\n" }
-  "  Overridden:\n"
-    + call_overrides(parcel.ties, outline.ties)
-    + call_overrides(parcel.calls, outline.steps)
+  own = outline_overrides(deed.parcels[index], survey.outlines[index])
+  var text: Text = if own.is_empty() { "  Overridden: nothing.\n" } else { "  Overridden:\n" + own }
+  holes = deed.exceptions_within(index).sorted()
+  for i, hole in holes {
+    invariant every done in holes[..i] { lists_overrides(text, survey.outlines[done]) }
+
+    lines = outline_overrides(deed.parcels[hole], survey.outlines[hole])
+    if lines.is_empty() { continue }
+    text += "  Overridden in the exception {deed.parcels[hole].name}:\n" + lines
+  }
+
+  text
+}
+
+fn outline_overrides(parcel: Parcel, outline: Outline) -> Text {
+  claim lists_overrides(result, outline)
+
+  call_overrides(parcel.ties, outline.ties) + call_overrides(parcel.calls, outline.steps)
 }
 
 fn call_overrides(calls: [Call], steps: [Step]) -> Text {
