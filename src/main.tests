@@ -156,14 +156,14 @@ table Goal  | text: Str {
 
 type Delta = Int where 1 <= it <= 359
 
-type AnyCall =
+pub type AnyCall =
   | measured(Heading, Length, Goal?)
   | toward(Heading?, Length?, Goal)
   | to_line(Heading?, Length?)
   | curve(is_left: Bool, chord: Heading?, radius: Length, Delta, Goal?)
   | along(is_forward: Bool, Heading?, Length, Goal?)
 
-type Calls = List<AnyCall> where it.size <= 6
+pub type Calls = List<AnyCall> where it.size <= 6
 
 fn call_text(call: AnyCall) -> Text {
   match call {
@@ -186,7 +186,7 @@ fn to(goal: Goal?) -> Text {
   if goal is some(found) { "to {found.text}" } else { "" }
 }
 
-fn any_deed(first: [Evidence], tree: Spot, post: Spot, calls: [AnyCall]) -> Text {
+pub fn any_deed(first: [Evidence], tree: Spot, post: Spot, calls: [AnyCall]) -> Text {
   preamble + """
     reading any: {ranking_from(first).order.map(kind => kind.name).join(" > ")}
     landmark tree natural at north {tree.north * 50} east {tree.east * 50}
@@ -388,7 +388,7 @@ test "a comparison gives net areas, warns of a crossing, and lists even a small 
   expect output.contains(`Corner 2 moves S 0°00'00" E 0.020 ft`)
 }
 
-type Hundredths = Int where 5000 <= it <= 500_000
+pub type Hundredths = Int where 5000 <= it <= 500_000
 
 // Each line or parcel here misses one kind of figure, or its own beginning, by `miss` feet.
 fn near_misses(feet: F64, miss: F64) -> Text {

@@ -1,0 +1,104 @@
+import ./course { Step }
+import ./geometry { Point, Spot }
+import ./main { Calls, Hundredths, any_deed }
+import ./parse { parse, preamble }
+import ./precedence { Evidence }
+import ./walk
+
+// The slow model of how far a line moves, which measures every point against every piece.
+fn slow_line_move(first: Step, second: Step) -> F64 {
+  distances = sample_points(first).map(point => distance_from(point, second))
+    + sample_points(second).map(point => distance_from(point, first))
+  distances.max_by(distance => distance) else panic("a call has a point")
+}
+
+fn sample_points(step: Step) -> List<Point> {
+  [step.end] + step.edges.flat_map(edge => [edge.from, edge.point_at(0.5), edge.to])
+}
+
+fn distance_from(point: Point, step: Step) -> F64 {
+  var least = point.distance_to(step.end)
+  for edge in step.edges {
+    least = min(least, point.distance_to(edge.nearest_point(point)))
+  }
+
+  least
+}
+
+// What a comparison says after its last line about corners.
+fn after_corners(text: Str) -> List<Text> {
+  lines = text.lines()
+  last = lines.find_last_where(line => line.contains("Corner") or line.contains("No corner moves"))
+    else panic("a comparison speaks of corners")
+  lines[last + 1..].map(line => "{line.trim()}")
+}
+
+// Sets each reading against each, and expects just the lines that the model says have moved.
+fn expect_moved_lines(deed: Deed, index: Size) {
+  surveys = deed.readings.map(reading => walk.survey(deed, reading))
+  for one in surveys {
+    for other in surveys {
+      (first, second) = (one.outlines[index], other.outlines[index])
+      var expected = List<Text>()
+      for from in 1..=first.steps.size {
+        line = slow_line_move(first.steps[from - 1], second.steps[from - 1])
+        if [from, from + 1].all(corner => {
+          line - first.corner(corner).distance_to(second.corner(corner)) > deed.tolerance
+        }) {
+          expected.push("The line from corner {from} to corner {from + 1} moves {feet_text(line)}")
+        }
+      }
+
+      expect after_corners(comparison(deed, [one, other], index)) == expected
+    }
+  }
+}
+
+test "a comparison shows each line that moves farther than its corners, and no other" (
+  first: List<Evidence>,
+  tree: Spot,
+  post: Spot,
+  calls: Calls,
+) {
+  set_time_limit(120s)
+  expect_moved_lines(parse(any_deed(first, tree, post, calls)), 1) catch problem {
+    expect problem.message.starts_with("this call can't be walked")
+  }
+}
+
+// The fence follows the creek under one reading, and runs straight under the other. Its far corner
+// moves `corner` feet, and the creek lies `line` feet away.
+fn creek_and_fence(corner: F64, line: F64) -> Text {
+  """
+    landmark ford natural at north {line.to_fixed(3)} east 0
+    landmark post artificial at north 0 east {(6000.0 - corner).to_fixed(2)}
+    boundary Creek
+      begin at ford
+      thence east 6000 feet
+    boundary Fence
+      begin at oak
+      thence along Creek forward east 6000 feet to post
+
+    """
+}
+
+fn fence_lines(text: Str) -> List<Text> {
+  deed = parse(preamble + text)
+  after_corners(comparison(deed, deed.readings.map(reading => walk.survey(deed, reading)), 1))
+}
+
+test "a line isn't listed for just the tolerance, and is for a thousandth more" (
+  hundredths: Hundredths,
+) {
+  (setting, tolerance) = each(("", 0.01), ("tolerance 0.05 feet\n", 0.05))
+  corner = F64(hundredths) / 100.0
+  line = corner + tolerance
+  expect fence_lines(setting + creek_and_fence(corner, line)).is_empty()
+  expect fence_lines(setting + creek_and_fence(corner, line + 0.001))
+    == ["The line from corner 1 to corner 2 moves {feet_text(line)}"]
+}
+
+test "tie lines aren't compared" {
+  as_a_tie = creek_and_fence(0.0, 40.0).replace("begin at oak", "commence at oak")
+  expect fence_lines(as_a_tie + "begin\nthence north 10 feet").is_empty()
+}
