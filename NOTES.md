@@ -1,9 +1,7 @@
 # Notes
 
 ## Open questions
-- **Should `compare` show that a boundary bends differently between its corners?** It lists only the
-  numbered corners that move. A parcel's shared land shows the rest, but a boundary has none, so it
-  can say "No corner moves" of a curve or a borrowed line that differs.
+None.
 
 ## Rules that must always hold
 1. A landmark that ranks above distance always beats a conflicting distance.
@@ -13,6 +11,8 @@
 4. An outline that fails to close is never quietly adjusted: its gap is shown as it was walked.
 5. Excepted land is taken off once, and only where it lies inside the parcel.
 6. No part of a transcription is skipped or guessed at. What can't be read is refused, with its line.
+7. A comparison shows every line that moves more than the tolerance farther than its corners do, and
+   no other line.
 
 ## Other rules
 - The ground is a flat grid, with one north for every bearing. A meter is 1/0.3048 feet.
@@ -69,3 +69,5 @@
 - A parcel's report is the same whichever other parcels are chosen.
 - An exception's overrides have the same lines as in its own report, tie lines included. One that's
   reached twice gets one block, and one with no overrides gets none.
+- A comparison lists the lines that move in the order of their calls, and even after "No corner
+  moves."

@@ -1,11 +1,14 @@
 // Sets side by side the parcels that different readings produce.
 import unicode
 import ./caveat { closed_by, exception_caveats }
+import ./course { Step }
 import ./deed { Deed }
 import ./geometry { Edge }
 import ./land { Land, least_area }
 import ./measures { area_text, feet_text }
+import ./outline { Outline }
 import ./report { edge_text, indented }
+import ./separation { separation }
 import ./walk { Survey }
 
 // Every other reading is compared with the first.
@@ -18,6 +21,7 @@ pub fn comparison(deed: Deed, surveys: [Survey], index: Size) -> Text {
   for other in surveys[1..] {
     var text = if parcel.is_open { "" } else { shared_land(deed, surveys[0], other, index) }
     text += moved_corners(deed, surveys[0], other, index)
+    text += moved_lines(surveys[0].outlines[index], other.outlines[index], deed.tolerance)
     sections.push("From {surveys[0].reading.name} to {other.reading.name}:\n{indented(text)}")
   }
 
@@ -86,4 +90,27 @@ fn moved_corners(deed: Deed, first: Survey, second: Survey, index: Size) -> Text
   }
 
   if text.is_empty() { "No corner moves.\n" } else { text }
+}
+
+// A line that only goes with its corners isn't listed, since they've told of it already.
+fn moved_lines(first: Outline, second: Outline, tolerance: F64) -> Text {
+  var text = ""
+  for i, step in first.steps {
+    (from, to) = (i + 1, i + 2)
+    corner_move = max(
+      first.corner(from).distance_to(second.corner(from)),
+      first.corner(to).distance_to(second.corner(to)),
+    )
+    line_move = separation(line_of(step), line_of(second.steps[i]))
+    if line_move - corner_move > tolerance {
+      text += "The line from corner {from} to corner {to} moves {feet_text(line_move)}\n"
+    }
+  }
+
+  text
+}
+
+// A call along a neighbor may draw no edges, and then it's a point.
+fn line_of(step: Step) -> List<Edge> {
+  if step.edges.is_empty() { [Edge { from: step.end, to: step.end }] } else { step.edges }
 }

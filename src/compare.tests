@@ -1,4 +1,3 @@
-import ./course { Step }
 import ./geometry { Point, Spot }
 import ./main { Calls, Hundredths, any_deed }
 import ./parse { parse, preamble }
@@ -101,4 +100,19 @@ test "a line isn't listed for just the tolerance, and is for a thousandth more" 
 test "tie lines aren't compared" {
   as_a_tie = creek_and_fence(0.0, 40.0).replace("begin at oak", "commence at oak")
   expect fence_lines(as_a_tie + "begin\nthence north 10 feet").is_empty()
+}
+
+test "a call with no length is a point" {
+  // By custom the creek never leaves the oak. On paper it goes out 30 feet and comes back.
+  text = """
+    boundary Creek
+      begin at oak
+      thence north 30 feet to oak
+      thence to oak
+    boundary Fence
+      begin at oak
+      thence along Creek forward to corner 3 of Creek
+    """
+  expect walk.outline_of(text, "customary").edges().is_empty()
+  expect fence_lines(text) == ["The line from corner 1 to corner 2 moves 30.00 ft"]
 }
