@@ -5,7 +5,7 @@ import ./precedence { Evidence }
 import ./walk
 
 // The slow model of how far a line moves, which measures every point against every piece.
-fn slow_line_move(first: Step, second: Step) -> F64 {
+pub fn slow_line_move(first: Step, second: Step) -> F64 {
   distances = sample_points(first).map(point => distance_from(point, second))
     + sample_points(second).map(point => distance_from(point, first))
   distances.max_by(distance => distance) else panic("a call has a point")

@@ -1,30 +1,62 @@
 // Measures how far apart two lines lie. A line is one or more edges.
-import ./geometry { Edge, Point }
+//
+// A call along a creek can have tens of thousands of edges, which is too many to measure every
+// point against. So a line is halved again and again, and a half that's too far off is passed over.
+import ./geometry { Edge, Point, noise }
 
 // The greatest distance from an end or the middle of an edge, on either line, to the nearest point
 // of the other line.
 pub fn separation(first: [Edge], second: [Edge]) -> F64 {
   require first.size > 0, second.size > 0
 
-  max(farthest(first, second), farthest(second, first))
+  if first == second { return 0.0 }
+  max(farthest(first, Stretch(second)), farthest(second, Stretch(first)))
 }
 
-fn farthest(line: [Edge], other: [Edge]) -> F64 {
+fn farthest(line: [Edge], other: Stretch) -> F64 {
   var greatest = 0.0
   for edge in line {
     for point in [edge.from, edge.point_at(0.5), edge.to] {
-      greatest = max(greatest, distance_to(other, point))
+      greatest = max(greatest, other.nearest(point, F64.infinity(), near_enough: greatest))
     }
   }
 
   greatest
 }
 
-fn distance_to(line: [Edge], point: Point) -> F64 {
-  var least = F64.infinity()
-  for edge in line {
-    least = min(least, edge.nearest_point(point).distance_to(point))
+// A part of a line, all of which lies within `reach` of `center`.
+type Stretch { center: Point, reach: F64, contents: Contents }
+
+type Contents = edge(Edge) | halves(Stretch, Stretch)
+
+fn Stretch.new(edges: [Edge]) -> Stretch {
+  require edges.size > 0
+
+  if edges is [edge] {
+    return Stretch { center: edge.point_at(0.5), reach: edge.length() / 2.0, contents: :edge(edge) }
   }
 
-  least
+  (first, second) = (Stretch(edges[..edges.size / 2]), Stretch(edges[edges.size / 2..]))
+  Stretch {
+    center: (first.center + second.center) / 2.0,
+    reach: first.center.distance_to(second.center) / 2.0 + max(first.reach, second.reach),
+    contents: :halves(first, second),
+  }
+}
+
+// No part of the stretch is nearer to the point than this.
+fn Stretch.clearance(self, point: Point) -> F64 { @center.distance_to(point) - @reach - noise }
+
+// The distance to the stretch's nearest point, or `so_far` if that's less. The search stops early
+// at any distance that's `near_enough`.
+fn Stretch.nearest(self, point: Point, so_far: F64, near_enough: F64) -> F64 {
+  if so_far <= near_enough or so_far <= @clearance(point) { return so_far }
+  match @contents {
+    :edge(edge) => min(so_far, edge.nearest_point(point).distance_to(point))
+    :halves(first, second) => if first.clearance(point) <= second.clearance(point) {
+      second.nearest(point, first.nearest(point, so_far, near_enough), near_enough)
+    } else {
+      first.nearest(point, second.nearest(point, so_far, near_enough), near_enough)
+    }
+  }
 }

@@ -1,5 +1,6 @@
 #!/bin/sh
 # Walks a creek of 50,000 calls, which a neighbor borrows, and a tract with 1,000 excepted lots.
+# Then compares a fence along a creek of that size, which the readings put in different places.
 set -eu
 
 awk 'BEGIN {
@@ -29,6 +30,22 @@ grep -qF 'Area: 6,000,000 sq ft' walked
 
 "$PROGRAM" compare large.deed > compared
 [ "$(grep -c 'No corner moves' compared)" = 1003 ]
+[ "$(grep -c 'The line from' compared)" = 0 ]
 
 "$PROGRAM" draw large.deed > drawn
 grep -qF '</svg>' drawn
+
+awk 'BEGIN {
+  print "reading customary: natural > artificial > adjoiner > bearing > distance"
+  print "reading paper: bearing > distance > natural > artificial > adjoiner"
+  print "landmark oak natural at north 0 east 0\nlandmark pin artificial at north 140 east 0"
+  print "landmark post artificial at north 0 east 353,553.39"
+  print "boundary Creek\nbegin at oak\nthence north 100 feet to pin"
+  for (i = 0; i < 25000; i++) print "thence N 45 E 10 feet\nthence S 45 E 10 feet"
+  print "thence to post"
+  print "boundary Fence\nbegin at oak\nthence along Creek forward to post"
+}' > moved.deed
+
+"$PROGRAM" compare moved.deed --parcel Fence > compared
+grep -qF 'No corner moves' compared
+grep -qF 'The line from corner 1 to corner 2 moves 40.00 ft' compared
