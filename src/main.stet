@@ -119,6 +119,10 @@ fn read(file: cli.FileOrDash) -> Text {
 fn refuse(message: Str) -> u8 { io.report(2, "deed: {system.unquoted_line(message)}") }
 
 fn main() -> u8 {
+  // Whatever was asked for, main picks the exit code, and it's 0 or 1 only if no output was lost.
+  claim Exit.quit never called
+  claim result >= 2 or io.with_stdout returned _
+
   // The exit code is 0 or 1 only once all of the output is printed, and it says whether all closed.
   // The other ways out are for a usage message, a refusal and lost output.
   claim cli.report called

@@ -53,5 +53,12 @@ expect_text err 'the output is incomplete'
 expect_exit 0 "$PROGRAM" --help
 expect_text out usage
 
-expect_exit 3 sh -c '"$PROGRAM" --help > /dev/full'
-expect_text err 'the output is incomplete'
+# Whatever was to be printed, losing it gives 3.
+for command in walk compare draw; do
+  for request in "$command lot.deed" "$command --help" "help $command" --help -h help; do
+    for loss in '> /dev/full' '>&-'; do
+      expect_exit 3 sh -c "\"\$PROGRAM\" $request $loss"
+      expect_text err 'the output is incomplete'
+    done
+  done
+done
