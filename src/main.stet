@@ -118,20 +118,35 @@ fn read(file: cli.FileOrDash) -> Text {
 
 fn refuse(message: Str) -> u8 { io.report(2, "deed: {system.unquoted_line(message)}") }
 
+// Returns `code`, or 3 if any of the text was lost.
+fn print(text: Str, code: u8) -> u8 {
+  io.with_stdout(add => add(text)) catch e {
+    return io.report(3, "deed: the output is incomplete: {e}")
+  }
+
+  code
+}
+
+fn help_text(request: cli.Error) -> Text { request.help.map(line => "{line}\n").join("") }
+
 fn main() -> u8 {
   // Whatever was asked for, main picks the exit code, and it's 0 or 1 only if no output was lost.
   claim Exit.quit never called
   claim result >= 2 or io.with_stdout returned _
 
   // The exit code is 0 or 1 only once all of the output is printed, and it says whether all closed.
-  // The other ways out are for a usage message, a refusal and lost output.
+  // The other ways out are for a usage message, help, a refusal and lost output.
   claim cli.report called
+    or (last help_text returned help and result == 0 and io.printed() == help.bytes)
     or (result >= 2 and io.report called)
     or (last run returned output
       and result == Int(not output.all_close)
       and io.printed() == output.text.bytes)
 
-  command = cli.read<Command>("deed") catch e { return cli.report(e) }
+  command = cli.read<Command>("deed", prints_help: false) catch e {
+    return if e.reason is :help { print(help_text(e), 0) } else { cli.report(e) }
+  }
+
   output = match command {
     :walk(file, choice) => run(read(file), choice, reports)
     :compare(file, choice) => run(read(file), choice, comparisons)
@@ -144,9 +159,5 @@ fn main() -> u8 {
     }
   }
 
-  io.with_stdout(add => add(output.text)) catch e {
-    return io.report(3, "deed: the output is incomplete: {e}")
-  }
-
-  if output.all_close { 0 } else { 1 }
+  print(output.text, if output.all_close { 0 } else { 1 })
 }
