@@ -16,6 +16,7 @@ fn sample_points(step: Step) -> List<Point> {
 }
 
 fn distance_from(point: Point, step: Step) -> F64 {
+  if sample_points(step).has(point) { return 0.0 }
   var least = point.distance_to(step.end)
   for edge in step.edges {
     least = min(least, point.distance_to(edge.nearest_point(point)))
@@ -83,7 +84,8 @@ fn creek_and_fence(corner: F64, line: F64) -> Text {
 
 fn fence_lines(text: Str) -> List<Text> {
   deed = parse(preamble + text)
-  after_corners(comparison(deed, deed.readings.map(reading => walk.survey(deed, reading)), 1))
+  surveys = deed.readings.map(reading => walk.survey(deed, reading))
+  after_corners(comparison(deed, surveys, deed.parcels.size - 1))
 }
 
 test "a line isn't listed for just the tolerance, and is for a thousandth more" (
@@ -115,4 +117,30 @@ test "a call with no length is a point" {
     """
   expect walk.outline_of(text, "customary").edges().is_empty()
   expect fence_lines(text) == ["The line from corner 1 to corner 2 moves 30.00 ft"]
+}
+
+test "a curve that both readings share doesn't move, however vast it is" {
+  // The oak is almost dead behind, so the curve's radius is over 10^16 feet. The readings differ
+  // only in the one foot that comes after it.
+  deed = parse("""
+    reading customary: natural > artificial > adjoiner > bearing > distance
+    reading other: natural > bearing > distance > artificial > adjoiner
+    landmark oak natural at north 0 east 0
+    landmark post artificial at north 0 east 0
+    boundary Creek
+      begin at oak
+      thence west 50 feet
+      thence southeast 1,000,000,000 feet
+      thence curve left tangent radius 1,000,000,000 feet delta 1 to oak
+      thence north 1 foot to post
+      thence to oak
+    boundary Fence
+      begin at oak
+      thence along Creek forward to corner 6 of Creek
+    """)
+  surveys = deed.readings.map(reading => walk.survey(deed, reading))
+  expect after_corners(comparison(deed, surveys, 1))
+    == ["The line from corner 1 to corner 2 moves 1.00 ft"]
+  expect_moved_lines(deed, 0)
+  expect_moved_lines(deed, 1)
 }

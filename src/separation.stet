@@ -16,12 +16,20 @@ pub fn separation(first: [Edge], second: [Edge]) -> F64 {
 fn farthest(line: [Edge], other: Stretch) -> F64 {
   var greatest = 0.0
   for edge in line {
-    for point in [edge.from, edge.point_at(0.5), edge.to] {
+    for point in ends_and_middle(edge) {
       greatest = max(greatest, other.nearest(point, F64.infinity(), near_enough: greatest))
     }
   }
 
   greatest
+}
+
+fn ends_and_middle(edge: Edge) -> [Point; 3] { [edge.from, edge.point_at(0.5), edge.to] }
+
+// On a vast arc, rounding can put the nearest point feet away from one of the arc's own. So those
+// aren't measured, or an edge that both lines share could seem to move.
+fn distance_from(edge: Edge, point: Point) -> F64 {
+  if ends_and_middle(edge).has(point) { 0.0 } else { edge.nearest_point(point).distance_to(point) }
 }
 
 // A part of a line, all of which lies within `reach` of `center`.
@@ -52,7 +60,7 @@ fn Stretch.clearance(self, point: Point) -> F64 { @center.distance_to(point) - @
 fn Stretch.nearest(self, point: Point, so_far: F64, near_enough: F64) -> F64 {
   if so_far <= near_enough or so_far <= @clearance(point) { return so_far }
   match @contents {
-    :edge(edge) => min(so_far, edge.nearest_point(point).distance_to(point))
+    :edge(edge) => min(so_far, distance_from(edge, point))
     :halves(first, second) => if first.clearance(point) <= second.clearance(point) {
       second.nearest(point, first.nearest(point, so_far, near_enough), near_enough)
     } else {
