@@ -1,7 +1,9 @@
 # Notes
 
 ## Open questions
-None.
+1. In a fit, `to beginning` runs to the place that `begin at` names, but a description that opens with
+   `commence at` has no `begin at`. If its last tie runs to a pin, should `to beginning` run to that
+   pin? For now it runs to no place, so a fit that needs it is refused. Writing `to pin` there works.
 
 ## Rules that must always hold
 1. A landmark that ranks above distance always beats a conflicting distance.
@@ -13,9 +15,14 @@ None.
 6. No part of a transcription is skipped or guessed at. What can't be read is refused, with its line.
 7. A comparison shows every line that moves more than the tolerance farther than its corners do, and
    no other line.
+8. A basis turns all of its description's bearings by one angle. It changes no called length, and
+   moves no landmark or borrowed point.
+9. No bearing is turned quietly: every command gives the turn of each chosen description and its
+   exceptions.
 
 ## Other rules
-- The ground is a flat grid, with one north for every bearing. A meter is 1/0.3048 feet.
+- The ground is a flat grid. A bearing is on the grid's north, unless its own description's `basis`
+  turns it. A meter is 1/0.3048 feet.
 - Two things conflict if they're more than the tolerance apart, which is 0.01 ft by default.
 - A bearing conflicts with a line if it would put the line's end more than the tolerance away.
 - Nobody walks backward on a kept bearing. If the landmark is behind, the call has no length.
@@ -71,3 +78,13 @@ None.
   reached twice gets one block, and one with no overrides gets none.
 - A comparison lists the lines that move in the order of their calls, and even after "No corner
   moves."
+- A basis of 0° is still a turn, so its overridden bearings read `called …, turned …, walked …`. An
+  overridden `tangent` never does, since it comes from the line as walked.
+- `basis of` may name a description whose own basis is `of` another. Its sentence names the one that
+  it names.
+- A fit knows a place by how it's written, so `corner 1 of Miller` isn't the oak that Miller begins at.
+- In a fit's plot, as in a walk, a tangent curve continues the last line that's longer than the
+  tolerance. If the fit has no such line before it, the fit opens with that curve.
+- A fit that's refused for what's on paper is refused even if every chosen reading is `without basis`.
+- In a drawing's legend, a reading's sentences about turns come before its gaps, in the order that the
+  parcels were chosen. One that's too long for the page goes on in the next row.
