@@ -20,6 +20,7 @@ pub data Parcel {
   name: Text,
   // A `boundary` is a line that others refer to, such as a road. It needn't close, and has no area.
   is_open: Bool,
+  basis: Basis?,
   origin: Place,
   // These lead from the origin to the point of beginning, and aren't part of the outline.
   ties: List<Call>,
@@ -27,6 +28,12 @@ pub data Parcel {
   exceptions: List<Size> = [],
   stated_area: StatedArea?,
 }
+
+// How a description's north differs from the grid's. A turn to the right is positive.
+pub type Basis = stated(angle: F64)
+
+// What a basis comes to under one reading.
+pub data Turn { angle: F64 }
 
 // An area that's stated before a parcel's exceptions is gross, and one after them is net.
 pub data StatedArea { square_feet: F64, is_gross: Bool }
@@ -62,6 +69,12 @@ pub fn Call.is_measured(self) -> Bool {
     :curve(curve) => @bearing is not none or curve.is_tangent
     :along(_, _) => @distance is not none
   }
+}
+
+// The same call, with its bearing on the grid. A tangent isn't turned, as it comes from the walk.
+pub fn Call.turned(self, turn: Turn?) -> Call {
+  angle = turn?.angle else return self
+  Call { ..self, bearing: @bearing.map(written => written + angle) }
 }
 
 // The place that the call runs to, if it names one.

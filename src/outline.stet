@@ -1,10 +1,12 @@
 // A parcel as it was walked under one reading.
 import ./border { Border }
 import ./course { Step }
+import ./deed { Turn }
 import ./geometry { Edge, Point }
 
-// There's a tie or a step for each of the parcel's calls, in the same order.
-pub data Outline { is_open: Bool, ties: List<Step>, start: Point, steps: List<Step> }
+// There's a tie or a step for each of the parcel's calls, in the same order. It has no turn if its
+// bearings were walked as written.
+pub data Outline { is_open: Bool, turn: Turn?, ties: List<Step>, start: Point, steps: List<Step> }
 
 // Corner 1 is the point of beginning, and corner n + 1 is where call n ends.
 pub fn Outline.corner(self, number: Int) -> Point {

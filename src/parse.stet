@@ -1,7 +1,9 @@
 // Reads a transcription. README.md describes the language.
 import ./course { Mark }
 import ./curve { Curve, Side }
-import ./deed { Call, Deed, Direction, Landmark, Parcel, Place, Reading, Route, StatedArea, Target }
+import ./deed {
+  Basis, Call, Deed, Direction, Landmark, Parcel, Place, Reading, Route, StatedArea, Target,
+}
 import ./geometry { Point, noise }
 import ./line { Line, Problem }
 import ./measures { Units, max_feet, read_bearing, read_degrees }
@@ -71,6 +73,7 @@ fn Parser.link_exceptions(edit self) {
 }
 
 fn Parser.statement(edit self, edit line: Line, edit rest: Deque<Line>) {
+  refuse_basis(line)
   if line.eat("landmark") {
     @landmark(edit line)
   } else if line.eat("reading") {
@@ -166,6 +169,7 @@ fn Parser.parcel(edit self, edit heading: Line, edit lines: Deque<Line>, is_open
     fail heading.problem("there's already a parcel named `{name}`")
   }
 
+  basis = @basis(edit lines)
   (origin, ties) = @opening(heading, edit lines)
   calls = @calls(edit lines, if ties.last() is some(tie) { tie.end() } else { origin })
   if calls.is_empty() {
@@ -174,7 +178,29 @@ fn Parser.parcel(edit self, edit heading: Line, edit lines: Deque<Line>, is_open
 
   stated_area = if is_open { none } else { @closing(edit lines) }
   @parcels[name] = @deed.parcels.size
-  @deed.parcels.push(Parcel { name, is_open, origin, ties, calls, stated_area })
+  @deed.parcels.push(Parcel { name, is_open, basis, origin, ties, calls, stated_area })
+}
+
+fn Parser.basis(self, edit lines: Deque<Line>) -> Basis? {
+  var line = try next_if(edit lines, "basis")
+  basis = Basis.stated(stated_turn(edit line))
+  line.finish()
+  if lines.first() is some(next) { refuse_basis(next) }
+  basis
+}
+
+fn stated_turn(edit line: Line) -> F64 {
+  degrees = read_degrees(edit line)
+  if degrees > 180.0 { fail line.problem("a basis is from 0 to 180 degrees") }
+  is_east = line.eat("east")
+  if not is_east and not line.eat("west") { fail line.expected("`east` or `west`") }
+  (if is_east { degrees } else { -degrees }).to_radians()
+}
+
+fn refuse_basis(line: Line) {
+  if line.peek_word() == "basis" {
+    fail line.problem("a parcel or boundary may have one `basis`, straight after its name")
+  }
 }
 
 // Reads a parcel's `except` lines, and its `containing` line before or after them.
@@ -223,6 +249,7 @@ fn Parser.opening(self, heading: Line, edit lines: Deque<Line>) -> (Place, List<
 fn Parser.calls(self, edit lines: Deque<Line>, first_start: Place?) -> List<Call> {
   var calls = List<Call>()
   loop {
+    if lines.first() is some(next) { refuse_basis(next) }
     var line = next_if(edit lines, "thence") else return calls
     start = if calls.last() is some(before) { before.end() } else { first_start }
     calls.push(Call { ..@call(edit line), start })

@@ -108,6 +108,7 @@ const everything = """
   begin at oak
   thence N 10-20-30 W 4 chains 25 links
   parcel Miller
+  basis 3-15 west
   begin at corner 2 of Road
   thence South 5 East 8 varas to pin
   thence west to line of Road
@@ -169,7 +170,7 @@ test "each part of a call goes where it belongs" {
   lot = meaning(everything).parcels[2]
   expect lot.ties[0].target == :place(:corner(1, 3)) and lot.exceptions == [1]
   expect lot.calls[0] == Call {
-    line: 18,
+    line: 19,
     text: "",
     route: :along(1, :backward),
     bearing: pi,
@@ -181,7 +182,7 @@ test "each part of a call goes where it belongs" {
   expect lot.calls[1].route == :along(0, :forward)
   delta = 30.0.to_radians()
   expect lot.calls[2] == Call {
-    line: 20,
+    line: 21,
     text: "",
     route: :curve(Curve {
       side: :left,
@@ -194,5 +195,30 @@ test "each part of a call goes where it belongs" {
     bearing: pi / 2.0,
     distance: none,
     target: :beginning,
+  }
+}
+
+fn basis_in(words: Str) -> Basis? {
+  parse(preamble + "boundary A\nbasis {words}\nbegin at oak\nthence to pin").parcels[0].basis
+}
+
+test "a basis is written like a delta, from 0 to 180 degrees" {
+  expect basis_in("3-15 east") == :stated(3.25.to_radians())
+  expect basis_in("3°15' west") == :stated((-3.25).to_radians())
+  expect basis_in("0 east") == :stated(0.0) and basis_in("180 west") == :stated(-pi)
+  bad = each("180-00-01 east", "-3 east", "3 north", "3", "")
+  expect basis_in(bad) fails Problem { line: 6, .. }
+}
+
+test "a basis is refused, with its line, unless it's the only one and straight after a name" {
+  lines = everything.lines()
+  for at in 0..=lines.size {
+    if at > 0 and lines[at - 1].words().first() is some("parcel" | "boundary") { continue }
+    expect parse((lines[..at] + ["basis 1 east"] + lines[at..]).join("\n")) fails Problem {
+      line,
+      message,
+    }
+      and line == at + 1
+      and message.contains("straight after its name")
   }
 }

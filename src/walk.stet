@@ -1,7 +1,7 @@
 // Walks each parcel of a deed, call by call, under one reading.
 import ./along
 import ./course { Course, Mark, Rules, Step, is_fixed_by }
-import ./deed { Call, Deed, Parcel, Place, Reading, Route }
+import ./deed { Call, Deed, Parcel, Place, Reading, Route, Turn }
 import ./geometry { Point }
 import ./line { Problem }
 import ./outline { Outline, end_of }
@@ -127,36 +127,61 @@ spec fn is_as_measured(call: Call, stance: Stance, end: Point) -> Bool {
   }
 }
 
+// A turn adds its angle to a written bearing, and leaves all else in the call alone.
+spec fn on_grid(call: Call, turn: Turn?) -> Call {
+  (some(written), some(by)) = (call.bearing, turn) else return call
+  Call { ..call, bearing: written + by.angle }
+}
+
 // Each call has a step, which starts where the one before it ended.
-spec fn Ground.honors_all(self, calls: [Call], start: Stance, steps: [Step]) -> Bool {
+spec fn Ground.honors_all(self, calls: [Call], turn: Turn?, start: Stance, steps: [Step]) -> Bool {
   steps.size == calls.size and every i, step in steps {
-    @honors(calls[i], start.after(steps[..i], @deed.tolerance), start.at, step)
+    @honors(on_grid(calls[i], turn), start.after(steps[..i], @deed.tolerance), start.at, step)
+  }
+}
+
+// A parcel is turned by its own basis, and by nothing else.
+spec fn Ground.honors_basis(self, parcel: Parcel, turn: Turn?) -> Bool {
+  basis = parcel.basis else return turn is none
+  angle = turn?.angle else return false
+  match basis {
+    :stated(stated) => identical(angle, stated)
   }
 }
 
 // The ties lead from the parcel's origin to its point of beginning, and the calls go on from there.
+// One turn serves for them all.
 spec fn Ground.honors_parcel(self, parcel: Parcel, outline: Outline) -> Bool {
   place = @place(parcel.origin) else return false
   origin = Stance { at: place.at, heading: none }
   start = origin.after(outline.ties, @deed.tolerance)
   outline.is_open == parcel.is_open
-    and @honors_all(parcel.ties, origin, outline.ties)
+    and @honors_basis(parcel, outline.turn)
+    and @honors_all(parcel.ties, outline.turn, origin, outline.ties)
     and identical(outline.start, start.at)
-    and @honors_all(parcel.calls, start, outline.steps)
+    and @honors_all(parcel.calls, outline.turn, start, outline.steps)
 }
 
 fn Ground.walk_parcel(self, parcel: Parcel) -> Outline {
   claim if succeeds { @honors_parcel(parcel, result) }
 
+  turn = @turn_of(parcel)
   var stance = Stance { at: @mark_at(parcel.origin).at, heading: none }
-  ties = @walk_calls(parcel.ties, edit stance)
+  ties = @walk_calls(parcel.ties, turn, edit stance)
   start = stance.at
-  Outline { is_open: parcel.is_open, ties, start, steps: @walk_calls(parcel.calls, edit stance) }
+  steps = @walk_calls(parcel.calls, turn, edit stance)
+  Outline { is_open: parcel.is_open, turn, ties, start, steps }
+}
+
+fn Ground.turn_of(self, parcel: Parcel) -> Turn? {
+  match try parcel.basis {
+    :stated(angle) => Turn { angle }
+  }
 }
 
 // Each call starts where the one before it ended, and nothing goes back to adjust a step.
-fn Ground.walk_calls(self, calls: [Call], edit stance: Stance) -> List<Step> {
-  claim if succeeds { @honors_all(calls, old stance, result) }
+fn Ground.walk_calls(self, calls: [Call], turn: Turn?, edit stance: Stance) -> List<Step> {
+  claim if succeeds { @honors_all(calls, turn, old stance, result) }
   claim if succeeds {
     identical(stance, (old stance).after(result, @deed.tolerance))
   }
@@ -165,9 +190,9 @@ fn Ground.walk_calls(self, calls: [Call], edit stance: Stance) -> List<Step> {
   var steps = List<Step>()
   for i, call in calls {
     invariant identical(stance, (old stance).after(steps, @deed.tolerance))
-    invariant @honors_all(calls[..i], old stance, steps)
+    invariant @honors_all(calls[..i], turn, old stance, steps)
 
-    step = @walk_call(call, stance, beginning) catch obstacle {
+    step = @walk_call(call.turned(turn), stance, beginning) catch obstacle {
       message = "this call can't be walked under reading `{@reading.name}`: {obstacle.message}"
       fail Problem { line: call.line, message }
     }

@@ -278,3 +278,53 @@ test "a lap ends on the corner nearest its landmark, and doesn't pass it and ste
   next = "parcel Lot\nbegin at corner 4 of Pond\nthence along Pond backward to oak"
   expect outline_of(pond + next, "customary").edges() == theirs
 }
+
+// Every kind of bearing, written on a north that's 3 degrees to the right of the grid's.
+const by_compass = """
+  boundary Road
+    begin at pin
+    thence east 300 feet
+  parcel Lot
+    basis 3 east
+    commence at oak
+    thence east 20 feet
+    begin
+    thence north 100 feet to line of Road
+    thence along Road forward N 87 E 50 feet
+    thence curve right radius 40 feet delta 90 chord southeast
+    thence curve right tangent radius 40 feet delta 90
+  """
+
+test "a basis turns every bearing as if by hand, and doesn't turn a tangent twice" {
+  by_hand = by_compass
+    .replace("basis 3 east", "")
+    .replace("east 20", "S 87 E 20")
+    .replace("north", "N 3 E")
+    .replace("N 87 E", "east")
+    .replace("southeast", "S 42 E")
+  reading = each("customary", "paper")
+  (turned, expected) = (outline_of(by_compass, reading), outline_of(by_hand, reading))
+  for number in 1..=5 {
+    expect turned.corner(number).distance_to(expected.corner(number)) < 1e-9
+  }
+
+  expect turned.override_count() == expected.override_count()
+}
+
+test "a basis moves no landmark or borrowed point, and doesn't turn the next description" {
+  next = """
+
+    parcel Next
+      basis 40 west
+      begin at oak
+      thence north 110 feet to pin
+      thence along Lot forward to corner 4 of Lot
+    boundary Lane
+      begin at oak
+      thence north 50 feet
+    """
+  outlines = survey(parse(preamble + lot + next), parse(preamble + lot).readings[0]).outlines
+  expect outlines[0] == outline_of(lot, "customary")
+  expect outlines[1].edges() == outlines[0].edges()[..3]
+  expect outlines[2].corner(2) == Point { north: 50.0, east: 0.0 }
+}
