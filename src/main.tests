@@ -881,3 +881,47 @@ test "a line that only goes with its corners isn't listed" with scenarios {
     """
   expect_output("compare - --parcel Harlan", try example.utf8(), expected, exit_code: 1)
 }
+
+test "a walk gives a stated turn, and an overridden bearing before and after it" with scenarios {
+  input = """
+    reading customary: natural > artificial > adjoiner > bearing > distance
+    landmark oak natural at north 0 east 0
+    landmark pin artificial at north 490 east 30
+    parcel Farm
+      basis 3-15 east
+      commence at oak
+      thence north 100 feet
+      begin
+      thence north 400 feet to pin
+      thence east 200 feet
+      thence curve right tangent, radius 100 feet, delta 90
+      thence south 300 feet
+      thence west 300 feet to beginning
+    """
+  expected = """
+    Farm, under reading customary
+    (natural > artificial > adjoiner > bearing > distance > beginning; tolerance 0.010 ft)
+    Bearings of Farm are turned 3°15'00" right, as stated.
+
+      Corner   North    East  Line  Reached by
+         tie   99.84    5.67     7  N 3°15'00" E 100.00 ft
+           1   99.84    5.67        the point of beginning
+           2  490.00   30.00     9  N 3°34'06" E 390.92 ft
+           3  478.66  229.68    10  S 86°45'00" E 200.00 ft
+           4  373.15  323.85    11  curve right, radius 100.00 ft, arc 157.08 ft, chord S 41°45'00" E 141.42 ft
+           5   73.64  306.84    12  S 3°15'00" W 300.00 ft
+           6   90.64    7.32    13  N 86°45'00" W 300.00 ft
+
+      DOES NOT CLOSE: the gap back to the beginning is N 10°11'39" W 9.34 ft (1 in 144).
+      Area: 118,288 sq ft (2.7155 acres), provisional, with a straight line across the gap.
+
+      Overridden:
+        Line 9: north 400 feet to pin
+          bearing: called N 0°00'00" E, turned N 3°15'00" E, walked N 3°34'06" E (0°19'06" right); yields to the artificial landmark
+          distance: called 400.00 ft, walked 390.92 ft (9.08 ft shorter); yields to the artificial landmark
+        Line 13: west 300 feet to beginning
+          landmark: not reached, and lies N 10°11'39" W 9.34 ft away; yields to the bearing and the distance
+
+    """
+  expect_output("walk -", input, expected, exit_code: 1)
+}

@@ -2,10 +2,11 @@
 import unicode
 import ./caveat { closed_by, exception_caveats }
 import ./course { Discrepancy, Override, Step }
-import ./deed { Call, Deed, Parcel }
+import ./deed { Call, Deed, Parcel, Turn }
 import ./geometry { Edge, Point, noise, turn }
 import ./land { Extent, Land, least_area }
 import ./measures { angle_text, area_text, bearing_text, feet_text, number_text }
+import ./north { turn_words, turns_to_give }
 import ./outline { Outline }
 import ./walk { Survey }
 
@@ -26,8 +27,18 @@ pub fn report(deed: Deed, survey: Survey, index: Size) -> Text {
 
   if not findings.is_empty() { findings += "\n" }
   terms = "({order}; tolerance {feet_text(deed.tolerance)})"
-  heading = "{parcel.name}, under reading {survey.reading.name}\n{terms}\n\n"
-  heading + indented(corners(parcel, outline)) + "\n" + findings + overrides(deed, survey, index)
+  heading = "{parcel.name}, under reading {survey.reading.name}\n{terms}\n"
+  body = indented(corners(parcel, outline)) + "\n" + findings + overrides(deed, survey, index)
+  heading + turns(deed, survey, index) + "\n" + body
+}
+
+fn turns(deed: Deed, survey: Survey, index: Size) -> Text {
+  var text = ""
+  for part in turns_to_give(deed, index) {
+    text += "Bearings of {turn_words(deed, survey, part)}\n"
+  }
+
+  text
 }
 
 pub fn indented(text: Str) -> Text {
@@ -148,25 +159,34 @@ fn neighbor_warnings(deed: Deed, survey: Survey, parcel: Parcel) -> Text {
   text
 }
 
-spec fn lists_overrides(text: Str, outline: Outline) -> Bool {
-  every step in outline.ties + outline.steps {
-    every override in step.overrides { text.contains(override_line(override)) }
+spec fn lists_overrides(text: Str, parcel: Parcel, outline: Outline) -> Bool {
+  lists_steps(text, parcel.ties, outline.turn, outline.ties)
+    and lists_steps(text, parcel.calls, outline.turn, outline.steps)
+}
+
+spec fn lists_steps(text: Str, calls: [Call], by: Turn?, steps: [Step]) -> Bool {
+  every i, step in steps {
+    every override in step.overrides {
+      i < calls.size and text.contains(override_line(override, before_turn(calls[i], by)))
+    }
   }
 }
 
 // These lines carry their own indentation, so the claims can follow them into the report.
 fn overrides(deed: Deed, survey: Survey, index: Size) -> Text {
   // No override is left out, in the parcel or in its exceptions at any depth.
-  claim lists_overrides(result, survey.outlines[index])
+  claim lists_overrides(result, deed.parcels[index], survey.outlines[index])
   claim every hole in deed.exceptions_within(index) {
-    lists_overrides(result, survey.outlines[hole])
+    lists_overrides(result, deed.parcels[hole], survey.outlines[hole])
   }
 
   own = outline_overrides(deed.parcels[index], survey.outlines[index])
   var text: Text = if own.is_empty() { "  Overridden: nothing.\n" } else { "  Overridden:\n" + own }
   holes = deed.exceptions_within(index).sorted()
   for i, hole in holes {
-    invariant every done in holes[..i] { lists_overrides(text, survey.outlines[done]) }
+    invariant every done in holes[..i] {
+      lists_overrides(text, deed.parcels[done], survey.outlines[done])
+    }
 
     lines = outline_overrides(deed.parcels[hole], survey.outlines[hole])
     if lines.is_empty() { continue }
@@ -177,38 +197,42 @@ fn overrides(deed: Deed, survey: Survey, index: Size) -> Text {
 }
 
 fn outline_overrides(parcel: Parcel, outline: Outline) -> Text {
-  claim lists_overrides(result, outline)
+  claim lists_overrides(result, parcel, outline)
 
-  call_overrides(parcel.ties, outline.ties) + call_overrides(parcel.calls, outline.steps)
+  call_overrides(parcel.ties, outline.turn, outline.ties)
+    + call_overrides(parcel.calls, outline.turn, outline.steps)
 }
 
-fn call_overrides(calls: [Call], steps: [Step]) -> Text {
-  claim every step in steps {
-    every override in step.overrides { result.contains(override_line(override)) }
-  }
+fn call_overrides(calls: [Call], by: Turn?, steps: [Step]) -> Text {
+  claim lists_steps(result, calls, by, steps)
 
   var text = ""
   for i, step in steps {
     if step.overrides.is_empty() { continue }
     text += "    Line {calls[i].line}: {calls[i].text}\n"
-    for override in step.overrides { text += override_line(override) }
+    for override in step.overrides { text += override_line(override, before_turn(calls[i], by)) }
   }
 
   text
 }
 
-fn override_line(override: Override) -> Text {
-  claim result.contains(discrepancy_text(override.discrepancy))
+// The bearing that's written in a call, if a basis turned it.
+fn before_turn(call: Call, by: Turn?) -> F64? {
+  if by is none { none } else { call.bearing }
+}
+
+fn override_line(override: Override, written: F64?) -> Text {
+  claim result.contains(discrepancy_text(override.discrepancy, written))
 
   winners = override.prevailing.map(kind => kind.label).join(" and ")
   cause = if winners.is_empty() { "the call's other figures" } else { winners }
-  "      {discrepancy_text(override.discrepancy)}; yields to {cause}\n"
+  "      {discrepancy_text(override.discrepancy, written)}; yields to {cause}\n"
 }
 
-fn discrepancy_text(discrepancy: Discrepancy) -> Text {
+fn discrepancy_text(discrepancy: Discrepancy, written: F64? = none) -> Text {
   match discrepancy {
     :distance(called, walked) => "distance: {lengths_text(called, walked)}"
-    :bearing(called, walked) => "bearing: {bearings_text(called, walked)}"
+    :bearing(called, walked) => "bearing: {bearings_text(called, walked, written)}"
     :figure(figure, called, walked) => "{figure.name}: {lengths_text(called, walked)}"
     :delta(called, walked) => "delta: {angles_text(called, walked)}"
     :tangent(called, walked) => "tangent: {bearings_text(called, walked)}"
@@ -234,10 +258,13 @@ fn angles_text(called: F64, walked: F64) -> Text {
   "called {angle_text(called)}, walked {angle_text(walked)} ({how})"
 }
 
-fn bearings_text(called: F64, walked: F64) -> Text {
+// A bearing that was turned is given as it's written too, but the difference is from the turned
+// one.
+fn bearings_text(called: F64, walked: F64, written: F64? = none) -> Text {
   angle = turn(called, walked)
   how = "{difference_text(angle)} {if angle > 0.0 { "right" } else { "left" }}"
-  "called {bearing_text(called)}, walked {bearing_text(walked)} ({how})"
+  turned_from: Text = if written is some(bearing) { "{bearing_text(bearing)}, turned " } else { "" }
+  "called {turned_from}{bearing_text(called)}, walked {bearing_text(walked)} ({how})"
 }
 
 // On a long line, even an angle that rounds to nothing is a conflict.

@@ -143,3 +143,24 @@ test "a half circle's chord fits it, whatever units they're in" {
   text = "boundary A\nbegin at oak\nthence curve right radius 3.3 feet chord east 2.2 yards"
   expect report_of(text).contains("radius 3.30 ft, arc 10.37 ft")
 }
+
+test "an overridden chord bearing is shown as turned, and a tangent is on the grid" {
+  text = report_of("""
+    boundary A
+      basis 10 east
+      begin at oak
+      thence east 10 feet
+      thence west 10 feet
+      thence curve right tangent radius 55 feet delta 180 chord N 5 W to pin
+    """)
+  expect text.contains(
+    `bearing: called N 5°00'00" W, turned N 5°00'00" E, walked N 0°00'00" E (5°00'00" left)`
+  )
+  expect text.contains(`tangent: called N 80°00'00" W, walked N 90°00'00" W (10°00'00" left)`)
+}
+
+test "a basis of nothing is still a turn" {
+  text = report_of("boundary A\nbasis 0 west\nbegin at oak\nthence N 1 E 110 feet to pin")
+  expect text.contains(`Bearings of A are turned 0°00'00" right, as stated.`)
+  expect text.contains(`called N 1°00'00" E, turned N 1°00'00" E, walked N 0°00'00" E`)
+}

@@ -1,0 +1,26 @@
+// What has to be said wherever a description is shown, if it or an exception has its own north.
+import math { pi }
+import ./deed { Deed }
+import ./measures { angle_text }
+import ./walk { Survey }
+
+// The descriptions that get a sentence when a parcel is shown: itself, and then its exceptions in
+// the file's order. There are none unless one of them has a basis.
+pub fn turns_to_give(deed: Deed, parcel: Size) -> List<Size> {
+  parts = [parcel] + deed.exceptions_within(parcel).sorted()
+  if parts.any(part => deed.parcels[part].basis is not none) { parts } else { [] }
+}
+
+// These words follow "Bearings of", and end the sentence.
+pub fn turn_words(deed: Deed, survey: Survey, index: Size) -> Text {
+  name = deed.parcels[index].name
+  turn = survey.outlines[index].turn else return "{name} are as written."
+  "{name} are turned {turn_text(turn.angle)}, as stated."
+}
+
+// A turn that prints as 0° or 180° is the same either way, and is said to be to the right.
+fn turn_text(angle: F64) -> Text {
+  size = angle_text(angle)
+  is_left = angle < 0.0 and size != angle_text(0.0) and size != angle_text(pi)
+  "{size} {if is_left { "left" } else { "right" }}"
+}

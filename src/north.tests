@@ -1,0 +1,50 @@
+import ./report { report_of }
+
+fn turn_by(degrees: F64) -> Text { turn_text(degrees.to_radians()) }
+
+test turn_by {
+  3.25      => `3°15'00" right`
+  -3.25     => `3°15'00" left`
+  0.0       => `0°00'00" right`
+  -0.0001   => `0°00'00" right`
+  -0.0002   => `0°00'01" left`
+  -179.9998 => `179°59'59" left`
+  -179.9999 => `180°00'00" right`
+  -180.0    => `180°00'00" right`
+}
+
+test "a basis at any depth gives each description a sentence, once, in the file's order" {
+  calls = "begin at oak\nthence to pin"
+  text = report_of("""
+    parcel Well
+      basis 2 west
+      {calls}
+    boundary Road
+      basis 1 east
+      {calls}
+    parcel Yard
+      {calls}
+      except Well
+    parcel School
+      {calls}
+      except Well
+    parcel Farm
+      begin at corner 1 of Road
+      thence to pin
+      except School
+      except Yard
+    """)
+  expect text.lines()[2..7] == [
+    "Bearings of Farm are as written.",
+    `Bearings of Well are turned 2°00'00" left, as stated.`,
+    "Bearings of Yard are as written.",
+    "Bearings of School are as written.",
+    "",
+  ]
+}
+
+test "a neighbor's basis gives a description no sentence" {
+  road = "boundary Road\nbasis 1 east\nbegin at oak\nthence north 100 feet\n"
+  text = report_of(road + "parcel Lot\nbegin at oak\nthence along Road forward 50 feet")
+  expect not text.contains("Bearings")
+}
