@@ -30,10 +30,12 @@ pub data Parcel {
 }
 
 // How a description's north differs from the grid's. A turn to the right is positive.
-pub type Basis = stated(angle: F64)
+pub type Basis = stated(angle: F64) | as_in(parcel: Size)
 
 // What a basis comes to under one reading.
-pub data Turn { angle: F64 }
+pub data Turn { angle: F64, reason: Reason }
+
+pub type Reason = stated | as_in(parcel: Size)
 
 // An area that's stated before a parcel's exceptions is gross, and one after them is net.
 pub data StatedArea { square_feet: F64, is_gross: Bool }

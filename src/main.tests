@@ -925,3 +925,62 @@ test "a walk gives a stated turn, and an overridden bearing before and after it"
     """
   expect_output("walk -", input, expected, exit_code: 1)
 }
+
+test "an exception is turned only by its own basis, which may be its parcel's" with scenarios {
+  input = """
+    reading customary: natural > artificial > adjoiner > bearing > distance
+    landmark oak natural at north 0 east 0
+    landmark post artificial at north 100 east 100
+    parcel Farm
+      basis 2 east
+      begin at oak
+      thence north 400 feet
+      thence east 500 feet
+      thence south 400 feet
+      thence west 500 feet to beginning
+      except Graves
+      except Church
+    parcel Church
+      basis of Farm
+      commence at oak
+      thence N 45 E 141.42 feet to post
+      begin
+      thence north 100 feet
+      thence east 100 feet
+      thence south 100 feet
+      thence west 100 feet to beginning
+    parcel Graves
+      begin at corner 2 of Farm
+      thence east 100 feet
+      thence south 50 feet
+      thence west 100 feet
+      thence north 50 feet to beginning
+    """
+  expected = """
+    Farm, under reading customary
+    (natural > artificial > adjoiner > bearing > distance > beginning; tolerance 0.010 ft)
+    Bearings of Farm are turned 2°00'00" right, as stated.
+    Bearings of Church are turned 2°00'00" right, as in Farm.
+    Bearings of Graves are as written.
+
+      Corner   North    East  Line  Reached by
+           1    0.00    0.00        the point of beginning
+           2  399.76   13.96     7  N 2°00'00" E 400.00 ft
+           3  382.31  513.66     8  S 88°00'00" E 500.00 ft
+           4  -17.45  499.70     9  S 2°00'00" W 400.00 ft
+           5    0.00    0.00    10  N 88°00'00" W 500.00 ft
+
+      Closes: the gap back to the beginning is 0.000 ft.
+      Area: 185,175 sq ft (4.2510 acres).
+        Within the outline: 200,000 sq ft (4.5914 acres)
+        Less Graves: 4,825 sq ft (0.1108 acres); its other 175 sq ft (0.0040 acres) lie outside
+        Less Church: 10,000 sq ft (0.2296 acres)
+
+      Overridden: nothing.
+      Overridden in the exception Church:
+        Line 16: N 45 E 141.42 feet to post
+          bearing: called N 45°00'00" E, turned N 47°00'00" E, walked N 45°00'00" E (2°00'00" left); yields to the artificial landmark
+
+    """
+  expect_output("walk - --parcel Farm", input, expected)
+}

@@ -1,6 +1,6 @@
 // What has to be said wherever a description is shown, if it or an exception has its own north.
 import math { pi }
-import ./deed { Deed }
+import ./deed { Deed, Reason }
 import ./measures { angle_text }
 import ./walk { Survey }
 
@@ -15,7 +15,14 @@ pub fn turns_to_give(deed: Deed, parcel: Size) -> List<Size> {
 pub fn turn_words(deed: Deed, survey: Survey, index: Size) -> Text {
   name = deed.parcels[index].name
   turn = survey.outlines[index].turn else return "{name} are as written."
-  "{name} are turned {turn_text(turn.angle)}, as stated."
+  "{name} are turned {turn_text(turn.angle)}, {reason_text(deed, turn.reason)}."
+}
+
+fn reason_text(deed: Deed, reason: Reason) -> Text {
+  match reason {
+    :stated => "as stated"
+    :as_in(other) => "as in {deed.parcels[other].name}"
+  }
 }
 
 // A turn that prints as 0° or 180° is the same either way, and is said to be to the right.

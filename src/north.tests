@@ -48,3 +48,9 @@ test "a neighbor's basis gives a description no sentence" {
   text = report_of(road + "parcel Lot\nbegin at oak\nthence along Road forward 50 feet")
   expect not text.contains("Bearings")
 }
+
+test "a basis can be taken from one that was taken, and names the description that it names" {
+  calls = "begin at oak\nthence north 10 feet\n"
+  text = "boundary A\nbasis 2 west\n{calls}boundary B\nbasis of A\n{calls}boundary C\nbasis of B\n{calls}"
+  expect report_of(text).contains(`Bearings of C are turned 2°00'00" left, as in B.`)
+}

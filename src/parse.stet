@@ -183,10 +183,23 @@ fn Parser.parcel(edit self, edit heading: Line, edit lines: Deque<Line>, is_open
 
 fn Parser.basis(self, edit lines: Deque<Line>) -> Basis? {
   var line = try next_if(edit lines, "basis")
-  basis = Basis.stated(stated_turn(edit line))
+  basis: Basis = if line.eat("of") {
+    :as_in(@lender(edit line))
+  } else {
+    :stated(stated_turn(edit line))
+  }
+
   line.finish()
   if lines.first() is some(next) { refuse_basis(next) }
   basis
+}
+
+// The description whose basis another takes.
+fn Parser.lender(self, edit line: Line) -> Size {
+  index = @neighbor(edit line)
+  parcel = @deed.parcels[index]
+  if parcel.basis is none { fail line.problem("`{parcel.name}` has no basis") }
+  index
 }
 
 fn stated_turn(edit line: Line) -> F64 {

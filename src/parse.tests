@@ -89,6 +89,8 @@ test problem_in {
   "boundary A\nbegin at oak\nthence to pin\nparcel B\nbegin at oak\nthence to pin\nexcept A" => "7: `A` is a boundary, which has no area to except"
   "boundary A\nbegin at oak\nthence to pin\ncontaining 1 acre" => "4: `containing` is out of place here"
   "parcel A\nbegin at oak\nthence to pin or so" => "3: expected the end of the line, but found `or`"
+  "parcel A\nbasis of A"                     => "2: no parcel or boundary `A` is described above"
+  "parcel A\nbegin at oak\nthence to pin\nparcel B\nbasis of A" => "5: `A` has no basis"
   "parcel A\nbegin at oak\nthence to pin\nparcel A" => "4: there's already a parcel named `A`"
 }
 
@@ -114,6 +116,7 @@ const everything = """
   thence west to line of Road
   containing 9 square rods
   parcel Lot
+  basis of Miller
   commence at pin
   thence to corner 3 of Miller
   begin
@@ -170,7 +173,7 @@ test "each part of a call goes where it belongs" {
   lot = meaning(everything).parcels[2]
   expect lot.ties[0].target == :place(:corner(1, 3)) and lot.exceptions == [1]
   expect lot.calls[0] == Call {
-    line: 19,
+    line: 20,
     text: "",
     route: :along(1, :backward),
     bearing: pi,
@@ -182,7 +185,7 @@ test "each part of a call goes where it belongs" {
   expect lot.calls[1].route == :along(0, :forward)
   delta = 30.0.to_radians()
   expect lot.calls[2] == Call {
-    line: 21,
+    line: 22,
     text: "",
     route: :curve(Curve {
       side: :left,

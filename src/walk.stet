@@ -146,6 +146,7 @@ spec fn Ground.honors_basis(self, parcel: Parcel, turn: Turn?) -> Bool {
   angle = turn?.angle else return false
   match basis {
     :stated(stated) => identical(angle, stated)
+    :as_in(other) => @outlines.get(other) is some(walked) and identical(walked.turn?.angle, angle)
   }
 }
 
@@ -175,7 +176,11 @@ fn Ground.walk_parcel(self, parcel: Parcel) -> Outline {
 
 fn Ground.turn_of(self, parcel: Parcel) -> Turn? {
   match try parcel.basis {
-    :stated(angle) => Turn { angle }
+    :stated(angle) => Turn { angle, reason: :stated }
+    :as_in(other) => {
+      theirs = @outlines[other].turn else panic("the parser checks that it has a basis")
+      Turn { angle: theirs.angle, reason: :as_in(other) }
+    }
   }
 }
 
