@@ -6,6 +6,7 @@ import ./deed { Deed }
 import ./geometry { Edge }
 import ./land { Land, least_area }
 import ./measures { area_text, feet_text }
+import ./north { turn_words, turns_to_give }
 import ./outline { Outline }
 import ./report { edge_text, indented }
 import ./separation { separation }
@@ -25,7 +26,19 @@ pub fn comparison(deed: Deed, surveys: [Survey], index: Size) -> Text {
     sections.push("From {surveys[0].reading.name} to {other.reading.name}:\n{indented(text)}")
   }
 
-  "{parcel.name}\n\n{indented(sections.join("\n"))}"
+  "{parcel.name}\n\n" + turns(deed, surveys, index) + indented(sections.join("\n"))
+}
+
+fn turns(deed: Deed, surveys: [Survey], index: Size) -> Text {
+  parts = turns_to_give(deed, index)
+  var text = ""
+  for survey in surveys {
+    for part in parts {
+      text += "  Under {survey.reading.name}, bearings of {turn_words(deed, survey, part)}\n"
+    }
+  }
+
+  if text.is_empty() { text } else { text + "\n" }
 }
 
 fn summary(deed: Deed, surveys: [Survey], index: Size) -> Text {

@@ -14,7 +14,7 @@ pub data Deed {
 
 pub data Landmark { name: Text, mark: Mark }
 
-pub data Reading { name: Text, ranking: Ranking }
+pub data Reading { name: Text, ranking: Ranking, uses_bases: Bool }
 
 pub data Parcel {
   name: Text,

@@ -984,3 +984,54 @@ test "an exception is turned only by its own basis, which may be its parcel's" w
     """
   expect_output("walk - --parcel Farm", input, expected)
 }
+
+test "a comparison opens with each reading's turn, and one may be without basis" with scenarios {
+  input = """
+    reading customary: natural > artificial > adjoiner > bearing > distance
+    reading literal: natural > artificial > adjoiner > bearing > distance, without basis
+    landmark oak natural at north 0 east 0
+    parcel Farm
+      basis 4 west
+      begin at oak
+      thence north 400 feet
+      thence east 300 feet
+      thence south 400 feet
+      thence west 300 feet to beginning
+    """
+  expected = """
+    Farm
+
+      Under customary, bearings of Farm are turned 4°00'00" left, as stated.
+      Under literal, bearings of Farm are as written.
+
+      Reading                            Area       Gap  Overrides
+      customary  120,000 sq ft (2.7548 acres)  0.000 ft          0
+      literal    120,000 sq ft (2.7548 acres)  0.000 ft          0
+
+      From customary to literal:
+        Land under both:       111,552 sq ft (2.5609 acres)
+        Only under customary:    8,448 sq ft (0.1939 acres)
+        Only under literal:      8,448 sq ft (0.1939 acres)
+        Corner 2 moves N 88°00'00" E 27.92 ft
+        Corner 3 moves S 55°07'48" E 34.90 ft
+        Corner 4 moves S 2°00'00" E 20.94 ft
+
+    """
+  expect_output("compare -", input, expected)
+}
+
+test "a comparison gives the turns of a parcel's exceptions, reading by reading" {
+  text = farm_and_church
+    .replace("parcel Church", "parcel Church\nbasis 1 west")
+    .replace("adjoiner > bearing\n", "adjoiner > bearing, without basis\n")
+  expect run(text, Choice { readings: [], parcels: ["Farm"] }, comparisons).text.starts_with("""
+    Farm
+
+      Under customary, bearings of Farm are as written.
+      Under customary, bearings of Church are turned 1°00'00" left, as stated.
+      Under taped, bearings of Farm are as written.
+      Under taped, bearings of Church are as written.
+
+      Reading
+    """)
+}

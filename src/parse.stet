@@ -140,10 +140,12 @@ fn Parser.reading(edit self, edit line: Line) {
       else fail line.expected("one of {Evidence.all.map(each => each.name).join(", ")}")
     line.need(kind.name)
     listed.push(kind)
-    if line.is_finished() { break }
+    if line.is_finished() or line.peek_word() == "without" { break }
     if not line.eat_sign(">") { fail line.expected("`>`") }
   }
 
+  uses_bases = not line.eat("without")
+  if not uses_bases { line.need("basis") }
   ranking = Ranking(listed) catch e {
     fail match e {
       :repeated(kind) => line.problem("`{kind.name}` is ranked twice")
@@ -151,7 +153,7 @@ fn Parser.reading(edit self, edit line: Line) {
     }
   }
 
-  @deed.readings.push(Reading { name, ranking })
+  @deed.readings.push(Reading { name, ranking, uses_bases })
 }
 
 // Takes the next line if it starts with this word, and returns the rest of that line.

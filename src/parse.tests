@@ -103,7 +103,7 @@ test "there's no precedence unless the file declares one" {
 const everything = """
   tolerance 3 inches
   unit varas = 33 inches
-  reading forced: beginning > distance > bearing > adjoiner > artificial > natural
+  reading forced: beginning > distance > bearing > adjoiner > artificial > natural without basis
   landmark oak natural at north 1 east -2
   landmark pin artificial at north 3 east 4 chains
   boundary Road

@@ -140,8 +140,9 @@ spec fn Ground.honors_all(self, calls: [Call], turn: Turn?, start: Stance, steps
   }
 }
 
-// A parcel is turned by its own basis, and by nothing else.
+// A parcel is turned by its own basis, if the reading uses bases, and by nothing else.
 spec fn Ground.honors_basis(self, parcel: Parcel, turn: Turn?) -> Bool {
+  if not @reading.uses_bases { return turn is none }
   basis = parcel.basis else return turn is none
   angle = turn?.angle else return false
   match basis {
@@ -175,6 +176,7 @@ fn Ground.walk_parcel(self, parcel: Parcel) -> Outline {
 }
 
 fn Ground.turn_of(self, parcel: Parcel) -> Turn? {
+  if not @reading.uses_bases { return none }
   match try parcel.basis {
     :stated(angle) => Turn { angle, reason: :stated }
     :as_in(other) => {

@@ -328,3 +328,9 @@ test "a basis moves no landmark or borrowed point, and doesn't turn the next des
   expect outlines[1].edges() == outlines[0].edges()[..3]
   expect outlines[2].corner(2) == Point { north: 50.0, east: 0.0 }
 }
+
+test "a reading without basis walks every bearing as written" {
+  literal = "reading literal: natural > artificial > adjoiner > bearing > distance without basis\n"
+  expect outline_of(literal + by_compass, "literal")
+    == outline_of(by_compass.replace("basis 3 east", ""), "customary")
+}
