@@ -51,6 +51,14 @@ pub spec fn Curve.ends_as_measured(
       and identical(end, from.moved(start + @side.sign * angle / 2.0, chord)))
 }
 
+// The arc that a measured curve's own figures draw. Returns none if it needs a heading and has
+// none.
+pub fn Curve.plot(self, from: Point, heading: F64?, chord_bearing: F64?) -> Edge? {
+  angle = @called_angle() else panic("the parser checks a curve's figures")
+  bearing = try (chord_bearing else heading.map(start => start + @side.sign * angle / 2.0))
+  Edge { from, to: from.moved(bearing, @chord_under(angle)), sweep: @side.sign * angle }
+}
+
 // The step is one arc, and it shows each instruction that this arc doesn't meet.
 pub spec fn Curve.is_shown_by(
   self,

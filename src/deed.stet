@@ -30,12 +30,15 @@ pub data Parcel {
 }
 
 // How a description's north differs from the grid's. A turn to the right is positive.
-pub type Basis = stated(angle: F64) | as_in(parcel: Size)
+pub type Basis = stated(angle: F64) | as_in(parcel: Size) | fit(Fit)
+
+// Two places whose line should point the same way on paper as on the ground. `line` is in the file.
+pub data Fit { line: Int, from: Place, to: Place }
 
 // What a basis comes to under one reading.
 pub data Turn { angle: F64, reason: Reason }
 
-pub type Reason = stated | as_in(parcel: Size)
+pub type Reason = stated | as_in(parcel: Size) | fit(Fit, feet_on_paper: F64, feet_on_ground: F64)
 
 // An area that's stated before a parcel's exceptions is gross, and one after them is net.
 pub data StatedArea { square_feet: F64, is_gross: Bool }

@@ -1035,3 +1035,176 @@ test "a comparison gives the turns of a parcel's exceptions, reading by reading"
       Reading
     """)
 }
+
+test "a fit turns a description onto its landmarks" with scenarios {
+  input = """
+    reading customary: natural > artificial > adjoiner > bearing > distance
+    landmark oak natural at north 0 east 0
+    landmark "iron pin" artificial at north 400 east 500
+    parcel Farm
+      basis from oak to "iron pin"
+      begin at oak
+      thence N 20 E 300 feet
+      thence curve right, radius 200 feet, delta 90, chord N 65 E
+      thence S 70 E 200 feet to "iron pin"
+      thence S 20 W 500 feet
+      thence N 70 W 400 feet to beginning
+    """
+  expected = """
+    Farm, under reading customary
+    (natural > artificial > adjoiner > bearing > distance > beginning; tolerance 0.010 ft)
+    Bearings of Farm are turned 7°19'11" left, to fit the line from oak to iron pin (640.31 ft on paper, 640.31 ft on the ground).
+
+      Corner   North    East  Line  Reached by
+           1    0.00    0.00        the point of beginning
+           2  292.68   65.85     7  N 12°40'49" E 300.00 ft
+           3  443.90  304.88     8  curve right, radius 200.00 ft, arc 314.16 ft, chord N 57°40'49" E 282.84 ft
+           4  400.00  500.00     9  S 77°19'11" E 200.00 ft
+           5  -87.80  390.24    10  S 12°40'49" W 500.00 ft
+           6    0.00    0.00    11  N 77°19'11" W 400.00 ft
+
+      Closes: the gap back to the beginning is 0.000 ft.
+      Area: 191,416 sq ft (4.3943 acres).
+
+      Overridden: nothing.
+
+    """
+  expect_output("walk -", input, expected)
+}
+
+const road_and_lot = """
+  reading customary: natural > artificial > adjoiner > bearing > distance
+  landmark oak natural at north 0 east 0
+  landmark stone artificial at north -50 east 302
+  landmark pin artificial at north 385 east 322
+  boundary Road
+    basis 1 west
+    begin at stone
+    thence N 3 E 200 feet
+    thence N 4 E 400 feet
+  parcel Lot
+    basis from pin to oak
+    begin at oak
+    thence east 300 feet to line of Road
+    thence along Road forward north 400 feet to pin
+    thence west 300 feet
+    thence south 400 feet to beginning
+  """
+
+test "a fit may end at the beginning, and the lot still borrows its road's own points"
+    with scenarios {
+  expected = """
+    Road, under reading customary
+    (natural > artificial > adjoiner > bearing > distance > beginning; tolerance 0.010 ft)
+    Bearings of Road are turned 1°00'00" left, as stated.
+
+      Corner   North    East  Line  Reached by
+           1  -50.00  302.00        the point of beginning
+           2  149.88  308.98     8  N 2°00'00" E 200.00 ft
+           3  549.33  329.91     9  N 3°00'00" E 400.00 ft
+
+      Overridden: nothing.
+
+    Lot, under reading customary
+    (natural > artificial > adjoiner > bearing > distance > beginning; tolerance 0.010 ft)
+    Bearings of Lot are turned 3°02'17" right, to fit the line from pin to oak (500.00 ft on paper, 501.91 ft on the ground).
+
+      Corner   North    East  Line  Reached by
+           1    0.00    0.00        the point of beginning
+           2  -16.09  303.18    13  S 86°57'43" E 303.61 ft
+              149.88  308.98    14  N 2°00'00" E 166.07 ft
+              385.04  321.30    14  N 3°00'00" E 235.48 ft
+           3  385.00  322.00    14  S 87°00'00" E 0.70 ft, a connecting line
+           4  400.90   22.42    15  N 86°57'43" W 300.00 ft
+           5    1.46    1.22    16  S 3°02'17" W 400.00 ft
+
+      DOES NOT CLOSE: the gap back to the beginning is S 39°54'28" W 1.91 ft (1 in 738).
+      Area: 120,472 sq ft (2.7657 acres), provisional, with a straight line across the gap.
+
+      Overridden:
+        Line 13: east 300 feet to line of Road
+          distance: called 300.00 ft, walked 303.61 ft (3.61 ft longer); yields to the neighbor's boundary
+        Line 14: along Road forward north 400 feet to pin
+          bearing: called N 0°00'00" E, turned N 3°02'17" E, walked N 2°41'09" E (0°21'08" left); yields to the artificial landmark and the neighbor's boundary
+          distance: called 400.00 ft, walked 401.55 ft (1.55 ft longer); yields to the artificial landmark and the neighbor's boundary
+          neighbor's line: left at the end, by S 87°00'00" E 0.70 ft; yields to the artificial landmark
+        Line 16: south 400 feet to beginning
+          landmark: not reached, and lies S 39°54'28" W 1.91 ft away; yields to the bearing and the distance
+
+    """
+  expect_output("walk -", road_and_lot, expected, exit_code: 1)
+}
+
+test "a fit to a neighbor's corner goes by where each reading put it" with scenarios {
+  input = """
+    reading customary: natural > artificial > adjoiner > bearing > distance
+    reading paper: bearing > distance > natural > artificial > adjoiner
+    landmark oak natural at north 0 east 0
+    landmark pin artificial at north 300 east 40
+    landmark post artificial at north 0 east -400
+    boundary Miller
+      begin at oak
+      thence north 300 feet to pin
+    boundary Fence
+      basis from post to corner 2 of Miller
+      begin at post
+      thence N 2 E 300 feet
+      thence S 88 E 400 feet to corner 2 of Miller
+    """
+  expected = """
+    Fence
+
+      Under customary, bearings of Fence are turned 0°34'59" right, to fit the line from post to corner 2 of Miller (500.00 ft on paper, 532.54 ft on the ground).
+      Under paper, bearings of Fence are turned 2°00'00" left, to fit the line from post to corner 2 of Miller (500.00 ft on paper, 500.00 ft on the ground).
+
+      From customary to paper:
+        Corner 2 moves N 88°42'31" W 13.52 ft
+        Corner 3 moves N 90°00'00" W 40.00 ft
+
+    """
+  expect_output("compare - --parcel Fence", input, expected)
+}
+
+test "a fit that spans a call along a neighbor is refused, even without basis" with scenarios {
+  input = road_and_lot
+    .replace("from pin to oak", "from oak to pin")
+    .replace("> distance", each("> distance", "> distance, without basis"))
+  with_tool(() => {
+    expect run_command("walk -", input: input)
+      == refused("line 11: this fit can't use the call on line 14: it runs along a neighbor")
+  })
+}
+
+test "a fit with no length on the ground is refused by a chosen reading that uses it"
+    with scenarios {
+  input = """
+    reading customary: natural > artificial > adjoiner > bearing > distance
+    landmark oak natural at north 0 east 0
+    landmark pin artificial at north 0.005 east 0
+    boundary Fence
+      basis from oak to pin
+      begin at oak
+      thence north 100 feet to pin
+    """
+  more = input + """
+
+    reading literal: natural > artificial > adjoiner > bearing > distance, without basis
+    boundary Lane
+      begin at oak
+      thence east 100 feet
+    """
+  refusal = refused(
+    "line 5: this fit can't be made under reading `customary`: "
+      + "its ends are within the tolerance of each other on the ground"
+  )
+  with_tool(() => {
+    expect run_command("walk -", input: input) == refusal
+    expect run_command("walk -", input: input.replace("0.005", "0.01")) == refusal
+    expect run_command("walk -", input: input.replace("0.005", "0.011")).exit_code == 0
+    for command in ["walk", "compare", "draw"] {
+      expect run_command("{command} - -p Lane", input: more) == refusal
+    }
+
+    expect run_command("walk - -r literal", input: more).exit_code == 0
+  })
+}

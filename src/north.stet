@@ -1,7 +1,7 @@
 // What has to be said wherever a description is shown, if it or an exception has its own north.
 import math { pi }
-import ./deed { Deed, Reason }
-import ./measures { angle_text }
+import ./deed { Deed, Place, Reason }
+import ./measures { angle_text, feet_text }
 import ./walk { Survey }
 
 // The descriptions that get a sentence when a parcel is shown: itself, and then its exceptions in
@@ -22,6 +22,17 @@ fn reason_text(deed: Deed, reason: Reason) -> Text {
   match reason {
     :stated => "as stated"
     :as_in(other) => "as in {deed.parcels[other].name}"
+    :fit(fit, on_paper, on_ground) => {
+      line = "the line from {place_text(deed, fit.from)} to {place_text(deed, fit.to)}"
+      "to fit {line} ({feet_text(on_paper)} on paper, {feet_text(on_ground)} on the ground)"
+    }
+  }
+}
+
+fn place_text(deed: Deed, place: Place) -> Text {
+  match place {
+    :landmark(index) => deed.landmarks[index].name
+    :corner(parcel, number) => "corner {number} of {deed.parcels[parcel].name}"
   }
 }
 

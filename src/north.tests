@@ -54,3 +54,18 @@ test "a basis can be taken from one that was taken, and names the description th
   text = "boundary A\nbasis 2 west\n{calls}boundary B\nbasis of A\n{calls}boundary C\nbasis of B\n{calls}"
   expect report_of(text).contains(`Bearings of C are turned 2°00'00" left, as in B.`)
 }
+
+test "a fit turns the shorter way, and `basis of` takes its turn" {
+  text = report_of("""
+    landmark post artificial at north -100 east -100
+    boundary A
+      basis from oak to post
+      begin at oak
+      thence S 40 E 141 feet to post
+    boundary B
+      basis of A
+      begin at oak
+      thence north 10 feet
+    """)
+  expect text.contains(`Bearings of B are turned 85°00'00" right, as in A.`)
+}

@@ -2,8 +2,9 @@
 import ./course { Mark }
 import ./curve { Curve, Side }
 import ./deed {
-  Basis, Call, Deed, Direction, Landmark, Parcel, Place, Reading, Route, StatedArea, Target,
+  Basis, Call, Deed, Direction, Fit, Landmark, Parcel, Place, Reading, Route, StatedArea, Target,
 }
+import ./fit { line_on_paper }
 import ./geometry { Point, noise }
 import ./line { Line, Problem }
 import ./measures { Units, max_feet, read_bearing, read_degrees }
@@ -50,7 +51,15 @@ pub fn parse(text: Str) -> Deed {
   }
 
   parser.link_exceptions()
+  check_fits(parser.deed)
   parser.deed
+}
+
+// This waits for the end of the file, since the tolerance may be set anywhere.
+fn check_fits(deed: Deed) {
+  for parcel in deed.parcels {
+    if parcel.basis is some(:fit(fit)) { _ = line_on_paper(parcel, fit, deed.tolerance) }
+  }
 }
 
 fn Parser.link_exceptions(edit self) {
@@ -187,6 +196,8 @@ fn Parser.basis(self, edit lines: Deque<Line>) -> Basis? {
   var line = try next_if(edit lines, "basis")
   basis: Basis = if line.eat("of") {
     :as_in(@lender(edit line))
+  } else if line.eat("from") {
+    :fit(@fit(edit line))
   } else {
     :stated(stated_turn(edit line))
   }
@@ -204,7 +215,14 @@ fn Parser.lender(self, edit line: Line) -> Size {
   index
 }
 
+fn Parser.fit(self, edit line: Line) -> Fit {
+  from = @place(edit line)
+  line.need("to")
+  Fit { line: line.number, from, to: @place(edit line) }
+}
+
 fn stated_turn(edit line: Line) -> F64 {
+  if not line.is_at_number() { fail line.expected("an angle, `of` or `from`") }
   degrees = read_degrees(edit line)
   if degrees > 180.0 { fail line.problem("a basis is from 0 to 180 degrees") }
   is_east = line.eat("east")

@@ -125,6 +125,10 @@ const everything = """
   thence curve left tangent radius 50 feet arc 20 feet delta 30 chord east 19 feet to beginning
   containing 2 acres
   except Miller
+  boundary Lane
+  basis from corner 2 of Lot to oak
+  begin at corner 2 of Lot
+  thence north 9 feet to oak
   """
 
 // What a transcription says, without the words that its calls were written in.

@@ -1,8 +1,9 @@
 // Walks each parcel of a deed, call by call, under one reading.
 import ./along
 import ./course { Course, Mark, Rules, Step, is_fixed_by }
-import ./deed { Call, Deed, Parcel, Place, Reading, Route, Turn }
-import ./geometry { Point }
+import ./deed { Call, Deed, Fit, Parcel, Place, Reading, Route, Turn }
+import ./fit { line_on_paper }
+import ./geometry { Edge, Point }
 import ./line { Problem }
 import ./outline { Outline, end_of }
 
@@ -148,6 +149,12 @@ spec fn Ground.honors_basis(self, parcel: Parcel, turn: Turn?) -> Bool {
   match basis {
     :stated(stated) => identical(angle, stated)
     :as_in(other) => @outlines.get(other) is some(walked) and identical(walked.turn?.angle, angle)
+    :fit(fit) => {
+      (some(from), some(to)) = (@place(fit.from), @place(fit.to)) else return false
+      line_on_paper(parcel, fit, @deed.tolerance) returns paper
+        and not (from.at.distance_to(to.at) <= @deed.tolerance)
+        and identical(angle, geometry.turn(paper.chord_bearing(), from.at.bearing_to(to.at)))
+    }
   }
 }
 
@@ -183,6 +190,24 @@ fn Ground.turn_of(self, parcel: Parcel) -> Turn? {
       theirs = @outlines[other].turn else panic("the parser checks that it has a basis")
       Turn { angle: theirs.angle, reason: :as_in(other) }
     }
+    :fit(fit) => @fitted_turn(parcel, fit)
+  }
+}
+
+fn Ground.fitted_turn(self, parcel: Parcel, fit: Fit) -> Turn {
+  paper = line_on_paper(parcel, fit, @deed.tolerance)
+  ground = Edge { from: @mark_at(fit.from).at, to: @mark_at(fit.to).at }
+  if ground.chord() <= @deed.tolerance {
+    why = "its ends are within the tolerance of each other on the ground"
+    fail Problem {
+      line: fit.line,
+      message: "this fit can't be made under reading `{@reading.name}`: {why}",
+    }
+  }
+
+  Turn {
+    angle: geometry.turn(paper.chord_bearing(), ground.chord_bearing()),
+    reason: :fit(fit, paper.chord(), ground.chord()),
   }
 }
 
