@@ -1,15 +1,19 @@
 // Draws outlines as an SVG plat, with a color for each reading. North is up.
 import markup
+import unicode
+import unicode/wrapping
 import ./caveat { caveat }
 import ./deed { Deed }
 import ./geometry { Edge, Point }
 import ./measures { feet_text }
+import ./north { turn_words, turns_to_give }
 import ./outline { Outline }
 import ./walk { Survey }
 
 const width = 900.0
 const margin = 60.0
 const row_height = 22.0
+const font_size = 13.0
 
 // Red is kept for gaps.
 const colors: List<Text> = ["#1f5fa8", "#c77700", "#2a8a4a", "#8445a8", "#0b8a8f", "#6b5b45"]
@@ -72,6 +76,45 @@ fn label(x: F64, y: F64, anchor: Str, color: Str, text: Str) -> Html {
   "<text x='{x}' y='{y}' text-anchor='{anchor}' fill='{color}'>{text}</text>\n"
 }
 
+// The viewer picks the font, so these widths are on the wide side for any common one.
+table ems(c: Char) -> F64 {
+  'm' or 'w'                    => 1.0
+  'a'..='z' or '0'..='9' or ' ' => 0.65
+  '!'..='~' or '°'              => 1.1
+  else                          => 1.5
+}
+
+fn text_width(text: Str) -> F64 { font_size * text.char_list().sum(c => ems(c)) }
+
+// Breaks a sentence into rows that fit between the margins. A word is cut only if no row can hold
+// it.
+fn rows_of(sentence: Str) -> List<Text> {
+  room = width - 2.0 * margin
+  var rows = List<Text>()
+  for words in wrapping.at_spaces(sentence, room, text_width) {
+    var row = "", used = 0.0
+    for letter in unicode.graphemes(words) {
+      if not row.is_empty() and used + text_width(letter) > room {
+        rows.push(replace(edit row, ""))
+        used = 0.0
+      }
+
+      row += letter
+      used += text_width(letter)
+    }
+
+    rows.push(row)
+  }
+
+  rows
+}
+
+// One sentence for each description, however many of the chosen parcels except it.
+fn turn_sentences(deed: Deed, survey: Survey, chosen: [Size]) -> List<Text> {
+  parts = Set.of(chosen.flat_map(index => turns_to_give(deed, index))).keys()
+  parts.map(part => "Bearings of {turn_words(deed, survey, part)}")
+}
+
 // An outline's length-weighted middle, where its name goes.
 fn middle(outline: Outline) -> Point {
   var total = Point { north: 0.0, east: 0.0 }, length = 0.0
@@ -99,6 +142,10 @@ pub fn plat(deed: Deed, surveys: [Survey], chosen: [Size]) -> Text {
 
   for i, survey in surveys {
     legend.push((colors[i % colors.size], "Reading {survey.reading.name}"))
+    for sentence in turn_sentences(deed, survey, chosen) {
+      for row in rows_of(sentence) { legend.push(("gray", row)) }
+    }
+
     for index in parcels {
       words = caveat(deed, survey, index) else continue
       is_ajar = survey.outlines[index].fails_to_close(deed.tolerance)
@@ -129,7 +176,7 @@ pub fn plat(deed: Deed, surveys: [Survey], chosen: [Size]) -> Text {
 
   height = frame.height + row_height * F64(legend.size)
   svg: Html = """
-    <svg xmlns='http://www.w3.org/2000/svg' viewBox='0 0 {width} {height}' font-family='sans-serif' font-size='13'>
+    <svg xmlns='http://www.w3.org/2000/svg' viewBox='0 0 {width} {height}' font-family='sans-serif' font-size='{font_size}'>
     <rect width='{width}' height='{height}' fill='white'/>
     {shapes}</svg>
 

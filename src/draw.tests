@@ -70,3 +70,66 @@ test "a landmark is drawn just if it's on the page" {
     }
   }
 }
+
+// The legend's rows under all of the readings, without the last one, which gives the scale.
+pub fn legend_of(svg: Str) -> List<Text> {
+  rows: List<Text> = svg.lines()
+    .filter(line => line.contains("text-anchor='start'"))
+    .map(
+      line => "{(line.cut('>').1 else "").trim_suffix("</text>")}"
+        .replace("&quot;", "\"")
+        .replace("&#39;", "'")
+    )
+  rows[..rows.size - 1]
+}
+
+test "a legend gives each turn once under each reading, and goes on to another row if need be" {
+  calls = "begin at oak\nthence N 2 E 100 feet to pin\nthence to oak"
+  deed = parse(
+    preamble
+      + """
+        reading literal: natural > artificial > adjoiner > bearing > distance, without basis
+        parcel Well
+          {calls}
+        parcel Yard
+          basis from oak to pin
+          {calls}
+          except Well
+        parcel Farm
+          {calls}
+          except Yard
+        boundary Road
+          {calls}
+        """.replace("to oak", "south 110 feet to oak")
+  )
+  surveys = [0, 2].map(index => walk.survey(deed, deed.readings[index]))
+  svg = plat(deed, surveys, [3, 2, 1, 0])
+  expect legend_of(svg).filter(row => not row.contains("close")) == [
+    "Reading customary",
+    "Bearings of Farm are as written.",
+    "Bearings of Well are as written.",
+    `Bearings of Yard are turned 2°00'00" left, to fit the line from oak to pin (100.00 ft`,
+    "on paper, 110.00 ft on the ground).",
+    "Reading literal",
+    "Bearings of Farm are as written.",
+    "Bearings of Well are as written.",
+    "Bearings of Yard are as written.",
+  ]
+}
+
+test "a name that's wider than the page is cut into rows" {
+  // A W is about as wide as the font is high, so 60 of them fill the space between the margins.
+  name = each("W", "界").repeat(200)
+  rows = legend_of(plat_of("boundary \"{name}\"\nbasis 1 east\nbegin at oak\nthence to pin"))
+  expect rows.all(row => row.char_count() <= 60) and rows.join("").contains(name)
+}
+
+type Letter = narrow | wide | capital | foreign | space
+
+test "rows fit between the margins, and lose nothing but spaces" (runs: List<(Letter, u8)>) {
+  sentence =
+    runs.map(((letter, count)) => ["i", "m", "W", "界", " "][Int(letter)].repeat(count)).join("")
+  rows = rows_of(sentence)
+  expect rows.all(row => text_width(row) <= 780.001)
+  expect rows.join("").replace(" ", "") == sentence.replace(" ", "")
+}
