@@ -1,5 +1,7 @@
-import ./geometry { is_at }
+import math { pi }
+import ./geometry { Eighths, Spot, is_at, point_of, turn }
 import ./parse { parse, preamble, problem_in }
+import ./walk { outline_of }
 
 const road = """
   landmark post artificial at north 0 east 500
@@ -87,4 +89,48 @@ test refusal_of {
   "thence to post\nthence north 100 feet\nthence south 99.989 feet to pin" => "none"
   "thence to post\nthence north 1 foot to pin\ntolerance 1 foot"  => "6: this fit's ends are within the tolerance of each other on paper"
   "thence to post\nbasis 3 east\nthence north 9 feet to pin"      => "9: a parcel or boundary may have one `basis`, straight after its name"
+}
+
+data Side { to: Spot, sweep: Eighths, is_tangent: Bool }
+type Sides = List<Side> where 1 <= it.size <= 6
+type Degrees = Int where -180 <= it <= 180
+
+fn precise_bearing(bearing: F64) -> Text {
+  degrees = bearing.sin().abs().atan2(bearing.cos().abs()).to_degrees().to_fixed(12)
+  "{if bearing.cos() > 0.0 { "N" } else { "S" }} {degrees} {if bearing.sin() > 0.0 { "E" } else { "W" }}"
+}
+
+// The call that a surveyor writes for an edge, if the compass's north is `error` right of the
+// grid's.
+fn compass_call(edge: Edge, is_tangent: Bool, error: F64) -> Text {
+  bearing = precise_bearing(edge.chord_bearing() - error)
+  circle = edge.circle() else return "{bearing} {edge.chord().to_fixed(10)} feet"
+  side = if edge.sweep > 0.0 { "right" } else { "left" }
+  aim: Text = if is_tangent { "tangent" } else { "chord {bearing}" }
+  "curve {side} {aim} radius {circle.radius.to_fixed(10)} feet arc {edge.length().to_fixed(10)} feet"
+}
+
+test "a fit puts each corner of an exact deed back on the ground, whatever north it was run on" (
+  sides: Sides,
+  degrees: Degrees,
+) {
+  var edges = List<Edge>(), calls = "", here = Point { north: 0.0, east: 0.0 }
+  error = F64(degrees).to_radians()
+  for side in sides {
+    var edge = Edge { from: here, to: point_of(side.to), sweep: F64(side.sweep) * pi / 4.0 }
+    if edge.chord() == 0.0 { continue }
+    bend = edges.last().map(before => turn(before.end_heading(), edge.chord_bearing()))
+    is_tangent = side.is_tangent and bend is some(half) and 0.1 < half.abs() < 3.0
+    if is_tangent { edge.sweep = 2.0 * try bend }
+    calls += "\nthence {compass_call(edge, is_tangent, error)}"
+    edges.push(edge)
+    here = edge.to
+  }
+
+  if is_at(here, 0.0, 0.0) { return }
+  post = "landmark post artificial at north {here.north} east {here.east}\n"
+  text = post + "boundary Lane\nbasis from oak to post\nbegin at oak{calls} to post"
+  outline = outline_of(text, each("customary", "paper"))
+  expect turn(error, try outline.turn?.angle).abs() < 1e-8 and outline.override_count() == 0
+  for i, edge in edges { expect outline.corner(i + 2).distance_to(edge.to) < 1e-5 }
 }

@@ -2,6 +2,7 @@
 import tasks
 import server/scenarios { CommandResult, run_command }
 import ./course { Discrepancy }
+import ./draw { legend_of }
 import ./geometry { Spot, at }
 import ./parse { preamble }
 import ./precedence { Evidence, ranking_from }
@@ -1207,4 +1208,113 @@ test "a fit with no length on the ground is refused by a chosen reading that use
 
     expect run_command("walk - -r literal", input: more).exit_code == 0
   })
+}
+
+table AnyBasis | text: Str {
+  slight       | "0-00-01 east"
+  usual        | "3-15 west"
+  about        | "180 west"
+  millers      | "of Miller"
+  to_tree      | "from post to tree"
+  to_corner    | "from post to corner 2 of Miller"
+  back         | "from tree to post"
+}
+
+test "a basis changes no called length, and turns each overridden bearing by its one angle" (
+  first: List<Evidence>,
+  tree: Spot,
+  post: Spot,
+  calls: Calls,
+  basis: AnyBasis,
+) {
+  set_time_limit(120s)
+  text = any_deed(first, tree, post, calls)
+    .replace("parcel Miller", "parcel Miller\nbasis 2 east")
+    .replace("parcel Lot", "parcel Lot\nbasis {basis.text}")
+  try_commands(text) catch Problem(problem) {
+    expect problem.message.starts_with("this call can't be walked")
+      or (basis.text.starts_with("from") and problem.message.contains("this fit"))
+    return
+  }
+
+  source = parse(text)
+  outline = walk.survey(source, source.readings[2]).outlines[1]
+  angle = try outline.turn?.angle
+  for i, call in source.parcels[1].calls {
+    for override in outline.steps[i].overrides {
+      if override.discrepancy is :bearing(turned, _) { expect turned == (try call.bearing) + angle }
+      if override.discrepancy is :distance(called, _) { expect call.distance == called }
+    }
+
+    if call.route is :straight and call.target is none {
+      end = outline.corner(i + 1).moved((try call.bearing) + angle, try call.distance)
+      expect outline.corner(i + 2) == end
+    }
+  }
+}
+
+// What each command should say of one tract. Each that has a basis is turned by its own amount.
+fn tract_turn(has_basis: [Bool], index: Int) -> Text {
+  if not has_basis[index] { return "T{index} are as written." }
+  "T{index} are turned {index}°00'00\" right, as stated."
+}
+
+fn about_bearings(text: Str) -> List<Text> {
+  text.lines().filter(line => line.contains("earings of")).map(line => "{line}")
+}
+
+test "every command gives the turn of each chosen description and its exceptions, once" (
+  tracts: [Tract; 5],
+  has_basis: [Bool; 5],
+  is_chosen: [Bool; 5],
+) {
+  set_time_limit(120s)
+  all = List.filled_by(tracts.size, i => i)
+  chosen = all.filter(i => is_chosen[i] or not is_chosen.has(true))
+  var text = tracts_text(tracts)
+  for i in all {
+    if has_basis[i] {
+      text = text.replace("parcel T{i}", "parcel T{i}\nbasis {i} east")
+    }
+  }
+
+  var walked = List<Text>(), compared = List<Text>(), drawn = List<Text>()
+  for owner in chosen {
+    parts = [owner] + all.filter(hole => is_within(tracts, owner, hole))
+    if not parts.any(part => has_basis[part]) { continue }
+    for reading in ["customary", "paper"] {
+      for part in parts {
+        walked.push("Bearings of {tract_turn(has_basis, part)}")
+        compared.push("  Under {reading}, bearings of {tract_turn(has_basis, part)}")
+        drawn.push_unique("Bearings of {tract_turn(has_basis, part)}")
+      }
+    }
+  }
+
+  choice = Choice { readings: [], parcels: chosen.map(i => "T{i}") }
+  expect about_bearings(run(text, choice, reports).text) == walked
+  expect about_bearings(run(text, choice, comparisons).text) == compared
+  expect about_bearings(legend_of(run(text, choice, plat).text).join("\n")) == drawn + drawn
+}
+
+test "`basis of` takes the turn that the same reading fitted" {
+  text = preamble + """
+    landmark post artificial at north 0 east -110
+    boundary Miller
+      begin at oak
+      thence north 100 feet to pin
+    boundary Fence
+      basis from post to corner 2 of Miller
+      begin at post
+      thence northeast 150 feet to corner 2 of Miller
+    boundary Lane
+      basis of Fence
+      begin at oak
+      thence north 10 feet
+    """
+  compared = run(text, Choice { readings: [], parcels: ["Lane"] }, comparisons).text
+  expect compared.lines()[2..4] == [
+    `  Under customary, bearings of Lane are turned 0°00'00" right, as in Fence.`,
+    `  Under paper, bearings of Lane are turned 2°43'35" right, as in Fence.`,
+  ]
 }

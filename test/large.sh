@@ -49,3 +49,25 @@ awk 'BEGIN {
 "$PROGRAM" compare moved.deed --parcel Fence > compared
 grep -qF 'No corner moves' compared
 grep -qF 'The line from corner 1 to corner 2 moves 40.00 ft' compared
+
+# The first deed again, on a north that's 45 degrees off: one fit spans the creek's 50,000 calls, and
+# every other parcel takes its turn.
+awk '
+  NR == 1 { print "landmark ford natural at north 12,750,000 east 2,250,000" }
+  /^thence S 45 E/ && ++bends == 25000 { $0 = $0 " to ford" }
+  { print }
+  /^parcel/ { print ($2 == "South" ? "basis from oak to ford" : "basis of South") }
+' large.deed > turned.deed
+
+"$PROGRAM" walk turned.deed > walked
+grep -qF 'Area: 36,605,339 sq ft' walked
+grep -qF 'Area: 34,105,339 sq ft' walked
+grep -qF 'Area: 6,000,000 sq ft' walked
+grep -qF 'right, to fit the line from oak to ford (353,553.39 ft on paper, 353,553.39 ft on' walked
+
+# Each lot has a sentence of its own and one as the tract's exception, under each of two readings.
+[ "$(grep -c 'are turned 45°' walked)" = 4006 ]
+"$PROGRAM" compare turned.deed > compared
+[ "$(grep -c 'are turned 45°' compared)" = 4006 ]
+"$PROGRAM" draw turned.deed > drawn
+[ "$(grep -c 'are turned 45°' drawn)" = 2006 ]
