@@ -16,6 +16,8 @@ import ./walk { Survey }
 pub fn comparison(deed: Deed, surveys: [Survey], index: Size) -> Text {
   require surveys.size >= 2
 
+  claim result.contains(turns(deed, surveys, index))
+
   parcel = deed.parcels[index]
   var sections = List<Text>()
   if not parcel.is_open { sections.push(summary(deed, surveys, index)) }
@@ -30,6 +32,10 @@ pub fn comparison(deed: Deed, surveys: [Survey], index: Size) -> Text {
 }
 
 fn turns(deed: Deed, surveys: [Survey], index: Size) -> Text {
+  claim every survey in surveys {
+    every part in turns_to_give(deed, index) { result.contains(turn_words(deed, survey, part)) }
+  }
+
   parts = turns_to_give(deed, index)
   var text = ""
   for survey in surveys {

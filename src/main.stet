@@ -104,6 +104,10 @@ fn reports(deed: Deed, surveys: [Survey], parcels: [Size]) -> Text {
 }
 
 fn comparisons(deed: Deed, surveys: [Survey], parcels: [Size]) -> Text {
+  claim if succeeds {
+    every index in parcels { result.contains(comparison(deed, surveys, index)) }
+  }
+
   if surveys.size < 2 {
     fail Refusal { message: "a comparison needs at least two readings" }
   }

@@ -4,15 +4,28 @@ import ./deed { Deed, Place, Reason }
 import ./measures { angle_text, feet_text }
 import ./walk { Survey }
 
+pub spec fn has_any_basis(deed: Deed, parcel: Size) -> Bool {
+  deed.parcels[parcel].basis is not none
+    or any hole in deed.exceptions_within(parcel) { deed.parcels[hole].basis is not none }
+}
+
 // The descriptions that get a sentence when a parcel is shown: itself, and then its exceptions in
 // the file's order. There are none unless one of them has a basis.
 pub fn turns_to_give(deed: Deed, parcel: Size) -> List<Size> {
+  claim if has_any_basis(deed, parcel) {
+    result.has(parcel) and every hole in deed.exceptions_within(parcel) { result.has(hole) }
+  }
+
   parts = [parcel] + deed.exceptions_within(parcel).sorted()
   if parts.any(part => deed.parcels[part].basis is not none) { parts } else { [] }
 }
 
 // These words follow "Bearings of", and end the sentence.
 pub fn turn_words(deed: Deed, survey: Survey, index: Size) -> Text {
+  // They give the size of the very turn that was walked.
+  claim result.starts_with(deed.parcels[index].name)
+  claim if survey.outlines[index].turn is some(turn) { result.contains(angle_text(turn.angle)) }
+
   name = deed.parcels[index].name
   turn = survey.outlines[index].turn else return "{name} are as written."
   "{name} are turned {turn_text(turn.angle)}, {reason_text(deed, turn.reason)}."

@@ -15,6 +15,7 @@ pub fn report(deed: Deed, survey: Survey, index: Size) -> Text {
   claim deed.parcels[index].is_open
     or result.contains(closure(deed.parcels[index], survey.outlines[index], deed.tolerance))
   claim result.ends_with(overrides(deed, survey, index))
+  claim result.contains(turns(deed, survey, index))
 
   parcel = deed.parcels[index]
   outline = survey.outlines[index]
@@ -33,6 +34,8 @@ pub fn report(deed: Deed, survey: Survey, index: Size) -> Text {
 }
 
 fn turns(deed: Deed, survey: Survey, index: Size) -> Text {
+  claim every part in turns_to_give(deed, index) { result.contains(turn_words(deed, survey, part)) }
+
   var text = ""
   for part in turns_to_give(deed, index) {
     text += "Bearings of {turn_words(deed, survey, part)}\n"
@@ -208,6 +211,8 @@ fn call_overrides(calls: [Call], by: Turn?, steps: [Step]) -> Text {
 
   var text = ""
   for i, step in steps {
+    invariant lists_steps(text, calls, by, steps[..i])
+
     if step.overrides.is_empty() { continue }
     text += "    Line {calls[i].line}: {calls[i].text}\n"
     for override in step.overrides { text += override_line(override, before_turn(calls[i], by)) }
