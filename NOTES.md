@@ -1,9 +1,9 @@
 # Notes
 
 ## Open questions
-1. In a fit, `to beginning` runs to the place that `begin at` names, but a description that opens with
-   `commence at` has no `begin at`. If its last tie runs to a pin, should `to beginning` run to that
-   pin? For now it runs to no place, so a fit that needs it is refused. Writing `to pin` there works.
+1. In a fit, `to beginning` runs to the place that `begin at` names, but a description with tie lines
+   has no `begin at`. If its last tie runs to a pin, should `to beginning` run to that pin? For now
+   it runs to no place, so a fit that needs it is refused. Writing `to pin` there works.
 
 ## Rules that must always hold
 1. A landmark that ranks above distance always beats a conflicting distance.
@@ -80,8 +80,8 @@
   moves."
 - A basis of 0° is still a turn, so its overridden bearings read `called …, turned …, walked …`. An
   overridden `tangent` never does, since it comes from the line as walked.
-- `basis of` may name a description whose own basis is `of` another. Its sentence names the one that
-  it names.
+- `basis of` may name a description whose own basis is `of` another. `as in` gives the one that's
+  written, and not the first in the chain.
 - A fit knows a place by how it's written, so `corner 1 of Miller` isn't the oak that Miller begins at.
 - In a fit's plot, as in a walk, a tangent curve continues the last line that's longer than the
   tolerance. If the fit has no such line before it, the fit opens with that curve.
