@@ -1,9 +1,9 @@
 # Notes
 
 ## Open questions
-1. In a fit, `to beginning` runs to the place that `begin at` names, but a description with tie lines
-   has no `begin at`. If its last tie runs to a pin, should `to beginning` run to that pin? For now
-   it runs to no place, so a fit that needs it is refused. Writing `to pin` there works.
+1. A parcel that closes by its ratio causes "no warning", and is also "closed like any other". If its
+   last call runs across its first and cuts off half a square foot or more, should it still be said to
+   cross itself? For now it is, as a parcel that closes within the tolerance would be.
 
 ## Rules that must always hold
 1. A landmark that ranks above distance always beats a conflicting distance.
@@ -19,6 +19,8 @@
    moves no landmark or borrowed point.
 9. No bearing is turned quietly: every command gives the turn of each chosen description and its
    exceptions.
+10. A parcel closes just when its gap is within the tolerance, or its ratio meets the file's standard.
+11. The standard changes no area, and no list or count of overrides.
 
 ## Other rules
 - The ground is a flat grid. A bearing is on the grid's north, unless its own description's `basis`
@@ -30,10 +32,16 @@
 - An outline that doesn't close has a provisional area, and exit code 1. The area is measured with a
   straight line across the gap, and is marked provisional wherever it's printed.
 - Stated acreage is compared with the walked area, and never moves a line.
-- A gap within the tolerance counts as closed, and is still printed.
+- A parcel that closes still has its gap printed by `walk` and `compare`.
+- A ratio is the outline's walked length, without tie lines, divided by its gap and rounded to a whole
+  number. Connecting lines count toward that length, and the gap doesn't.
+- The numbers in `closure 1 in 10,000` have no decimal point, so `100.000` is refused and not read as 100.
 - An outline that closes by a last call that was overridden, or that isn't fully measured, says so in
   every command. Each command says that, or gives the gap, for a chosen parcel's exceptions too, at
   any depth, and `draw` draws them.
+- A last call `to beginning` that only misses the beginning, by a gap that meets the standard, doesn't
+  count as overridden for that remark. It may still be one that isn't fully measured. A last call that
+  misses a landmark or a corner does count, even if the parcel begins there.
 - An outline that crosses itself counts each enclosed patch once, and gets a warning.
 - A call that can't be walked under a chosen reading refuses the whole run, with its line, whichever
   parcels are chosen. That's a tangent curve with no line before it, a kept distance toward a
@@ -71,7 +79,8 @@
 - A distance stops at the end of an open boundary, unless it outranks `adjoiner`, when it goes
   straight on from the last edge that's longer than the tolerance. A parcel's line ends, in the same
   way, at the first corner after a whole lap.
-- The line of a neighbor that doesn't close includes its gap, and using it gets a warning.
+- A neighboring parcel's line includes its gap, even if it closes by its ratio. Using the line gets a
+  warning if that parcel doesn't close.
 - An exception takes off the other parcel's land after that parcel's own exceptions.
 - A parcel's report is the same whichever other parcels are chosen.
 - An exception's overrides have the same lines as in its own report, tie lines included. One that's
