@@ -7,10 +7,14 @@ import ./precedence { Ranking }
 pub data Deed {
   // This is a hair over what the file says, so rounding can't turn a tie into a conflict.
   tolerance: F64 = 0.01 + noise,
+  // The N of `closure 1 in N`. Without it, only the tolerance can close a parcel.
+  standard: Standard? = none,
   landmarks: List<Landmark> = [],
   readings: List<Reading> = [],
   parcels: List<Parcel> = [],
 }
+
+pub type Standard = Int where 100 <= it <= 1_000_000
 
 pub data Landmark { name: Text, mark: Mark }
 

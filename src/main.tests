@@ -1318,3 +1318,24 @@ test "`basis of` takes the turn that the same reading fitted" {
     `  Under paper, bearings of Lane are turned 2°43'35" right, as in Fence.`,
   ]
 }
+
+test "a closure that's out of range, or a second one, is refused with its line" with scenarios {
+  input = """
+    reading customary: natural > artificial > adjoiner > bearing > distance
+    closure 1 in 10,000
+    landmark oak natural at north 0 east 0
+    parcel Lot
+      begin at oak
+      thence north 200 feet
+      thence east 300 feet
+      thence south 200 feet
+      thence west 300 feet
+
+    """
+  with_tool(() => {
+    expect run_command("walk -", input: input.replace("10,000", "99"))
+      == refused("line 2: a closure is 1 in a whole number from 100 to 1,000,000")
+    expect run_command("walk -", input: input + "closure 1 in 5,000\n")
+      == refused("line 10: the closure is already set")
+  })
+}

@@ -2,7 +2,8 @@
 import ./course { Mark }
 import ./curve { Curve, Side }
 import ./deed {
-  Basis, Call, Deed, Direction, Fit, Landmark, Parcel, Place, Reading, Route, StatedArea, Target,
+  Basis, Call, Deed, Direction, Fit, Landmark, Parcel, Place, Reading, Route, Standard, StatedArea,
+  Target,
 }
 import ./fit { line_on_paper }
 import ./geometry { Point, noise }
@@ -97,13 +98,33 @@ fn Parser.statement(edit self, edit line: Line, edit rest: Deque<Line>) {
     if @has_tolerance { fail line.problem("the tolerance is already set") }
     @deed.tolerance = @units.length(edit line) + noise
     @has_tolerance = true
+  } else if line.eat("closure") {
+    if @deed.standard is not none { fail line.problem("the closure is already set") }
+    @deed.standard = read_standard(edit line)
   } else if line.peek_word() is "begin" | "commence" | "thence" | "except" | "containing" {
     fail line.problem("`{line.peek_word()}` is out of place here")
   } else {
-    fail line.expected("`landmark`, `reading`, `parcel`, `boundary`, `unit` or `tolerance`")
+    fail line.expected(
+      "`landmark`, `reading`, `parcel`, `boundary`, `unit`, `tolerance` or `closure`"
+    )
   }
 
   line.finish()
+}
+
+// Reads `1 in 10,000`. A decimal point is refused, or `100.000` would pass for a far laxer 100.
+fn read_standard(edit line: Line) -> Standard {
+  line.need("1")
+  line.need("in")
+  start = line.offset()
+  number = line.amount().to_int()
+  if not line.text_since(start).has('.')
+      and number is some(whole)
+      and Standard.of(whole) is some(standard) {
+    return standard
+  }
+
+  fail line.problem("a closure is 1 in a whole number from 100 to 1,000,000")
 }
 
 fn Parser.landmark(edit self, edit line: Line) {

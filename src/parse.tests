@@ -56,6 +56,9 @@ test problem_in {
   "reading r: natural > natural"             => "1: `natural` is ranked twice"
   "reading paper: natural"                   => "1: there's already a reading named `paper`"
   "tolerance 1 foot\ntolerance 2 feet"       => "2: the tolerance is already set"
+  "closure 1 in 100\nclosure 1 in 100"       => "2: the closure is already set"
+  "closure 2 in 10,000"                      => "1: expected `1`, but found `2`"
+  "parcel A\nbegin at oak\nthence to pin\nclosure 1 in 100\nthence to oak" => "5: `thence` is out of place here"
   "unit chain = 100 feet"                    => "1: `chain` is already a unit"
   "parcel A\nthence to pin"                  => "2: a parcel starts with `begin at` or `commence at`"
   "parcel A\nbegin at oak"                   => "1: expected a `thence` call"
@@ -129,6 +132,7 @@ const everything = """
   basis from corner 2 of Lot to oak
   begin at corner 2 of Lot
   thence north 9 feet to oak
+  closure 1 in 5,000
   """
 
 // What a transcription says, without the words that its calls were written in.
@@ -228,4 +232,29 @@ test "a basis is refused, with its line, unless it's the only one and straight a
       and line == at + 1
       and message.contains("straight after its name")
   }
+}
+
+fn standard_in(words: Str) -> Standard? {
+  parse(preamble + "closure {words}\nboundary A\nbegin at oak\nthence to pin").standard
+}
+
+test "a closure is 1 in a whole number from 100 to 1,000,000" {
+  expect standard_in("1 in 100") == 100 and standard_in("1 in 1,000,000") == 1_000_000
+  expect standard_in("1 in 10000;  # See sec. 4.") == 10_000
+  number = each("99", "1,000,001", "0", "-100", "100.5", "100.000", "10,00", "1e4", "9".repeat(30))
+  expect standard_in("1 in {number}") fails Problem { line: 5, .. }
+}
+
+test "a closure in any other form is refused" {
+  bad = each(
+    "",
+    "10,000",
+    "1:10,000",
+    "1/10,000",
+    "1 in",
+    "10 in 1000",
+    "1.0 in 100",
+    "1,000 in 100",
+  )
+  expect standard_in(bad) fails Problem { line: 5, .. }
 }

@@ -27,7 +27,8 @@ pub fn report(deed: Deed, survey: Survey, index: Size) -> Text {
   }
 
   if not findings.is_empty() { findings += "\n" }
-  terms = "({order}; tolerance {feet_text(deed.tolerance)})"
+  standard = deed.standard.map(least => "; closure 1 in {least.with_commas()}") else ""
+  terms = "({order}; tolerance {feet_text(deed.tolerance)}{standard})"
   heading = "{parcel.name}, under reading {survey.reading.name}\n{terms}\n"
   body = indented(corners(parcel, outline)) + "\n" + findings + overrides(deed, survey, index)
   heading + turns(deed, survey, index) + "\n" + body

@@ -164,3 +164,8 @@ test "a basis of nothing is still a turn" {
   expect text.contains(`Bearings of A are turned 0°00'00" right, as stated.`)
   expect text.contains(`called N 1°00'00" E, turned N 1°00'00" E, walked N 0°00'00" E`)
 }
+
+test "every heading gives the standard after the tolerance" {
+  text = "{each("parcel", "boundary")} A\nbegin at oak\nthence to pin\nclosure 1 in 1000000"
+  expect report_of(text).lines()[1].ends_with("; tolerance 0.010 ft; closure 1 in 1,000,000)")
+}
