@@ -7,11 +7,11 @@ import ./walk { Survey }
 // These words follow the parcel's name.
 pub fn caveat(deed: Deed, survey: Survey, index: Size) -> Text? {
   // No gap goes without one, and it gives the gap's size.
-  claim survey.outlines[index].owes_no_gap(deed.tolerance)
+  claim survey.outlines[index].owes_no_gap(deed)
     or (result is some(words) and words.contains(feet_text(survey.outlines[index].gap().chord())))
 
   outline = survey.outlines[index]
-  if outline.fails_to_close(deed.tolerance) {
+  if outline.fails_to_close(deed) {
     return "does not close, by " + feet_text(outline.gap().chord())
   }
 

@@ -54,7 +54,7 @@ fn summary(deed: Deed, surveys: [Survey], index: Size) -> Text {
     land = Land(deed, survey, index)
     extent = land.extent()
     var remarks = List<Text>()
-    if outline.fails_to_close(deed.tolerance) {
+    if outline.fails_to_close(deed) {
       remarks.push("DOES NOT CLOSE")
     } else if closed_by(deed.parcels[index], outline) is some(how) {
       remarks.push("closes, but {how}")

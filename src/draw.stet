@@ -57,10 +57,10 @@ fn Frame.path(self, start: Point, edges: [Edge]) -> Text {
   path
 }
 
-fn Frame.outline(self, outline: Outline, color: Str, tolerance: F64) -> Html {
+fn Frame.outline(self, outline: Outline, color: Str, deed: Deed) -> Html {
   path = @path(outline.start, outline.edges())
   var drawn: Html = "<path d='{path}' fill='none' stroke='{color}' stroke-width='1.5'/>\n"
-  if outline.fails_to_close(tolerance) {
+  if outline.fails_to_close(deed) {
     gap = outline.gap()
     drawn.add("""
       <path d='{@path(gap.from, [gap])}' stroke='{gap_color}' stroke-width='2' stroke-dasharray='3 2'/>
@@ -136,7 +136,7 @@ pub fn plat(deed: Deed, surveys: [Survey], chosen: [Size]) -> Text {
   var shapes = List<Html>(), legend = List<(Text, Text)>()
   for i, survey in reverse surveys {
     for index in parcels {
-      shapes.push(frame.outline(survey.outlines[index], colors[i % colors.size], deed.tolerance))
+      shapes.push(frame.outline(survey.outlines[index], colors[i % colors.size], deed))
     }
   }
 
@@ -148,7 +148,7 @@ pub fn plat(deed: Deed, surveys: [Survey], chosen: [Size]) -> Text {
 
     for index in parcels {
       words = caveat(deed, survey, index) else continue
-      is_ajar = survey.outlines[index].fails_to_close(deed.tolerance)
+      is_ajar = survey.outlines[index].fails_to_close(deed)
       legend.push((if is_ajar { gap_color } else { "gray" }, "{deed.parcels[index].name} {words}"))
     }
   }

@@ -12,27 +12,27 @@ pub const least_area = 0.5
 pub type Land {
   pub readonly rings: List<List<Edge>>,
   holes: List<List<Size>>,
-  // Whether any of the rings needed a line across a gap that's over the tolerance.
+  // Whether any of the rings needed a line across the gap of an outline that doesn't close.
   pub readonly is_provisional: Bool,
 }
 
 // A parcel closes, and so do its exceptions and theirs.
 pub spec fn closes_throughout(deed: Deed, survey: Survey, parcel: Size) -> Bool {
   deed.with_exceptions(parcel) is some(order) and every index in order {
-    index < survey.outlines.size and survey.outlines[index].owes_no_gap(deed.tolerance)
+    index < survey.outlines.size and survey.outlines[index].owes_no_gap(deed)
   }
 }
 
 pub fn Land.new(deed: Deed, survey: Survey, parcel: Size) -> Land {
   claim result.is_provisional == not closes_throughout(deed, survey, parcel)
-  claim if not survey.outlines[parcel].owes_no_gap(deed.tolerance) { result.is_provisional }
+  claim if not survey.outlines[parcel].owes_no_gap(deed) { result.is_provisional }
 
   order = deed.with_exceptions(parcel) else panic("the parser refuses circular exceptions")
   positions = Map.of_pairs(List.filled_by(order.size, i => (order[i], i)))
   Land {
     rings: order.map(index => survey.outlines[index].ring()),
     holes: order.map(index => deed.parcels[index].exceptions.map(hole => positions[hole])),
-    is_provisional: order.any(index => survey.outlines[index].fails_to_close(deed.tolerance)),
+    is_provisional: order.any(index => survey.outlines[index].fails_to_close(deed)),
   }
 }
 

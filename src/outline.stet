@@ -1,7 +1,7 @@
 // A parcel as it was walked under one reading.
 import ./border { Border }
 import ./course { Step }
-import ./deed { Turn }
+import ./deed { Deed, Turn }
 import ./geometry { Edge, Point }
 
 // There's a tie or a step for each of the parcel's calls, in the same order. It has no turn if its
@@ -29,17 +29,29 @@ pub fn Outline.gap(self) -> Edge {
   Edge { from: @corner(@steps.size + 1), to: @start }
 }
 
-// It ends within the tolerance of its beginning, or is a boundary that needn't.
-pub spec fn Outline.owes_no_gap(self, tolerance: F64) -> Bool {
-  @is_open or end_of(@start, @steps).distance_to(@start) <= tolerance
+// The N of "1 in N": the length that was walked, without the ties, over the gap. It's whole, so
+// that a parcel is judged by the very number that's printed.
+pub fn Outline.ratio(self) -> F64 {
+  (@edges().sum(edge => edge.length()) / @gap().chord()).round()
+}
+
+// It ends within the tolerance of its beginning, or its ratio meets the file's standard, or it's a
+// boundary that needn't close.
+pub spec fn Outline.owes_no_gap(self, deed: Deed) -> Bool {
+  gap = end_of(@start, @steps).distance_to(@start)
+  walked = @steps.flat_map(step => step.edges).sum(edge => edge.length())
+  @is_open
+    or gap <= deed.tolerance
+    or (deed.standard is some(least) and (walked / gap).round() >= F64(least))
 }
 
 // An open boundary isn't meant to close, so it has no gap to answer for.
-pub fn Outline.fails_to_close(self, tolerance: F64) -> Bool {
-  claim result == not @owes_no_gap(tolerance)
+pub fn Outline.fails_to_close(self, deed: Deed) -> Bool {
+  claim result == not @owes_no_gap(deed)
 
   // This way round, a gap that isn't a number can't pass for a small one.
-  not (@is_open or @gap().chord() <= tolerance)
+  if @is_open or @gap().chord() <= deed.tolerance { return false }
+  not (deed.standard is some(least) and @ratio() >= F64(least))
 }
 
 pub fn Outline.edges(self) -> List<Edge> { @steps.flat_map(step => step.edges) }

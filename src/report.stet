@@ -13,7 +13,7 @@ import ./walk { Survey }
 pub fn report(deed: Deed, survey: Survey, index: Size) -> Text {
   // A parcel's gap is always printed, and so are its overrides.
   claim deed.parcels[index].is_open
-    or result.contains(closure(deed.parcels[index], survey.outlines[index], deed.tolerance))
+    or result.contains(closure(deed, deed.parcels[index], survey.outlines[index]))
   claim result.ends_with(overrides(deed, survey, index))
   claim result.contains(turns(deed, survey, index))
 
@@ -22,7 +22,7 @@ pub fn report(deed: Deed, survey: Survey, index: Size) -> Text {
   order = survey.reading.ranking.order.map(kind => kind.name).join(" > ")
   var findings = indented(neighbor_warnings(deed, survey, parcel))
   if not parcel.is_open {
-    verdict = closure(parcel, outline, deed.tolerance)
+    verdict = closure(deed, parcel, outline)
     findings = "  " + verdict + indented(areas(deed, survey, index)) + findings
   }
 
@@ -81,16 +81,14 @@ pub fn edge_text(edge: Edge) -> Text {
   "curve {side}, radius {feet_text(circle.radius)}, arc {feet_text(edge.length())}, chord {chord}"
 }
 
-fn closure(parcel: Parcel, outline: Outline, tolerance: F64) -> Text {
-  claim result.starts_with(if outline.owes_no_gap(tolerance) { "Closes" } else { "DOES NOT CLOSE" })
+fn closure(deed: Deed, parcel: Parcel, outline: Outline) -> Text {
+  claim result.starts_with(if outline.owes_no_gap(deed) { "Closes" } else { "DOES NOT CLOSE" })
   claim result.contains(edge_text(outline.gap()))
 
-  gap = "gap back to the beginning is {edge_text(outline.gap())}"
-  if outline.fails_to_close(tolerance) {
-    ratio = outline.edges().sum(edge => edge.length()) / outline.gap().chord()
-    return "DOES NOT CLOSE: the {gap} (1 in {number_text(ratio, 0)}).\n"
-  }
-
+  is_within_tolerance = outline.gap().chord() <= deed.tolerance
+  ratio = if is_within_tolerance { "" } else { " (1 in {number_text(outline.ratio(), 0)})" }
+  gap = "gap back to the beginning is {edge_text(outline.gap())}{ratio}"
+  if outline.fails_to_close(deed) { return "DOES NOT CLOSE: the {gap}.\n" }
   how = closed_by(parcel, outline) else return "Closes: the {gap}.\n"
   "Closes, but {how}: the {gap}.\n"
 }
@@ -135,7 +133,7 @@ fn exceptions(deed: Deed, survey: Survey, parcel: Parcel, extent: Extent) -> Tex
       text += "; its other {area_text(excepted.outside)} lie outside"
     }
 
-    if survey.outlines[index].fails_to_close(deed.tolerance) { text += "; it DOES NOT CLOSE" }
+    if survey.outlines[index].fails_to_close(deed) { text += "; it DOES NOT CLOSE" }
     text += "\n"
   }
 
@@ -155,7 +153,7 @@ fn area_difference(extra: F64) -> Text {
 fn neighbor_warnings(deed: Deed, survey: Survey, parcel: Parcel) -> Text {
   var text = ""
   for index in Set.of((parcel.ties + parcel.calls).filter_map(call => call.neighbor())) {
-    if survey.outlines[index].fails_to_close(deed.tolerance) {
+    if survey.outlines[index].fails_to_close(deed) {
       text += "WARNING: this uses the line of {deed.parcels[index].name}, which doesn't close.\n"
     }
   }

@@ -169,3 +169,9 @@ test "every heading gives the standard after the tolerance" {
   text = "{each("parcel", "boundary")} A\nbegin at oak\nthence to pin\nclosure 1 in 1000000"
   expect report_of(text).lines()[1].ends_with("; tolerance 0.010 ft; closure 1 in 1,000,000)")
 }
+
+test "an outline that closes by its ratio is still warned of if it crosses itself" {
+  bow_tie = two_sides + "thence north 30 feet\nthence west 10 feet\nthence S 26-33-54 W 67 feet"
+  text = report_of("closure 1 in 1,000\n" + bow_tie)
+  expect text.contains("Closes: ") and text.contains("WARNING: the outline crosses itself")
+}

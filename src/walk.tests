@@ -23,13 +23,13 @@ test "a pin that beats a distance leaves a gap, which stays" {
   outline = outline_of(lot, "customary")
   expect outline.corner(2) == Point { north: 110.0, east: 0.0 }
   expect outline.steps[0].overrides[0].discrepancy == :distance(100.0, 110.0)
-  expect is_at(outline.corner(5), 10.0, 0.0) and outline.fails_to_close(0.01)
+  expect is_at(outline.corner(5), 10.0, 0.0) and outline.fails_to_close(Deed { tolerance: 0.01 })
   expect outline.steps[3].overrides[0].discrepancy is :landmark(_, _)
 }
 
 test "on paper the same lot closes, and the pin is overridden" {
   outline = outline_of(lot, "paper")
-  expect not outline.fails_to_close(0.01) and outline.override_count() == 1
+  expect not outline.fails_to_close(Deed { tolerance: 0.01 }) and outline.override_count() == 1
   expect outline.steps[0].overrides[0].prevailing == [Evidence.bearing, :distance]
 }
 
