@@ -23,7 +23,13 @@ pub fn closed_by(parcel: Parcel, outline: Outline) -> Text? {
   if outline.is_open { return none }
   call = parcel.calls.last() else panic("a parcel has a call")
   step = outline.steps.last() else panic("each call has a step")
-  if not step.overrides.is_empty() { return "with its last call overridden" }
+
+  // Missing the beginning is just the gap, which the standard has allowed.
+  is_to_beginning = call.target is some(:beginning)
+  if step.overrides.any(each => not (is_to_beginning and each.discrepancy is :landmark(_, _))) {
+    return "with its last call overridden"
+  }
+
   if call.is_measured() { none } else { "by a last call that isn't fully measured" }
 }
 

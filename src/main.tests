@@ -1582,3 +1582,102 @@ test "each reading's outline is judged by its own ratio" with scenarios {
     expect run_command("walk - -r paper", input: input).exit_code == 0
   })
 }
+
+test "a last call that only misses the beginning is listed, with no remark" with scenarios {
+  input = """
+    reading customary: natural > artificial > adjoiner > bearing > distance
+    closure 1 in 10,000
+    landmark oak natural at north 0 east 0
+    parcel Lot
+      begin at oak
+      thence north 200 feet
+      thence east 300 feet
+      thence south 200 feet
+      thence west 299.96 feet to beginning
+    """
+  expected = """
+    Lot, under reading customary
+    (natural > artificial > adjoiner > bearing > distance > beginning; tolerance 0.010 ft; closure 1 in 10,000)
+
+      Corner   North    East  Line  Reached by
+           1    0.00    0.00        the point of beginning
+           2  200.00    0.00     6  N 0°00'00" E 200.00 ft
+           3  200.00  300.00     7  N 90°00'00" E 300.00 ft
+           4    0.00  300.00     8  S 0°00'00" E 200.00 ft
+           5    0.00    0.04     9  N 90°00'00" W 299.96 ft
+
+      Closes: the gap back to the beginning is N 90°00'00" W 0.040 ft (1 in 24,999).
+      Area: 60,000 sq ft (1.3774 acres).
+
+      Overridden:
+        Line 9: west 299.96 feet to beginning
+          landmark: not reached, and lies N 90°00'00" W 0.040 ft away; yields to the bearing and the distance
+
+    """
+  expect_output("walk -", input, expected)
+}
+
+test "a comparison counts a miss of the beginning, with no remark" with scenarios {
+  input = """
+    reading customary: natural > artificial > adjoiner > bearing > distance
+    reading paper: bearing > distance > natural > artificial > adjoiner
+    closure 1 in 10,000
+    landmark oak natural at north 0 east 0
+    landmark pin artificial at north 200 east 0
+    parcel Lot
+      begin at oak
+      thence north 200.03 feet to pin
+      thence east 300 feet
+      thence south 200 feet
+      thence west 299.96 feet to beginning
+    """
+  expected = """
+    Lot
+
+      Reading                           Area       Gap  Overrides
+      customary  60,000 sq ft (1.3774 acres)  0.040 ft          2
+      paper      60,000 sq ft (1.3774 acres)  0.050 ft          2
+
+      From customary to paper:
+        Land under both:       59,991 sq ft (1.3772 acres)
+        Only under customary:       9 sq ft (0.0002 acres)
+        Only under paper:           9 sq ft (0.0002 acres)
+        Corner 2 moves N 0°00'00" E 0.030 ft
+        Corner 3 moves N 0°00'00" E 0.030 ft
+        Corner 4 moves N 0°00'00" E 0.030 ft
+        Corner 5 moves N 0°00'00" E 0.030 ft
+
+    """
+  expect_output("compare -", input, expected)
+}
+
+// Last calls that end just beside the oak, which is the beginning, and what each earns on paper.
+table NearEnding | call: Str                                    | remark: Str {
+  missed         | "south 109.9 feet to beginning"              | ""
+  curved         | "curve left radius 109.9 feet delta 60 chord south to beginning" | ""
+  borrowed       | "along Road forward 109.9 feet to beginning" | ""
+  named          | "south 109.9 feet to oak"                    | "with its last call overridden"
+  miscalled      | "curve left radius 109.9 feet delta 60 chord south 99 feet to beginning" | "with its last call overridden"
+  unmeasured     | "S 0-03 E to beginning"                      | "by a last call that isn't fully measured"
+}
+
+test "every command excuses a last call's miss of the beginning, and nothing else" {
+  ending = each(NearEnding.all)
+  text = preamble + """
+    closure 1 in 1,000
+    reading again: distance > bearing > natural > artificial > adjoiner
+    boundary Road
+      begin at pin
+      thence to oak
+    {triangle("Farm", 0.0)}except Well
+    {triangle("Well", 0.0).replace("south 110 feet", ending.call)}
+    """
+  choice = Choice { readings: ["paper", "again"], parcels: [each("Farm", "Well")] }
+  walked = run(text, choice, reports)
+  expect walked.text.count("landmark: not reached") == 2
+  for output in [walked, run(text, choice, comparisons), run(text, choice, plat)] {
+    expect output.all_close
+    printed = output.text.replace("&#39;", "'")
+    expect printed.count("loses, but {ending.remark}") == if ending.remark == "" { 0 } else { 2 }
+  }
+}
