@@ -1681,3 +1681,44 @@ test "every command excuses a last call's miss of the beginning, and nothing els
     expect printed.count("loses, but {ending.remark}") == if ending.remark == "" { 0 } else { 2 }
   }
 }
+
+// A report's corners, areas and overrides, without the words that say whether something closes.
+fn measurements(report: Str) -> List<Text> {
+  verdicts: List<Text> = ["tolerance", "gap back to", "The exception", "uses the line of"]
+  report.lines().filter(line => not verdicts.any(words => line.contains(words))).map(line => {
+    line
+      .replace(", provisional, with a straight line across the gap", "")
+      .replace("; it DOES NOT CLOSE", "")
+  })
+}
+
+test "a standard goes by the ratio that's printed without it, and changes no area or override" (
+  first: List<Evidence>,
+  tree: Spot,
+  post: Spot,
+  calls: Calls,
+  miss: Hundredths,
+) {
+  set_time_limit(120s)
+
+  // The lot comes back to within half a foot of its beginning, and a neighbor goes all around it.
+  ending = "thence to post\nthence north {(F64(miss) / 1e6 + 0.01).to_fixed(4)} feet\nexcept Miller"
+  text = any_deed(first, tree, post, calls).replace("except Miller", ending)
+    + "\nparcel Next\nbegin at post\nthence along Lot forward to beginning\nexcept Lot\n"
+  choice = Choice { readings: ["any"], parcels: ["Lot", "Next"] }
+  before = run(text, choice, reports) catch e {
+    expect e is Problem(problem) and problem.message.starts_with("this call can't be walked")
+    return
+  }
+
+  printed = (try before.text.cut_text(" (1 in ").1).cut(')').0
+  ratio = try printed.replace(",", "").to_int()
+  for standard in [ratio, ratio + 1].map(number => number.clamp(100, 1_000_000)) {
+    after = run(text + "closure 1 in {standard}", choice, reports).text
+    verdict = try after.lines().first_where(line => line.contains("gap back to"))
+    expect verdict.starts_with(if ratio >= standard { "  Closes" } else { "  DOES NOT CLOSE" })
+    expect verdict.ends_with(" (1 in {printed}).")
+    expect after.contains("uses the line of Lot") == (ratio < standard)
+    expect measurements(after) == measurements(before.text)
+  }
+}

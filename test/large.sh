@@ -71,3 +71,20 @@ grep -qF 'right, to fit the line from oak to ford (353,553.39 ft on paper, 353,5
 [ "$(grep -c 'are turned 45°' compared)" = 4006 ]
 "$PROGRAM" draw turned.deed > drawn
 [ "$(grep -c 'are turned 45°' drawn)" = 2006 ]
+
+# The first deed again, with the creek's parcel and each lot a little short of its beginning.
+sed -e 's/^thence north 100 feet to beginning/thence north 99 feet to beginning/' \
+  -e 's/forward 40 feet to beginning/forward 39.98 feet to beginning/' large.deed > short.deed
+code=0
+"$PROGRAM" walk short.deed --reading customary > unjudged || code=$?
+[ "$code" = 1 ]
+[ "$(grep -c '^  DOES NOT CLOSE' unjudged)" = 1001 ]
+
+echo 'closure 1 in 10,000' >> short.deed
+for command in draw compare walk; do
+  "$PROGRAM" $command short.deed > judged
+  [ "$(grep -ci 'not close\|provisional\|warning\|closes, but' judged)" = 0 ]
+done
+
+[ "$(grep -c '^  Closes: .*(1 in 13,999)' judged)" = 2000 ]
+[ "$(grep -c '^  Closes: .*(1 in 853,752)' judged)" = 2 ]
