@@ -20,6 +20,22 @@ pub fn caveat(deed: Deed, survey: Survey, index: Size) -> Text? {
 
 // How an outline that closes was helped to.
 pub fn closed_by(parcel: Parcel, outline: Outline) -> Text? {
+  // Any override of the last call earns the remark, except that it missed the beginning.
+  claim if not outline.is_open {
+    (result == "with its last call overridden")
+      == any each in outline.steps[outline.steps.size - 1].overrides {
+        parcel.calls[parcel.calls.size - 1].target is not some(:beginning)
+          or each.discrepancy is not :landmark(_, _)
+      }
+  }
+
+  // A last call that was stretched or bent to make the outline close never goes unremarked.
+  claim if not outline.is_open and result is none {
+    every each in outline.steps[outline.steps.size - 1].overrides {
+      each.discrepancy is :landmark(_, _)
+    }
+  }
+
   if outline.is_open { return none }
   call = parcel.calls.last() else panic("a parcel has a call")
   step = outline.steps.last() else panic("each call has a step")

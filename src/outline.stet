@@ -31,15 +31,24 @@ pub fn Outline.gap(self) -> Edge {
 
 // The N of "1 in N": the length that was walked, without the ties, over the gap. It's whole, so
 // that a parcel is judged by the very number that's printed.
-pub fn Outline.ratio(self) -> F64 {
-  (@edges().sum(edge => edge.length()) / @gap().chord()).round()
+pub fn Outline.ratio(self) -> F64 { (total_length(@edges()) / @gap().chord()).round() }
+
+fn total_length(edges: [Edge]) -> F64 {
+  claim identical(result, length_of(edges))
+
+  edges.sum(edge => edge.length())
+}
+
+spec fn length_of(edges: [Edge]) -> F64 {
+  last = edges.last() else return 0.0
+  length_of(edges[..edges.size - 1]) + last.length()
 }
 
 // It ends within the tolerance of its beginning, or its ratio meets the file's standard, or it's a
 // boundary that needn't close.
 pub spec fn Outline.owes_no_gap(self, deed: Deed) -> Bool {
   gap = end_of(@start, @steps).distance_to(@start)
-  walked = @steps.flat_map(step => step.edges).sum(edge => edge.length())
+  walked = length_of(@steps.flat_map(step => step.edges))
   @is_open
     or gap <= deed.tolerance
     or (deed.standard is some(least) and (walked / gap).round() >= F64(least))
@@ -48,6 +57,12 @@ pub spec fn Outline.owes_no_gap(self, deed: Deed) -> Bool {
 // An open boundary isn't meant to close, so it has no gap to answer for.
 pub fn Outline.fails_to_close(self, deed: Deed) -> Bool {
   claim result == not @owes_no_gap(deed)
+
+  // A file that sets no standard has no gap excused, and no standard fails a gap that's too small
+  // to be a conflict.
+  spec is_small = end_of(@start, @steps).distance_to(@start) <= deed.tolerance
+  claim if deed.standard is none and not @is_open and not is_small { result }
+  claim if is_small { not result }
 
   // This way round, a gap that isn't a number can't pass for a small one.
   if @is_open or @gap().chord() <= deed.tolerance { return false }

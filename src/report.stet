@@ -85,6 +85,10 @@ fn closure(deed: Deed, parcel: Parcel, outline: Outline) -> Text {
   claim result.starts_with(if outline.owes_no_gap(deed) { "Closes" } else { "DOES NOT CLOSE" })
   claim result.contains(edge_text(outline.gap()))
 
+  // A gap over the tolerance never passes without the ratio that it was judged by.
+  claim outline.gap().chord() <= deed.tolerance
+    or result.ends_with(" (1 in {number_text(outline.ratio(), 0)}).\n")
+
   is_within_tolerance = outline.gap().chord() <= deed.tolerance
   ratio = if is_within_tolerance { "" } else { " (1 in {number_text(outline.ratio(), 0)})" }
   gap = "gap back to the beginning is {edge_text(outline.gap())}{ratio}"
