@@ -112,3 +112,131 @@ Each of these was seen, and the written rules allow it or don't say.
 - **A tract with thousands of excepted lots is slow.** For a grid of lots 3°15' off north, under two
   readings, `compare` takes 1.5 s with 1,024 lots, 13 s with 2,500 and 83 s with 5,041. `walk` takes
   33 s on the last.
+
+## 2027-01-09, a second look at the same code
+Tried: neighbors whose corners aren't square, calls that miss a neighbor, wide tolerances, the ends of
+the curve rules, odd names and arguments, a link, closed input and output, the sample cut short at every
+byte, and long creeks that run north. 6,000 random deeds were each mirrored, rotated, put on a basis, and
+given their neighbor in reverse or from another corner. Of those 30,000 pairs 28 differed, and all but five
+agreed once the neighbor's corners were nudged to break ties, such as bug 3's. Three of the five had a
+distance longer than the neighbor's whole line, and two differed by under 100 sq ft in 2.7 billion. The net
+areas of 2,000 parcels with arcs, crossings and nested exceptions all matched a separate count.
+
+### Bugs, worst first
+Each input starts with these lines, and is run by `deed walk FILE --parcel Lot`.
+
+    reading customary: natural > artificial > adjoiner > bearing > distance
+    landmark oak natural at north 0 east 0
+
+**1. A call that runs straight on past a neighbor's corner goes wrong if that corner is over 90°.** One
+minute over is enough, and no `closure` statement or gap is needed.
+
+    reading taped: distance > natural > artificial > adjoiner > bearing
+    landmark post artificial at north 200 east 350
+    parcel Miller
+      begin at oak
+      thence north 200 feet
+      thence east 300 feet
+      thence S 0-01 E 200 feet
+      thence to beginning
+    parcel Lot
+      begin at corner 2 of Miller
+      thence along Miller forward 350 feet to post
+      thence north 100 feet
+      thence west 350 feet
+      thence south 100 feet to beginning
+
+- Right: 35,000 sq ft under both readings, with no distance overridden. The post is exactly 350 ft away,
+  on Miller's north line continued, and NOTES.md says that the distance goes straight on from a corner
+  to a landmark that's past it. With `south 200 feet` in Miller, that's the answer.
+- Got: `taped` turns the corner and goes 50 ft down Miller's east side, so it misses the post by 70.70 ft.
+  It prints `DOES NOT CLOSE` and 18,750 sq ft, and exits with 1. `customary` lists
+  `called 350.00 ft, walked 300.01 ft (49.99 ft shorter)`. With `S 10 E 203.09 feet` in Miller, it also
+  goes 8.68 ft down the east side before it makes for the post, and gives 35,214 sq ft.
+
+**2. A call along a side that's shorter than the tolerance goes all the way around the neighbor,** even
+though it names both corners.
+
+    tolerance 0.5 feet
+    parcel Miller
+      begin at oak
+      thence north 100 feet
+      thence east 0.4 feet
+      thence north 100 feet
+      thence east 300 feet
+      thence south 200 feet
+      thence west 300.4 feet to beginning
+    parcel Lot
+      begin at corner 1 of Miller
+      thence along Miller forward to corner 2 of Miller
+      thence along Miller forward to corner 3 of Miller
+      thence along Miller forward to corner 4 of Miller
+      thence west 100.4 feet
+      thence south 200 feet
+      thence east 100 feet to beginning
+
+- Right: 20,040 sq ft, as with `tolerance 0.3 feet`. Corner 3 is the next after corner 2, and README.md
+  says that naming a corner chooses the pass. No owner would want a wider tolerance to add a neighbor's
+  land.
+- Got: the call from corner 2 to corner 3 walks 1,001 ft, and Lot takes in all of Miller. It prints
+  `Closes`, `Area: 80,080 sq ft` and `Overridden: nothing.`, and exits with 0. It does warn that the
+  outline crosses itself.
+
+**3. When `to line of` just misses a side that's parallel to it, where the parcel lies decides whether it
+stops at the near corner or the far one.** Here two lots share a frontage, and the pin is 0.015 ft off it.
+
+    landmark elm natural at north 1000 east 1000
+    landmark pin artificial at north 982.62 east 901.52
+    parcel Miller
+      begin at elm
+      thence N 10 W 200 feet
+      thence N 80 E 300 feet
+      thence S 10 E 200 feet
+      thence S 80 W 300 feet to beginning
+    parcel Lot
+      begin at pin
+      thence N 80 E 100 feet to line of Miller
+      thence N 10 W 200 feet
+      thence S 80 W 100 feet
+      thence to beginning
+
+- Right: 20,001 sq ft, stopping at the elm, which is the called 100 ft away. The bearing passes the elm
+  and Miller's far corner equally near, and the same deed should have one answer wherever it lies. With
+  both landmarks 1,000 ft farther south and west, the program gives that answer.
+- Got: it runs past all of Miller's frontage to the far corner, lists `300.00 ft longer`, prints
+  `Area: 50,001 sq ft` and exits with 0. That happened in 118 of 500 random positions.
+
+**4. A curve of exactly 90° doesn't keep its angle, and gets a false override.** The harm is small, but
+this is the usual curve at a street corner.
+
+    landmark pin artificial at north 25.006 east 25.006
+    boundary Lot
+      begin at oak
+      thence curve right radius 25 feet delta 90 to pin
+
+- Right: `Overridden: nothing.` The pin changes the chord by 0.008 ft, and NOTES.md says that a curve of
+  90° to 225° then keeps its angle. With `delta 90-00-01`, it does.
+- Got: `delta: called 90°00'00", walked 90°01'39" (0°01'39" more)`.
+
+**5. A one-word name with an accent is refused.** Quotes get around it.
+
+    parcel Peña
+
+- Right: the name is read, since README.md says that a name is one word.
+- Got: exit code 2, and ``expected the end of the line, but found `ña` ``.
+
+### For the owner to decide
+Each of these was seen, and the written rules allow it or don't say.
+- **A pin that's nearer the far side of a narrow neighbor sends the call around its end.** Lane is 2,000 ft
+  by 20 ft, and the pin is 11 ft inside it. `along Lane forward 300 feet to pin` walks 3,720 ft, and a lot
+  of about 30,000 sq ft comes out at 64,000. The override is listed, with a warning that the outline
+  crosses itself, and the exit code is 0. Should the called distance choose the side?
+- **A neighbor's gap that's borrowed at second hand gets no warning, even in `walk`.** Fence runs along
+  Miller, across a 100 ft gap, and Lot runs along Fence. With `--parcel Lot`, the gap is an ordinary
+  side of Lot, and the exit code is 0.
+- **`compare` doesn't say that an exception moves.** When a church lot lies 30 ft apart under two
+  readings, Farm's comparison has 1,500 sq ft only under each, and then "No corner moves."
+- **`#` cuts a name short.** If both `pin` and `"pin #2"` are declared, `to pin #2` goes to `pin`, with no
+  warning.
+- **A half circle's rounded figures can be refused.** `radius 33.33 feet chord east 66.67 feet` gives exit
+  code 2, though the chord is within the tolerance of the diameter.
