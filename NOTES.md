@@ -1,9 +1,7 @@
 # Notes
 
 ## Open questions
-1. A parcel that closes by its ratio causes "no warning", and is also "closed like any other". If its
-   last call runs across its first and cuts off half a square foot or more, should it still be said to
-   cross itself? For now it is, as a parcel that closes within the tolerance would be.
+None.
 
 ## Rules that must always hold
 1. A landmark that ranks above distance always beats a conflicting distance.
@@ -42,7 +40,8 @@
 - A last call `to beginning` that only misses the beginning, by a gap that meets the standard, doesn't
   count as overridden for that remark. It may still be one that isn't fully measured. A last call that
   misses a landmark or a corner does count, even if the parcel begins there.
-- An outline that crosses itself counts each enclosed patch once, and gets a warning.
+- An outline that crosses itself counts each enclosed patch once, and gets a warning, even if it
+  closes by its ratio.
 - A call that can't be walked under a chosen reading refuses the whole run, with its line, whichever
   parcels are chosen. That's a tangent curve with no line before it, a kept distance toward a
   landmark that's underfoot or past the end of a neighbor's line that has no length, or a kept
