@@ -1722,3 +1722,128 @@ test "a standard goes by the ratio that's printed without it, and changes no are
     expect measurements(after) == measurements(before.text)
   }
 }
+
+// Both close only by their ratios.
+const farm_with_gaps = """
+  reading customary: natural > artificial > adjoiner > bearing > distance
+  closure 1 in 300
+  landmark oak natural at north 0 east 0
+  landmark pin artificial at north 100 east 100
+  parcel Farm
+    begin at oak
+    thence north 600 feet
+    thence east 600 feet
+    thence south 600 feet
+    thence west 593 feet to beginning
+    except Church
+  parcel Church
+    begin at pin
+    thence north 100 feet
+    thence east 100 feet
+    thence south 100 feet
+    thence west 98.8 feet
+  """
+
+test "a walk gives the gap of an exception that closes by its ratio" with scenarios {
+  expected = """
+    Farm, under reading customary
+    (natural > artificial > adjoiner > bearing > distance > beginning; tolerance 0.010 ft; closure 1 in 300)
+
+      Corner   North    East  Line  Reached by
+           1    0.00    0.00        the point of beginning
+           2  600.00    0.00     7  N 0°00'00" E 600.00 ft
+           3  600.00  600.00     8  N 90°00'00" E 600.00 ft
+           4    0.00  600.00     9  S 0°00'00" E 600.00 ft
+           5    0.00    7.00    10  N 90°00'00" W 593.00 ft
+
+      Closes: the gap back to the beginning is N 90°00'00" W 7.00 ft (1 in 342).
+      Area: 350,000 sq ft (8.0349 acres).
+        Within the outline: 360,000 sq ft (8.2645 acres)
+        Less Church: 10,000 sq ft (0.2296 acres)
+      The exception Church closes by its ratio, with a gap of 1.20 ft.
+
+      Overridden:
+        Line 10: west 593 feet to beginning
+          landmark: not reached, and lies N 90°00'00" W 7.00 ft away; yields to the bearing and the distance
+
+    """
+  expect_output("walk - --parcel Farm", farm_with_gaps, expected)
+}
+
+test "a drawing marks and gives each gap that the standard allows, in gray" with scenarios {
+  expected = """
+    <svg xmlns='http://www.w3.org/2000/svg' viewBox='0 0 900 988' font-family='sans-serif' font-size='13'>
+    <rect width='900' height='988' fill='white'/>
+    <path d='M60 840 L60 60 L840 60 L840 840 L69.1 840' fill='none' stroke='#1f5fa8' stroke-width='1.5'/>
+    <path d='M69.1 840 L60 840' stroke='gray' stroke-width='2' stroke-dasharray='3 2'/>
+    <circle cx='69.1' cy='840' r='5' fill='none' stroke='gray'/>
+    <path d='M190 710 L190 580 L320 580 L320 710 L191.56 710' fill='none' stroke='#1f5fa8' stroke-width='1.5'/>
+    <path d='M191.56 710 L190 710' stroke='gray' stroke-width='2' stroke-dasharray='3 2'/>
+    <circle cx='191.56' cy='710' r='5' fill='none' stroke='gray'/>
+    <text x='451.13' y='448.86' text-anchor='middle' fill='black'>Farm</text>
+    <text x='255.19' y='644.8' text-anchor='middle' fill='black'>Church</text>
+    <text x='255.19' y='659.8' text-anchor='middle' fill='gray'>excepted</text>
+    <circle cx='60' cy='840' r='3'/>
+    <text x='60' y='831' text-anchor='middle' fill='black'>oak</text>
+    <circle cx='190' cy='710' r='3'/>
+    <text x='190' y='701' text-anchor='middle' fill='black'>pin</text>
+    <text x='60' y='900' text-anchor='start' fill='#1f5fa8'>Reading customary</text>
+    <text x='60' y='922' text-anchor='start' fill='gray'>Farm closes by its ratio, with a gap of 7.00 ft</text>
+    <text x='60' y='944' text-anchor='start' fill='gray'>Church closes by its ratio, with a gap of 1.20 ft</text>
+    <text x='60' y='966' text-anchor='start' fill='gray'>North is up. The page is 692.31 ft wide.</text>
+    </svg>
+
+    """
+  expect_output("draw - --parcel Farm", farm_with_gaps, expected)
+}
+
+test "a comparison gives the allowed gaps of exceptions at any depth" with scenarios {
+  input = """
+    reading customary: natural > artificial > adjoiner > bearing > distance
+    reading taped: distance > natural > artificial > adjoiner > bearing
+    closure 1 in 300
+    landmark oak natural at north 0 east 0
+    landmark pin artificial at north 100 east 100
+    parcel Farm
+      begin at oak
+      thence north 600 feet
+      thence east 600 feet
+      thence south 600 feet
+      thence west 593 feet to beginning
+      except Church
+    parcel Church
+      begin at pin
+      thence north 100 feet
+      thence east 100 feet
+      thence south 100 feet
+      thence west 98.8 feet to pin
+      except Plot
+    parcel Plot
+      commence at pin
+      thence northeast 30 feet
+      begin
+      thence north 20 feet
+      thence east 20 feet
+      thence south 20 feet
+      thence west 19.87 feet
+    """
+  expected = """
+    Farm
+
+      Reading                            Area      Gap  Overrides
+      customary  350,400 sq ft (8.0441 acres)  7.00 ft          2
+      taped      350,400 sq ft (8.0441 acres)  7.00 ft          2
+      Under customary, the exception Plot closes by its ratio, with a gap of 0.13 ft.
+      Under customary, the exception Church closes, but with its last call overridden.
+      Under taped, the exception Plot closes by its ratio, with a gap of 0.13 ft.
+      Under taped, the exception Church closes by its ratio, with a gap of 1.20 ft, but with its last call overridden.
+
+      From customary to taped:
+        Land under both:       350,400 sq ft (8.0441 acres)
+        Only under customary:        0 sq ft (0.0000 acres)
+        Only under taped:            0 sq ft (0.0000 acres)
+        No corner moves.
+
+    """
+  expect_output("compare - --parcel Farm", input, expected)
+}
