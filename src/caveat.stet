@@ -6,8 +6,8 @@ import ./walk { Survey }
 
 // These words follow the parcel's name.
 pub fn caveat(deed: Deed, survey: Survey, index: Size) -> Text? {
-  // No gap goes without one, and it gives the gap's size.
-  claim survey.outlines[index].owes_no_gap(deed)
+  // No gap over the tolerance goes without one, and it gives the gap's size.
+  claim survey.outlines[index].ends_within(deed.tolerance)
     or (result is some(words) and words.contains(feet_text(survey.outlines[index].gap().chord())))
 
   outline = survey.outlines[index]

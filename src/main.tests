@@ -4,6 +4,7 @@ import server/scenarios { CommandResult, run_command }
 import ./course { Discrepancy }
 import ./draw { legend_of }
 import ./geometry { Spot, at }
+import ./measures { feet_text }
 import ./parse { preamble }
 import ./precedence { Evidence, ranking_from }
 
@@ -1846,4 +1847,49 @@ test "a comparison gives the allowed gaps of exceptions at any depth" with scena
 
     """
   expect_output("compare - --parcel Farm", input, expected)
+}
+
+// A triangle's ratio is about 1 in 100 when its gap is 2.65 feet.
+type Gap = Int where 0 <= it <= 400
+
+// Only the least is within the tolerance, and none is on the edge between two ways to print it.
+fn feet_of(gap: Gap) -> F64 { (F64(gap) + 0.2) / 100.0 }
+
+test "every command gives each gap over the tolerance in a parcel's land, whatever the standard" (
+  tracts: [Tract; 5],
+  gaps: [Gap; 5],
+  standard: deed.Standard?,
+) {
+  set_time_limit(120s)
+  var text: Text = preamble + (standard.map(least => "closure 1 in {least}\n") else "")
+  for owner, gap in gaps {
+    text += triangle("T{owner}", feet_of(gap))
+    for hole in 0..tracts.size {
+      if excepts(tracts, owner, hole) { text += "except T{hole}\n" }
+    }
+  }
+
+  for owner in 0..tracts.size {
+    choice = Choice { readings: [], parcels: ["T{owner}"] }
+    (walked, compared) = (run(text, choice, reports).text, run(text, choice, comparisons).text)
+    drawn = run(text, choice, plat).text
+    var marks = 0
+    for part, gap in gaps {
+      size = " " + feet_text(feet_of(gap))
+      is_given = gap > 0 and (part == owner or is_within(tracts, owner, part))
+      marks += Int(is_given)
+
+      // Each of the two readings gives it.
+      outputs: List<Text> = if part == owner { [drawn] } else { [walked, compared, drawn] }
+      for output in outputs {
+        lines = output.lines().filter(line => line.contains("T{part} ") and line.contains(size))
+        expect lines.size == 2 * Int(is_given)
+      }
+    }
+
+    size = " " + feet_text(feet_of(gaps[owner]))
+    expect walked.lines().count(line => line.contains("gap back to") and line.contains(size)) == 2
+    expect compared.lines()[3..5].all(row => row.contains(size))
+    expect drawn.count("stroke-dasharray") == 2 * marks
+  }
 }

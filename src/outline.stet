@@ -44,6 +44,12 @@ spec fn length_of(edges: [Edge]) -> F64 {
   length_of(edges[..edges.size - 1]) + last.length()
 }
 
+// It ends within the tolerance of its beginning, or it's a boundary that needn't. No standard has
+// a say in this.
+pub spec fn Outline.ends_within(self, tolerance: F64) -> Bool {
+  @is_open or end_of(@start, @steps).distance_to(@start) <= tolerance
+}
+
 // It ends within the tolerance of its beginning, or its ratio meets the file's standard, or it's a
 // boundary that needn't close.
 pub spec fn Outline.owes_no_gap(self, deed: Deed) -> Bool {
