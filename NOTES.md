@@ -19,6 +19,8 @@ None.
    exceptions.
 10. A parcel closes just when its gap is within the tolerance, or its ratio meets the file's standard.
 11. The standard changes no area, and no list or count of overrides.
+12. Every command gives the size of each gap over the tolerance, for the chosen parcels and their
+    exceptions at any depth.
 
 ## Other rules
 - The ground is a flat grid. A bearing is on the grid's north, unless its own description's `basis`
@@ -35,8 +37,8 @@ None.
   number. Connecting lines count toward that length, and the gap doesn't.
 - The numbers in `closure 1 in 10,000` have no decimal point, so `100.000` is refused and not read as 100.
 - An outline that closes by a last call that was overridden, or that isn't fully measured, says so in
-  every command. Each command says that, or gives the gap, for a chosen parcel's exceptions too, at
-  any depth, and `draw` draws them.
+  every command. Each command says that for a chosen parcel's exceptions too, at any depth, and
+  `draw` draws them.
 - A last call `to beginning` that only misses the beginning, by a gap that meets the standard, doesn't
   count as overridden for that remark. It may still be one that isn't fully measured. A last call that
   misses a landmark or a corner does count, even if the parcel begins there.

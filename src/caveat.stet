@@ -15,7 +15,10 @@ pub fn caveat(deed: Deed, survey: Survey, index: Size) -> Text? {
     return "does not close, by " + feet_text(outline.gap().chord())
   }
 
-  "closes, but {try closed_by(deed.parcels[index], outline)}"
+  how = closed_by(deed.parcels[index], outline)
+  if not outline.has_gap(deed.tolerance) { return "closes, but {try how}" }
+  remark = how.map(words => ", but {words}") else ""
+  "closes by its ratio, with a gap of " + feet_text(outline.gap().chord()) + remark
 }
 
 // How an outline that closes was helped to.

@@ -15,9 +15,13 @@ const margin = 60.0
 const row_height = 22.0
 const font_size = 13.0
 
-// Red is kept for gaps.
+// Red is kept for outlines that don't close.
 const colors: List<Text> = ["#1f5fa8", "#c77700", "#2a8a4a", "#8445a8", "#0b8a8f", "#6b5b45"]
-const gap_color = "#d01818"
+
+// The color of an outline's gap, and of what the legend says about how it closes.
+fn closure_color(outline: Outline, deed: Deed) -> Text {
+  if outline.fails_to_close(deed) { "#d01818" } else { "gray" }
+}
 
 // Maps the ground to the page.
 data Frame { north: F64, west: F64, scale: F64, height: F64 }
@@ -60,8 +64,8 @@ fn Frame.path(self, start: Point, edges: [Edge]) -> Text {
 fn Frame.outline(self, outline: Outline, color: Str, deed: Deed) -> Html {
   path = @path(outline.start, outline.edges())
   var drawn: Html = "<path d='{path}' fill='none' stroke='{color}' stroke-width='1.5'/>\n"
-  if outline.fails_to_close(deed) {
-    gap = outline.gap()
+  if outline.has_gap(deed.tolerance) {
+    (gap, gap_color) = (outline.gap(), closure_color(outline, deed))
     drawn.add("""
       <path d='{@path(gap.from, [gap])}' stroke='{gap_color}' stroke-width='2' stroke-dasharray='3 2'/>
       <circle cx='{@x(gap.from)}' cy='{@y(gap.from)}' r='5' fill='none' stroke='{gap_color}'/>
@@ -148,8 +152,8 @@ pub fn plat(deed: Deed, surveys: [Survey], chosen: [Size]) -> Text {
 
     for index in parcels {
       words = caveat(deed, survey, index) else continue
-      is_ajar = survey.outlines[index].fails_to_close(deed)
-      legend.push((if is_ajar { gap_color } else { "gray" }, "{deed.parcels[index].name} {words}"))
+      color = closure_color(survey.outlines[index], deed)
+      legend.push((color, "{deed.parcels[index].name} {words}"))
     }
   }
 

@@ -1559,10 +1559,7 @@ test "an exception that closes by its ratio is closed in every command" with sce
       for name in ["Farm", "Yard", "Well"] {
         outcome = run_command("{command} - -p {name}", input: input)
         expect outcome.exit_code == code
-        for sign in [
-          "does not close",
-          if command == "draw" { "dasharray" } else { "provisional" },
-        ] {
+        for sign in ["does not close", if command == "draw" { "#d01818" } else { "provisional" }] {
           expect outcome.stdout.lower_ascii().contains(sign) == (code == 1)
         }
       }
@@ -1679,7 +1676,7 @@ test "every command excuses a last call's miss of the beginning, and nothing els
   for output in [walked, run(text, choice, comparisons), run(text, choice, plat)] {
     expect output.all_close
     printed = output.text.replace("&#39;", "'")
-    expect printed.count("loses, but {ending.remark}") == if ending.remark == "" { 0 } else { 2 }
+    expect printed.count(", but {ending.remark}") == if ending.remark == "" { 0 } else { 2 }
   }
 }
 

@@ -60,7 +60,14 @@ pub spec fn Outline.owes_no_gap(self, deed: Deed) -> Bool {
     or (deed.standard is some(least) and (walked / gap).round() >= F64(least))
 }
 
-// An open boundary isn't meant to close, so it has no gap to answer for.
+// Whether it has a gap over the tolerance. An open boundary isn't meant to close, so it has none.
+pub fn Outline.has_gap(self, tolerance: F64) -> Bool {
+  claim result == not @ends_within(tolerance)
+
+  // This way round, a gap that isn't a number can't pass for a small one.
+  not (@is_open or @gap().chord() <= tolerance)
+}
+
 pub fn Outline.fails_to_close(self, deed: Deed) -> Bool {
   claim result == not @owes_no_gap(deed)
 
@@ -70,9 +77,7 @@ pub fn Outline.fails_to_close(self, deed: Deed) -> Bool {
   claim if deed.standard is none and not @is_open and not is_small { result }
   claim if is_small { not result }
 
-  // This way round, a gap that isn't a number can't pass for a small one.
-  if @is_open or @gap().chord() <= deed.tolerance { return false }
-  not (deed.standard is some(least) and @ratio() >= F64(least))
+  @has_gap(deed.tolerance) and not (deed.standard is some(least) and @ratio() >= F64(least))
 }
 
 pub fn Outline.edges(self) -> List<Edge> { @steps.flat_map(step => step.edges) }
