@@ -52,9 +52,28 @@ pub fn closed_by(parcel: Parcel, outline: Outline) -> Text? {
   if call.is_measured() { none } else { "by a last call that isn't fully measured" }
 }
 
-// Each of a parcel's exceptions, at any depth, that has a caveat, as its name and those words.
-pub fn exception_caveats(deed: Deed, survey: Survey, parcel: Size) -> List<Text> {
-  deed.exceptions_within(parcel).filter_map(index => {
-    "{deed.parcels[index].name} {try caveat(deed, survey, index)}"
-  })
+// The text has the size of the outline's gap, if that's over the tolerance.
+pub spec fn gives_gap(text: Str, outline: Outline, tolerance: F64) -> Bool {
+  outline.ends_within(tolerance) or text.contains(feet_text(outline.gap().chord()))
+}
+
+// The same, for each of a parcel's exceptions at any depth.
+pub spec fn gives_gaps_within(text: Str, deed: Deed, survey: Survey, parcel: Size) -> Bool {
+  every hole in deed.exceptions_within(parcel) {
+    hole < survey.outlines.size and gives_gap(text, survey.outlines[hole], deed.tolerance)
+  }
+}
+
+// A line for each of a parcel's exceptions, at any depth, that has a caveat. It goes on from
+// `opening` with the name and those words.
+pub fn exception_caveats(deed: Deed, survey: Survey, parcel: Size, opening: Str) -> Text {
+  claim gives_gaps_within(result, deed, survey, parcel)
+
+  var text = ""
+  for hole in deed.exceptions_within(parcel) {
+    words = caveat(deed, survey, hole) else continue
+    text += "{opening} {deed.parcels[hole].name} {words}.\n"
+  }
+
+  text
 }

@@ -1,6 +1,6 @@
 // Sets side by side the parcels that different readings produce.
 import unicode
-import ./caveat { closed_by, exception_caveats }
+import ./caveat { closed_by, exception_caveats, gives_gaps_within }
 import ./course { Step }
 import ./deed { Deed }
 import ./geometry { Edge }
@@ -17,10 +17,10 @@ pub fn comparison(deed: Deed, surveys: [Survey], index: Size) -> Text {
   require surveys.size >= 2
 
   claim result.contains(turns(deed, surveys, index))
+  claim deed.parcels[index].is_open or result.contains(caveats(deed, surveys, index))
 
   parcel = deed.parcels[index]
   var sections = List<Text>()
-  if not parcel.is_open { sections.push(summary(deed, surveys, index)) }
   for other in surveys[1..] {
     var text = if parcel.is_open { "" } else { shared_land(deed, surveys[0], other, index) }
     text += moved_corners(deed, surveys[0], other, index)
@@ -28,7 +28,10 @@ pub fn comparison(deed: Deed, surveys: [Survey], index: Size) -> Text {
     sections.push("From {surveys[0].reading.name} to {other.reading.name}:\n{indented(text)}")
   }
 
-  "{parcel.name}\n\n" + turns(deed, surveys, index) + indented(sections.join("\n"))
+  heading = "{parcel.name}\n\n" + turns(deed, surveys, index)
+  changes = indented(sections.join("\n"))
+  if parcel.is_open { return heading + changes }
+  heading + indented(summary(deed, surveys, index)) + caveats(deed, surveys, index) + "\n" + changes
 }
 
 fn turns(deed: Deed, surveys: [Survey], index: Size) -> Text {
@@ -71,11 +74,15 @@ fn summary(deed: Deed, surveys: [Survey], index: Size) -> Text {
     ])
   }
 
-  var text = unicode.format_table(rows, [:left, :right, :right, :right])
+  unicode.format_table(rows, [:left, :right, :right, :right])
+}
+
+fn caveats(deed: Deed, surveys: [Survey], index: Size) -> Text {
+  claim every survey in surveys { gives_gaps_within(result, deed, survey, index) }
+
+  var text = ""
   for survey in surveys {
-    for words in exception_caveats(deed, survey, index) {
-      text += "Under {survey.reading.name}, the exception {words}.\n"
-    }
+    text += exception_caveats(deed, survey, index, "  Under {survey.reading.name}, the exception")
   }
 
   text

@@ -2,7 +2,7 @@
 import markup
 import unicode
 import unicode/wrapping
-import ./caveat { caveat }
+import ./caveat { caveat, gives_gap }
 import ./deed { Deed }
 import ./geometry { Edge, Point }
 import ./measures { feet_text }
@@ -119,6 +119,23 @@ fn turn_sentences(deed: Deed, survey: Survey, chosen: [Size]) -> List<Text> {
   parts.map(part => "Bearings of {turn_words(deed, survey, part)}")
 }
 
+// The legend's rows about how outlines close, each with its color.
+fn caveat_rows(deed: Deed, survey: Survey, parcels: [Size]) -> List<(Text, Text)> {
+  claim every index in parcels {
+    survey.outlines[index].ends_within(deed.tolerance)
+      or any row in result { gives_gap(row.1, survey.outlines[index], deed.tolerance) }
+  }
+
+  var rows = List<(Text, Text)>()
+  for index in parcels {
+    words = caveat(deed, survey, index) else continue
+    color = closure_color(survey.outlines[index], deed)
+    rows.push((color, "{deed.parcels[index].name} {words}"))
+  }
+
+  rows
+}
+
 // An outline's length-weighted middle, where its name goes.
 fn middle(outline: Outline) -> Point {
   var total = Point { north: 0.0, east: 0.0 }, length = 0.0
@@ -150,11 +167,7 @@ pub fn plat(deed: Deed, surveys: [Survey], chosen: [Size]) -> Text {
       for row in rows_of(sentence) { legend.push(("gray", row)) }
     }
 
-    for index in parcels {
-      words = caveat(deed, survey, index) else continue
-      color = closure_color(survey.outlines[index], deed)
-      legend.push((color, "{deed.parcels[index].name} {words}"))
-    }
+    legend.append(caveat_rows(deed, survey, parcels))
   }
 
   for index in parcels {

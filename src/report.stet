@@ -1,6 +1,6 @@
 // Writes what a walk found, for people to read.
 import unicode
-import ./caveat { closed_by, exception_caveats }
+import ./caveat { closed_by, exception_caveats, gives_gaps_within }
 import ./course { Discrepancy, Override, Step }
 import ./deed { Call, Deed, Parcel, Turn }
 import ./geometry { Edge, Point, noise, turn }
@@ -11,9 +11,11 @@ import ./outline { Outline }
 import ./walk { Survey }
 
 pub fn report(deed: Deed, survey: Survey, index: Size) -> Text {
-  // A parcel's gap is always printed, and so are its overrides.
+  // A parcel's gap is always printed, and so are its overrides. Its exceptions' gaps are with the
+  // areas.
   claim deed.parcels[index].is_open
     or result.contains(closure(deed, deed.parcels[index], survey.outlines[index]))
+  claim deed.parcels[index].is_open or result.contains(areas(deed, survey, index))
   claim result.ends_with(overrides(deed, survey, index))
   claim result.contains(turns(deed, survey, index))
 
@@ -23,15 +25,15 @@ pub fn report(deed: Deed, survey: Survey, index: Size) -> Text {
   var findings = indented(neighbor_warnings(deed, survey, parcel))
   if not parcel.is_open {
     verdict = closure(deed, parcel, outline)
-    findings = "  " + verdict + indented(areas(deed, survey, index)) + findings
+    findings = "  " + verdict + areas(deed, survey, index) + findings
   }
 
   if not findings.is_empty() { findings += "\n" }
   standard = deed.standard.map(least => "; closure 1 in {least.with_commas()}") else ""
   terms = "({order}; tolerance {feet_text(deed.tolerance)}{standard})"
   heading = "{parcel.name}, under reading {survey.reading.name}\n{terms}\n"
-  body = indented(corners(parcel, outline)) + "\n" + findings + overrides(deed, survey, index)
-  heading + turns(deed, survey, index) + "\n" + body
+  walked = "\n" + indented(corners(parcel, outline)) + "\n"
+  heading + turns(deed, survey, index) + walked + findings + overrides(deed, survey, index)
 }
 
 fn turns(deed: Deed, survey: Survey, index: Size) -> Text {
@@ -98,6 +100,8 @@ fn closure(deed: Deed, parcel: Parcel, outline: Outline) -> Text {
 }
 
 fn areas(deed: Deed, survey: Survey, index: Size) -> Text {
+  claim gives_gaps_within(result, deed, survey, index)
+
   parcel = deed.parcels[index]
   land = Land(deed, survey, index)
   extent = land.extent()
@@ -119,12 +123,14 @@ fn areas(deed: Deed, survey: Survey, index: Size) -> Text {
     text += "The deed states {area_text(stated.square_feet)}{when}. {difference}\n"
   }
 
-  for words in exception_caveats(deed, survey, index) { text += "The exception {words}.\n" }
-  if extent.tangled >= least_area {
-    text += "WARNING: the outline crosses itself, around {area_text(extent.tangled)}.\n"
-  }
+  indented(text)
+    + exception_caveats(deed, survey, index, "  The exception")
+    + crossing_warning(extent)
+}
 
-  text
+fn crossing_warning(extent: Extent) -> Text {
+  if extent.tangled < least_area { return "" }
+  "  WARNING: the outline crosses itself, around {area_text(extent.tangled)}.\n"
 }
 
 fn exceptions(deed: Deed, survey: Survey, parcel: Parcel, extent: Extent) -> Text {
