@@ -1890,3 +1890,83 @@ test "every command gives each gap over the tolerance in a parcel's land, whatev
     expect drawn.count("stroke-dasharray") == 2 * marks
   }
 }
+
+test "a tangent curve doesn't continue a neighbor's gap" with scenarios {
+  input = """
+    reading customary: natural > artificial > adjoiner > bearing > distance
+    closure 1 in 10,000
+    landmark oak natural at north 0 east 0
+    landmark pin artificial at north -100 east 300
+    parcel Miller
+      begin at oak
+      thence north 200 feet
+      thence east 300 feet
+      thence south 199.96 feet
+      thence west 300 feet to beginning
+    parcel Lot
+      begin at corner 4 of Miller
+      thence along Miller forward to corner 1 of Miller
+      thence curve left tangent, radius 100 feet, delta 90
+      thence to pin
+      thence north 100.04 feet to beginning
+    """
+  expected = """
+    Lot, under reading customary
+    (natural > artificial > adjoiner > bearing > distance > beginning; tolerance 0.010 ft; closure 1 in 10,000)
+
+      Corner    North     East  Line  Reached by
+           1     0.04   300.00        the point of beginning
+                 0.04     0.00    13  N 90°00'00" W 300.00 ft
+           2     0.00     0.00    13  S 0°00'00" E 0.040 ft
+           3  -100.00  -100.00    14  curve left, radius 100.00 ft, arc 157.08 ft, chord S 45°00'00" W 141.42 ft
+           4  -100.00   300.00    15  N 90°00'00" E 400.00 ft
+           5     0.04   300.00    16  N 0°00'00" E 100.04 ft
+
+      Closes: the gap back to the beginning is 0.000 ft.
+      Area: 37,866 sq ft (0.8693 acres).
+
+      Overridden: nothing.
+
+    """
+  expect_output("walk - --parcel Lot", input, expected)
+}
+
+test "a tangent curve doesn't continue a neighbor's connecting line" with scenarios {
+  input = """
+    reading customary: natural > artificial > adjoiner > bearing > distance
+    landmark pin artificial at north -100 east 300
+    landmark post artificial at north -0.03 east 0
+    landmark stone artificial at north 0 east 300
+    boundary Road
+      begin at stone
+      thence west 1000 feet
+    boundary Fence
+      begin at stone
+      thence along Road forward 300 feet to post
+    parcel Lot
+      begin at stone
+      thence along Fence forward to post
+      thence curve left tangent, radius 100 feet, delta 90
+      thence to pin
+      thence north 100 feet to beginning
+    """
+  expected = """
+    Lot, under reading customary
+    (natural > artificial > adjoiner > bearing > distance > beginning; tolerance 0.010 ft)
+
+      Corner    North     East  Line  Reached by
+           1     0.00   300.00        the point of beginning
+                 0.00     0.00    13  N 90°00'00" W 300.00 ft
+           2    -0.03     0.00    13  S 0°00'00" E 0.030 ft
+           3  -100.03  -100.00    14  curve left, radius 100.00 ft, arc 157.08 ft, chord S 45°00'00" W 141.42 ft
+           4  -100.00   300.00    15  N 89°59'45" E 400.00 ft
+           5     0.00   300.00    16  N 0°00'00" E 100.00 ft
+
+      Closes: the gap back to the beginning is 0.000 ft.
+      Area: 37,857 sq ft (0.8691 acres).
+
+      Overridden: nothing.
+
+    """
+  expect_output("walk - --parcel Lot", input, expected)
+}
