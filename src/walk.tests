@@ -1,4 +1,4 @@
-import ./geometry { is_at }
+import ./geometry { is_at, turn }
 import ./parse { parse, preamble }
 import ./precedence { Evidence }
 
@@ -333,4 +333,46 @@ test "a reading without basis walks every bearing as written" {
   literal = "reading literal: natural > artificial > adjoiner > bearing > distance without basis\n"
   expect outline_of(literal + by_compass, "literal")
     == outline_of(by_compass.replace("basis 3 east", ""), "customary")
+}
+
+table Offset | feet: F64 {
+  hair       | 0.03
+  step       | -0.7
+  yards      | 9.0
+}
+
+type Northing = Int where -20 <= it <= 130
+
+// A description that runs along the one before it, between two posts that are off that line.
+data Borrower { is_parcel: Bool, way: deed.Direction, from: Northing, to: Northing, offset: Offset }
+
+type Borrowers = List<Borrower> where 1 <= it.size <= 4
+
+test "a tangent curve continues the last line that some deed calls for, through any borrowing" (
+  borrowers: Borrowers,
+) {
+  var text: Text = "boundary B0\nbegin at oak\nthence to pin\n"
+  for i, borrower in borrowers {
+    east = borrower.offset.feet * F64(i + 1)
+    text += """
+      landmark from{i} artificial at north {borrower.from} east {east.to_fixed(3)}
+      landmark to{i} artificial at north {borrower.to} east {(1.1 * east).to_fixed(3)}
+      {if borrower.is_parcel { "parcel" } else { "boundary" }} B{i + 1}
+        commence at oak
+        thence to from{i}
+        begin
+        thence along B{i} {borrower.way.name} to to{i}
+
+      """
+  }
+
+  outline = outline_of(text + "thence curve right tangent radius 10 feet delta 90", "customary")
+
+  // Besides the tie, the only line that's called for is B0, which runs north from the oak.
+  on_road = outline.steps[0].edges.last_where(edge => {
+    edge.from.east == 0.0 and edge.to.east == 0.0 and edge.chord() > 0.011
+  })
+
+  called = on_road else outline.ties[0].edges[0]
+  expect turn(called.end_heading(), outline.steps[1].edges[0].start_heading()).abs() < 1e-9
 }
