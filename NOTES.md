@@ -21,6 +21,8 @@ None.
 11. The standard changes no area, and no list or count of overrides.
 12. Every command gives the size of each gap over the tolerance, for the chosen parcels and their
     exceptions at any depth.
+13. No gap or connecting line sets a tangent, whatever its length, and however many neighbors it was
+    borrowed through.
 
 ## Other rules
 - The ground is a flat grid. A bearing is on the grid's north, unless its own description's `basis`
@@ -56,7 +58,8 @@ None.
   and radius ranks higher, and always reaches a landmark that outranks distance.
 - A curve of 90° to 225° keeps its angle if a landmark changes its chord by the tolerance or less.
 - A curve that a landmark brings back to its own start has no length, and its figures are overridden.
-- A tangent curve continues the line before it as that was walked, ignoring connecting lines.
+- A tangent curve continues the last line before it that some deed calls for, as that was walked. So
+  after a call that covers only a gap or a connecting line, it continues an earlier call.
 - `to line of` aims at the first place where the bearing meets that line, which includes running
   along it or grazing a curve within the tolerance. If it never does, it aims at the corner that it
   passes nearest, and with no bearing, at the nearest place.

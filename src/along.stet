@@ -82,8 +82,8 @@ spec fn borrows(
   stop: Station,
 ) -> Bool {
   start = border.first_pass(from, rules.tolerance, course.start_corner)
-  join = Edge { from, to: border.point(start) }
-  leave = Edge { from: border.point(stop), to: step.end }
+  join = Edge { from, to: border.point(start), is_called: false }
+  leave = Edge { from: border.point(stop), to: step.end, is_called: false }
   identical(step.edges, if_drawn(join) + border.between(start, stop) + if_drawn(leave))
     and (not (join.chord() > rules.tolerance) or step.shows(:line_joined(join)))
     and (not (leave.chord() > rules.tolerance) or step.shows(:line_left(leave)))
@@ -232,8 +232,9 @@ fn follow(border: Border, start: Station, course: Course, rules: Rules, from: Po
 
   way_out = exit(border, start, course, rules, from)
   Exit { station, on_to, is_by_mark } = way_out
-  join = Edge { from, to: border.point(start) }
-  leave = Edge { from: border.point(station), to: on_to else border.point(station) }
+  join = Edge { from, to: border.point(start), is_called: false }
+  foot = border.point(station)
+  leave = Edge { from: foot, to: on_to else foot, is_called: false }
   edges = unless_empty(join) + border.between(start, station) + unless_empty(leave)
   var overrides = List<Override>()
   if join.chord() > rules.tolerance {

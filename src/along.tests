@@ -33,7 +33,8 @@ test "a pin beside the line, under each precedence" {
 test "a start off the line is joined to it, unless the figures outrank it" {
   course = Course { bearing: 0.0, distance: 100.0 }
   joined = walk_square(course, [], at(0.0, -3.0))
-  expect joined.edges == [Edge { from: at(0.0, -3.0), to: at(0.0, 0.0) }, square().edges[0]]
+  join = Edge { from: at(0.0, -3.0), to: at(0.0, 0.0), is_called: false }
+  expect joined.edges == [join, square().edges[0]]
   expect overridden(joined) is [:line_joined(_), :bearing(_, _)]
   from = each(at(0.0, -3.0), at(-3.0, 0.0))
   on_paper = walk_square(course, [:bearing, :distance], from)

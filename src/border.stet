@@ -111,6 +111,7 @@ pub fn Border.reversed(self) -> Border {
     identical(edge.from, @edges[@edges.size - 1 - i].to)
       and identical(edge.to, @edges[@edges.size - 1 - i].from)
       and identical(edge.sweep, -@edges[@edges.size - 1 - i].sweep)
+      and edge.is_called == @edges[@edges.size - 1 - i].is_called
   }
 
   last = @edges.size - 1
@@ -139,6 +140,11 @@ pub fn Border.between(self, start: Station, stop: Station) -> List<Edge> {
     if i > 0 or start.fraction == 0.0 {
       identical(edge.from, @edges[(start.edge + i) % @edges.size].from)
     }
+  }
+
+  // Not even a part of a gap or a connecting line passes for a line that's called.
+  claim every i, edge in result {
+    edge.is_called == @edges[(start.edge + i) % @edges.size].is_called
   }
 
   end = if stop.fraction > 0.0 { stop.edge + 1 } else { stop.edge }

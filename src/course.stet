@@ -184,7 +184,7 @@ pub fn Course.walk(self, rules: Rules, from: Point) -> Step {
   Step { edges: [Edge { from, to: end }], end, overrides: @overrides(rules, from, end) }
 }
 
-// Whether an edge was only added to get onto or off a neighbor's line.
+// Whether this step lists an edge as added to get onto or off a neighbor's line.
 pub fn Step.is_connector(self, edge: Edge) -> Bool {
   @overrides.any(override => {
     override.discrepancy is :line_joined(added) | :line_left(added) and added == edge
@@ -192,7 +192,13 @@ pub fn Step.is_connector(self, edge: Edge) -> Bool {
 }
 
 // The way that the step faces at its end. An edge within the tolerance is too short to say, and a
-// connecting line isn't what a tangent curve was meant to continue.
+// gap or a connecting line isn't what a tangent curve was meant to continue.
 pub fn Step.heading(self, tolerance: F64) -> F64? {
-  @edges.last_where(edge => edge.chord() > tolerance and not @is_connector(edge))?.end_heading()
+  claim if result is some(heading) {
+    any edge in @edges { edge.is_called and identical(heading, edge.end_heading()) }
+  }
+
+  claim if @edges.any(edge => edge.is_called and edge.chord() > tolerance) { result is not none }
+
+  @edges.last_where(edge => edge.is_called and edge.chord() > tolerance)?.end_heading()
 }

@@ -35,7 +35,13 @@ pub fn Point.abreast(self, bearing: F64, other: Point) -> Point {
 pub fn turn(from: F64, to: F64) -> F64 { (to - from + pi).floor_mod(tau) - pi }
 
 // A line or an arc. `sweep` is how far its heading turns to the right, so it's 0 for a line.
-pub data Edge { from: Point, to: Point, sweep: F64 = 0.0 }
+pub data Edge {
+  from: Point,
+  to: Point,
+  sweep: F64 = 0.0,
+  // No deed calls for a gap or a connecting line, and borrowing one doesn't change that.
+  is_called: Bool = true,
+}
 
 pub data Circle { center: Point, radius: F64 }
 
@@ -58,7 +64,7 @@ pub fn Edge.length(self) -> F64 {
   if @circle() is some(circle) { circle.radius * @sweep.abs() } else { @chord() }
 }
 
-pub fn Edge.reversed(self) -> Edge { Edge { from: @to, to: @from, sweep: -@sweep } }
+pub fn Edge.reversed(self) -> Edge { Edge { ..self, from: @to, to: @from, sweep: -@sweep } }
 
 // The point at a fraction of the way along. At 0 and 1 it's exactly the edge's own end.
 pub fn Edge.point_at(self, fraction: F64) -> Point {
@@ -72,7 +78,7 @@ pub fn Edge.point_at(self, fraction: F64) -> Point {
 // The part between two fractions of the way along.
 pub fn Edge.part(self, start: F64, end: F64) -> Edge {
   if start == 0.0 and end == 1.0 { return self }
-  Edge { from: @point_at(start), to: @point_at(end), sweep: @sweep * (end - start) }
+  Edge { ..self, from: @point_at(start), to: @point_at(end), sweep: @sweep * (end - start) }
 }
 
 // The fraction of the way along at which the edge comes nearest to a point.

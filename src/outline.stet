@@ -24,9 +24,9 @@ pub spec fn end_of(start: Point, steps: [Step]) -> Point {
 
 // The line from where the last call ends back to the point of beginning.
 pub fn Outline.gap(self) -> Edge {
-  claim identical(result, Edge { from: end_of(@start, @steps), to: @start })
+  claim identical(result, Edge { from: end_of(@start, @steps), to: @start, is_called: false })
 
-  Edge { from: @corner(@steps.size + 1), to: @start }
+  Edge { from: @corner(@steps.size + 1), to: @start, is_called: false }
 }
 
 // The N of "1 in N": the length that was walked, without the ties, over the gap. It's whole, so
@@ -93,7 +93,10 @@ pub fn Outline.border(self) -> Border {
   claim if @is_open and walked.size > 0 {
     identical(result.edges, walked)
   } else {
-    identical(result.edges, walked + [Edge { from: end_of(@start, @steps), to: @start }])
+    identical(
+      result.edges,
+      walked + [Edge { from: end_of(@start, @steps), to: @start, is_called: false }],
+    )
   }
 
   edges = @edges()

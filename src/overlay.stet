@@ -62,7 +62,7 @@ fn cuts_of(pieces: [Piece]) -> List<F64> {
 }
 
 fn Piece.north_at(self, east: F64) -> F64 {
-  Edge { from, to, sweep } = @edge
+  Edge { from, to, sweep, .. } = @edge
   if east == from.east { return from.north }
   if east == to.east { return to.north }
   circle = @circle
