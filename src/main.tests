@@ -1970,3 +1970,87 @@ test "a tangent curve doesn't continue a neighbor's connecting line" with scenar
     """
   expect_output("walk - --parcel Lot", input, expected)
 }
+
+test "a call runs straight on past a corner that's a minute over square" with scenarios {
+  input = """
+    reading customary: natural > artificial > adjoiner > bearing > distance
+    reading taped: distance > natural > artificial > adjoiner > bearing
+    landmark oak natural at north 0 east 0
+    landmark post artificial at north 200 east 350
+    parcel Miller
+      begin at oak
+      thence north 200 feet
+      thence east 300 feet
+      thence S 0-01 E 200 feet
+      thence to beginning
+    parcel Lot
+      begin at corner 2 of Miller
+      thence along Miller forward 350 feet to post
+      thence north 100 feet
+      thence west 350 feet
+      thence south 100 feet to beginning
+    """
+  expected = """
+    Lot, under reading customary
+    (natural > artificial > adjoiner > bearing > distance > beginning; tolerance 0.010 ft)
+
+      Corner   North    East  Line  Reached by
+           1  200.00    0.00        the point of beginning
+              200.00  300.00    13  N 90°00'00" E 300.00 ft
+           2  200.00  350.00    13  N 90°00'00" E 50.00 ft, a connecting line
+           3  300.00  350.00    14  N 0°00'00" E 100.00 ft
+           4  300.00    0.00    15  N 90°00'00" W 350.00 ft
+           5  200.00    0.00    16  S 0°00'00" E 100.00 ft
+
+      Closes: the gap back to the beginning is 0.000 ft.
+      Area: 35,000 sq ft (0.8035 acres).
+
+      Overridden:
+        Line 13: along Miller forward 350 feet to post
+          neighbor's line: left at the end, by N 90°00'00" E 50.00 ft; yields to the artificial landmark
+
+    Lot, under reading taped
+    (distance > natural > artificial > adjoiner > bearing > beginning; tolerance 0.010 ft)
+
+      Corner   North    East  Line  Reached by
+           1  200.00    0.00        the point of beginning
+              200.00  300.00    13  N 90°00'00" E 300.00 ft
+           2  200.00  350.00    13  N 90°00'00" E 50.00 ft, a connecting line
+           3  300.00  350.00    14  N 0°00'00" E 100.00 ft
+           4  300.00    0.00    15  N 90°00'00" W 350.00 ft
+           5  200.00    0.00    16  S 0°00'00" E 100.00 ft
+
+      Closes: the gap back to the beginning is 0.000 ft.
+      Area: 35,000 sq ft (0.8035 acres).
+
+      Overridden:
+        Line 13: along Miller forward 350 feet to post
+          neighbor's line: left at the end, by N 90°00'00" E 50.00 ft; yields to the artificial landmark
+
+    """
+  expect_output("walk - --parcel Lot", input, expected)
+}
+
+test "a call runs straight on past a wider corner, to a post that may be inches off" {
+  text = """
+    reading customary: natural > artificial > adjoiner > bearing > distance
+    reading taped: distance > natural > artificial > adjoiner > bearing
+    landmark oak natural at north 0 east 0
+    landmark post artificial at north {each(199.7, 200.0, 200.3)} east 350
+    parcel Miller
+      begin at oak
+      thence north 200 feet
+      thence east 300 feet
+      thence {each("S 10 E 203.09 feet", "south 200 feet")}
+      thence to beginning
+    parcel Lot
+      begin at corner 2 of Miller
+      thence along Miller forward 350 feet to post
+      thence north 100 feet
+      thence west 350 feet
+      thence to beginning
+    """
+  walked = run(text, Choice { readings: [], parcels: ["Lot"] }, reports).text
+  expect walked.count(" 50.00 ft, a connecting") == 2
+  expect not walked.contains("distance: called")
+}

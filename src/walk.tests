@@ -376,3 +376,21 @@ test "a tangent curve continues the last line that some deed calls for, through 
   called = on_road else outline.ties[0].edges[0]
   expect turn(called.end_heading(), outline.steps[1].edges[0].start_heading()).abs() < 1e-9
 }
+
+test "a call runs straight on past the corner before a neighbor's gap" {
+  text = """
+    landmark post artificial at north 0 east -50
+    parcel Miller
+      begin at oak
+      thence north 200 feet
+      thence east 300 feet
+      thence south 199.96 feet
+      thence west 300 feet to beginning
+    parcel Lot
+      begin at corner 4 of Miller
+      thence along Miller forward 350 feet to post
+    """
+  step = outline_of(text, each("customary", "paper")).steps[0]
+  expect is_at(step.end, 0.0, -50.0)
+  expect step.overrides is [only] and only.discrepancy is :line_left(_)
+}
