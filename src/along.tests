@@ -264,3 +264,77 @@ test "a loop that closes within the tolerance is gone around" (corners: Corners)
     }
   }
 }
+
+type Degrees = Int where 0 <= it < 360
+type Inches = Int where -6 <= it <= 6
+
+// A road of straight sides, each given by its bearing and its length.
+fn road_of(from: Point, sides: [(F64, F64)]) -> Border {
+  var edges = List<Edge>(), here = from
+  for (bearing, feet) in sides {
+    edges.push(Edge { from: here, to: here.moved(bearing, feet) })
+    here = here.moved(bearing, feet)
+  }
+
+  Border { edges, is_ring: false }
+}
+
+// Any ranking under which a call steps off the line to its pin.
+fn rules_for_pin(first: [Evidence]) -> Rules {
+  rules_from(first.filter(kind => kind != :adjoiner) + [:artificial])
+}
+
+type Sharp = Int where 31 <= it <= 179
+
+test "a pin on a side continued is reached straight from the corner, at the called distance" (
+  first: List<Evidence>,
+  from: Spot,
+  degrees: Degrees,
+  sharp: Sharp,
+  past: Tens,
+  aside: Inches,
+  piece: Tens,
+) {
+  heading = F64(degrees).to_radians()
+  next = heading + each(-1.0, 1.0) * F64(sharp).to_radians()
+
+  // Each side is written as two calls, so the corner's own edges may be short.
+  short = F64(piece)
+  sides = [(heading, 300.0 - short), (heading, short), (next, short), (next, 400.0)]
+  road = road_of(point_of(from), sides)
+  post = road.edges[1].to
+    .moved(heading, 10.0 * F64(past))
+    .moved(heading + 90.0.to_radians(), F64(aside) / 12.0)
+  course = Course { distance: 300.0 + 10.0 * F64(past), mark: pin(post.north, post.east) }
+  step = walk(road, course, rules_for_pin(first), point_of(from))
+  expect step.edges.filter(edge => edge.is_called) == road.edges[..2]
+  expect step.end == post and overridden(step) is [:line_left(_)]
+}
+
+type Bend = Int where -179 <= it <= 179
+
+test "a pin just beside the next side, or beyond a slight bend, is reached along the line" (
+  first: List<Evidence>,
+  degrees: Degrees,
+  bend: Bend,
+  past: Tens,
+  aside: Inches,
+) {
+  heading = F64(degrees).to_radians()
+  next = heading + F64(bend).to_radians()
+  road = road_of(at(0.0, 0.0), [(heading, 300.0), (next, 400.0)])
+  (corner, feet) = (road.edges[0].to, 10.0 * F64(past))
+  var posts: List<Point> = [corner.moved(next, feet)]
+  if bend.abs() <= 170 {
+    posts.push(posts[0].moved(next + 90.0.to_radians(), F64(aside) / 12.0))
+  }
+
+  if bend.abs() <= 30 { posts.push(corner.moved(heading, feet)) }
+  for post in posts {
+    course = Course { mark: pin(post.north, post.east) }
+    step = walk(road, course, rules_for_pin(first), at(0.0, 0.0))
+    expect step.edges[0] == road.edges[0] and step.end == post
+    expect step.edges[1].is_called
+      and step.edges[1].to.distance_to(road.edges[1].nearest_point(post)) < 1e-6
+  }
+}
