@@ -1,7 +1,10 @@
 # Notes
 
 ## Open questions
-None.
+1. No gap or connecting line sets a tangent. Should one set the way "straight on" from its end? For now
+   it does, if it's longer than the tolerance. So a distance that outranks `adjoiner`, and runs past a
+   fence that ends in a 0.03 ft connecting line, goes on in that line's direction. And if a call leaves
+   at the end of such a line, the distance to its landmark is measured in that direction.
 
 ## Rules that must always hold
 1. A landmark that ranks above distance always beats a conflicting distance.
@@ -72,6 +75,9 @@ None.
 - Along a neighbor, the distance is measured on the neighbor's line, and straight on from there if
   the call leaves at a corner for a landmark that's past it. A sideways step doesn't count. The
   bearing is measured from the call's start to its end.
+- For running straight on, only the last corner that has the landmark within 15° of straight ahead
+  counts. It has to end a side that the call has walked, that's longer than the tolerance, and that
+  isn't a gap or a connecting line. A landmark within the tolerance of the line is reached along it.
 - A call along a neighbor to the place where it starts goes once around a parcel, or around a
   boundary's loop.
 - A call along a neighbor steps off the line to its landmark, unless `adjoiner` outranks that.

@@ -28,7 +28,7 @@ spec fn borrows_to_mark(
 ) -> Bool {
   mark = course.mark else return false
   start = border.first_pass(from, rules.tolerance, course.start_corner)
-  stop = border.next_pass(start, mark.at, rules.tolerance, course.end_corner)
+  stop = stop_for(mark, border, start, course, rules, from)
   length = border.length(start, stop) + border.overshoot(stop, step.end, rules.tolerance)
   keeps_to_line = rules.ranking.outranks(:adjoiner, mark.kind)
   if course.distance is some(called)
@@ -180,7 +180,7 @@ fn Exit.distance(self, border: Border, start: Station, rules: Rules) -> F64 {
     }
 }
 
-// Where a call steps to from `foot`, which is the place on the line that's nearest its landmark. A
+// Where a call steps to from `foot`, which is where it leaves the line for its landmark. A
 // bearing that the line meets and the landmark doesn't is held against the landmark alone.
 fn step_off(course: Course, mark: Mark, rules: Rules, from: Point, foot: Point) -> Point? {
   if rules.ranking.outranks(:adjoiner, mark.kind) { return none }
@@ -199,9 +199,39 @@ fn is_off_bearing(rules: Rules, from: Point, bearing: F64, end: Point) -> Bool {
   rules.directions_conflict(bearing, from.bearing_to(end), from.distance_to(end))
 }
 
+// How far a call follows the line for its landmark: to the nearest place, or only to a corner that
+// it runs straight on from.
+fn stop_for(
+  mark: Mark,
+  border: Border,
+  start: Station,
+  course: Course,
+  rules: Rules,
+  from: Point,
+) -> Station {
+  // It's only cut short at one of the neighbor's own corners, and never if the line outranks the
+  // landmark.
+  spec farthest = border.next_pass(start, mark.at, rules.tolerance, course.end_corner)
+  claim identical(result, farthest)
+    or (not rules.ranking.outranks(:adjoiner, mark.kind)
+      and result.fraction == 0.0
+      and start.edge < result.edge <= farthest.edge)
+
+  nearest = border.next_pass(start, mark.at, rules.tolerance, course.end_corner)
+  if rules.ranking.outranks(:adjoiner, mark.kind) { return nearest }
+  corner = border.straight_on(start, nearest, mark.at, rules.tolerance) else return nearest
+
+  // A figure that fits the nearest place shows that the deed does turn the corner.
+  fits_bearing = course.bearing is some(bearing)
+    and not is_off_bearing(rules, from, bearing, border.point(nearest))
+  fits_distance = course.distance is some(distance)
+    and not rules.conflict(distance, border.length(start, nearest))
+  if fits_bearing or fits_distance { nearest } else { corner }
+}
+
 fn exit(border: Border, start: Station, course: Course, rules: Rules, from: Point) -> Exit {
   if course.mark is some(mark) {
-    station = border.next_pass(start, mark.at, rules.tolerance, course.end_corner)
+    station = stop_for(mark, border, start, course, rules, from)
     on_to = step_off(course, mark, rules, from, border.point(station))
     by_mark = Exit { station, on_to, is_by_mark: true }
     distance = course.distance else return by_mark

@@ -338,3 +338,36 @@ test "a pin just beside the next side, or beyond a slight bend, is reached along
       and step.edges[1].to.distance_to(road.edges[1].nearest_point(post)) < 1e-6
   }
 }
+
+test "a call leaves at a corner up to the limits of the rule, and no farther" {
+  (bend, off, leaves) =
+    each((30.0, 0.0, false), (30.01, 0.0, true), (80.0, 15.0, true), (80.0, 15.01, false))
+  from = each(at(0.0, 0.0), at(13_000_000.0, 2_000_000.0))
+  road = road_of(from, [(1.0, 300.0), (1.0 + bend.to_radians(), 400.0)])
+  post = road.edges[0].to.moved(1.0 + off.to_radians(), 50.0)
+  step = walk(road, Course { mark: pin(post.north, post.east) }, rules_from([]), from)
+  expect step.edges.count(edge => edge.is_called) == if leaves { 1 } else { 2 }
+}
+
+test "a call turns the corner if its figures fit that, or if the line outranks its pin" {
+  (from, foot) = (at(0.0, 0.0), at(100.0, 5.0))
+  to_pin = Course { mark: pin(150.0, 5.0) }
+  expect walk_square(to_pin, [], from).edges[1].to == at(150.0, 5.0)
+  expect is_at(walk_square(to_pin, [:adjoiner], from).end, 100.0, 5.0)
+  for course in [
+    Course { ..to_pin, distance: 105.0 },
+    Course { ..to_pin, bearing: from.bearing_to(foot) },
+  ] {
+    expect is_at(walk_square(course, [], from).edges[1].to, 100.0, 5.0)
+  }
+}
+
+test "a line that comes back toward a side continued is followed to a pin beside it" {
+  east = 90.0.to_radians()
+  jog = road_of(at(0.0, 0.0), [(0.0, 100.0), (east, 10.0), (0.0, 100.0)])
+  bulge = Edge { from: at(100.0, 0.0), to: at(150.5, 0.0), sweep: 2.0 * east }
+  for road in [jog, Border { edges: [jog.edges[0], bulge], is_ring: false }] {
+    step = walk(road, Course { mark: pin(150.0, 0.0) }, rules_from([]), at(0.0, 0.0))
+    expect step.edges.count(edge => edge.is_called) == road.edges.size
+  }
+}

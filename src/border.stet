@@ -179,6 +179,38 @@ pub fn Border.overshoot(self, station: Station, point: Point, tolerance: F64) ->
   max(@point(station).ahead(heading, point), 0.0)
 }
 
+// The corner to leave at for a point, if the border turns away from it on the way to `stop`, its
+// nearest place. It's the last corner that has the point within 15° of straight ahead, so long as
+// `stop` is more than 30° off from there.
+pub fn Border.straight_on(
+  self,
+  start: Station,
+  stop: Station,
+  point: Point,
+  tolerance: F64,
+) -> Station? {
+  claim if result is some(corner) {
+    corner.fraction == 0.0 and start.edge < corner.edge <= stop.edge
+  }
+
+  foot = @point(stop)
+  if foot.distance_to(point) <= tolerance { return none }
+  for index in reverse start.edge..stop.edge {
+    side = @edge(index)
+    if not (side.is_called and side.length() > tolerance and faces(side, point, 15.0)) { continue }
+    if side.to.distance_to(foot) <= tolerance or faces(side, foot, 30.0) { return none }
+    return Station { edge: index + 1 }
+  }
+
+  none
+}
+
+// Whether a point is within some degrees of straight ahead at a side's end. Rounding can't tip it.
+fn faces(side: Edge, point: Point, degrees: F64) -> Bool {
+  side.to.ahead(side.end_heading(), point) + noise
+    >= side.to.distance_to(point) * degrees.to_radians().cos()
+}
+
 // The station is at the same place as `nearest`, though it may be on another pass.
 pub spec fn Border.is_at(self, station: Station, nearest: Station, tolerance: F64) -> Bool {
   apart = @point(station).distance_to(@point(nearest))
