@@ -2054,3 +2054,47 @@ test "a call runs straight on past a wider corner, to a post that may be inches 
   expect walked.count(" 50.00 ft, a connecting") == 2
   expect not walked.contains("distance: called")
 }
+
+test "a call between named corners walks a side that's shorter than the tolerance" with scenarios {
+  input = """
+    reading customary: natural > artificial > adjoiner > bearing > distance
+    tolerance 0.5 feet
+    landmark oak natural at north 0 east 0
+    parcel Miller
+      begin at oak
+      thence north 100 feet
+      thence east 0.4 feet
+      thence north 100 feet
+      thence east 300 feet
+      thence south 200 feet
+      thence west 300.4 feet to beginning
+    parcel Lot
+      begin at corner 1 of Miller
+      thence along Miller forward to corner 2 of Miller
+      thence along Miller forward to corner 3 of Miller
+      thence along Miller forward to corner 4 of Miller
+      thence west 100.4 feet
+      thence south 200 feet
+      thence east 100 feet to beginning
+    """
+  expected = """
+    Lot, under reading customary
+    (natural > artificial > adjoiner > bearing > distance > beginning; tolerance 0.50 ft)
+
+      Corner   North     East  Line  Reached by
+           1    0.00     0.00        the point of beginning
+           2  100.00     0.00    14  N 0°00'00" E 100.00 ft
+           3  100.00     0.40    15  N 90°00'00" E 0.40 ft
+           4  200.00     0.40    16  N 0°00'00" E 100.00 ft
+           5  200.00  -100.00    17  N 90°00'00" W 100.40 ft
+           6    0.00  -100.00    18  S 0°00'00" E 200.00 ft
+           7    0.00     0.00    19  N 90°00'00" E 100.00 ft
+
+      Closes: the gap back to the beginning is 0.000 ft.
+      Area: 20,040 sq ft (0.4601 acres).
+
+      Overridden: nothing.
+
+    """
+  expect_output("walk - --parcel Lot", input, expected)
+}
