@@ -394,3 +394,79 @@ test "a call runs straight on past the corner before a neighbor's gap" {
   expect is_at(step.end, 0.0, -50.0)
   expect step.overrides is [only] and only.discrepancy is :line_left(_)
 }
+
+// Under a tolerance of half a foot, only the last two are long enough to be a conflict.
+table Side | call: Str {
+  edgeless | "along Lane forward to oak"
+  tiny     | "north 0.01 feet"
+  short    | "east 0.4 feet"
+  back     | "west 0.4 feet"
+  over     | "north 0.6 feet"
+  long     | "northeast 40 feet"
+}
+
+type Sides = List<Side> where it.size <= 4
+
+test "a call between named corners walks the sides between them, however short" (sides: Sides) {
+  set_time_limit(120s)
+
+  // Lane ends at the oak, so a call along it that starts there has no edges.
+  calls = sides.map(side => "thence {side.call}\n").join("")
+  (kind, gap) = each(("boundary", 9.0), ("parcel", 0.0), ("parcel", 0.3), ("parcel", 0.6))
+  neighbor = """
+    tolerance 0.5 feet
+    landmark post artificial at north 0 east {gap}
+    boundary Lane
+      begin at pin
+      thence to oak
+    {kind} Miller
+      begin at oak
+      {calls}
+      thence to pin
+      thence to post
+
+    """
+  theirs = outline_of(neighbor, "customary")
+  last = theirs.steps.size + 1
+  sides_from = theirs.steps.map(step => step.edges) + [[theirs.gap()]]
+  for from in 1..=last {
+    for to in 1..=last {
+      if kind == "boundary" and to <= from { continue }
+      var forward = List<Edge>(), corner = from
+      is_same = from == last and to == 1 and gap <= 0.5
+      for _ in 0..(to - from - 1).floor_mod(last) + 1 + (if is_same { last } else { 0 }) {
+        forward.extend(sides_from[corner - 1])
+        corner = corner % last + 1
+      }
+
+      backward = forward.reversed().map(edge => edge.reversed())
+      for (start, way, end, edges) in [
+        (from, "forward", to, forward),
+        (to, "backward", from, backward),
+      ] {
+        call = "thence along Miller {way} to corner {end} of Miller"
+        text = "{neighbor}parcel Lot\nbegin at corner {start} of Miller\n{call}"
+        expect outline_of(text, "customary").edges() == edges
+      }
+    }
+  }
+}
+
+test "a call is from a named corner if the one before ends within the tolerance of that corner" {
+  text = """
+    tolerance 0.5 feet
+    parcel Miller
+      begin at oak
+      thence north 100 feet
+      thence north 0.6 feet
+      thence east 100 feet
+      thence to oak
+    parcel Lot
+      begin at oak
+      thence north {each(99.6, 100.4)} feet to corner 2 of Miller
+      thence along Miller forward to corner 3 of Miller
+    """
+  outline = outline_of(text, "paper")
+  expect outline.steps[1].edges is [_, side] and is_at(side.from, 100.0, 0.0)
+  expect is_at(outline.corner(3), 100.6, 0.0) and outline.override_count() == 0
+}
