@@ -79,7 +79,9 @@
   counts. It has to end a side that the call has walked, that's longer than the tolerance, and that
   isn't a gap or a connecting line. A landmark within the tolerance of the line is reached along it.
 - A call along a neighbor to the place where it starts goes once around a parcel, or around a
-  boundary's loop.
+  boundary's loop, unless it names two different corners of that neighbor.
+- A call is from a named corner if `begin at` or the call before names it, and the call starts within
+  the tolerance of it or joins the line there. `to beginning` names no corner.
 - A call along a neighbor steps off the line to its landmark, unless `adjoiner` outranks that.
   If a bearing outranks the landmark, and agrees with the line but not with the landmark, the call
   follows the line and ends on the bearing, abreast of the landmark.

@@ -27,7 +27,7 @@ spec fn borrows_to_mark(
   from: Point,
 ) -> Bool {
   mark = course.mark else return false
-  start = border.first_pass(from, rules.tolerance, course.start_corner)
+  start = start_of(border, course, rules, from)
   stop = stop_for(mark, border, start, course, rules, from)
   length = border.length(start, stop) + border.overshoot(stop, step.end, rules.tolerance)
   keeps_to_line = rules.ranking.outranks(:adjoiner, mark.kind)
@@ -64,7 +64,7 @@ spec fn borrows_for_distance(
 ) -> Bool {
   distance = course.distance else return false
   if course.mark is some(mark) and rules.ranking.outranks(mark.kind, :distance) { return false }
-  start = border.first_pass(from, rules.tolerance, course.start_corner)
+  start = start_of(border, course, rules, from)
   stop = border.advance(start, distance, rules.tolerance).0
   beyond = border.point(stop).distance_to(step.end)
   borrows(step, border, course, rules, from, stop)
@@ -81,7 +81,7 @@ spec fn borrows(
   from: Point,
   stop: Station,
 ) -> Bool {
-  start = border.first_pass(from, rules.tolerance, course.start_corner)
+  start = start_of(border, course, rules, from)
   join = Edge { from, to: border.point(start), is_called: false }
   leave = Edge { from: border.point(stop), to: step.end, is_called: false }
   identical(step.edges, if_drawn(join) + border.between(start, stop) + if_drawn(leave))
@@ -113,8 +113,8 @@ spec fn ignores_line(step: Step, course: Course, rules: Rules, from: Point) -> B
 // Where following the border to a landmark ends.
 spec fn by_line(border: Border, course: Course, mark: Mark, rules: Rules, from: Point) -> Point {
   if not rules.ranking.outranks(:adjoiner, mark.kind) { return mark.at }
-  start = border.first_pass(from, rules.tolerance, course.start_corner)
-  border.point(border.next_pass(start, mark.at, rules.tolerance, course.end_corner))
+  start = start_of(border, course, rules, from)
+  border.point(pass_by(mark, border, start, course, rules))
 }
 
 // The border has to run in the direction of travel.
@@ -138,7 +138,7 @@ pub fn walk(border: Border, course: Course, rules: Rules, from: Point) -> Step {
     identical(result.end, mark.at)
   }
 
-  start = border.first_pass(from, rules.tolerance, course.start_corner)
+  start = start_of(border, course, rules, from)
   borrowed = follow(border, start, course, rules, from)
   if not figures_prevail(course, rules, from, border.point(start), borrowed.end) { return borrowed }
   var straight = course.walk(rules, from)
@@ -148,6 +148,33 @@ pub fn walk(border: Border, course: Course, rules: Rules, from: Point) -> Step {
   })
 
   straight
+}
+
+// Where a call gets onto the line. One between named corners starts at its own, if that's within
+// the tolerance, even if another corner is nearer.
+fn start_of(border: Border, course: Course, rules: Rules, from: Point) -> Station {
+  claim identical(result, border.first_pass(from, rules.tolerance, course.start_corner))
+    or (course.edge_count is not none
+      and result.fraction == 0.0
+      and course.start_corner == result.edge
+      and border.point(result).distance_to(from) <= rules.tolerance)
+
+  if course.edge_count is not none and course.start_corner is some(corner) {
+    named = Station { edge: corner }
+    if border.point(named).distance_to(from) <= rules.tolerance { return named }
+  }
+
+  border.first_pass(from, rules.tolerance, course.start_corner)
+}
+
+// Where the line passes nearest a call's landmark. Between named corners the edges are counted,
+// since a short one can't be told from no distance at all.
+fn pass_by(mark: Mark, border: Border, start: Station, course: Course, rules: Rules) -> Station {
+  if course.edge_count is some(count) and border.is_corner(start, course.start_corner) {
+    return Station { edge: start.edge + count }
+  }
+
+  border.next_pass(start, mark.at, rules.tolerance, course.end_corner)
 }
 
 // Whether the call's own figures conflict with the neighbor's line, and outrank it.
@@ -211,13 +238,13 @@ fn stop_for(
 ) -> Station {
   // It's only cut short at one of the neighbor's own corners, and never if the line outranks the
   // landmark.
-  spec farthest = border.next_pass(start, mark.at, rules.tolerance, course.end_corner)
+  spec farthest = pass_by(mark, border, start, course, rules)
   claim identical(result, farthest)
     or (not rules.ranking.outranks(:adjoiner, mark.kind)
       and result.fraction == 0.0
       and start.edge < result.edge <= farthest.edge)
 
-  nearest = border.next_pass(start, mark.at, rules.tolerance, course.end_corner)
+  nearest = pass_by(mark, border, start, course, rules)
   if rules.ranking.outranks(:adjoiner, mark.kind) { return nearest }
   corner = border.straight_on(start, nearest, mark.at, rules.tolerance) else return nearest
 
@@ -253,7 +280,7 @@ fn exit(border: Border, start: Station, course: Course, rules: Rules, from: Poin
 // The neighbor's points never move. If the walker is off the line at either end, a separate
 // connecting line makes up the difference.
 fn follow(border: Border, start: Station, course: Course, rules: Rules, from: Point) -> Step {
-  proved require identical(start, border.first_pass(from, rules.tolerance, course.start_corner))
+  proved require identical(start, start_of(border, course, rules, from))
 
   claim if succeeds {
     borrows_to_mark(result, border, course, rules, from)

@@ -290,7 +290,7 @@ fn Border.station_by(self, corner: Size, place: Point, reach: F64) -> Station? {
   Station { edge: corner, fraction: edge.nearest_fraction(place) }
 }
 
-fn Border.is_corner(self, station: Station, corner: Size?) -> Bool {
+pub fn Border.is_corner(self, station: Station, corner: Size?) -> Bool {
   index = corner else return false
   station.fraction == 0.0 and station.edge % @corner_count() == index % @corner_count()
 }

@@ -17,6 +17,8 @@ pub data Course {
   // counted from 0 in the direction of travel, and tell one pass through a place from another.
   start_corner: Size? = none,
   end_corner: Size? = none,
+  // If it names both, how many of the line's edges lead from the one to the other.
+  edge_count: Size? = none,
 }
 
 // The difference between an instruction and what was walked.

@@ -50,6 +50,11 @@ pub data StatedArea { square_feet: F64, is_gross: Bool }
 // A point that's known before the parcel is walked.
 pub type Place = landmark(Size) | corner(parcel: Size, number: Int)
 
+// Its number, if it's named as one of this parcel's corners.
+pub fn Place.corner_of(self, parcel: Size) -> Int? {
+  if self is :corner(owner, number) and owner == parcel { number } else { none }
+}
+
 // What a call runs to.
 pub type Target = place(Place) | line_of(parcel: Size) | beginning
 

@@ -272,16 +272,24 @@ fn Ground.course(self, call: Call, mark: Mark?) -> Course {
     mark,
     start_corner: @corner_on(call.route, call.start),
     end_corner: @corner_on(call.route, call.end()),
+    edge_count: @edge_count(call),
   }
+}
+
+// How many edges a call along a neighbor spans, if it's from one of their corners to another.
+fn Ground.edge_count(self, call: Call) -> Size? {
+  :along(neighbor, direction) = call.route else return none
+  from = try call.start?.corner_of(neighbor)
+  to = try call.end()?.corner_of(neighbor)
+  (first, second) = if direction is :forward { (from, to) } else { (to, from) }
+  @outlines[neighbor].edges_between(first, second, @deed.tolerance)
 }
 
 // Which corner a place is on the line that a call runs along, if it's named as one of that line's.
 fn Ground.corner_on(self, route: Route, place: Place?) -> Size? {
   :along(neighbor, direction) = route else return none
-  :corner(parcel, number) = try place else return none
-  if parcel != neighbor { return none }
-  before = @outlines[parcel].edges_before(number)
-  if direction is :forward { before } else { @outlines[parcel].border().edges.size - before }
+  before = @outlines[neighbor].edges_before(try place?.corner_of(neighbor))
+  if direction is :forward { before } else { @outlines[neighbor].border().edges.size - before }
 }
 
 fn Ground.mark_at(self, place: Place) -> Mark {
