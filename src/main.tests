@@ -2098,3 +2098,43 @@ test "a call between named corners walks a side that's shorter than the toleranc
     """
   expect_output("walk - --parcel Lot", input, expected)
 }
+
+test "a bearing that just misses a parallel side stops at its near corner" with scenarios {
+  input = """
+    reading customary: natural > artificial > adjoiner > bearing > distance
+    landmark elm natural at north 1000 east 1000
+    landmark pin artificial at north 982.62 east 901.52
+    parcel Miller
+      begin at elm
+      thence N 10 W 200 feet
+      thence N 80 E 300 feet
+      thence S 10 E 200 feet
+      thence S 80 W 300 feet to beginning
+    parcel Lot
+      begin at pin
+      thence N 80 E 100 feet to line of Miller
+      thence N 10 W 200 feet
+      thence S 80 W 100 feet
+      thence to beginning
+    """
+  expected = """
+    Lot, under reading customary
+    (natural > artificial > adjoiner > bearing > distance > beginning; tolerance 0.010 ft)
+
+      Corner     North      East  Line  Reached by
+           1    982.62    901.52        the point of beginning
+           2  1,000.00  1,000.00    12  N 79°59'29" E 100.00 ft
+           3  1,196.96    965.27    13  N 10°00'00" W 200.00 ft
+           4  1,179.60    866.79    14  S 80°00'00" W 100.00 ft
+           5    982.62    901.52    15  S 9°59'58" E 200.02 ft
+
+      Closes, but by a last call that isn't fully measured: the gap back to the beginning is 0.000 ft.
+      Area: 20,001 sq ft (0.4592 acres).
+
+      Overridden:
+        Line 12: N 80 E 100 feet to line of Miller
+          bearing: called N 80°00'00" E, walked N 79°59'29" E (0°00'31" left); yields to the neighbor's boundary
+
+    """
+  expect_output("walk - --parcel Lot", input, expected)
+}
