@@ -131,3 +131,22 @@ test "a distance stops at the nearest corner within the tolerance, or else where
     expect is_at(fence.point(stop), expected, 0.0)
   }
 }
+
+type Degrees = Int where 0 <= it < 360
+type Thousandths = Int where -30 <= it <= 30
+
+test "a bearing that misses a side takes its near end, unless the far one is clearly nearer" (
+  spot: Spot,
+  degrees: Degrees,
+  slant: Thousandths,
+) {
+  // The far end is missed by `slant` less than the near one, and the tolerance is 10.5 of those.
+  (from, heading) = (point_of(spot) * each(1.0, 40_000.0), F64(degrees).to_radians())
+  (right, miss) = (heading + pi / 2.0, each(0.05, 20.0))
+  near = from.moved(heading, 100.0).moved(right, miss)
+  far = from.moved(heading, 400.0).moved(right, miss - F64(slant) / 1000.0)
+  side = Border { edges: [Edge { from: near, to: far }], is_ring: false }
+  for border in [side, side.reversed()] {
+    expect border.aim(from, heading, 0.0105) == if slant > 10 { far } else { near }
+  }
+}
