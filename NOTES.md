@@ -64,8 +64,10 @@
 - A tangent curve continues the last line before it that some deed calls for, as that was walked. So
   after a call that covers only a gap or a connecting line, it continues an earlier call.
 - `to line of` aims at the first place where the bearing meets that line, which includes running
-  along it or grazing a curve within the tolerance. If it never does, it aims at the corner that it
-  passes nearest, and with no bearing, at the nearest place.
+  along it or grazing a curve within the tolerance. With no bearing, it aims at the nearest place.
+- If that bearing never meets the line, it aims at whichever it misses least, of the line's corners and
+  the place nearest the call's start. Misses within the tolerance of the least are equal, and of those
+  it takes the one nearest the call's start.
 - On a neighbor's line, a place within the tolerance of a corner is that corner. The line passes a
   place again if it runs right over it, or for a corner, comes within the tolerance of it.
 - Where a neighbor's line passes a place twice, a call that names no corner takes the first pass,

@@ -71,7 +71,8 @@ pub fn Border.locate(self, point: Point, tolerance: F64) -> Station {
 }
 
 // Where a call "to the line" is aimed: the first place at which its bearing meets the border, or
-// else the corner that it passes nearest. With no bearing, it's the nearest place.
+// else the corner or nearest place that it misses least. Misses within the tolerance of the least
+// are equal, and the one nearest the start wins. With no bearing, it's the nearest place.
 pub fn Border.aim(self, from: Point, bearing: F64?, tolerance: F64) -> Point {
   claim @has_point(result)
 
@@ -87,8 +88,16 @@ pub fn Border.aim(self, from: Point, bearing: F64?, tolerance: F64) -> Point {
   }
 
   candidates = [nearest] + @edges.flat_map(edge => [edge.from, edge.to])
-  candidates.min_by(point => from.abreast(heading, point).distance_to(point))
-    else panic("there's a candidate")
+  least =
+    candidates.map(point => miss(from, heading, point)).min() else panic("there's a candidate")
+  candidates.min_by(point => {
+    is_worse = miss(from, heading, point) > least + tolerance
+    (is_worse, from.distance_to(point))
+  }) else panic("there's a candidate")
+}
+
+fn miss(from: Point, heading: F64, point: Point) -> F64 {
+  from.abreast(heading, point).distance_to(point)
 }
 
 // Where a line of sight could meet an edge: where it crosses that edge's line or circle, where it
