@@ -88,3 +88,30 @@ done
 
 [ "$(grep -c '^  Closes: .*(1 in 13,999)' judged)" = 2000 ]
 [ "$(grep -c '^  Closes: .*(1 in 853,752)' judged)" = 2 ]
+
+# Each lot's gap is given under both readings, and the drawing gives the creek's parcel's too.
+for command in walk compare draw; do
+  "$PROGRAM" $command short.deed --parcel Tract --parcel South > judged
+  [ "$(grep -c 'Lot[0-9]* closes by its ratio, with a gap of 0.020 ft' judged)" = 2000 ]
+done
+
+grep -qF 'South closes by its ratio, with a gap of 1.00 ft' judged
+[ "$(grep -c "stroke='gray'.*dasharray" judged)" = 2002 ]
+
+# A fence follows all of the creek, and runs straight on from a corner that's over square. A lane
+# borrows the fence, and its curve continues the creek's last side.
+awk 'BEGIN {
+  print "reading taped: distance > natural > artificial > adjoiner > bearing"
+  print "landmark oak natural at north 0 east 0\nlandmark post artificial at north 0.25 east 353,903.39"
+  print "boundary Creek\nbegin at oak"
+  for (i = 0; i < 25000; i++) print "thence N 45 E 10 feet\nthence S 45 E 10 feet"
+  print "thence east 300 feet\nthence S 10 E 200 feet"
+  print "boundary Fence\nbegin at oak\nthence along Creek forward 500,350 feet to post"
+  print "boundary Lane\nbegin at corner 1 of Fence\nthence along Fence forward to corner 2 of Fence"
+  print "thence curve left tangent radius 100 feet delta 90"
+}' > past.deed
+
+"$PROGRAM" walk past.deed --parcel Fence --parcel Lane > walked
+[ "$(grep -c 'yields to' walked)" = 1 ]
+grep -qF '50.00 ft, a connecting line' walked
+grep -qF 'chord N 45°00'"'"'00" E 141.42 ft' walked
