@@ -8,6 +8,8 @@ random deeds, half of them with extreme figures, and none panicked, printed a ne
 malformed SVG. The other half kept their areas and exit codes when moved 13 million feet.
 
 ### Bugs, worst first
+Bugs 1 to 3 have since been mended, though an open question in NOTES.md is akin to 3.
+
 The inputs for 1 to 3 start with these lines, and are run by `deed walk FILE --parcel Lot`.
 
     reading customary: natural > artificial > adjoiner > bearing > distance
@@ -123,6 +125,8 @@ distance longer than the neighbor's whole line, and two differed by under 100 sq
 areas of 2,000 parcels with arcs, crossings and nested exceptions all matched a separate count.
 
 ### Bugs, worst first
+Bugs 1 to 3 have since been mended.
+
 Each input starts with these lines, and is run by `deed walk FILE --parcel Lot`.
 
     reading customary: natural > artificial > adjoiner > bearing > distance
