@@ -1,7 +1,7 @@
 import ./geometry { Point, Spot }
-import ./main { Calls, Hundredths, any_deed }
 import ./parse { parse, preamble }
 import ./precedence { Evidence }
+import ./testing/any_deed { Calls, Hundredths, any_deed, is_walkable }
 import ./walk
 
 // The slow model of how far a line moves, which measures every point against every piece.
@@ -61,9 +61,8 @@ test "a comparison shows each line that moves farther than its corners, and no o
   calls: Calls,
 ) {
   set_time_limit(120s)
-  expect_moved_lines(parse(any_deed(first, tree, post, calls)), 1) catch problem {
-    expect problem.message.starts_with("this call can't be walked")
-  }
+  text = any_deed(first, tree, post, calls)
+  if is_walkable(text) { expect_moved_lines(parse(text), 1) }
 }
 
 // The fence follows the creek under one reading, and runs straight under the other. Its far corner

@@ -6,7 +6,9 @@ import ./draw { legend_of }
 import ./geometry { Spot, at }
 import ./measures { feet_text }
 import ./parse { preamble }
-import ./precedence { Evidence, ranking_from }
+import ./precedence { Evidence }
+import ./testing/any_deed { Calls, Hundredths, any_deed, is_walkable }
+import ./testing/tracts { Tract, excepts, is_within, tract_lines, tracts_text }
 
 const lot = """
   parcel Lot
@@ -129,84 +131,6 @@ test "a damaged transcription is walked or refused" (position: u16, new_byte: u8
   tasks.isolated(limits: tasks.Limits { cpu: :total(5s) }, () => try_commands(text) catch _ {})
 }
 
-// Lengths include the extremes, and ones that fall just beside the generated landmarks.
-table Length | text: Str {
-  least      | "0.001 feet"
-  short      | "0.02 feet"
-  cell       | "50 feet"
-  near       | "100.004 feet"
-  odd        | "137.29 feet"
-  long       | "6 chains"
-  most       | "1,000,000,000 feet"
-}
-
-table Heading | text: Str {
-  north       | "north"
-  east        | "east"
-  south       | "S 0-00-01 W"
-  west        | "west"
-  slant       | "southeast"
-  odd         | "N 31-07 W"
-}
-
-table Goal  | text: Str {
-  tree      | "tree"
-  post      | "post"
-  corner    | "corner 2 of Miller"
-  beginning | "beginning"
-}
-
-type Delta = Int where 1 <= it <= 359
-
-pub type AnyCall =
-  | measured(Heading, Length, Goal?)
-  | toward(Heading?, Length?, Goal)
-  | to_line(Heading?, Length?)
-  | curve(is_left: Bool, chord: Heading?, radius: Length, Delta, Goal?)
-  | along(is_forward: Bool, Heading?, Length, Goal?)
-
-pub type Calls = List<AnyCall> where it.size <= 6
-
-fn call_text(call: AnyCall) -> Text {
-  match call {
-    :measured(heading, length, goal) => "{heading.text} {length.text} {to(goal)}"
-    :toward(heading, length, goal) => "{heading?.text else ""} {length?.text else ""} {to(goal)}"
-    :to_line(heading, length) => "{heading?.text else ""} {length?.text else ""} to line of Miller"
-    :curve(is_left, chord, radius, delta, goal) => {
-      aim: Text = if chord is some(heading) { "chord {heading.text}" } else { "tangent" }
-      side = if is_left { "left" } else { "right" }
-      "curve {side} {aim} radius {radius.text} delta {delta} {to(goal)}"
-    }
-    :along(is_forward, heading, length, goal) => {
-      direction = if is_forward { "forward" } else { "backward" }
-      "along Miller {direction} {heading?.text else ""} {length.text} {to(goal)}"
-    }
-  }
-}
-
-fn to(goal: Goal?) -> Text {
-  if goal is some(found) { "to {found.text}" } else { "" }
-}
-
-pub fn any_deed(first: [Evidence], tree: Spot, post: Spot, calls: [AnyCall]) -> Text {
-  preamble + """
-    reading any: {ranking_from(first).order.map(kind => kind.name).join(" > ")}
-    landmark tree natural at north {tree.north * 50} east {tree.east * 50}
-    landmark post artificial at north {post.north * 50} east {post.east * 50}
-    parcel Miller
-      begin at oak
-      thence north 100 feet to pin
-      thence curve right tangent radius 50 feet delta 180
-      thence south 100 feet
-      thence west 100 feet to beginning
-    parcel Lot
-      begin at post
-      thence west 50 feet
-    {calls.map(call => "thence {call_text(call)}").join("\n")}
-      except Miller
-    """
-}
-
 // The kind of evidence that an override went against, if it went against any.
 fn loser(discrepancy: Discrepancy, call: deed.Call, source: Deed) -> Evidence? {
   match discrepancy {
@@ -230,11 +154,8 @@ test "any deed walks unbroken, and nothing yields to weaker evidence" (
 ) {
   set_time_limit(120s)
   text = any_deed(first, tree, post, calls)
-  try_commands(text) catch Problem(problem) {
-    expect problem.message.starts_with("this call can't be walked")
-    return
-  }
-
+  if not is_walkable(text) { return }
+  try_commands(text)
   source = parse(text)
   ranking = source.readings[2].ranking
   outline = walk.survey(source, source.readings[2]).outlines[1]
@@ -356,11 +277,8 @@ test "only real conflicts are listed, each under its own call" (
 ) {
   set_time_limit(120s)
   text = any_deed(first, tree, post, calls)
-  output = run(text, Choice { readings: ["any"], parcels: ["Lot"] }, reports) catch e {
-    expect e is Problem(problem) and problem.message.starts_with("this call can't be walked")
-    return
-  }
-
+  if not is_walkable(text, "any") { return }
+  output = run(text, Choice { readings: ["any"], parcels: ["Lot"] }, reports)
   source = parse(text)
   survey = walk.survey(source, source.readings[2])
   (own, excepted) = output.text.cut_text("  Overridden in the exception Miller:\n")
@@ -389,8 +307,6 @@ test "a comparison gives net areas, warns of a crossing, and lists even a small 
   expect output.count("194 sq ft") == 3 and output.count("crosses itself") == 2
   expect output.contains(`Corner 2 moves S 0°00'00" E 0.020 ft`)
 }
-
-pub type Hundredths = Int where 5000 <= it <= 500_000
 
 // Each line or parcel here misses one kind of figure, or its own beginning, by `miss` feet.
 fn near_misses(feet: F64, miss: F64) -> Text {
@@ -669,46 +585,6 @@ test "an exception that's reached twice gets one block, and a neighbor gets none
 
     """
   expect_output("walk - --parcel Farm --parcel Yard", input, expected)
-}
-
-type Depth = Int where 0 <= it <= 3
-
-// A triangle from the pin. It may except any tract that's deeper, wherever that is in the file, and
-// may borrow its first side from the tract before it.
-data Tract { depth: Depth, excepts: [Bool; 5], borrows: Bool, tie_misses: Bool, side_misses: Bool }
-
-const tract_lines = 12
-
-fn excepts(tracts: [Tract], owner: Int, hole: Int) -> Bool {
-  tracts[owner].excepts[hole] and tracts[hole].depth > tracts[owner].depth
-}
-
-fn is_within(tracts: [Tract], owner: Int, hole: Int) -> Bool {
-  List.filled_by(tracts.size, i => i).any(inner => {
-    excepts(tracts, owner, inner) and (inner == hole or is_within(tracts, inner, hole))
-  })
-}
-
-fn tracts_text(tracts: [Tract]) -> Text {
-  var text: Text = preamble
-  for i, tract in tracts {
-    way: Text = if tract.borrows and i > 0 { "along T{i - 1} forward" } else { "east" }
-    text += """
-      parcel T{i}
-        commence at oak
-        thence north {if tract.tie_misses { 100 } else { 110 }} feet to pin
-        begin
-        thence {way} 40 feet
-        thence to oak
-        thence {if tract.side_misses { "N 1 E 115 feet" } else { "north 110 feet" }} to pin
-
-      """
-    for hole in reverse 0..tracts.size {
-      text += if excepts(tracts, i, hole) { "except T{hole}\n" } else { "\n" }
-    }
-  }
-
-  text
 }
 
 // What the customary reading overrides in one tract.
@@ -1232,12 +1108,13 @@ test "a basis changes no called length, and turns each overridden bearing by its
   text = any_deed(first, tree, post, calls)
     .replace("parcel Miller", "parcel Miller\nbasis 2 east")
     .replace("parcel Lot", "parcel Lot\nbasis {basis.text}")
-  try_commands(text) catch Problem(problem) {
-    expect problem.message.starts_with("this call can't be walked")
-      or (basis.text.starts_with("from") and problem.message.contains("this fit"))
+  can_walk = is_walkable(text) catch problem {
+    expect basis.text.starts_with("from") and problem.message.contains("this fit")
     return
   }
 
+  if not can_walk { return }
+  try_commands(text)
   source = parse(text)
   outline = walk.survey(source, source.readings[2]).outlines[1]
   angle = try outline.turn?.angle
@@ -1704,11 +1581,8 @@ test "a standard goes by the ratio that's printed without it, and changes no are
   text = any_deed(first, tree, post, calls).replace("except Miller", ending)
     + "\nparcel Next\nbegin at post\nthence along Lot forward to beginning\nexcept Lot\n"
   choice = Choice { readings: ["any"], parcels: ["Lot", "Next"] }
-  before = run(text, choice, reports) catch e {
-    expect e is Problem(problem) and problem.message.starts_with("this call can't be walked")
-    return
-  }
-
+  if not is_walkable(text, "any") { return }
+  before = run(text, choice, reports)
   printed = (try before.text.cut_text(" (1 in ").1).cut(')').0
   ratio = try printed.replace(",", "").to_int()
   for standard in [ratio, ratio + 1].map(number => number.clamp(100, 1_000_000)) {
