@@ -8,24 +8,41 @@ import ./measures { feet_text }
 import ./parse { preamble }
 import ./precedence { Evidence }
 import ./testing/any_deed { Calls, Hundredths, any_deed, is_walkable }
+import ./testing/samples { example, farm_and_church, forced, lot, triangle }
 import ./testing/tracts { Tract, excepts, is_within, tract_lines, tracts_text }
 
-const lot = """
-  parcel Lot
-    begin at oak
-    thence north 100 feet to pin
-    thence east 100 feet
-    thence south 100 feet
-    thence west 100 feet to beginning
-    containing 10,000 square feet
-  """
-
-fn with_tool(scene: fn()) {
+// The machine has one file, lot.deed.
+pub fn with_tool(scene: fn()) {
   scenarios.run(main, autostart: false, files: [("lot.deed", preamble + lot)], scene)
 }
 
-fn refused(message: Str) -> CommandResult {
+pub fn refused(message: Str) -> CommandResult {
   CommandResult { exit_code: 2, stderr: "deed: {message}\n" }
+}
+
+pub fn expect_output(command: Str, input: Str, stdout: Str, exit_code: Int = 0) {
+  with_tool(() => {
+    expect run_command(command, input: input) == CommandResult { exit_code, stdout }
+  })
+}
+
+// Runs a command with no machine, which is quick enough for generated tests. No names means all.
+pub data Request { text: Text, readings: List<Text> = [], parcels: List<Text> = [] }
+
+fn Request.choice(self) -> Choice { Choice { readings: @readings, parcels: @parcels } }
+
+pub fn Request.walk(self) -> Output { run(@text, @choice(), reports) }
+
+pub fn Request.compare(self) -> Output { run(@text, @choice(), comparisons) }
+
+pub fn Request.draw(self) -> Output { run(@text, @choice(), plat) }
+
+// Runs each command on a transcription, and checks that no arithmetic went astray.
+pub fn try_commands(text: Str) {
+  request = Request { text }
+  for output in [request.walk(), request.compare(), request.draw()] {
+    expect not output.text.contains("NaN") and not output.text.contains("Infinity")
+  }
 }
 
 test "a walk shows the outline, the gap, the area and each override" with scenarios {
@@ -109,20 +126,6 @@ test "a comparison shows the land and the corners that readings disagree on" wit
   })
 }
 
-const example: [u8] = embed "../examples/harlan.deed"
-
-// Runs each command on a transcription, and checks that no arithmetic went astray.
-fn try_commands(text: Str) {
-  choice = Choice { readings: [], parcels: [] }
-  for output in [
-    run(text, choice, reports),
-    run(text, choice, comparisons),
-    run(text, choice, plat),
-  ] {
-    expect not output.text.contains("NaN") and not output.text.contains("Infinity")
-  }
-}
-
 test "a damaged transcription is walked or refused" (position: u16, new_byte: u8?) {
   var input = copy example
   index = Int(position) % input.size
@@ -181,18 +184,6 @@ test "an exception that doesn't close fails the run, even if it isn't shown" wit
     outcome = run_command("walk - -r paper -p Lot", input: input)
     expect outcome.exit_code == 1 and outcome.stdout.contains("it DOES NOT CLOSE")
   })
-}
-
-// A triangle whose last side stops short of the beginning.
-fn triangle(name: Str, gap: F64) -> Text {
-  """
-    parcel {name}
-      begin at oak
-      thence east 40 feet
-      thence to pin
-      thence south {110.0 - gap} feet
-
-    """
 }
 
 test "every command's verdict turns at the tolerance" with scenarios {
@@ -278,7 +269,7 @@ test "only real conflicts are listed, each under its own call" (
   set_time_limit(120s)
   text = any_deed(first, tree, post, calls)
   if not is_walkable(text, "any") { return }
-  output = run(text, Choice { readings: ["any"], parcels: ["Lot"] }, reports)
+  output = Request { text, readings: ["any"], parcels: ["Lot"] }.walk()
   source = parse(text)
   survey = walk.survey(source, source.readings[2])
   (own, excepted) = output.text.cut_text("  Overridden in the exception Miller:\n")
@@ -303,7 +294,7 @@ test "a comparison gives net areas, warns of a crossing, and lists even a small 
       thence east 2 feet
       thence to beginning
     """
-  output = run(text, Choice { readings: [], parcels: ["Bow"] }, comparisons).text
+  output = Request { text, parcels: ["Bow"] }.compare().text
   expect output.count("194 sq ft") == 3 and output.count("crosses itself") == 2
   expect output.contains(`Corner 2 moves S 0°00'00" E 0.020 ft`)
 }
@@ -346,13 +337,11 @@ test "a miss of just the tolerance is never a conflict, and a thousandth more al
   text = preamble + setting + near_misses(F64(hundredths) / 100.0, miss)
   for name in ["Distance", "Bearing", "Chord", "Join", "Gap"] {
     for reading in ["customary", "paper"] {
-      output = run(text, Choice { readings: [reading], parcels: [name] }, reports)
+      output = Request { text, readings: [reading], parcels: [name] }.walk()
       expect (output.all_close and output.text.contains("Overridden: nothing")) != is_over
     }
   }
 }
-
-const forced = "reading forced: beginning > natural > artificial > adjoiner > bearing > distance\n"
 
 test "a comparison and a drawing say that an outline was pulled shut" with scenarios {
   input = preamble + forced + lot.replace("west 100", "west 60")
@@ -397,9 +386,9 @@ test "every command says how each outline in a parcel's land fell short" {
     if names.get(i + 1) is some(inner) { text += "except {inner}\n" }
   }
 
-  choice = Choice { readings: ["forced", "again"], parcels: ["Farm"] }
-  (walked, compared) = (run(text, choice, reports), run(text, choice, comparisons))
-  for output in [walked, compared, run(text, choice, plat)] {
+  request = Request { text, readings: ["forced", "again"], parcels: ["Farm"] }
+  (walked, compared) = (request.walk(), request.compare())
+  for output in [walked, compared, request.draw()] {
     expect output.all_close != endings.has(:short)
     for ending in Ending.all[1..] {
       expect output.text.contains(ending.words) == endings.has(ending)
@@ -420,33 +409,6 @@ test "every command says how each outline in a parcel's land fell short" {
     expect areas.contains("provisional") == endings.has(:short)
   }
 }
-
-fn expect_output(command: Str, input: Str, stdout: Str, exit_code: Int = 0) {
-  with_tool(() => {
-    expect run_command(command, input: input) == CommandResult { exit_code, stdout }
-  })
-}
-
-// The pin stretches the church lot by 30 feet, which costs the farm 3,000 square feet.
-const farm_and_church = """
-  reading customary: natural > artificial > adjoiner > bearing > distance
-  reading taped: distance > natural > artificial > adjoiner > bearing
-  landmark oak natural at north 0 east 0
-  landmark pin artificial at north 130 east 0
-  parcel Farm
-    begin at oak
-    thence north 400 feet
-    thence east 400 feet
-    thence south 400 feet
-    thence west 400 feet to beginning
-    except Church
-  parcel Church
-    begin at oak
-    thence north 100 feet to pin
-    thence east 100 feet
-    thence south 100 feet to line of Farm
-    thence west 100 feet to beginning
-  """
 
 test "a parcel's report lists what was overridden in its exception" with scenarios {
   expected = """
@@ -621,21 +583,20 @@ test "a report has each override in a parcel or its exceptions once, whatever el
       }
     }
 
-    alone = run(text, Choice { readings: ["customary"], parcels: ["T{owner}"] }, reports).text
+    alone = Request { text, readings: ["customary"], parcels: ["T{owner}"] }.walk().text
     expect alone.cut_text("Overridden:").1 == expected
     each_alone.push(alone)
   }
 
-  expect run(text, Choice { readings: ["customary"], parcels: [] }, reports).text
-    == each_alone.join("\n")
+  expect Request { text, readings: ["customary"] }.walk().text == each_alone.join("\n")
 }
 
 test "a comparison counts the overrides that each reading's report lists" (tracts: [Tract; 5]) {
   text = tracts_text(tracts)
   for owner in 0..tracts.size {
-    compared = run(text, Choice { readings: [], parcels: ["T{owner}"] }, comparisons).text
+    compared = Request { text, parcels: ["T{owner}"] }.compare().text
     for reading in ["customary", "paper"] {
-      walked = run(text, Choice { readings: [reading], parcels: ["T{owner}"] }, reports).text
+      walked = Request { text, readings: [reading], parcels: ["T{owner}"] }.walk().text
       row = try compared.lines().first_where(line => line.starts_with("  {reading} "))
       after_gap = try row.cut_text(" ft  ").1
       expect after_gap.words().first() == "{walked.count("; yields to")}"
@@ -902,7 +863,7 @@ test "a comparison gives the turns of a parcel's exceptions, reading by reading"
   text = farm_and_church
     .replace("parcel Church", "parcel Church\nbasis 1 west")
     .replace("adjoiner > bearing\n", "adjoiner > bearing, without basis\n")
-  expect run(text, Choice { readings: [], parcels: ["Farm"] }, comparisons).text.starts_with("""
+  expect Request { text, parcels: ["Farm"] }.compare().text.starts_with("""
     Farm
 
       Under customary, bearings of Farm are as written.
@@ -1169,10 +1130,10 @@ test "every command gives the turn of each chosen description and its exceptions
     }
   }
 
-  choice = Choice { readings: [], parcels: chosen.map(i => "T{i}") }
-  expect about_bearings(run(text, choice, reports).text) == walked
-  expect about_bearings(run(text, choice, comparisons).text) == compared
-  expect about_bearings(legend_of(run(text, choice, plat).text).join("\n")) == drawn + drawn
+  request = Request { text, parcels: chosen.map(i => "T{i}") }
+  expect about_bearings(request.walk().text) == walked
+  expect about_bearings(request.compare().text) == compared
+  expect about_bearings(legend_of(request.draw().text).join("\n")) == drawn + drawn
 }
 
 test "`basis of` takes the turn that the same reading fitted" {
@@ -1190,7 +1151,7 @@ test "`basis of` takes the turn that the same reading fitted" {
       begin at oak
       thence north 10 feet
     """
-  compared = run(text, Choice { readings: [], parcels: ["Lane"] }, comparisons).text
+  compared = Request { text, parcels: ["Lane"] }.compare().text
   expect compared.lines()[2..4] == [
     `  Under customary, bearings of Lane are turned 0°00'00" right, as in Fence.`,
     `  Under paper, bearings of Lane are turned 2°43'35" right, as in Fence.`,
@@ -1547,10 +1508,10 @@ test "every command excuses a last call's miss of the beginning, and nothing els
     {triangle("Farm", 0.0)}except Well
     {triangle("Well", 0.0).replace("south 110 feet", ending.call)}
     """
-  choice = Choice { readings: ["paper", "again"], parcels: [each("Farm", "Well")] }
-  walked = run(text, choice, reports)
+  request = Request { text, readings: ["paper", "again"], parcels: [each("Farm", "Well")] }
+  walked = request.walk()
   expect walked.text.count("landmark: not reached") == 2
-  for output in [walked, run(text, choice, comparisons), run(text, choice, plat)] {
+  for output in [walked, request.compare(), request.draw()] {
     expect output.all_close
     printed = output.text.replace("&#39;", "'")
     expect printed.count(", but {ending.remark}") == if ending.remark == "" { 0 } else { 2 }
@@ -1580,13 +1541,13 @@ test "a standard goes by the ratio that's printed without it, and changes no are
   ending = "thence to post\nthence north {(F64(miss) / 1e6 + 0.01).to_fixed(4)} feet\nexcept Miller"
   text = any_deed(first, tree, post, calls).replace("except Miller", ending)
     + "\nparcel Next\nbegin at post\nthence along Lot forward to beginning\nexcept Lot\n"
-  choice = Choice { readings: ["any"], parcels: ["Lot", "Next"] }
+  request = Request { text, readings: ["any"], parcels: ["Lot", "Next"] }
   if not is_walkable(text, "any") { return }
-  before = run(text, choice, reports)
+  before = request.walk()
   printed = (try before.text.cut_text(" (1 in ").1).cut(')').0
   ratio = try printed.replace(",", "").to_int()
   for standard in [ratio, ratio + 1].map(number => number.clamp(100, 1_000_000)) {
-    after = run(text + "closure 1 in {standard}", choice, reports).text
+    after = Request { ..request, text: text + "closure 1 in {standard}" }.walk().text
     verdict = try after.lines().first_where(line => line.contains("gap back to"))
     expect verdict.starts_with(if ratio >= standard { "  Closes" } else { "  DOES NOT CLOSE" })
     expect verdict.ends_with(" (1 in {printed}).")
@@ -1741,9 +1702,9 @@ test "every command gives each gap over the tolerance in a parcel's land, whatev
   }
 
   for owner in 0..tracts.size {
-    choice = Choice { readings: [], parcels: ["T{owner}"] }
-    (walked, compared) = (run(text, choice, reports).text, run(text, choice, comparisons).text)
-    drawn = run(text, choice, plat).text
+    request = Request { text, parcels: ["T{owner}"] }
+    (walked, compared) = (request.walk().text, request.compare().text)
+    drawn = request.draw().text
     var marks = 0
     for part, gap in gaps {
       size = " " + feet_text(feet_of(gap))
@@ -1924,7 +1885,7 @@ test "a call runs straight on past a wider corner, to a post that may be inches 
       thence west 350 feet
       thence to beginning
     """
-  walked = run(text, Choice { readings: [], parcels: ["Lot"] }, reports).text
+  walked = Request { text, parcels: ["Lot"] }.walk().text
   expect walked.count(" 50.00 ft, a connecting") == 2
   expect not walked.contains("distance: called")
 }
