@@ -1,7 +1,8 @@
 import ./geometry { Point, Spot }
-import ./parse { parse, preamble }
+import ./parse { parse }
 import ./precedence { Evidence }
 import ./testing/any_deed { Calls, Hundredths, any_deed, is_walkable }
+import ./testing/samples { customary, preamble }
 import ./walk
 
 // The slow model of how far a line moves, which measures every point against every piece.
@@ -122,7 +123,7 @@ test "a curve that both readings share doesn't move, however vast it is" {
   // The oak is almost dead behind, so the curve's radius is over 10^16 feet. The readings differ
   // only in the one foot that comes after it.
   deed = parse("""
-    reading customary: natural > artificial > adjoiner > bearing > distance
+    {customary}
     reading other: natural > bearing > distance > artificial > adjoiner
     landmark oak natural at north 0 east 0
     landmark post artificial at north 0 east 0

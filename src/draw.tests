@@ -1,4 +1,5 @@
-import ./parse { parse, preamble }
+import ./parse { parse }
+import ./testing/samples { literal, preamble }
 import ./walk
 
 fn plat_of(text: Str) -> Text {
@@ -88,7 +89,7 @@ test "a legend gives each turn once under each reading, and goes on to another r
   deed = parse(
     preamble
       + """
-        reading literal: natural > artificial > adjoiner > bearing > distance, without basis
+        {literal}
         parcel Well
           {calls}
         parcel Yard

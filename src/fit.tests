@@ -1,6 +1,7 @@
 import math { pi }
 import ./geometry { Eighths, Spot, is_at, point_of, turn }
-import ./parse { parse, preamble, problem_in }
+import ./parse { parse, problem_in }
+import ./testing/samples { preamble }
 import ./walk { outline_of }
 
 const road = """

@@ -1,4 +1,5 @@
-import ./parse { parse, preamble }
+import ./parse { parse }
+import ./testing/samples { preamble }
 import ./walk
 
 type Place = Int where 0 <= it <= 5

@@ -5,10 +5,12 @@ import ./course { Discrepancy }
 import ./draw { legend_of }
 import ./geometry { Spot, at }
 import ./measures { feet_text }
-import ./parse { preamble }
 import ./precedence { Evidence }
 import ./testing/any_deed { Calls, Hundredths, any_deed, is_walkable }
-import ./testing/samples { example, farm_and_church, forced, lot, triangle }
+import ./testing/samples {
+  customary, example, farm_and_church, forced, literal, lot, miller, paper, preamble, sides, taped,
+  triangle,
+}
 import ./testing/tracts { Tract, excepts, is_within, tract_lines, tracts_text }
 
 // The machine has one file, lot.deed.
@@ -344,7 +346,7 @@ test "a miss of just the tolerance is never a conflict, and a thousandth more al
 }
 
 test "a comparison and a drawing say that an outline was pulled shut" with scenarios {
-  input = preamble + forced + lot.replace("west 100", "west 60")
+  input = preamble + "{forced}\n" + lot.replace("west 100", "west 60")
   with_tool(() => {
     for command in ["compare - -r forced -r paper", "draw - -r forced"] {
       expect run_command(command, input: input).stdout.contains("last call overridden")
@@ -379,7 +381,7 @@ table Ending | call: Str                     | words: Str {
 test "every command says how each outline in a parcel's land fell short" {
   names: List<Text> = ["Farm", "Yard", "Well"]
   endings = [each(Ending.all), each(Ending.all), each(Ending.all)]
-  var text = preamble + forced + forced.replace("forced", "again")
+  var text = preamble + "{forced}\n{forced.replace("forced", "again")}\n"
   for i, name in names {
     text += "parcel {name}\nbegin at oak\nthence east {40 - 10 * i} feet\nthence to pin\n"
     text += "thence {endings[i].call}\n"
@@ -458,7 +460,7 @@ test "a comparison counts the overrides in a parcel's exception" with scenarios 
 
 test "an exception that's reached twice gets one block, and a neighbor gets none" with scenarios {
   input = """
-    reading customary: natural > artificial > adjoiner > bearing > distance
+    {customary}
     landmark oak natural at north 0 east 0
     landmark stone artificial at north 0 east 410
     landmark pin artificial at north 55 east 0
@@ -470,10 +472,7 @@ test "an exception that's reached twice gets one block, and a neighbor gets none
       commence at oak
       thence north 50 feet to pin
       begin
-      thence north 10 feet
-      thence east 10 feet
-      thence south 10 feet
-      thence west 10 feet to beginning
+      {sides(10, 10)} to beginning
     parcel Farm
       begin at oak
       thence along Road forward 300 feet
@@ -491,10 +490,7 @@ test "an exception that's reached twice gets one block, and a neighbor gets none
       except Well
     parcel School
       begin at pin
-      thence north 20 feet
-      thence east 20 feet
-      thence south 20 feet
-      thence west 20 feet to beginning
+      {sides(20, 20)} to beginning
       except Well
     """
   expected = """
@@ -606,7 +602,7 @@ test "a comparison counts the overrides that each reading's report lists" (tract
 
 test "a comparison shows a curve that bends differently between its corners" with scenarios {
   input = """
-    reading customary: natural > artificial > adjoiner > bearing > distance
+    {customary}
     reading taped: natural > artificial > distance > adjoiner > bearing
     landmark oak natural at north 0 east 0
     landmark pin artificial at north 200 east 300
@@ -628,8 +624,8 @@ test "a comparison shows a curve that bends differently between its corners" wit
 
 test "a comparison shows a fence that follows a creek under only one reading" with scenarios {
   input = """
-    reading customary: natural > artificial > adjoiner > bearing > distance
-    reading paper: bearing > distance > natural > artificial > adjoiner
+    {customary}
+    {paper}
     landmark oak natural at north 0 east 0
     landmark ford natural at north 40 east 0
     landmark pin artificial at north 0 east 300
@@ -653,8 +649,8 @@ test "a comparison shows a fence that follows a creek under only one reading" wi
 
 test "a line that moves is listed after the corners that move" with scenarios {
   input = """
-    reading customary: natural > artificial > adjoiner > bearing > distance
-    reading paper: bearing > distance > natural > artificial > adjoiner
+    {customary}
+    {paper}
     landmark oak natural at north 0 east 0
     landmark ford natural at north 40 east 0
     landmark pin artificial at north 0 east 303
@@ -723,7 +719,7 @@ test "a line that only goes with its corners isn't listed" with scenarios {
 
 test "a walk gives a stated turn, and an overridden bearing before and after it" with scenarios {
   input = """
-    reading customary: natural > artificial > adjoiner > bearing > distance
+    {customary}
     landmark oak natural at north 0 east 0
     landmark pin artificial at north 490 east 30
     parcel Farm
@@ -767,16 +763,13 @@ test "a walk gives a stated turn, and an overridden bearing before and after it"
 
 test "an exception is turned only by its own basis, which may be its parcel's" with scenarios {
   input = """
-    reading customary: natural > artificial > adjoiner > bearing > distance
+    {customary}
     landmark oak natural at north 0 east 0
     landmark post artificial at north 100 east 100
     parcel Farm
       basis 2 east
       begin at oak
-      thence north 400 feet
-      thence east 500 feet
-      thence south 400 feet
-      thence west 500 feet to beginning
+      {sides(400, 500)} to beginning
       except Graves
       except Church
     parcel Church
@@ -784,10 +777,7 @@ test "an exception is turned only by its own basis, which may be its parcel's" w
       commence at oak
       thence N 45 E 141.42 feet to post
       begin
-      thence north 100 feet
-      thence east 100 feet
-      thence south 100 feet
-      thence west 100 feet to beginning
+      {sides(100, 100)} to beginning
     parcel Graves
       begin at corner 2 of Farm
       thence east 100 feet
@@ -826,16 +816,13 @@ test "an exception is turned only by its own basis, which may be its parcel's" w
 
 test "a comparison opens with each reading's turn, and one may be without basis" with scenarios {
   input = """
-    reading customary: natural > artificial > adjoiner > bearing > distance
-    reading literal: natural > artificial > adjoiner > bearing > distance, without basis
+    {customary}
+    {literal}
     landmark oak natural at north 0 east 0
     parcel Farm
       basis 4 west
       begin at oak
-      thence north 400 feet
-      thence east 300 feet
-      thence south 400 feet
-      thence west 300 feet to beginning
+      {sides(400, 300)} to beginning
     """
   expected = """
     Farm
@@ -877,7 +864,7 @@ test "a comparison gives the turns of a parcel's exceptions, reading by reading"
 
 test "a fit turns a description onto its landmarks" with scenarios {
   input = """
-    reading customary: natural > artificial > adjoiner > bearing > distance
+    {customary}
     landmark oak natural at north 0 east 0
     landmark "iron pin" artificial at north 400 east 500
     parcel Farm
@@ -912,7 +899,7 @@ test "a fit turns a description onto its landmarks" with scenarios {
 }
 
 const road_and_lot = """
-  reading customary: natural > artificial > adjoiner > bearing > distance
+  {customary}
   landmark oak natural at north 0 east 0
   landmark stone artificial at north -50 east 302
   landmark pin artificial at north 385 east 322
@@ -976,8 +963,8 @@ test "a fit may end at the beginning, and the lot still borrows its road's own p
 
 test "a fit to a neighbor's corner goes by where each reading put it" with scenarios {
   input = """
-    reading customary: natural > artificial > adjoiner > bearing > distance
-    reading paper: bearing > distance > natural > artificial > adjoiner
+    {customary}
+    {paper}
     landmark oak natural at north 0 east 0
     landmark pin artificial at north 300 east 40
     landmark post artificial at north 0 east -400
@@ -1017,7 +1004,7 @@ test "a fit that spans a call along a neighbor is refused, even without basis" w
 test "a fit with no length on the ground is refused by a chosen reading that uses it"
     with scenarios {
   input = """
-    reading customary: natural > artificial > adjoiner > bearing > distance
+    {customary}
     landmark oak natural at north 0 east 0
     landmark pin artificial at north 0.005 east 0
     boundary Fence
@@ -1027,7 +1014,7 @@ test "a fit with no length on the ground is refused by a chosen reading that use
     """
   more = input + """
 
-    reading literal: natural > artificial > adjoiner > bearing > distance, without basis
+    {literal}
     boundary Lane
       begin at oak
       thence east 100 feet
@@ -1160,15 +1147,12 @@ test "`basis of` takes the turn that the same reading fitted" {
 
 test "a closure that's out of range, or a second one, is refused with its line" with scenarios {
   input = """
-    reading customary: natural > artificial > adjoiner > bearing > distance
+    {customary}
     closure 1 in 10,000
     landmark oak natural at north 0 east 0
     parcel Lot
       begin at oak
-      thence north 200 feet
-      thence east 300 feet
-      thence south 200 feet
-      thence west 300 feet
+      {sides(200, 300)}
 
     """
   with_tool(() => {
@@ -1181,21 +1165,15 @@ test "a closure that's out of range, or a second one, is refused with its line" 
 
 test "a parcel closes just when its rounded ratio reaches the standard" with scenarios {
   input = """
-    reading customary: natural > artificial > adjoiner > bearing > distance
+    {customary}
     closure 1 in 10000
     landmark oak natural at north 0 east 0
     parcel Just
       begin at oak
-      thence north 400 feet
-      thence east 600.06 feet
-      thence south 400 feet
-      thence west 599.86 feet
+      {sides(400, 600.06, west: 599.86)}
     parcel Short
       begin at oak
-      thence north 400 feet
-      thence east 600.04 feet
-      thence south 400 feet
-      thence west 599.84 feet
+      {sides(400, 600.04, west: 599.84)}
     """
   expected = """
     Just, under reading customary
@@ -1234,7 +1212,7 @@ test "a parcel closes just when its rounded ratio reaches the standard" with sce
 
 test "a ratio counts a curve by its arc, and leaves out tie lines" with scenarios {
   input = """
-    reading customary: natural > artificial > adjoiner > bearing > distance
+    {customary}
     closure 1 in 9,000
     landmark oak natural at north 0 east 0
     parcel Bend
@@ -1247,10 +1225,7 @@ test "a ratio counts a curve by its arc, and leaves out tie lines" with scenario
       commence at oak
       thence north 1000 feet
       begin
-      thence north 50 feet
-      thence east 50 feet
-      thence south 50 feet
-      thence west 49.95 feet
+      {sides(50, 50, west: 49.95)}
     """
   expected = """
     Bend, under reading customary
@@ -1291,21 +1266,15 @@ test "a ratio counts a curve by its arc, and leaves out tie lines" with scenario
 test "only a parcel that needs its ratio gives it, and one that's pulled shut says so"
     with scenarios {
   input = """
-    reading customary: natural > artificial > adjoiner > bearing > distance
+    {customary}
     landmark oak natural at north 0 east 0
     landmark pin artificial at north 0 east 0.04
     parcel Pinned
       begin at oak
-      thence north 200 feet
-      thence east 300 feet
-      thence south 200 feet
-      thence west 298 feet to pin
+      {sides(200, 300, west: 298)} to pin
     parcel Exact
       begin at oak
-      thence north 200 feet
-      thence east 300 feet
-      thence south 200 feet
-      thence west 299.996 feet to beginning
+      {sides(200, 300, west: 299.996)} to beginning
     closure 1 in 10,000
     """
   expected = """
@@ -1347,15 +1316,10 @@ test "only a parcel that needs its ratio gives it, and one that's pulled shut sa
 
 test "the line of a neighbor that closes by its ratio gets no warning" with scenarios {
   input = """
-    reading customary: natural > artificial > adjoiner > bearing > distance
+    {customary}
     closure 1 in 10,000
     landmark oak natural at north 0 east 0
-    parcel Miller
-      begin at oak
-      thence north 200 feet
-      thence east 300 feet
-      thence south 200 feet
-      thence west 299.96 feet
+    {miller("south 200 feet", "west 299.96 feet")}
     parcel Lot
       begin at corner 2 of Miller
       thence along Miller forward 100 feet
@@ -1421,15 +1385,12 @@ test "each reading's outline is judged by its own ratio" with scenarios {
 
 test "a last call that only misses the beginning is listed, with no remark" with scenarios {
   input = """
-    reading customary: natural > artificial > adjoiner > bearing > distance
+    {customary}
     closure 1 in 10,000
     landmark oak natural at north 0 east 0
     parcel Lot
       begin at oak
-      thence north 200 feet
-      thence east 300 feet
-      thence south 200 feet
-      thence west 299.96 feet to beginning
+      {sides(200, 300, west: 299.96)} to beginning
     """
   expected = """
     Lot, under reading customary
@@ -1455,8 +1416,8 @@ test "a last call that only misses the beginning is listed, with no remark" with
 
 test "a comparison counts a miss of the beginning, with no remark" with scenarios {
   input = """
-    reading customary: natural > artificial > adjoiner > bearing > distance
-    reading paper: bearing > distance > natural > artificial > adjoiner
+    {customary}
+    {paper}
     closure 1 in 10,000
     landmark oak natural at north 0 east 0
     landmark pin artificial at north 200 east 0
@@ -1558,23 +1519,17 @@ test "a standard goes by the ratio that's printed without it, and changes no are
 
 // Both close only by their ratios.
 const farm_with_gaps = """
-  reading customary: natural > artificial > adjoiner > bearing > distance
+  {customary}
   closure 1 in 300
   landmark oak natural at north 0 east 0
   landmark pin artificial at north 100 east 100
   parcel Farm
     begin at oak
-    thence north 600 feet
-    thence east 600 feet
-    thence south 600 feet
-    thence west 593 feet to beginning
+    {sides(600, 600, west: 593)} to beginning
     except Church
   parcel Church
     begin at pin
-    thence north 100 feet
-    thence east 100 feet
-    thence south 100 feet
-    thence west 98.8 feet
+    {sides(100, 100, west: 98.8)}
   """
 
 test "a walk gives the gap of an exception that closes by its ratio" with scenarios {
@@ -1631,34 +1586,16 @@ test "a drawing marks and gives each gap that the standard allows, in gray" with
 }
 
 test "a comparison gives the allowed gaps of exceptions at any depth" with scenarios {
+  // Here the church's last call runs to the pin.
   input = """
-    reading customary: natural > artificial > adjoiner > bearing > distance
-    reading taped: distance > natural > artificial > adjoiner > bearing
-    closure 1 in 300
-    landmark oak natural at north 0 east 0
-    landmark pin artificial at north 100 east 100
-    parcel Farm
-      begin at oak
-      thence north 600 feet
-      thence east 600 feet
-      thence south 600 feet
-      thence west 593 feet to beginning
-      except Church
-    parcel Church
-      begin at pin
-      thence north 100 feet
-      thence east 100 feet
-      thence south 100 feet
-      thence west 98.8 feet to pin
+    {farm_with_gaps} to pin
       except Plot
     parcel Plot
       commence at pin
       thence northeast 30 feet
       begin
-      thence north 20 feet
-      thence east 20 feet
-      thence south 20 feet
-      thence west 19.87 feet
+      {sides(20, 20, west: 19.87)}
+    {taped}
     """
   expected = """
     Farm
@@ -1728,16 +1665,11 @@ test "every command gives each gap over the tolerance in a parcel's land, whatev
 
 test "a tangent curve doesn't continue a neighbor's gap" with scenarios {
   input = """
-    reading customary: natural > artificial > adjoiner > bearing > distance
+    {customary}
     closure 1 in 10,000
     landmark oak natural at north 0 east 0
     landmark pin artificial at north -100 east 300
-    parcel Miller
-      begin at oak
-      thence north 200 feet
-      thence east 300 feet
-      thence south 199.96 feet
-      thence west 300 feet to beginning
+    {miller("south 199.96 feet", "west 300 feet to beginning")}
     parcel Lot
       begin at corner 4 of Miller
       thence along Miller forward to corner 1 of Miller
@@ -1768,7 +1700,7 @@ test "a tangent curve doesn't continue a neighbor's gap" with scenarios {
 
 test "a tangent curve doesn't continue a neighbor's connecting line" with scenarios {
   input = """
-    reading customary: natural > artificial > adjoiner > bearing > distance
+    {customary}
     landmark pin artificial at north -100 east 300
     landmark post artificial at north -0.03 east 0
     landmark stone artificial at north 0 east 300
@@ -1808,16 +1740,11 @@ test "a tangent curve doesn't continue a neighbor's connecting line" with scenar
 
 test "a call runs straight on past a corner that's a minute over square" with scenarios {
   input = """
-    reading customary: natural > artificial > adjoiner > bearing > distance
-    reading taped: distance > natural > artificial > adjoiner > bearing
+    {customary}
+    {taped}
     landmark oak natural at north 0 east 0
     landmark post artificial at north 200 east 350
-    parcel Miller
-      begin at oak
-      thence north 200 feet
-      thence east 300 feet
-      thence S 0-01 E 200 feet
-      thence to beginning
+    {miller("S 0-01 E 200 feet", "to beginning")}
     parcel Lot
       begin at corner 2 of Miller
       thence along Miller forward 350 feet to post
@@ -1868,16 +1795,11 @@ test "a call runs straight on past a corner that's a minute over square" with sc
 
 test "a call runs straight on past a wider corner, to a post that may be inches off" {
   text = """
-    reading customary: natural > artificial > adjoiner > bearing > distance
-    reading taped: distance > natural > artificial > adjoiner > bearing
+    {customary}
+    {taped}
     landmark oak natural at north 0 east 0
     landmark post artificial at north {each(199.7, 200.0, 200.3)} east 350
-    parcel Miller
-      begin at oak
-      thence north 200 feet
-      thence east 300 feet
-      thence {each("S 10 E 203.09 feet", "south 200 feet")}
-      thence to beginning
+    {miller("{each("S 10 E 203.09 feet", "south 200 feet")}", "to beginning")}
     parcel Lot
       begin at corner 2 of Miller
       thence along Miller forward 350 feet to post
@@ -1892,7 +1814,7 @@ test "a call runs straight on past a wider corner, to a post that may be inches 
 
 test "a call between named corners walks a side that's shorter than the tolerance" with scenarios {
   input = """
-    reading customary: natural > artificial > adjoiner > bearing > distance
+    {customary}
     tolerance 0.5 feet
     landmark oak natural at north 0 east 0
     parcel Miller
@@ -1936,7 +1858,7 @@ test "a call between named corners walks a side that's shorter than the toleranc
 
 test "a bearing that just misses a parallel side stops at its near corner" with scenarios {
   input = """
-    reading customary: natural > artificial > adjoiner > bearing > distance
+    {customary}
     landmark elm natural at north 1000 east 1000
     landmark pin artificial at north 982.62 east 901.52
     parcel Miller

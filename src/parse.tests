@@ -1,13 +1,5 @@
 import math { pi }
-
-// Most tests start with these four lines.
-pub const preamble = """
-  reading customary: natural > artificial > adjoiner > bearing > distance
-  reading paper: bearing > distance > natural > artificial > adjoiner
-  landmark oak natural at north 0 east 0
-  landmark pin artificial at north 110 east 0
-
-  """
+import ./testing/samples { preamble }
 
 // Returns the problem with some lines that follow the preamble, and counts lines from there.
 pub fn problem_in(text: Str) -> Text {

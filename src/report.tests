@@ -1,6 +1,7 @@
 import ./geometry { at }
 import ./land { Plot, plot_text }
-import ./parse { parse, preamble }
+import ./parse { parse }
+import ./testing/samples { preamble }
 import ./walk
 
 // Reports on the last parcel in some lines that follow the preamble, under the customary reading.

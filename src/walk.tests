@@ -1,6 +1,7 @@
 import ./geometry { is_at, turn }
-import ./parse { parse, preamble }
+import ./parse { parse }
 import ./precedence { Evidence }
+import ./testing/samples { forced, miller, preamble }
 
 // Walks the last parcel in some lines that follow the preamble.
 pub fn outline_of(text: Str, reading: Str) -> Outline {
@@ -10,7 +11,7 @@ pub fn outline_of(text: Str, reading: Str) -> Outline {
 }
 
 const lot = """
-  reading forced: beginning > natural > artificial > adjoiner > bearing > distance
+  {forced}
   parcel Lot
     begin at oak
     thence north 100 feet to pin
@@ -380,12 +381,7 @@ test "a tangent curve continues the last line that some deed calls for, through 
 test "a call runs straight on past the corner before a neighbor's gap" {
   text = """
     landmark post artificial at north 0 east -50
-    parcel Miller
-      begin at oak
-      thence north 200 feet
-      thence east 300 feet
-      thence south 199.96 feet
-      thence west 300 feet to beginning
+    {miller("south 199.96 feet", "west 300 feet to beginning")}
     parcel Lot
       begin at corner 4 of Miller
       thence along Miller forward 350 feet to post

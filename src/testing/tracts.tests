@@ -1,5 +1,5 @@
 // Generates deeds whose parcels are exceptions of one another.
-import /src/parse { preamble }
+import ./samples { preamble }
 
 type Depth = Int where 0 <= it <= 3
 
