@@ -31,7 +31,7 @@ Choice is cli.Cli {
 // A request that the file can't meet.
 data Refusal { message: Text }
 
-data Output { text: Text, all_close: Bool }
+pub data Output { text: Text, all_close: Bool }
 
 // The positions of the wanted names, in the order that they were asked for. No names means all.
 fn choose(what: Str, names: [Text], wanted: [Text]) -> List<Size> {
