@@ -1,7 +1,7 @@
 // These tests run the real main on a simulated machine.
 import tasks
 import server/scenarios { CommandResult, run_command }
-import ./testing/samples { example, lot, preamble }
+import ./testing/samples { customary, example, lot, preamble }
 
 // The machine has one file, lot.deed.
 pub fn with_tool(scene: fn()) {
@@ -97,4 +97,48 @@ test "a damaged transcription is walked or refused" (position: u16, new_byte: u8
   if new_byte is some(byte) { input[index] = byte } else { input.truncate(index) }
   text = input.utf8() else return
   tasks.isolated(limits: tasks.Limits { cpu: :total(5s) }, () => try_commands(text) catch _ {})
+}
+
+test "a deed may mix old units with its own" with scenarios {
+  input = """
+    {customary}
+    unit varas = 33 inches
+    landmark oak natural at north 0 east 0
+    landmark pin artificial at north 4.25 east 0 chains
+    parcel Farm
+      begin at oak
+      thence north 4 chains 25 links to pin
+      thence east 120 varas
+      thence south 17 poles
+      thence west 100.584 meters to beginning
+      containing 2 acres
+      except Well
+    parcel Well
+      begin at oak
+      thence north 2 rods
+      thence east 11 yards
+      thence south 50 links
+      thence west 33 feet to beginning
+    """
+  expected = """
+    Farm, under reading customary
+    (natural > artificial > adjoiner > bearing > distance > beginning; tolerance 0.010 ft)
+
+      Corner   North    East  Line  Reached by
+           1    0.00    0.00        the point of beginning
+           2  280.50    0.00     7  N 0°00'00" E 280.50 ft
+           3  280.50  330.00     8  N 90°00'00" E 330.00 ft
+           4    0.00  330.00     9  S 0°00'00" E 280.50 ft
+           5    0.00    0.00    10  N 90°00'00" W 330.00 ft
+
+      Closes: the gap back to the beginning is 0.000 ft.
+      Area: 91,476 sq ft (2.1000 acres).
+        Within the outline: 92,565 sq ft (2.1250 acres)
+        Less Well: 1,089 sq ft (0.0250 acres)
+      The deed states 87,120 sq ft (2.0000 acres) before exceptions. The walk gives 5,445 sq ft (0.1250 acres) more.
+
+      Overridden: nothing.
+
+    """
+  expect_output("walk - --parcel Farm", input, expected)
 }

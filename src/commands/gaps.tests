@@ -3,7 +3,7 @@ import server/scenarios { run_command }
 import /src/deed { Standard }
 import /src/main { Request, expect_output, with_tool }
 import /src/measures { feet_text }
-import /src/testing/samples { customary, lot, preamble, sides, taped, triangle }
+import /src/testing/samples { customary, lot, paper, preamble, sides, taped, triangle }
 import /src/testing/tracts { Tract, excepts, is_within }
 
 test "every command's verdict turns at the tolerance" with scenarios {
@@ -210,4 +210,91 @@ test "every command gives each gap over the tolerance in a parcel's land, whatev
     expect compared.lines()[3..5].all(row => row.contains(size))
     expect drawn.count("stroke-dasharray") == 2 * marks
   }
+}
+
+test "an exception's gap comes before the warnings of a crossing and of a neighbor" with scenarios {
+  input = """
+    {customary}
+    landmark oak natural at north 0 east 0
+    landmark pin artificial at north 10 east 2
+    parcel Miller
+      begin at oak
+      thence north 60 feet
+      thence west 100 feet
+      thence south 60 feet
+      thence east 95 feet
+    parcel Lot
+      begin at oak
+      thence along Miller forward 60 feet
+      thence east 20 feet
+      thence south 90 feet
+      thence east 20 feet
+      thence north 30 feet
+      thence west 40 feet to beginning
+      except Well
+    parcel Well
+      begin at pin
+      {sides(10, 10, west: 9)}
+    """
+  expected = """
+    Lot, under reading customary
+    (natural > artificial > adjoiner > bearing > distance > beginning; tolerance 0.010 ft)
+
+      Corner   North   East  Line  Reached by
+           1    0.00   0.00        the point of beginning
+           2   60.00   0.00    12  N 0°00'00" E 60.00 ft
+           3   60.00  20.00    13  N 90°00'00" E 20.00 ft
+           4  -30.00  20.00    14  S 0°00'00" E 90.00 ft
+           5  -30.00  40.00    15  N 90°00'00" E 20.00 ft
+           6    0.00  40.00    16  N 0°00'00" E 30.00 ft
+           7    0.00   0.00    17  N 90°00'00" W 40.00 ft
+
+      Closes: the gap back to the beginning is 0.000 ft.
+      Area: 1,700 sq ft (0.0390 acres), provisional, with a straight line across the gap.
+        Within the outline: 1,800 sq ft (0.0413 acres)
+        Less Well: 100 sq ft (0.0023 acres); it DOES NOT CLOSE
+      The exception Well does not close, by 1.00 ft.
+      WARNING: the outline crosses itself, around 600 sq ft (0.0138 acres).
+      WARNING: this uses the line of Miller, which doesn't close.
+
+      Overridden: nothing.
+
+    """
+  expect_output("walk - --parcel Lot", input, expected, exit_code: 1)
+}
+
+test "a drawing has a color for each reading, and red for a gap that doesn't close" with scenarios {
+  input = """
+    {customary}
+    {paper}
+    landmark oak natural at north 0 east 0
+    landmark pin artificial at north 580 east 0
+    parcel Lot
+      begin at oak
+      thence north 540 feet to pin
+      thence east 480 feet
+      thence curve right, radius 300 feet, delta 60, chord east
+      thence south 540 feet
+      thence west 780 feet to beginning
+    """
+  expected = """
+    <svg xmlns='http://www.w3.org/2000/svg' viewBox='0 0 900 829' font-family='sans-serif' font-size='13'>
+    <rect width='900' height='829' fill='white'/>
+    <path d='M60 680.19 L60 140.19 L540 140.19 A300 300 0 0 1 690 100 A300 300 0 0 1 840 140.19 L840 680.19 L60 680.19' fill='none' stroke='#c77700' stroke-width='1.5'/>
+    <path d='M60 680.19 L60 100.19 L540 100.19 A300 300 0 0 1 690 60 A300 300 0 0 1 840 100.19 L840 640.19 L60 640.19' fill='none' stroke='#1f5fa8' stroke-width='1.5'/>
+    <path d='M60 640.19 L60 680.19' stroke='#d01818' stroke-width='2' stroke-dasharray='3 2'/>
+    <circle cx='60' cy='640.19' r='5' fill='none' stroke='#d01818'/>
+    <text x='445.47' y='368.39' text-anchor='middle' fill='black'>Lot</text>
+    <circle cx='60' cy='680.19' r='3'/>
+    <text x='60' y='671.19' text-anchor='middle' fill='black'>oak</text>
+    <circle cx='60' cy='100.19' r='3'/>
+    <text x='60' y='91.19' text-anchor='middle' fill='black'>pin</text>
+    <text x='60' y='741' text-anchor='start' fill='#1f5fa8'>Reading customary</text>
+    <text x='60' y='763' text-anchor='start' fill='#d01818'>Lot does not close, by 40.00 ft</text>
+    <text x='60' y='785' text-anchor='start' fill='#c77700'>Reading paper</text>
+    <text x='60' y='807' text-anchor='start' fill='gray'>North is up. The page is 900.00 ft wide.</text>
+    </svg>
+
+    """
+  expect_output("draw -", input, expected, exit_code: 1)
 }

@@ -150,3 +150,55 @@ test "every command excuses a last call's miss of the beginning, and nothing els
     expect printed.count(", but {ending.remark}") == if ending.remark == "" { 0 } else { 2 }
   }
 }
+
+test "only a reading that ranks the beginning first pulls an outline shut" with scenarios {
+  input = """
+    {customary}
+    {forced}
+    landmark oak natural at north 0 east 0
+    parcel Lot
+      begin at oak
+      thence north 130 feet
+      thence east 40 feet
+      thence south 100 feet
+      thence west 40 feet to beginning
+    """
+  expected = """
+    Lot, under reading customary
+    (natural > artificial > adjoiner > bearing > distance > beginning; tolerance 0.010 ft)
+
+      Corner   North   East  Line  Reached by
+           1    0.00   0.00        the point of beginning
+           2  130.00   0.00     6  N 0°00'00" E 130.00 ft
+           3  130.00  40.00     7  N 90°00'00" E 40.00 ft
+           4   30.00  40.00     8  S 0°00'00" E 100.00 ft
+           5   30.00   0.00     9  N 90°00'00" W 40.00 ft
+
+      DOES NOT CLOSE: the gap back to the beginning is S 0°00'00" E 30.00 ft (1 in 10).
+      Area: 4,000 sq ft (0.0918 acres), provisional, with a straight line across the gap.
+
+      Overridden:
+        Line 9: west 40 feet to beginning
+          landmark: not reached, and lies S 0°00'00" E 30.00 ft away; yields to the bearing and the distance
+
+    Lot, under reading forced
+    (beginning > natural > artificial > adjoiner > bearing > distance; tolerance 0.010 ft)
+
+      Corner   North   East  Line  Reached by
+           1    0.00   0.00        the point of beginning
+           2  130.00   0.00     6  N 0°00'00" E 130.00 ft
+           3  130.00  40.00     7  N 90°00'00" E 40.00 ft
+           4   30.00  40.00     8  S 0°00'00" E 100.00 ft
+           5    0.00   0.00     9  S 53°07'48" W 50.00 ft
+
+      Closes, but with its last call overridden: the gap back to the beginning is 0.000 ft.
+      Area: 4,600 sq ft (0.1056 acres).
+
+      Overridden:
+        Line 9: west 40 feet to beginning
+          bearing: called N 90°00'00" W, walked S 53°07'48" W (36°52'12" left); yields to the point of beginning
+          distance: called 40.00 ft, walked 50.00 ft (10.00 ft longer); yields to the point of beginning
+
+    """
+  expect_output("walk -", input, expected, exit_code: 1)
+}

@@ -1,7 +1,7 @@
 // Whole reports of calls that run along a neighbor's line, or to it.
 import server/scenarios
 import /src/main { Request, expect_output }
-import /src/testing/samples { customary, miller, taped }
+import /src/testing/samples { customary, miller, paper, taped }
 
 test "a tangent curve doesn't continue a neighbor's gap" with scenarios {
   input = """
@@ -234,4 +234,165 @@ test "a bearing that just misses a parallel side stops at its near corner" with 
 
     """
   expect_output("walk - --parcel Lot", input, expected)
+}
+
+test "a call that starts and ends off the line, under each precedence" with scenarios {
+  input = """
+    {customary}
+    reading lines: adjoiner > natural > artificial > bearing > distance
+    {paper}
+    landmark oak natural at north 0 east 0
+    landmark post artificial at north 3 east 300
+    landmark pin artificial at north 4 east 100
+    boundary Road
+      begin at oak
+      thence east 400 feet
+    boundary Fence
+      begin at post
+      thence along Road backward west 190 feet to pin
+    """
+  expected = """
+    Fence, under reading customary
+    (natural > artificial > adjoiner > bearing > distance > beginning; tolerance 0.010 ft)
+
+      Corner  North    East  Line  Reached by
+           1   3.00  300.00        the point of beginning
+               0.00  300.00    12  S 0°00'00" E 3.00 ft, a connecting line
+               0.00  100.00    12  N 90°00'00" W 200.00 ft
+           2   4.00  100.00    12  N 0°00'00" E 4.00 ft, a connecting line
+
+      Overridden:
+        Line 12: along Road backward west 190 feet to pin
+          start: off the neighbor's line, so S 0°00'00" E 3.00 ft was added; yields to the neighbor's boundary
+          bearing: called N 90°00'00" W, walked N 89°42'49" W (0°17'11" right); yields to the artificial landmark and the neighbor's boundary
+          distance: called 190.00 ft, walked 200.00 ft (10.00 ft longer); yields to the artificial landmark and the neighbor's boundary
+          neighbor's line: left at the end, by N 0°00'00" E 4.00 ft; yields to the artificial landmark
+
+    Fence, under reading lines
+    (adjoiner > natural > artificial > bearing > distance > beginning; tolerance 0.010 ft)
+
+      Corner  North    East  Line  Reached by
+           1   3.00  300.00        the point of beginning
+               0.00  300.00    12  S 0°00'00" E 3.00 ft, a connecting line
+           2   0.00  100.00    12  N 90°00'00" W 200.00 ft
+
+      Overridden:
+        Line 12: along Road backward west 190 feet to pin
+          start: off the neighbor's line, so S 0°00'00" E 3.00 ft was added; yields to the neighbor's boundary
+          bearing: called N 90°00'00" W, walked S 89°08'26" W (0°51'34" left); yields to the artificial landmark and the neighbor's boundary
+          distance: called 190.00 ft, walked 200.00 ft (10.00 ft longer); yields to the artificial landmark and the neighbor's boundary
+          landmark: not reached, and lies N 0°00'00" E 4.00 ft away; yields to the neighbor's boundary
+
+    Fence, under reading paper
+    (bearing > distance > natural > artificial > adjoiner > beginning; tolerance 0.010 ft)
+
+      Corner  North    East  Line  Reached by
+           1   3.00  300.00        the point of beginning
+           2   3.00  110.00    12  N 90°00'00" W 190.00 ft
+
+      Overridden:
+        Line 12: along Road backward west 190 feet to pin
+          landmark: not reached, and lies N 84°17'22" W 10.05 ft away; yields to the bearing and the distance
+          neighbor's line: not followed, and would have ended S 0°00'00" E 3.00 ft away; yields to the bearing and the distance
+
+    """
+  expect_output("walk - --parcel Fence", input, expected)
+}
+
+test "straight on follows a borrowed connecting line, and a tangent doesn't" with scenarios {
+  input = """
+    {taped}
+    landmark oak natural at north 0 east 0
+    landmark post artificial at north -3 east 300
+    boundary Road
+      begin at oak
+      thence east 1000 feet
+    boundary Fence
+      begin at oak
+      thence along Road forward 300 feet to post
+    boundary Past
+      begin at oak
+      thence along Fence forward 350 feet
+    boundary Bend
+      begin at oak
+      thence along Fence forward 350 feet
+      thence curve left tangent, radius 100 feet, delta 90
+    """
+  expected = """
+    Past, under reading taped
+    (distance > natural > artificial > adjoiner > bearing > beginning; tolerance 0.010 ft)
+
+      Corner   North    East  Line  Reached by
+           1    0.00    0.00        the point of beginning
+                0.00  300.00    12  N 90°00'00" E 300.00 ft
+               -3.00  300.00    12  S 0°00'00" E 3.00 ft
+           2  -50.00  300.00    12  S 0°00'00" E 47.00 ft, a connecting line
+
+      Overridden:
+        Line 12: along Fence forward 350 feet
+          neighbor's line: left at the end, by S 0°00'00" E 47.00 ft; yields to the distance
+
+    Bend, under reading taped
+    (distance > natural > artificial > adjoiner > bearing > beginning; tolerance 0.010 ft)
+
+      Corner   North    East  Line  Reached by
+           1    0.00    0.00        the point of beginning
+                0.00  300.00    15  N 90°00'00" E 300.00 ft
+               -3.00  300.00    15  S 0°00'00" E 3.00 ft
+           2  -50.00  300.00    15  S 0°00'00" E 47.00 ft, a connecting line
+           3   50.00  400.00    16  curve left, radius 100.00 ft, arc 157.08 ft, chord N 45°00'00" E 141.42 ft
+
+      Overridden:
+        Line 15: along Fence forward 350 feet
+          neighbor's line: left at the end, by S 0°00'00" E 47.00 ft; yields to the distance
+
+    """
+  expect_output("walk - --parcel Past --parcel Bend", input, expected)
+}
+
+test "a call runs straight on from a corner, unless its distance fits the turn" with scenarios {
+  input = """
+    {customary}
+    landmark oak natural at north 0 east 0
+    landmark post artificial at north -5 east 350
+    boundary Road
+      begin at oak
+      thence east 300 feet
+      thence south 200 feet
+    boundary Straight
+      begin at oak
+      thence along Road forward 340 feet to post
+    boundary Turning
+      begin at oak
+      thence along Road forward 305 feet to post
+    """
+  expected = """
+    Straight, under reading customary
+    (natural > artificial > adjoiner > bearing > distance > beginning; tolerance 0.010 ft)
+
+      Corner  North    East  Line  Reached by
+           1   0.00    0.00        the point of beginning
+               0.00  300.00    10  N 90°00'00" E 300.00 ft
+           2  -5.00  350.00    10  S 84°17'22" E 50.25 ft, a connecting line
+
+      Overridden:
+        Line 10: along Road forward 340 feet to post
+          distance: called 340.00 ft, walked 350.00 ft (10.00 ft longer); yields to the artificial landmark and the neighbor's boundary
+          neighbor's line: left at the end, by S 84°17'22" E 50.25 ft; yields to the artificial landmark
+
+    Turning, under reading customary
+    (natural > artificial > adjoiner > bearing > distance > beginning; tolerance 0.010 ft)
+
+      Corner  North    East  Line  Reached by
+           1   0.00    0.00        the point of beginning
+               0.00  300.00    13  N 90°00'00" E 300.00 ft
+              -5.00  300.00    13  S 0°00'00" E 5.00 ft
+           2  -5.00  350.00    13  N 90°00'00" E 50.00 ft, a connecting line
+
+      Overridden:
+        Line 13: along Road forward 305 feet to post
+          neighbor's line: left at the end, by N 90°00'00" E 50.00 ft; yields to the artificial landmark
+
+    """
+  expect_output("walk - --parcel Straight --parcel Turning", input, expected)
 }

@@ -342,3 +342,53 @@ test "a comparison counts the overrides that each reading's report lists" (tract
     }
   }
 }
+
+test "a pin overrides a curve's radius or its tangent, whichever ranks lower" with scenarios {
+  input = """
+    {customary}
+    reading radial: natural > artificial > distance > adjoiner > bearing
+    landmark oak natural at north 0 east 0
+    landmark pin artificial at north 220 east 120
+    boundary Road
+      begin at oak
+      thence north 100 feet
+      thence curve right tangent, radius 100 feet, arc 157.08 feet, delta 90, to pin
+      thence curve left, radius 50 feet, delta 180, chord east 99 feet
+    """
+  expected = """
+    Road, under reading customary
+    (natural > artificial > adjoiner > bearing > distance > beginning; tolerance 0.010 ft)
+
+      Corner   North    East  Line  Reached by
+           1    0.00    0.00        the point of beginning
+           2  100.00    0.00     7  N 0°00'00" E 100.00 ft
+           3  220.00  120.00     8  curve right, radius 120.00 ft, arc 188.50 ft, chord N 45°00'00" E 169.71 ft
+           4  220.00  220.00     9  curve left, radius 50.00 ft, arc 157.08 ft, chord N 90°00'00" E 100.00 ft
+
+      Overridden:
+        Line 8: curve right tangent, radius 100 feet, arc 157.08 feet, delta 90, to pin
+          radius: called 100.00 ft, walked 120.00 ft (20.00 ft longer); yields to the artificial landmark
+          arc: called 157.08 ft, walked 188.50 ft (31.42 ft longer); yields to the artificial landmark
+        Line 9: curve left, radius 50 feet, delta 180, chord east 99 feet
+          chord: called 99.00 ft, walked 100.00 ft (1.00 ft longer); yields to the call's other figures
+
+    Road, under reading radial
+    (natural > artificial > distance > adjoiner > bearing > beginning; tolerance 0.010 ft)
+
+      Corner   North    East  Line  Reached by
+           1    0.00    0.00        the point of beginning
+           2  100.00    0.00     7  N 0°00'00" E 100.00 ft
+           3  220.00  120.00     8  curve right, radius 100.00 ft, arc 202.64 ft, chord N 45°00'00" E 169.71 ft
+           4  220.00  220.00     9  curve left, radius 50.00 ft, arc 157.08 ft, chord N 90°00'00" E 100.00 ft
+
+      Overridden:
+        Line 8: curve right tangent, radius 100 feet, arc 157.08 feet, delta 90, to pin
+          arc: called 157.08 ft, walked 202.64 ft (45.56 ft longer); yields to the artificial landmark
+          delta: called 90°00'00", walked 116°06'14" (26°06'14" more); yields to the artificial landmark
+          tangent: called N 0°00'00" E, walked N 13°03'07" W (13°03'07" left); yields to the artificial landmark
+        Line 9: curve left, radius 50 feet, delta 180, chord east 99 feet
+          chord: called 99.00 ft, walked 100.00 ft (1.00 ft longer); yields to the call's other figures
+
+    """
+  expect_output("walk -", input, expected)
+}
