@@ -1,8 +1,9 @@
 #!/bin/sh
-# Walks a creek of 50,000 calls, which a neighbor borrows, and a tract with 1,000 excepted lots.
-# Then compares a fence along a creek of that size, which the readings put in different places.
+# Runs the built program on five deeds that each have a creek of 50,000 calls. They test areas, a
+# line that moves, bases, closing by a ratio, and running straight on before a tangent.
 set -eu
 
+# Two parcels share the creek, and a tract has 1,000 excepted lots.
 awk 'BEGIN {
   print "reading customary: natural > artificial > adjoiner > bearing > distance"
   print "reading paper: bearing > distance > natural > artificial > adjoiner"
@@ -35,6 +36,7 @@ grep -qF 'Area: 6,000,000 sq ft' walked
 "$PROGRAM" draw large.deed > drawn
 grep -qF '</svg>' drawn
 
+# A fence follows the creek, which the readings put in different places.
 awk 'BEGIN {
   print "reading customary: natural > artificial > adjoiner > bearing > distance"
   print "reading paper: bearing > distance > natural > artificial > adjoiner"
