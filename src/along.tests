@@ -1,10 +1,8 @@
 import ./border { square }
-import ./course { Mark, rules_from }
-import ./geometry { Eighths, Spot, at, edge_of, is_at, point_of }
+import ./course { Mark, overridden, rules_from }
+import ./geometry { Corners, Spot, at, edges_through, is_at, point_of }
 
 fn pin(north: F64, east: F64) -> Mark { Mark { kind: :artificial, at: at(north, east) } }
-
-fn overridden(step: Step) -> List<Discrepancy> { step.overrides.map(each => each.discrepancy) }
 
 fn walk_square(course: Course, first: [Evidence], from: Point) -> Step {
   walk(square(), course, rules_from(first), from)
@@ -89,7 +87,6 @@ test "an edge and a distance that are just over the tolerance both count" {
   expect is_at(step.end, 100.0, 0.04) and overridden(step) is [:line_left(_)]
 }
 
-type Corners = List<(Spot, Eighths)> where 2 <= it.size <= 6
 type Feet = Int where 1 <= it <= 3000
 
 test "whatever the neighbor's shape, the step is unbroken and stays on it" (
@@ -100,10 +97,7 @@ test "whatever the neighbor's shape, the step is unbroken and stays on it" (
   to: Spot?,
   feet: Feet,
 ) {
-  edges = List.filled_by(if is_ring { corners.size } else { corners.size - 1 }, i => {
-    edge_of(corners[i].0, corners[(i + 1) % corners.size].0, corners[i].1)
-  })
-
+  edges = edges_through(corners, is_ring)
   border = Border { edges, is_ring }
   mark = to.map(spot => Mark { kind: :artificial, at: point_of(spot) })
   course = Course { distance: F64(feet), mark }
@@ -131,10 +125,7 @@ test "the edges that are drawn add up to the distance, or else to what's shown i
   from: Spot,
   feet: Feet,
 ) {
-  edges = List.filled_by(corners.size, i => {
-    edge_of(corners[i].0, corners[(i + 1) % corners.size].0, corners[i].1)
-  })
-
+  edges = edges_through(corners, is_ring: true)
   border = Border { edges, is_ring: each(true, false) }
   step = walk(border, Course { distance: F64(feet) }, rules_from([]), point_of(from))
   drawn = step.edges.sum(edge => edge.length())
@@ -203,10 +194,7 @@ test "a line that a call's figures agree with is borrowed, wherever its pin lies
   first: List<Evidence>,
   to: Spot,
 ) {
-  edges = List.filled_by(if is_ring { corners.size } else { corners.size - 1 }, i => {
-    edge_of(corners[i].0, corners[(i + 1) % corners.size].0, corners[i].1)
-  })
-
+  edges = edges_through(corners, is_ring)
   (border, from) = (Border { edges, is_ring }, edges[0].from)
   mark = Mark { kind: :artificial, at: point_of(to) }
   theirs = walk(border, Course { mark }, rules_from([:adjoiner]), from)
@@ -220,15 +208,14 @@ test "a line that a call's figures agree with is borrowed, wherever its pin lies
 
 // Each corner is set a little apart from the others, as if it had been measured.
 fn measured_edges(corners: Corners) -> List<Edge> {
-  List.filled_by(corners.size - 1, i => {
-    var edge = edge_of(corners[i].0, corners[i + 1].0, corners[i].1)
+  var edges = edges_through(corners, is_ring: false)
+  for i, edit edge in edges {
     if edge.chord() == 0.0 { edge.sweep = 0.0 }
-    Edge {
-      ..edge,
-      from: edge.from + at(0.001, 0.0005) * F64(i),
-      to: edge.to + at(0.001, 0.0005) * F64(i + 1),
-    }
-  })
+    edge.from += at(0.001, 0.0005) * F64(i)
+    edge.to += at(0.001, 0.0005) * F64(i + 1)
+  }
+
+  edges
 }
 
 type Tenths = Int where 1 <= it <= 9

@@ -1,5 +1,5 @@
 import math { pi }
-import ./geometry { Eighths, Spot, at, edge_of, is_at, point_of }
+import ./geometry { Corners, Spot, at, edges_through, is_at, point_of }
 import ./overlay { rectangle }
 
 // This runs clockwise from the origin, and its sides are 100 feet long.
@@ -80,12 +80,8 @@ test "a bearing that runs along a line, or grazes it, meets it where it first to
   expect is_at(arch.aim(at(50.001, -200.0), pi / 2.0, 0.01), 50.0, 0.0)
 }
 
-type Corners = List<(Spot, Eighths)> where 2 <= it.size <= 5
-
 test "a bearing that leads to a point of a line meets it there or sooner" (corners: Corners) {
-  edges =
-    List.filled_by(corners.size - 1, i => { edge_of(corners[i].0, corners[i + 1].0, corners[i].1) })
-
+  edges = edges_through(corners, is_ring: false)
   for edge in edges {
     for fraction in [0.0, 0.3, 1.0] {
       point = edge.point_at(fraction)

@@ -6,6 +6,8 @@ pub fn rules_from(first: [Evidence]) -> Rules {
   Rules { ranking: ranking_from(first), tolerance: 0.01 }
 }
 
+pub fn overridden(step: Step) -> List<Discrepancy> { step.overrides.map(each => each.discrepancy) }
+
 const origin = Point { north: 0.0, east: 0.0 }
 
 // "North 400 feet to a pin", which lies 300 feet north and 400 feet east.
@@ -13,7 +15,7 @@ fn to_pin() -> Course {
   Course { bearing: 0.0, distance: 400.0, mark: Mark { kind: :artificial, at: at(300.0, 400.0) } }
 }
 
-fn overridden(course: Course, first: [Evidence]) -> List<Discrepancy> {
+fn conflicts(course: Course, first: [Evidence]) -> List<Discrepancy> {
   rules = rules_from(first)
   end = course.end(rules.ranking, origin) else panic("the course fixes a point")
   course.overrides(rules, origin, end).map(each => each.discrepancy)
@@ -21,21 +23,21 @@ fn overridden(course: Course, first: [Evidence]) -> List<Discrepancy> {
 
 test "each order of landmark, bearing and distance" {
   expect is_at(try to_pin().end(ranking_from([]), origin), 300.0, 400.0)
-  expect overridden(to_pin(), []) is [:bearing(_, _), :distance(_, _)]
-  expect overridden(to_pin(), [])[1] == :distance(400.0, 500.0)
+  expect conflicts(to_pin(), []) is [:bearing(_, _), :distance(_, _)]
+  expect conflicts(to_pin(), [])[1] == :distance(400.0, 500.0)
   expect is_at(try to_pin().end(ranking_from([:bearing]), origin), 300.0, 0.0)
-  expect overridden(to_pin(), [:bearing]) is [:distance(_, _), :landmark(_, _)]
+  expect conflicts(to_pin(), [:bearing]) is [:distance(_, _), :landmark(_, _)]
   expect is_at(try to_pin().end(ranking_from([:distance]), origin), 240.0, 320.0)
-  expect overridden(to_pin(), [:distance]) is [:bearing(_, _), :landmark(_, _)]
+  expect conflicts(to_pin(), [:distance]) is [:bearing(_, _), :landmark(_, _)]
   expect is_at(try to_pin().end(ranking_from([:distance, :bearing]), origin), 400.0, 0.0)
-  expect overridden(to_pin(), [:distance, :bearing]) is [:landmark(_, _)]
+  expect conflicts(to_pin(), [:distance, :bearing]) is [:landmark(_, _)]
 }
 
 test "a difference within the tolerance isn't a conflict" {
   near = Course { ..to_pin(), mark: Mark { kind: :natural, at: at(400.009, 0.009) } }
-  expect overridden(near, []).is_empty()
+  expect conflicts(near, []).is_empty()
   far = Course { ..to_pin(), mark: Mark { kind: :natural, at: at(400.011, 0.011) } }
-  expect overridden(far, []).size == 2
+  expect conflicts(far, []).size == 2
 }
 
 test "some evidence fixes no point" {

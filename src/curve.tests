@@ -1,4 +1,4 @@
-import ./course { rules_from }
+import ./course { overridden, rules_from }
 import ./geometry { at, is_at }
 
 // From the origin, heading north, this ends 100 feet north and 100 feet east.
@@ -10,8 +10,6 @@ fn walk_north(curve: Curve, first: [Evidence], pin: Point?) -> Step {
   mark = pin.map(found => Mark { kind: :artificial, at: found })
   curve.walk(rules_from(first), at(0.0, 0.0), 0.0, none, mark)
 }
-
-fn overridden(step: Step) -> List<Discrepancy> { step.overrides.map(each => each.discrepancy) }
 
 test "an arc, a delta and a chord give the same curve" {
   bare = Curve { ..quarter(), arc: none }

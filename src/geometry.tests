@@ -17,6 +17,16 @@ pub fn edge_of(from: Spot, to: Spot, sweep: Eighths) -> Edge {
   Edge { from: point_of(from), to: point_of(to), sweep: F64(sweep) * pi / 4.0 }
 }
 
+// Each corner has the sweep of the edge that leaves it.
+pub type Corners = List<(Spot, Eighths)> where 2 <= it.size <= 6
+
+// An edge from each corner to the next, and in a ring from the last to the first.
+pub fn edges_through(corners: [(Spot, Eighths)], is_ring: Bool) -> List<Edge> {
+  List.filled_by(if is_ring { corners.size } else { corners.size - 1 }, i => {
+    edge_of(corners[i].0, corners[(i + 1) % corners.size].0, corners[i].1)
+  })
+}
+
 test "bearings run clockwise from north" {
   expect is_at(at(0.0, 0.0).moved(pi / 2.0, 10.0), 0.0, 10.0)
   expect at(0.0, 0.0).bearing_to(at(5.0, -5.0)).is_near(-pi / 4.0, 1e-12)

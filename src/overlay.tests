@@ -1,5 +1,5 @@
 import math { pi }
-import ./geometry { Eighths, Spot, at, point_of }
+import ./geometry { Eighths, Spot, at, edges_through }
 
 pub fn rectangle(south: F64, west: F64, north: F64, east: F64) -> List<Edge> {
   corners = [at(south, west), at(north, west), at(north, east), at(south, east)]
@@ -29,14 +29,12 @@ test "areas that are known exactly" {
   expect area_in_all([disk(9e8, -9e8, 100.0)]).is_near(10_000.0 * pi, 1e-3)
 }
 
-type Corners = List<(Spot, Eighths)> where it.size <= 5
+// A ring may have one corner, or none.
+type FewCorners = List<(Spot, Eighths)> where it.size <= 5
 
-fn ring_of(corners: Corners) -> List<Edge> {
-  List.filled_by(corners.size, i => Edge {
-    from: point_of(corners[i].0),
-    to: point_of(corners[(i + 1) % corners.size].0),
-    sweep: F64(corners[i].1) * pi / 5.0,
-  })
+// Its sweeps are in tenths of a circle.
+fn ring_of(corners: FewCorners) -> List<Edge> {
+  edges_through(corners, is_ring: true).map(edge => Edge { ..edge, sweep: edge.sweep * 0.8 })
 }
 
 // The plain model turns arcs into short lines, and finds where those cross one east-west row.
@@ -68,7 +66,7 @@ fn width_in_both(rings: [List<Edge>], north: F64) -> F64 {
   width
 }
 
-test "tangled rings share as much as a row-by-row count says" (a: Corners, b: Corners) {
+test "tangled rings share as much as a row-by-row count says" (a: FewCorners, b: FewCorners) {
   set_time_limit(120s)
   rings = [chords_of(ring_of(a)), chords_of(ring_of(b))]
   var counted = 0.0
@@ -79,7 +77,7 @@ test "tangled rings share as much as a row-by-row count says" (a: Corners, b: Co
   expect area_in_all([ring_of(a), ring_of(b)]).is_near(counted, 100.0 + counted / 500.0)
 }
 
-test "patches add up to the shoelace formula, with a segment for each arc" (corners: Corners) {
+test "patches add up to the shoelace formula, with a segment for each arc" (corners: FewCorners) {
   var expected = 0.0, total = 0.0
   for edge in ring_of(corners) {
     expected += (edge.from.east * edge.to.north - edge.to.east * edge.from.north) / 2.0
