@@ -1,12 +1,12 @@
 // Sets side by side the parcels that different readings produce.
 import unicode
+import ./basis { turn_words, turns_to_give }
 import ./caveat { closed_by, exception_caveats, gives_gaps_within }
 import ./course { Step }
 import ./deed { Deed }
 import ./geometry { Edge }
 import ./land { Land, least_area }
 import ./measures { area_text, feet_text }
-import ./north { turn_words, turns_to_give }
 import ./outline { Outline }
 import ./report { edge_text, indented }
 import ./separation { separation }

@@ -1,5 +1,5 @@
 // Settles where one straight call ends, and finds what that overrides.
-import ./geometry { Edge, Point, noise, turn }
+import ./geometry { Edge, Point, angle_between, noise }
 import ./precedence { Evidence, Ranking }
 
 // What a walk goes by. Two things conflict if they're more than `tolerance` feet apart.
@@ -63,7 +63,7 @@ pub fn Rules.conflict(self, called: F64, walked: F64) -> Bool {
 
 // Two directions conflict if lines of this length along them would end too far apart.
 pub fn Rules.directions_conflict(self, called: F64, walked: F64, length: F64) -> Bool {
-  2.0 * length * (turn(called, walked) / 2.0).sin().abs() > @tolerance
+  2.0 * length * (angle_between(called, walked) / 2.0).sin().abs() > @tolerance
 }
 
 // Compares each instruction with the line that was walked. It doesn't ask how the line was settled,

@@ -2,7 +2,7 @@
 // is drawn over that chord.
 import math { pi, tau }
 import ./course { Course, Discrepancy, Figure, Mark, Obstacle, Override, Rules, Step, is_fixed_by }
-import ./geometry { Edge, Point, noise, turn }
+import ./geometry { Edge, Point, angle_between, noise }
 import ./precedence { Evidence }
 
 pub table Side | sign: F64 {
@@ -220,7 +220,7 @@ fn Curve.tangent_arc_to(
   }
 
   if from.ahead(heading + @side.sign * pi / 2.0, mark.at) > rules.tolerance {
-    return Edge { from, to: mark.at, sweep: 2.0 * turn(heading, from.bearing_to(mark.at)) }
+    return Edge { from, to: mark.at, sweep: 2.0 * angle_between(heading, from.bearing_to(mark.at)) }
   }
 
   if rules.ranking.outranks(:bearing, mark.kind) { fail Obstacle.wrong_side }

@@ -2,11 +2,11 @@
 import markup
 import unicode
 import unicode/wrapping
+import ./basis { turn_words, turns_to_give }
 import ./caveat { caveat, gives_gap }
 import ./deed { Deed }
 import ./geometry { Edge, Point }
 import ./measures { feet_text }
-import ./north { turn_words, turns_to_give }
 import ./outline { Outline }
 import ./walk { Survey }
 

@@ -1,7 +1,7 @@
 // Plots the line between a fit's two places as the description's own figures give it.
 import ./deed { Call, Fit, Parcel, Place }
 import ./geometry { Edge, Point }
-import ./line { Problem }
+import ./source_line { Problem }
 
 // Only this line's bearing and length mean anything, and not where it lies.
 pub fn line_on_paper(parcel: Parcel, fit: Fit, tolerance: F64) -> Edge {

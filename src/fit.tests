@@ -1,5 +1,5 @@
 import math { pi }
-import ./geometry { Eighths, Spot, is_at, point_of, turn }
+import ./geometry { Eighths, Spot, angle_between, is_at, point_of }
 import ./parse { parse, problem_in }
 import ./testing/samples { preamble }
 import ./walk { outline_of }
@@ -120,7 +120,7 @@ test "a fit puts each corner of an exact deed back on the ground, whatever north
   for side in sides {
     var edge = Edge { from: here, to: point_of(side.to), sweep: F64(side.sweep) * pi / 4.0 }
     if edge.chord() == 0.0 { continue }
-    bend = edges.last().map(before => turn(before.end_heading(), edge.chord_bearing()))
+    bend = edges.last().map(before => angle_between(before.end_heading(), edge.chord_bearing()))
     is_tangent = side.is_tangent and bend is some(half) and 0.1 < half.abs() < 3.0
     if is_tangent { edge.sweep = 2.0 * try bend }
     calls += "\nthence {compass_call(edge, is_tangent, error)}"
@@ -132,6 +132,7 @@ test "a fit puts each corner of an exact deed back on the ground, whatever north
   post = "landmark post artificial at north {here.north} east {here.east}\n"
   text = post + "boundary Lane\nbasis from oak to post\nbegin at oak{calls} to post"
   outline = outline_of(text, each("customary", "paper"))
-  expect turn(error, try outline.turn?.angle).abs() < 1e-8 and outline.override_count() == 0
+  expect angle_between(error, try outline.turn?.angle).abs() < 1e-8
+    and outline.override_count() == 0
   for i, edge in edges { expect outline.corner(i + 2).distance_to(edge.to) < 1e-5 }
 }

@@ -31,8 +31,8 @@ pub fn Point.abreast(self, bearing: F64, other: Point) -> Point {
   @moved(bearing, max(@ahead(bearing, other), 0.0))
 }
 
-// The smaller turn from one bearing to another. It's positive if it's to the right.
-pub fn turn(from: F64, to: F64) -> F64 { (to - from + pi).floor_mod(tau) - pi }
+// The smaller angle from one bearing to another. It's positive if it's to the right.
+pub fn angle_between(from: F64, to: F64) -> F64 { (to - from + pi).floor_mod(tau) - pi }
 
 // A line or an arc. `sweep` is how far its heading turns to the right, so it's 0 for a line.
 pub data Edge {

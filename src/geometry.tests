@@ -30,7 +30,7 @@ pub fn edges_through(corners: [(Spot, Eighths)], is_ring: Bool) -> List<Edge> {
 test "bearings run clockwise from north" {
   expect is_at(at(0.0, 0.0).moved(pi / 2.0, 10.0), 0.0, 10.0)
   expect at(0.0, 0.0).bearing_to(at(5.0, -5.0)).is_near(-pi / 4.0, 1e-12)
-  expect turn(tau - 0.1, 0.1).is_near(0.2, 1e-12)
+  expect angle_between(tau - 0.1, 0.1).is_near(0.2, 1e-12)
 }
 
 test "nobody walks backward to get abreast of a point" {

@@ -6,9 +6,9 @@ import ./compare { comparison }
 import ./deed { Deed }
 import ./draw { plat }
 import ./land { Land, closes_throughout }
-import ./line { Problem }
 import ./parse { parse }
 import ./report { report }
+import ./source_line { Problem }
 import ./walk { Survey }
 
 // Walks the land descriptions in a file. Exits with 1 if an outline doesn't close.

@@ -1,6 +1,6 @@
 // Reads and writes lengths, areas, angles and bearings.
 import math { pi }
-import ./line { Line }
+import ./source_line { SourceLine }
 
 // Within these limits, rounding moves a point by far less than the last digit that's printed.
 pub const min_feet = 0.001
@@ -31,7 +31,7 @@ pub fn Units.standard() -> Units {
 }
 
 // Reads the rest of a line such as `unit varas = 33.3333 inches`.
-pub fn Units.define(edit self, edit line: Line) {
+pub fn Units.define(edit self, edit line: SourceLine) {
   name: Text = line.peek_word()
   if not (name.get(0) is some(c) and c.is_letter()) { fail line.expected("a word for the unit") }
   if @feet.has(name) { fail line.problem("`{name}` is already a unit") }
@@ -40,7 +40,7 @@ pub fn Units.define(edit self, edit line: Line) {
   @feet[name] = @length(edit line)
 }
 
-pub fn Units.unit(self, edit line: Line) -> F64 {
+pub fn Units.unit(self, edit line: SourceLine) -> F64 {
   name: Text = line.peek_word()
   size = @feet.get(name) else fail line.expected("a unit, such as feet, chains or rods")
   line.need(name)
@@ -48,7 +48,7 @@ pub fn Units.unit(self, edit line: Line) -> F64 {
 }
 
 // Reads a length such as `400 feet` or `4 chains 25 links`.
-pub fn Units.length(self, edit line: Line) -> F64 {
+pub fn Units.length(self, edit line: SourceLine) -> F64 {
   var total = 0.0, last_unit = F64.infinity()
   loop {
     amount = line.amount()
@@ -67,7 +67,7 @@ pub fn Units.length(self, edit line: Line) -> F64 {
 }
 
 // Reads an area such as `5 acres` or `2,000 square feet`, and returns it in square feet.
-pub fn Units.area(self, edit line: Line) -> F64 {
+pub fn Units.area(self, edit line: SourceLine) -> F64 {
   amount = line.amount()
   unit = if line.eat("acres") or line.eat("acre") {
     square_feet_per_acre
@@ -82,7 +82,7 @@ pub fn Units.area(self, edit line: Line) -> F64 {
 }
 
 // Reads `45`, `45.5`, `45-30-15` or `45°30'15"`, and returns it in degrees.
-pub fn read_degrees(edit line: Line) -> F64 {
+pub fn read_degrees(edit line: SourceLine) -> F64 {
   var parts: List<F64> = [line.amount()]
   if line.eat_sign("°") {
     for sign in ["'", "\""] {
@@ -111,7 +111,7 @@ pub fn read_degrees(edit line: Line) -> F64 {
 type Compass = north | northeast | east | southeast | south | southwest | west | northwest
 
 // Reads a bearing such as `N 45-30 E` or `northeast`, if one comes next.
-pub fn read_bearing(edit line: Line) -> F64? {
+pub fn read_bearing(edit line: SourceLine) -> F64? {
   if Compass.from_name(line.peek_word()) is some(point) {
     line.need(point.name)
     return F64(Int(point)) * pi / 4.0

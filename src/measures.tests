@@ -1,12 +1,12 @@
-import ./line { Problem }
+import ./source_line { Problem }
 
 fn length_of(text: Str) -> F64 {
-  var line = Line(1, text)
+  var line = SourceLine(1, text)
   Units.standard().length(edit line)
 }
 
 fn bearing_of(text: Str) -> Text {
-  var line = Line(1, text)
+  var line = SourceLine(1, text)
   bearing = read_bearing(edit line) else fail line.expected("a bearing")
   line.finish()
   bearing_text(bearing)
@@ -38,7 +38,8 @@ test "every standard unit makes up a mile" {
 }
 
 test "a file's own unit measures lengths and areas" {
-  var units = Units.standard(), line = Line(1, "varas = 33 inches, and 4 varas, and 4 square varas")
+  var units = Units.standard()
+  var line = SourceLine(1, "varas = 33 inches, and 4 varas, and 4 square varas")
   units.define(edit line)
   line.need("and")
   expect units.length(edit line).is_near(11.0, 1e-9)

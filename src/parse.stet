@@ -7,9 +7,9 @@ import ./deed {
 }
 import ./fit { line_on_paper }
 import ./geometry { Point, noise }
-import ./line { Line, Problem }
 import ./measures { Units, max_feet, read_bearing, read_degrees }
 import ./precedence { Evidence, Ranking }
+import ./source_line { Problem, SourceLine }
 
 const customary = "natural > artificial > adjoiner > bearing > distance"
 
@@ -29,9 +29,9 @@ type Parser {
 data Exception { line: Int, parcel: Size, name: Text }
 
 pub fn parse(text: Str) -> Deed {
-  var lines = Deque<Line>()
+  var lines = Deque<SourceLine>()
   for index, content in text.trim_prefix("\u{feff}").lines() {
-    line = Line(index + 1, content)
+    line = SourceLine(index + 1, content)
     if not line.is_finished() { lines.push_back(line) }
   }
 
@@ -82,7 +82,7 @@ fn Parser.link_exceptions(edit self) {
   }
 }
 
-fn Parser.statement(edit self, edit line: Line, edit rest: Deque<Line>) {
+fn Parser.statement(edit self, edit line: SourceLine, edit rest: Deque<SourceLine>) {
   refuse_basis(line)
   if line.eat("landmark") {
     @landmark(edit line)
@@ -113,7 +113,7 @@ fn Parser.statement(edit self, edit line: Line, edit rest: Deque<Line>) {
 }
 
 // Reads `1 in 10,000`. A decimal point is refused, or `100.000` would pass for a far laxer 100.
-fn read_standard(edit line: Line) -> Standard {
+fn read_standard(edit line: SourceLine) -> Standard {
   line.need("1")
   line.need("in")
   start = line.offset()
@@ -127,7 +127,7 @@ fn read_standard(edit line: Line) -> Standard {
   fail line.problem("a closure is 1 in a whole number from 100 to 1,000,000")
 }
 
-fn Parser.landmark(edit self, edit line: Line) {
+fn Parser.landmark(edit self, edit line: SourceLine) {
   name = line.name()
   if reserved_names.has(name) { fail line.problem("a landmark can't be named `{name}`") }
   if @landmarks.has(name) {
@@ -152,12 +152,12 @@ fn Parser.landmark(edit self, edit line: Line) {
   @deed.landmarks.push(Landmark { name, mark })
 }
 
-fn coordinate(edit line: Line, axis: Str) -> F64 {
+fn coordinate(edit line: SourceLine, axis: Str) -> F64 {
   line.need(axis)
   if line.eat_sign("-") { -line.amount() } else { line.amount() }
 }
 
-fn Parser.reading(edit self, edit line: Line) {
+fn Parser.reading(edit self, edit line: SourceLine) {
   name = line.name()
   if @deed.readings.any(reading => reading.name == name) {
     fail line.problem("there's already a reading named `{name}`")
@@ -187,14 +187,19 @@ fn Parser.reading(edit self, edit line: Line) {
 }
 
 // Takes the next line if it starts with this word, and returns the rest of that line.
-fn next_if(edit lines: Deque<Line>, word: Str) -> Line? {
+fn next_if(edit lines: Deque<SourceLine>, word: Str) -> SourceLine? {
   if (try lines.first()).peek_word() != word { return none }
   var line = try lines.pop_front()
   _ = line.eat(word)
   line
 }
 
-fn Parser.parcel(edit self, edit heading: Line, edit lines: Deque<Line>, is_open: Bool) {
+fn Parser.parcel(
+  edit self,
+  edit heading: SourceLine,
+  edit lines: Deque<SourceLine>,
+  is_open: Bool,
+) {
   name = heading.name()
   heading.finish()
   if @parcels.has(name) {
@@ -208,12 +213,12 @@ fn Parser.parcel(edit self, edit heading: Line, edit lines: Deque<Line>, is_open
     fail (lines.first() else heading).problem("expected a `thence` call")
   }
 
-  stated_area = if is_open { none } else { @closing(edit lines) }
+  stated_area = if is_open { none } else { @exceptions_and_area(edit lines) }
   @parcels[name] = @deed.parcels.size
   @deed.parcels.push(Parcel { name, is_open, basis, origin, ties, calls, stated_area })
 }
 
-fn Parser.basis(self, edit lines: Deque<Line>) -> Basis? {
+fn Parser.basis(self, edit lines: Deque<SourceLine>) -> Basis? {
   var line = try next_if(edit lines, "basis")
   basis: Basis = if line.eat("of") {
     :as_in(@lender(edit line))
@@ -229,20 +234,20 @@ fn Parser.basis(self, edit lines: Deque<Line>) -> Basis? {
 }
 
 // The description whose basis another takes.
-fn Parser.lender(self, edit line: Line) -> Size {
+fn Parser.lender(self, edit line: SourceLine) -> Size {
   index = @neighbor(edit line)
   parcel = @deed.parcels[index]
   if parcel.basis is none { fail line.problem("`{parcel.name}` has no basis") }
   index
 }
 
-fn Parser.fit(self, edit line: Line) -> Fit {
+fn Parser.fit(self, edit line: SourceLine) -> Fit {
   from = @place(edit line)
   line.need("to")
   Fit { line: line.number, from, to: @place(edit line) }
 }
 
-fn stated_turn(edit line: Line) -> F64 {
+fn stated_turn(edit line: SourceLine) -> F64 {
   if not line.is_at_number() { fail line.expected("an angle, `of` or `from`") }
   degrees = read_degrees(edit line)
   if degrees > 180.0 { fail line.problem("a basis is from 0 to 180 degrees") }
@@ -251,14 +256,14 @@ fn stated_turn(edit line: Line) -> F64 {
   (if is_east { degrees } else { -degrees }).to_radians()
 }
 
-fn refuse_basis(line: Line) {
+fn refuse_basis(line: SourceLine) {
   if line.peek_word() == "basis" {
     fail line.problem("a parcel or boundary may have one `basis`, straight after its name")
   }
 }
 
 // Reads a parcel's `except` lines, and its `containing` line before or after them.
-fn Parser.closing(edit self, edit lines: Deque<Line>) -> StatedArea? {
+fn Parser.exceptions_and_area(edit self, edit lines: Deque<SourceLine>) -> StatedArea? {
   gross = @stated_area(edit lines)
   earlier_count = @exceptions.size
   loop {
@@ -271,7 +276,7 @@ fn Parser.closing(edit self, edit lines: Deque<Line>) -> StatedArea? {
   StatedArea { square_feet, is_gross: gross is not none and @exceptions.size > earlier_count }
 }
 
-fn Parser.stated_area(self, edit lines: Deque<Line>) -> F64? {
+fn Parser.stated_area(self, edit lines: Deque<SourceLine>) -> F64? {
   var line = try next_if(edit lines, "containing")
   area = @units.area(edit line)
   line.finish()
@@ -279,7 +284,7 @@ fn Parser.stated_area(self, edit lines: Deque<Line>) -> F64? {
 }
 
 // Reads `begin at PLACE`, or else `commence at PLACE`, the ties and `begin`.
-fn Parser.opening(self, heading: Line, edit lines: Deque<Line>) -> (Place, List<Call>) {
+fn Parser.opening(self, heading: SourceLine, edit lines: Deque<SourceLine>) -> (Place, List<Call>) {
   has_ties = lines.first()?.peek_word() == "commence"
   var first = next_if(edit lines, if has_ties { "commence" } else { "begin" })
     else fail (lines.first() else heading).problem(
@@ -300,7 +305,7 @@ fn Parser.opening(self, heading: Line, edit lines: Deque<Line>) -> (Place, List<
   (origin, ties)
 }
 
-fn Parser.calls(self, edit lines: Deque<Line>, first_start: Place?) -> List<Call> {
+fn Parser.calls(self, edit lines: Deque<SourceLine>, first_start: Place?) -> List<Call> {
   var calls = List<Call>()
   loop {
     if lines.first() is some(next) { refuse_basis(next) }
@@ -310,7 +315,7 @@ fn Parser.calls(self, edit lines: Deque<Line>, first_start: Place?) -> List<Call
   }
 }
 
-fn Parser.call(self, edit line: Line) -> Call {
+fn Parser.call(self, edit line: SourceLine) -> Call {
   start = line.offset()
   var route = Route.straight, bearing: F64? = none, distance: F64? = none
   if line.eat("curve") {
@@ -336,7 +341,7 @@ fn Parser.call(self, edit line: Line) -> Call {
   })
 }
 
-fn Parser.along(self, edit line: Line) -> Route {
+fn Parser.along(self, edit line: SourceLine) -> Route {
   neighbor = @neighbor(edit line)
   direction =
     Direction.from_name(line.peek_word()) else fail line.expected("`forward` or `backward`")
@@ -344,12 +349,12 @@ fn Parser.along(self, edit line: Line) -> Route {
   :along(neighbor, direction)
 }
 
-fn Parser.length_if_any(self, edit line: Line) -> F64? {
+fn Parser.length_if_any(self, edit line: SourceLine) -> F64? {
   if line.is_at_number() { @units.length(edit line) } else { none }
 }
 
 // Reads a curve's side, and then its terms in any order.
-fn Parser.curve(self, edit line: Line, edit chord_bearing: F64?) -> Curve {
+fn Parser.curve(self, edit line: SourceLine, edit chord_bearing: F64?) -> Curve {
   side = Side.from_name(line.peek_word()) else fail line.expected("`left` or `right`")
   line.need(side.name)
   var curve = Curve { side, radius: 0.0 }, seen = List<Text>()
@@ -386,20 +391,20 @@ fn Parser.curve(self, edit line: Line, edit chord_bearing: F64?) -> Curve {
   curve
 }
 
-fn Parser.target(self, edit line: Line) -> Target {
+fn Parser.target(self, edit line: SourceLine) -> Target {
   if line.eat("beginning") { return :beginning }
   if not line.eat("line") { return :place(@place(edit line)) }
   line.need("of")
   :line_of(@neighbor(edit line))
 }
 
-fn Parser.place(self, edit line: Line) -> Place {
+fn Parser.place(self, edit line: SourceLine) -> Place {
   if line.eat("corner") { return @corner(edit line) }
   name = line.name()
   :landmark(@landmarks.get(name) else fail line.problem("no landmark `{name}` is declared above"))
 }
 
-fn Parser.corner(self, edit line: Line) -> Place {
+fn Parser.corner(self, edit line: SourceLine) -> Place {
   amount = line.amount()
   line.need("of")
   index = @neighbor(edit line)
@@ -413,7 +418,7 @@ fn Parser.corner(self, edit line: Line) -> Place {
 }
 
 // A neighbor has to come first in the file, so that no two parcels can depend on each other.
-fn Parser.neighbor(self, edit line: Line) -> Size {
+fn Parser.neighbor(self, edit line: SourceLine) -> Size {
   name = line.name()
   @parcels.get(name) else fail line.problem("no parcel or boundary `{name}` is described above")
 }

@@ -1,12 +1,12 @@
 // Writes what a walk found, for people to read.
 import unicode
+import ./basis { turn_words, turns_to_give }
 import ./caveat { closed_by, exception_caveats, gives_gaps_within }
 import ./course { Discrepancy, Override, Step }
 import ./deed { Call, Deed, Parcel, Turn }
-import ./geometry { Edge, Point, noise, turn }
+import ./geometry { Edge, Point, angle_between, noise }
 import ./land { Extent, Land, least_area }
 import ./measures { angle_text, area_text, bearing_text, feet_text, number_text }
-import ./north { turn_words, turns_to_give }
 import ./outline { Outline }
 import ./walk { Survey }
 
@@ -275,7 +275,7 @@ fn angles_text(called: F64, walked: F64) -> Text {
 // A bearing that was turned is given as it's written too, but the difference is from the turned
 // one.
 fn bearings_text(called: F64, walked: F64, written: F64? = none) -> Text {
-  angle = turn(called, walked)
+  angle = angle_between(called, walked)
   how = "{difference_text(angle)} {if angle > 0.0 { "right" } else { "left" }}"
   turned_from: Text = if written is some(bearing) { "{bearing_text(bearing)}, turned " } else { "" }
   "called {turned_from}{bearing_text(called)}, walked {bearing_text(walked)} ({how})"

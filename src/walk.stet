@@ -3,9 +3,9 @@ import ./along
 import ./course { Course, Mark, Rules, Step, is_fixed_by }
 import ./deed { Call, Deed, Fit, Parcel, Place, Reading, Route, Turn }
 import ./fit { line_on_paper }
-import ./geometry { Edge, Point }
-import ./line { Problem }
+import ./geometry { Edge, Point, angle_between }
 import ./outline { Outline, end_of }
+import ./source_line { Problem }
 
 // There's an outline for each of the deed's parcels, in the same order.
 pub data Survey { reading: Reading, outlines: List<Outline> }
@@ -153,7 +153,7 @@ spec fn Ground.honors_basis(self, parcel: Parcel, turn: Turn?) -> Bool {
       (some(from), some(to)) = (@place(fit.from), @place(fit.to)) else return false
       line_on_paper(parcel, fit, @deed.tolerance) returns paper
         and not (from.at.distance_to(to.at) <= @deed.tolerance)
-        and identical(angle, geometry.turn(paper.chord_bearing(), from.at.bearing_to(to.at)))
+        and identical(angle, angle_between(paper.chord_bearing(), from.at.bearing_to(to.at)))
     }
   }
 }
@@ -206,7 +206,7 @@ fn Ground.fitted_turn(self, parcel: Parcel, fit: Fit) -> Turn {
   }
 
   Turn {
-    angle: geometry.turn(paper.chord_bearing(), ground.chord_bearing()),
+    angle: angle_between(paper.chord_bearing(), ground.chord_bearing()),
     reason: :fit(fit, paper.chord(), ground.chord()),
   }
 }

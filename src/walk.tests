@@ -1,4 +1,4 @@
-import ./geometry { is_at, turn }
+import ./geometry { angle_between, is_at }
 import ./parse { parse }
 import ./precedence { Evidence }
 import ./testing/samples { forced, miller, preamble }
@@ -375,7 +375,7 @@ test "a tangent curve continues the last line that some deed calls for, through 
   })
 
   called = on_road else outline.ties[0].edges[0]
-  expect turn(called.end_heading(), outline.steps[1].edges[0].start_heading()).abs() < 1e-9
+  expect angle_between(called.end_heading(), outline.steps[1].edges[0].start_heading()).abs() < 1e-9
 }
 
 test "a call runs straight on past the corner before a neighbor's gap" {

@@ -1,9 +1,9 @@
 // Generates deeds with every kind of call, for tests of rules that hold whatever the deed says.
+import ./samples { preamble }
 import /src/geometry { Spot }
 import /src/parse { parse }
 import /src/precedence { Evidence, ranking_from }
 import /src/walk { survey }
-import ./samples { preamble }
 
 // Lengths include the extremes, and ones that fall just beside the generated landmarks.
 table Length | text: Str {

@@ -1,4 +1,4 @@
-// What has to be said wherever a description is shown, if it or an exception has its own north.
+// What has to be said wherever a description is shown, if it or an exception has a basis.
 import math { pi }
 import ./deed { Deed, Place, Reason }
 import ./measures { angle_text, feet_text }

@@ -1,5 +1,5 @@
 fn amount_of(text: Str) -> F64 {
-  var line = Line(1, text)
+  var line = SourceLine(1, text)
   amount = line.amount()
   line.finish()
   amount
@@ -14,7 +14,7 @@ test "numbers may have thousands and a fraction" {
 }
 
 test "a name is a word or is quoted" {
-  var line = Line(1, `to O'Neil-2, "Peña #2" tomorrow`)
+  var line = SourceLine(1, `to O'Neil-2, "Peña #2" tomorrow`)
   expect line.eat("to")
   expect line.name() == "O'Neil-2"
   expect line.name() == "Peña #2"
@@ -24,11 +24,11 @@ test "a name is a word or is quoted" {
     ..,
   }
 
-  var unclosed = Line(1, `"iron pin`)
+  var unclosed = SourceLine(1, `"iron pin`)
   expect unclosed.name() fails Problem { message: "a quote isn't closed", .. }
 }
 
-expect Line(7, "parcel \u{1b}[2J") fails Problem { line: 7, .. }
+expect SourceLine(7, "parcel \u{1b}[2J") fails Problem { line: 7, .. }
 
 expect amount_of("0,125") fails Problem { line: 1, .. }
 
