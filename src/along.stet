@@ -1,8 +1,10 @@
 // Walks a call along a neighbor's boundary.
 import ./border { Border, Station }
-import ./course { Course, Discrepancy, Mark, Obstacle, Override, Rules, Step, is_fixed_by }
+import ./course { Course }
 import ./geometry { Edge, Point }
 import ./precedence { Evidence }
+import ./rules { Mark, Rules, is_fixed_by }
+import ./step { Discrepancy, Obstacle, Override, Step }
 
 // The line is borrowed as far as the landmark or the distance, or else it's shown to be ignored.
 // Either way, the step shows each instruction that it doesn't meet.

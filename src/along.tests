@@ -1,6 +1,7 @@
 import ./border { square }
-import ./course { Mark, overridden, rules_from }
 import ./geometry { Corners, Spot, at, edges_through, is_at, point_of }
+import ./rules { Mark, rules_from }
+import ./step { overridden }
 
 fn pin(north: F64, east: F64) -> Mark { Mark { kind: :artificial, at: at(north, east) } }
 

@@ -2,7 +2,6 @@
 import unicode
 import ./basis { turn_words, turns_to_give }
 import ./caveat { closed_by, exception_caveats, gives_gaps_within }
-import ./course { Step }
 import ./deed { Deed }
 import ./geometry { Edge }
 import ./land { Land, least_area }
@@ -10,6 +9,7 @@ import ./measures { area_text, feet_text }
 import ./outline { Outline }
 import ./report { edge_text, indented }
 import ./separation { separation }
+import ./step { Step }
 import ./walk { Survey }
 
 // Every other reading is compared with the first.

@@ -1,12 +1,9 @@
-// Settles where one straight call ends, and finds what that overrides.
-import ./geometry { Edge, Point, angle_between, noise }
+// Settles where a straight line ends, and finds what that overrides. The line is a straight call,
+// a curve's chord, or a call along a neighbor from its start to its end.
+import ./geometry { Edge, Point, noise }
 import ./precedence { Evidence, Ranking }
-
-// What a walk goes by. Two things conflict if they're more than `tolerance` feet apart.
-pub data Rules { ranking: Ranking, tolerance: F64 }
-
-// A landmark as it lies on the ground.
-pub data Mark { kind: Evidence, at: Point }
+import ./rules { Mark, Rules, is_fixed_by }
+import ./step { Obstacle, Override, Step }
 
 // The evidence for one line.
 pub data Course {
@@ -20,24 +17,6 @@ pub data Course {
   // If it names both, how many of the line's edges lead from the one to the other.
   edge_count: Size? = none,
 }
-
-// The difference between an instruction and what was walked.
-pub type Discrepancy =
-  | distance(called: F64, walked: F64)
-  | bearing(called: F64, walked: F64)
-  | landmark(lies_at: Point, stopped_at: Point)
-  | figure(Figure, called: F64, walked: F64)
-  | delta(called: F64, walked: F64)
-  | tangent(called: F64, walked: F64)
-  | line_joined(connector: Edge)
-  | line_left(connector: Edge)
-  | line_ignored(would_end_at: Point, stopped_at: Point)
-
-// The lengths that describe a curve.
-pub type Figure = radius | arc | chord
-
-// An instruction that wasn't followed, and the evidence that was followed in its place.
-pub data Override { discrepancy: Discrepancy, prevailing: List<Evidence> }
 
 // A bearing or a distance is kept if it outranks the landmark. Whichever doesn't is bent to come as
 // near to the landmark as it can. Returns none if the evidence doesn't fix a point.
@@ -55,15 +34,6 @@ pub fn Course.end(self, ranking: Ranking, from: Point) -> Point? {
       from.moved(if is_underfoot { try @bearing } else { from.bearing_to(mark.at) }, distance)
     }
   }
-}
-
-pub fn Rules.conflict(self, called: F64, walked: F64) -> Bool {
-  (walked - called).abs() > @tolerance
-}
-
-// Two directions conflict if lines of this length along them would end too far apart.
-pub fn Rules.directions_conflict(self, called: F64, walked: F64, length: F64) -> Bool {
-  2.0 * length * (angle_between(called, walked) / 2.0).sin().abs() > @tolerance
 }
 
 // Compares each instruction with the line that was walked. It doesn't ask how the line was settled,
@@ -108,55 +78,6 @@ pub fn Course.measures_above(self, ranking: Ranking, kind: Evidence) -> List<Evi
   kinds
 }
 
-// What walking one call drew, where it ended, and what it overrode.
-pub data Step { edges: List<Edge>, end: Point, overrides: List<Override> }
-
-// Why a call can't be walked from where the walker stands.
-pub table Obstacle | message: Str {
-  no_direction     | "its landmark is underfoot, so nothing gives it a direction"
-  no_line          | "the neighbor's line is too short to give it a direction"
-  no_tangent       | "there's no line before it to be tangent to"
-  wrong_side       | "no tangent curve to that side reaches its landmark"
-}
-
-// Where a landmark puts the end of a line when distance has no say: at the landmark itself, or
-// abreast of it if there's a bearing that it doesn't outrank.
-pub spec fn is_fixed_by(
-  mark: Mark,
-  ranking: Ranking,
-  from: Point,
-  bearing: F64?,
-  end: Point,
-) -> Bool {
-  if bearing is some(kept) and not ranking.outranks(mark.kind, :bearing) {
-    identical(end, from.abreast(kept, mark.at))
-  } else {
-    identical(end, mark.at)
-  }
-}
-
-pub spec fn Step.shows(self, discrepancy: Discrepancy) -> Bool {
-  any override in @overrides { identical(override.discrepancy, discrepancy) }
-}
-
-// Each of these three says that one instruction is met within the tolerance, or else is shown.
-pub spec fn Step.answers_for_distance(self, rules: Rules, distance: F64?, walked: F64) -> Bool {
-  called = distance else return true
-  not ((walked - called).abs() > rules.tolerance) or @shows(:distance(called, walked))
-}
-
-pub spec fn Step.answers_for_bearing(self, rules: Rules, bearing: F64?, from: Point) -> Bool {
-  called = bearing else return true
-  walked = from.bearing_to(@end)
-  not rules.directions_conflict(called, walked, from.distance_to(@end))
-    or @shows(:bearing(called, walked))
-}
-
-pub spec fn Step.answers_for_mark(self, rules: Rules, mark: Mark?) -> Bool {
-  found = mark else return true
-  @end.distance_to(found.at) <= rules.tolerance or @shows(:landmark(found.at, @end))
-}
-
 // The step is one straight line, and it shows each instruction that this line doesn't meet.
 pub spec fn Course.is_shown_by(self, step: Step, rules: Rules, from: Point) -> Bool {
   identical(step.edges, [Edge { from, to: step.end }])
@@ -184,23 +105,4 @@ pub fn Course.walk(self, rules: Rules, from: Point) -> Step {
 
   end = @end(rules.ranking, from) else fail Obstacle.no_direction
   Step { edges: [Edge { from, to: end }], end, overrides: @overrides(rules, from, end) }
-}
-
-// Whether this step lists an edge as added to get onto or off a neighbor's line.
-pub fn Step.is_connector(self, edge: Edge) -> Bool {
-  @overrides.any(override => {
-    override.discrepancy is :line_joined(added) | :line_left(added) and added == edge
-  })
-}
-
-// The way that the step faces at its end. An edge within the tolerance is too short to say, and a
-// gap or a connecting line isn't what a tangent curve was meant to continue.
-pub fn Step.heading(self, tolerance: F64) -> F64? {
-  claim if result is some(heading) {
-    any edge in @edges { edge.is_called and identical(heading, edge.end_heading()) }
-  }
-
-  claim if @edges.any(edge => edge.is_called and edge.chord() > tolerance) { result is not none }
-
-  @edges.last_where(edge => edge.is_called and edge.chord() > tolerance)?.end_heading()
 }

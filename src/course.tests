@@ -1,12 +1,7 @@
-import math { tau }
 import ./geometry { Spot, at, is_at, point_of }
 import ./precedence { ranking_from }
-
-pub fn rules_from(first: [Evidence]) -> Rules {
-  Rules { ranking: ranking_from(first), tolerance: 0.01 }
-}
-
-pub fn overridden(step: Step) -> List<Discrepancy> { step.overrides.map(each => each.discrepancy) }
+import ./rules { Degrees, Feet, rules_from }
+import ./step { Discrepancy }
 
 const origin = Point { north: 0.0, east: 0.0 }
 
@@ -46,9 +41,6 @@ test "some evidence fixes no point" {
   expect underfoot.end(ranking_from([:distance]), origin) is none
 }
 
-type Degrees = Int where 0 <= it < 360
-type Feet = Int where 1 <= it <= 900
-
 test "no evidence gives way to weaker evidence" (
   first: List<Evidence>,
   degrees: Degrees,
@@ -70,17 +62,4 @@ test "no evidence gives way to weaker evidence" (
     expect not override.prevailing.is_empty()
     expect override.prevailing.all(winner => rules.ranking.outranks(winner, loser))
   }
-}
-
-// The claims about bearings all lean on this test of a conflict.
-test "two directions conflict if lines along them end over the tolerance apart" (
-  called: Degrees,
-  walked: Degrees,
-  feet: Feet,
-) {
-  (a, b) = (F64(called).to_radians(), F64(walked).to_radians() + each(-tau, 0.0, 1e-5, tau))
-  apart = origin.moved(a, F64(feet)).distance_to(origin.moved(b, F64(feet)))
-  rules = rules_from([])
-  expect Rules { ..rules, tolerance: apart - 1e-6 }.directions_conflict(a, b, F64(feet))
-  expect not Rules { ..rules, tolerance: apart + 1e-6 }.directions_conflict(a, b, F64(feet))
 }

@@ -1,9 +1,11 @@
 // Walks a call along a circular curve. Its chord is settled like a straight call, and then the arc
 // is drawn over that chord.
 import math { pi, tau }
-import ./course { Course, Discrepancy, Figure, Mark, Obstacle, Override, Rules, Step, is_fixed_by }
+import ./course { Course }
 import ./geometry { Edge, Point, angle_between, noise }
 import ./precedence { Evidence }
+import ./rules { Mark, Rules, is_fixed_by }
+import ./step { Discrepancy, Figure, Obstacle, Override, Step }
 
 pub table Side | sign: F64 {
   left         | -1.0

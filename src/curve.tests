@@ -1,5 +1,6 @@
-import ./course { overridden, rules_from }
 import ./geometry { at, is_at }
+import ./rules { rules_from }
+import ./step { overridden }
 
 // From the origin, heading north, this ends 100 feet north and 100 feet east.
 fn quarter() -> Curve {

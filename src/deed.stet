@@ -1,8 +1,8 @@
 // What a transcription says. Landmarks and parcels are referred to by their positions in its lists.
-import ./course { Mark }
 import ./curve { Curve }
 import ./geometry { noise }
 import ./precedence { Ranking }
+import ./rules { Mark }
 
 pub data Deed {
   // This is a hair over what the file says, so rounding can't turn a tie into a conflict.

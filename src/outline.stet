@@ -1,8 +1,8 @@
 // A parcel as it was walked under one reading.
 import ./border { Border }
-import ./course { Step }
 import ./deed { Deed, Turn }
 import ./geometry { Edge, Point }
+import ./step { Step }
 
 // There's a tie or a step for each of the parcel's calls, in the same order. It has no turn if its
 // bearings were walked as written.

@@ -1,5 +1,4 @@
 // Reads a transcription. README.md describes the language.
-import ./course { Mark }
 import ./curve { Curve, Side }
 import ./deed {
   Basis, Call, Deed, Direction, Fit, Landmark, Parcel, Place, Reading, Route, Standard, StatedArea,
@@ -9,6 +8,7 @@ import ./fit { line_on_paper }
 import ./geometry { Point, noise }
 import ./measures { Units, max_feet, read_bearing, read_degrees }
 import ./precedence { Evidence, Ranking }
+import ./rules { Mark }
 import ./source_line { Problem, SourceLine }
 
 const customary = "natural > artificial > adjoiner > bearing > distance"

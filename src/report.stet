@@ -2,12 +2,12 @@
 import unicode
 import ./basis { turn_words, turns_to_give }
 import ./caveat { closed_by, exception_caveats, gives_gaps_within }
-import ./course { Discrepancy, Override, Step }
 import ./deed { Call, Deed, Parcel, Turn }
 import ./geometry { Edge, Point, angle_between, noise }
 import ./land { Extent, Land, least_area }
 import ./measures { angle_text, area_text, bearing_text, feet_text, number_text }
 import ./outline { Outline }
+import ./step { Discrepancy, Override, Step }
 import ./walk { Survey }
 
 pub fn report(deed: Deed, survey: Survey, index: Size) -> Text {

@@ -1,6 +1,6 @@
 import ./compare { slow_line_move }
-import ./course { Step }
 import ./geometry { Eighths, Spot, edge_of }
+import ./step { Step }
 
 type Legs = List<(Spot, Eighths)> where 1 <= it.size <= 20
 

@@ -1,11 +1,13 @@
 // Walks each parcel of a deed, call by call, under one reading.
 import ./along
-import ./course { Course, Mark, Rules, Step, is_fixed_by }
+import ./course { Course }
 import ./deed { Call, Deed, Fit, Parcel, Place, Reading, Route, Turn }
 import ./fit { line_on_paper }
 import ./geometry { Edge, Point, angle_between }
 import ./outline { Outline, end_of }
+import ./rules { Mark, Rules, is_fixed_by }
 import ./source_line { Problem }
+import ./step { Step }
 
 // There's an outline for each of the deed's parcels, in the same order.
 pub data Survey { reading: Reading, outlines: List<Outline> }

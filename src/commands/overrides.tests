@@ -1,11 +1,11 @@
 // What the commands say was overridden, in a parcel and in its exceptions.
 import server/scenarios
-import /src/course { Discrepancy }
 import /src/deed { Call, Deed }
 import /src/geometry { Spot, at }
 import /src/main { Request, expect_output, try_commands }
 import /src/parse { parse }
 import /src/precedence { Evidence }
+import /src/step { Discrepancy }
 import /src/testing/any_deed { Calls, Hundredths, any_deed, is_walkable }
 import /src/testing/samples { customary, farm_and_church, preamble, sides }
 import /src/testing/tracts { Tract, is_within, tract_lines, tracts_text }
