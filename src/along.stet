@@ -1,37 +1,33 @@
 // Walks a call along a neighbor's boundary.
-import ./border { Border, Station }
+import ./border { Station }
 import ./course { Course }
 import ./geometry { Edge, Point }
 import ./precedence { Evidence }
 import ./rules { Mark, Rules, is_fixed_by }
 import ./step { Discrepancy, Obstacle, Override, Step }
+import ./track { Track }
 
 // The line is borrowed as far as the landmark or the distance, or else it's shown to be ignored.
 // Either way, the step shows each instruction that it doesn't meet.
-pub spec fn is_along(
-  step: Step,
-  border: Border,
-  course: Course,
-  rules: Rules,
-  from: Point,
-) -> Bool {
-  borrows_to_mark(step, border, course, rules, from)
-    or borrows_for_distance(step, border, course, rules, from)
+pub spec fn is_along(step: Step, track: Track, course: Course, rules: Rules, from: Point) -> Bool {
+  borrows_to_mark(step, track, course, rules, from)
+    or borrows_for_distance(step, track, course, rules, from)
     or ignores_line(step, course, rules, from)
 }
 
 // A distance that the landmark doesn't outrank has to agree with it.
 spec fn borrows_to_mark(
   step: Step,
-  border: Border,
+  track: Track,
   course: Course,
   rules: Rules,
   from: Point,
 ) -> Bool {
   mark = course.mark else return false
-  start = start_of(border, course, rules, from)
-  stop = stop_for(mark, border, start, course, rules, from)
-  length = border.length(start, stop) + border.overshoot(stop, step.end, rules.tolerance)
+  start = track.first_pass(from, rules.tolerance)
+  stop = stop_for(mark, track, start, course, rules, from)
+  length =
+    track.border.length(start, stop) + track.border.overshoot(stop, step.end, rules.tolerance)
   keeps_to_line = rules.ranking.outranks(:adjoiner, mark.kind)
   if course.distance is some(called)
       and not rules.ranking.outranks(mark.kind, :distance)
@@ -39,9 +35,9 @@ spec fn borrows_to_mark(
     return false
   }
 
-  borrows(step, border, course, rules, from, stop)
+  borrows(step, track, course, rules, from, stop)
     and (if keeps_to_line {
-      identical(step.end, border.point(stop))
+      identical(step.end, track.border.point(stop))
     } else {
       identical(step.end, mark.at) or is_abreast(mark, rules, from, course.bearing, step.end)
     })
@@ -59,34 +55,35 @@ pub spec fn is_abreast(mark: Mark, rules: Rules, from: Point, bearing: F64?, end
 // Only a distance that outranks the line goes on past its end.
 spec fn borrows_for_distance(
   step: Step,
-  border: Border,
+  track: Track,
   course: Course,
   rules: Rules,
   from: Point,
 ) -> Bool {
   distance = course.distance else return false
   if course.mark is some(mark) and rules.ranking.outranks(mark.kind, :distance) { return false }
-  start = start_of(border, course, rules, from)
-  stop = border.advance(start, distance, rules.tolerance).0
-  beyond = border.point(stop).distance_to(step.end)
-  borrows(step, border, course, rules, from, stop)
-    and (identical(step.end, border.point(stop)) or rules.ranking.outranks(:distance, :adjoiner))
-    and step.answers_for_distance(rules, distance, border.length(start, stop) + beyond)
+  start = track.first_pass(from, rules.tolerance)
+  stop = track.border.advance(start, distance, rules.tolerance).0
+  beyond = track.border.point(stop).distance_to(step.end)
+  borrows(step, track, course, rules, from, stop)
+    and (identical(step.end, track.border.point(stop))
+      or rules.ranking.outranks(:distance, :adjoiner))
+    and step.answers_for_distance(rules, distance, track.border.length(start, stop) + beyond)
 }
 
 // The step is a stretch of the border, with at most a connecting line at each end.
 spec fn borrows(
   step: Step,
-  border: Border,
+  track: Track,
   course: Course,
   rules: Rules,
   from: Point,
   stop: Station,
 ) -> Bool {
-  start = start_of(border, course, rules, from)
-  join = Edge { from, to: border.point(start), is_called: false }
-  leave = Edge { from: border.point(stop), to: step.end, is_called: false }
-  identical(step.edges, if_drawn(join) + border.between(start, stop) + if_drawn(leave))
+  start = track.first_pass(from, rules.tolerance)
+  join = Edge { from, to: track.border.point(start), is_called: false }
+  leave = Edge { from: track.border.point(stop), to: step.end, is_called: false }
+  identical(step.edges, if_drawn(join) + track.border.between(start, stop) + if_drawn(leave))
     and (not (join.chord() > rules.tolerance) or step.shows(:line_joined(join)))
     and (not (leave.chord() > rules.tolerance) or step.shows(:line_left(leave)))
     and step.answers_for_bearing(rules, course.bearing, from)
@@ -113,15 +110,14 @@ spec fn ignores_line(step: Step, course: Course, rules: Rules, from: Point) -> B
 }
 
 // Where following the border to a landmark ends.
-spec fn by_line(border: Border, course: Course, mark: Mark, rules: Rules, from: Point) -> Point {
+spec fn by_line(track: Track, mark: Mark, rules: Rules, from: Point) -> Point {
   if not rules.ranking.outranks(:adjoiner, mark.kind) { return mark.at }
-  start = start_of(border, course, rules, from)
-  border.point(pass_by(mark, border, start, course, rules))
+  start = track.first_pass(from, rules.tolerance)
+  track.border.point(track.next_pass(start, mark.at, rules.tolerance))
 }
 
-// The border has to run in the direction of travel.
-pub fn walk(border: Border, course: Course, rules: Rules, from: Point) -> Step {
-  claim if succeeds { is_along(result, border, course, rules, from) }
+pub fn walk(track: Track, course: Course, rules: Rules, from: Point) -> Step {
+  claim if succeeds { is_along(result, track, course, rules, from) }
 
   // A landmark that ranks above distance always beats it. Only the line or a bearing can keep the
   // walker from the landmark itself.
@@ -129,7 +125,7 @@ pub fn walk(border: Border, course: Course, rules: Rules, from: Point) -> Step {
     succeeds
       and (is_abreast(mark, rules, from, course.bearing, result.end)
         or identical(result.end, mark.at)
-        or identical(result.end, by_line(border, course, mark, rules, from)))
+        or identical(result.end, by_line(track, mark, rules, from)))
   }
 
   claim if succeeds
@@ -140,9 +136,12 @@ pub fn walk(border: Border, course: Course, rules: Rules, from: Point) -> Step {
     identical(result.end, mark.at)
   }
 
-  start = start_of(border, course, rules, from)
-  borrowed = follow(border, start, course, rules, from)
-  if not figures_prevail(course, rules, from, border.point(start), borrowed.end) { return borrowed }
+  start = track.first_pass(from, rules.tolerance)
+  borrowed = follow(track, start, course, rules, from)
+  if not figures_prevail(course, rules, from, track.border.point(start), borrowed.end) {
+    return borrowed
+  }
+
   var straight = course.walk(rules, from)
   straight.overrides.push(Override {
     discrepancy: :line_ignored(borrowed.end, straight.end),
@@ -150,33 +149,6 @@ pub fn walk(border: Border, course: Course, rules: Rules, from: Point) -> Step {
   })
 
   straight
-}
-
-// Where a call gets onto the line. One between named corners starts at its own, if that's within
-// the tolerance, even if another corner is nearer.
-fn start_of(border: Border, course: Course, rules: Rules, from: Point) -> Station {
-  claim identical(result, border.first_pass(from, rules.tolerance, course.start_corner))
-    or (course.edge_count is not none
-      and result.fraction == 0.0
-      and course.start_corner == result.edge
-      and border.point(result).distance_to(from) <= rules.tolerance)
-
-  if course.edge_count is not none and course.start_corner is some(corner) {
-    named = Station { edge: corner }
-    if border.point(named).distance_to(from) <= rules.tolerance { return named }
-  }
-
-  border.first_pass(from, rules.tolerance, course.start_corner)
-}
-
-// Where the line passes nearest a call's landmark. Between named corners the edges are counted,
-// since a short one can't be told from no distance at all.
-fn pass_by(mark: Mark, border: Border, start: Station, course: Course, rules: Rules) -> Station {
-  if course.edge_count is some(count) and border.is_corner(start, course.start_corner) {
-    return Station { edge: start.edge + count }
-  }
-
-  border.next_pass(start, mark.at, rules.tolerance, course.end_corner)
 }
 
 // Whether the call's own figures conflict with the neighbor's line, and outrank it.
@@ -198,12 +170,12 @@ data Exit { station: Station, on_to: Point? = none, is_by_mark: Bool }
 
 // What the call's distance is held to. A sideways step to a landmark doesn't count, but going on
 // past a corner does.
-fn Exit.distance(self, border: Border, start: Station, rules: Rules) -> F64 {
-  foot = border.point(@station)
+fn Exit.distance(self, track: Track, start: Station, rules: Rules) -> F64 {
+  foot = track.border.point(@station)
   end = @on_to else foot
-  border.length(start, @station)
+  track.border.length(start, @station)
     + if @is_by_mark {
-      border.overshoot(@station, end, rules.tolerance)
+      track.border.overshoot(@station, end, rules.tolerance)
     } else {
       foot.distance_to(end)
     }
@@ -232,7 +204,7 @@ fn is_off_bearing(rules: Rules, from: Point, bearing: F64, end: Point) -> Bool {
 // it runs straight on from.
 fn stop_for(
   mark: Mark,
-  border: Border,
+  track: Track,
   start: Station,
   course: Course,
   rules: Rules,
@@ -240,61 +212,61 @@ fn stop_for(
 ) -> Station {
   // It's only cut short at one of the neighbor's own corners, and never if the line outranks the
   // landmark.
-  spec farthest = pass_by(mark, border, start, course, rules)
+  spec farthest = track.next_pass(start, mark.at, rules.tolerance)
   claim identical(result, farthest)
     or (not rules.ranking.outranks(:adjoiner, mark.kind)
       and result.fraction == 0.0
       and start.edge < result.edge <= farthest.edge)
 
-  nearest = pass_by(mark, border, start, course, rules)
+  nearest = track.next_pass(start, mark.at, rules.tolerance)
   if rules.ranking.outranks(:adjoiner, mark.kind) { return nearest }
-  corner = border.straight_on(start, nearest, mark.at, rules.tolerance) else return nearest
+  corner = track.border.straight_on(start, nearest, mark.at, rules.tolerance) else return nearest
 
   // A figure that fits the nearest place shows that the deed does turn the corner.
   fits_bearing = course.bearing is some(bearing)
-    and not is_off_bearing(rules, from, bearing, border.point(nearest))
+    and not is_off_bearing(rules, from, bearing, track.border.point(nearest))
   fits_distance = course.distance is some(distance)
-    and not rules.conflict(distance, border.length(start, nearest))
+    and not rules.conflict(distance, track.border.length(start, nearest))
   if fits_bearing or fits_distance { nearest } else { corner }
 }
 
-fn exit(border: Border, start: Station, course: Course, rules: Rules, from: Point) -> Exit {
+fn exit(track: Track, start: Station, course: Course, rules: Rules, from: Point) -> Exit {
   if course.mark is some(mark) {
-    station = stop_for(mark, border, start, course, rules, from)
-    on_to = step_off(course, mark, rules, from, border.point(station))
+    station = stop_for(mark, track, start, course, rules, from)
+    on_to = step_off(course, mark, rules, from, track.border.point(station))
     by_mark = Exit { station, on_to, is_by_mark: true }
     distance = course.distance else return by_mark
     if rules.ranking.outranks(mark.kind, :distance) { return by_mark }
     if not rules.ranking.outranks(:adjoiner, mark.kind)
-        and not rules.conflict(distance, by_mark.distance(border, start, rules)) {
+        and not rules.conflict(distance, by_mark.distance(track, start, rules)) {
       return by_mark
     }
   }
 
   distance = course.distance else panic("the parser asks for a distance or a landmark")
-  (station, left_over) = border.advance(start, distance, rules.tolerance)
+  (station, left_over) = track.border.advance(start, distance, rules.tolerance)
   goes_on = left_over > rules.tolerance and rules.ranking.outranks(:distance, :adjoiner)
   if not goes_on { return Exit { station, is_by_mark: false } }
-  heading = border.heading_at(station.edge, rules.tolerance) else fail Obstacle.no_line
-  Exit { station, on_to: border.point(station).moved(heading, left_over), is_by_mark: false }
+  heading = track.border.heading_at(station.edge, rules.tolerance) else fail Obstacle.no_line
+  Exit { station, on_to: track.border.point(station).moved(heading, left_over), is_by_mark: false }
 }
 
 // The neighbor's points never move. If the walker is off the line at either end, a separate
 // connecting line makes up the difference.
-fn follow(border: Border, start: Station, course: Course, rules: Rules, from: Point) -> Step {
-  proved require identical(start, start_of(border, course, rules, from))
+fn follow(track: Track, start: Station, course: Course, rules: Rules, from: Point) -> Step {
+  proved require identical(start, track.first_pass(from, rules.tolerance))
 
   claim if succeeds {
-    borrows_to_mark(result, border, course, rules, from)
-      or borrows_for_distance(result, border, course, rules, from)
+    borrows_to_mark(result, track, course, rules, from)
+      or borrows_for_distance(result, track, course, rules, from)
   }
 
-  way_out = exit(border, start, course, rules, from)
+  way_out = exit(track, start, course, rules, from)
   Exit { station, on_to, is_by_mark } = way_out
-  join = Edge { from, to: border.point(start), is_called: false }
-  foot = border.point(station)
+  join = Edge { from, to: track.border.point(start), is_called: false }
+  foot = track.border.point(station)
   leave = Edge { from: foot, to: on_to else foot, is_called: false }
-  edges = unless_empty(join) + border.between(start, station) + unless_empty(leave)
+  edges = unless_empty(join) + track.border.between(start, station) + unless_empty(leave)
   var overrides = List<Override>()
   if join.chord() > rules.tolerance {
     overrides.push(Override { discrepancy: :line_joined(join), prevailing: [:adjoiner] })
@@ -307,7 +279,7 @@ fn follow(border: Border, start: Station, course: Course, rules: Rules, from: Po
     overrides.push(Override { discrepancy, prevailing: stronger_than(course, rules, :bearing) })
   }
 
-  walked = way_out.distance(border, start, rules)
+  walked = way_out.distance(track, start, rules)
   if course.distance is some(called) and rules.conflict(called, walked) {
     discrepancy = Discrepancy.distance(called, walked)
     overrides.push(Override { discrepancy, prevailing: stronger_than(course, rules, :distance) })
@@ -332,9 +304,9 @@ fn follow(border: Border, start: Station, course: Course, rules: Rules, from: Po
   prove step.answers_for_bearing(rules, course.bearing, from)
   prove step.answers_for_mark(rules, course.mark)
   prove step.answers_for_distance(rules, course.distance, walked)
-  prove borrows(step, border, course, rules, from, station)
-  prove if is_by_mark { borrows_to_mark(step, border, course, rules, from) }
-  prove if not is_by_mark { borrows_for_distance(step, border, course, rules, from) }
+  prove borrows(step, track, course, rules, from, station)
+  prove if is_by_mark { borrows_to_mark(step, track, course, rules, from) }
+  prove if not is_by_mark { borrows_for_distance(step, track, course, rules, from) }
   step
 }
 

@@ -1,19 +1,24 @@
-import ./border { square }
+import ./border { Border, square }
 import ./geometry { Corners, Spot, at, edges_through, is_at, point_of }
 import ./rules { Mark, rules_from }
 import ./step { overridden }
 
 fn pin(north: F64, east: F64) -> Mark { Mark { kind: :artificial, at: at(north, east) } }
 
+// The call names none of the border's corners.
+fn walk_along(border: Border, course: Course, rules: Rules, from: Point) -> Step {
+  walk(Track { border }, course, rules, from)
+}
+
 fn walk_square(course: Course, first: [Evidence], from: Point) -> Step {
-  walk(square(), course, rules_from(first), from)
+  walk_along(square(), course, rules_from(first), from)
 }
 
 test "a distance goes around corners, in either direction" {
   course = Course { distance: 150.0 }
   forward = walk_square(course, [], at(0.0, 75.0))
   expect forward.edges.map(edge => edge.to) == [at(0.0, 0.0), at(75.0, 0.0)]
-  backward = walk(square().reversed(), course, rules_from([]), at(0.0, 75.0))
+  backward = walk_along(square().reversed(), course, rules_from([]), at(0.0, 75.0))
   expect backward.edges.map(edge => edge.to) == [at(0.0, 100.0), at(100.0, 100.0), at(100.0, 75.0)]
   expect forward.overrides.is_empty() and backward.overrides.is_empty()
 }
@@ -52,16 +57,16 @@ test "a call to where the walker stands goes all the way around" {
 
 test "only a distance that outranks an open boundary goes past its end" {
   road = Border { edges: [square().edges[0]], is_ring: false }
-  stopped = walk(road, Course { distance: 120.0 }, rules_from([]), at(0.0, 0.0))
+  stopped = walk_along(road, Course { distance: 120.0 }, rules_from([]), at(0.0, 0.0))
   expect stopped.end == at(100.0, 0.0) and overridden(stopped) == [:distance(120.0, 100.0)]
-  beyond = walk(road, Course { distance: 120.0 }, rules_from([:distance]), at(0.0, 0.0))
+  beyond = walk_along(road, Course { distance: 120.0 }, rules_from([:distance]), at(0.0, 0.0))
   expect is_at(beyond.end, 120.0, 0.0) and overridden(beyond) is [:line_left(_)]
 }
 
 test "a last edge within the tolerance doesn't turn a walk that goes straight on" {
   jog = Edge { from: at(100.0, 100.0), to: at(each(100.0, 99.996), 100.0) }
   road = Border { edges: [square().edges[1], jog], is_ring: false }
-  step = walk(road, Course { distance: 150.0 }, rules_from([:distance]), at(100.0, 0.0))
+  step = walk_along(road, Course { distance: 150.0 }, rules_from([:distance]), at(100.0, 0.0))
   expect step.end.distance_to(at(100.0, 150.0)) < 0.01
 }
 
@@ -84,7 +89,7 @@ test "a start just off the line is joined to it, unless both figures outrank it"
 test "an edge and a distance that are just over the tolerance both count" {
   jog = Edge { from: at(100.0, 0.0), to: at(100.0, 0.02) }
   road = Border { edges: [square().edges[0], jog], is_ring: false }
-  step = walk(road, Course { distance: 100.04 }, rules_from([:distance]), at(0.0, 0.0))
+  step = walk_along(road, Course { distance: 100.04 }, rules_from([:distance]), at(0.0, 0.0))
   expect is_at(step.end, 100.0, 0.04) and overridden(step) is [:line_left(_)]
 }
 
@@ -103,7 +108,7 @@ test "whatever the neighbor's shape, the step is unbroken and stays on it" (
   mark = to.map(spot => Mark { kind: :artificial, at: point_of(spot) })
   course = Course { distance: F64(feet), mark }
   rules = rules_from(first)
-  step = walk(each(border, border.reversed()), course, rules, point_of(from)) catch :no_line {
+  step = walk_along(each(border, border.reversed()), course, rules, point_of(from)) catch :no_line {
     expect edges.all(edge => edge.from == edge.to) and rules.ranking.outranks(:distance, :adjoiner)
     return
   }
@@ -128,7 +133,7 @@ test "the edges that are drawn add up to the distance, or else to what's shown i
 ) {
   edges = edges_through(corners, is_ring: true)
   border = Border { edges, is_ring: each(true, false) }
-  step = walk(border, Course { distance: F64(feet) }, rules_from([]), point_of(from))
+  step = walk_along(border, Course { distance: F64(feet) }, rules_from([]), point_of(from))
   drawn = step.edges.sum(edge => edge.length())
   match overridden(step) {
     [] => expect drawn.is_near(F64(feet), 0.02)
@@ -166,7 +171,7 @@ test "a line that ranks last and leads toward a pin changes nothing about the ca
   mark = pin(10.0 * F64(found), 0.0)
   course = Course { bearing: each(none, 0.0), distance: 10.0 * F64(called), mark }
   rules = rules_from(first.filter(kind => kind != :adjoiner) + [:artificial, :bearing, :distance])
-  step = walk(Border { edges: [line], is_ring: false }, course, rules, line.from)
+  step = walk_along(Border { edges: [line], is_ring: false }, course, rules, line.from)
   straight = course.walk(rules, line.from)
   expect step.end.distance_to(straight.end) < 1e-6
   match distances(straight) {
@@ -198,10 +203,10 @@ test "a line that a call's figures agree with is borrowed, wherever its pin lies
   edges = edges_through(corners, is_ring)
   (border, from) = (Border { edges, is_ring }, edges[0].from)
   mark = Mark { kind: :artificial, at: point_of(to) }
-  theirs = walk(border, Course { mark }, rules_from([:adjoiner]), from)
+  theirs = walk_along(border, Course { mark }, rules_from([:adjoiner]), from)
   length = theirs.edges.sum(edge => edge.length())
   course = Course { bearing: from.bearing_to(theirs.end), distance: each(none, length), mark }
-  step = walk(border, course, rules_from(first), from)
+  step = walk_along(border, course, rules_from(first), from)
   expect not overridden(step).any(each => each is :line_ignored(_, _))
   borrowed = step.edges.filter(edge => not step.is_connector(edge))
   expect borrowed.sum(edge => edge.length()).is_near(length, 0.02)
@@ -233,7 +238,7 @@ test "a pin on the line ahead is reached along the line, however often it's pass
     for later in edges[i..] {
       for point in [later.point_at(F64(tenths) / 10.0), later.to] {
         mark = Mark { kind: :artificial, at: point }
-        expect walk(border, Course { mark }, rules_from([]), start.from).overrides.is_empty()
+        expect walk_along(border, Course { mark }, rules_from([]), start.from).overrides.is_empty()
       }
     }
   }
@@ -247,7 +252,7 @@ test "a loop that closes within the tolerance is gone around" (corners: Corners)
   for way in [border, border.reversed()] {
     for end in [edges[0].from, edges[edges.size - 1].to] {
       course = Course { mark: Mark { kind: :artificial, at: end } }
-      step = walk(way, course, rules_from([]), end)
+      step = walk_along(way, course, rules_from([]), end)
       expect step.overrides.is_empty() and step.edges.sum(edge => edge.length()) > 1.0
     }
   }
@@ -294,7 +299,7 @@ test "a pin on a side continued is reached straight from the corner, at the call
     .moved(heading, 10.0 * F64(past))
     .moved(heading + 90.0.to_radians(), F64(aside) / 12.0)
   course = Course { distance: 300.0 + 10.0 * F64(past), mark: pin(post.north, post.east) }
-  step = walk(road, course, rules_for_pin(first), point_of(from))
+  step = walk_along(road, course, rules_for_pin(first), point_of(from))
   expect step.edges.filter(edge => edge.is_called) == road.edges[..2]
   expect step.end == post and overridden(step) is [:line_left(_)]
 }
@@ -320,7 +325,7 @@ test "a pin just beside the next side, or beyond a slight bend, is reached along
   if bend.abs() <= 30 { posts.push(corner.moved(heading, feet)) }
   for post in posts {
     course = Course { mark: pin(post.north, post.east) }
-    step = walk(road, course, rules_for_pin(first), at(0.0, 0.0))
+    step = walk_along(road, course, rules_for_pin(first), at(0.0, 0.0))
     expect step.edges[0] == road.edges[0] and step.end == post
     expect step.edges[1].is_called
       and step.edges[1].to.distance_to(road.edges[1].nearest_point(post)) < 1e-6
@@ -333,7 +338,7 @@ test "a call leaves at a corner up to the limits of the rule, and no farther" {
   from = each(at(0.0, 0.0), at(13_000_000.0, 2_000_000.0))
   road = road_of(from, [(1.0, 300.0), (1.0 + bend.to_radians(), 400.0)])
   post = road.edges[0].to.moved(1.0 + off.to_radians(), 50.0)
-  step = walk(road, Course { mark: pin(post.north, post.east) }, rules_from([]), from)
+  step = walk_along(road, Course { mark: pin(post.north, post.east) }, rules_from([]), from)
   expect step.edges.count(edge => edge.is_called) == if leaves { 1 } else { 2 }
 }
 
@@ -355,7 +360,7 @@ test "a line that comes back toward a side continued is followed to a pin beside
   jog = road_of(at(0.0, 0.0), [(0.0, 100.0), (east, 10.0), (0.0, 100.0)])
   bulge = Edge { from: at(100.0, 0.0), to: at(150.5, 0.0), sweep: 2.0 * east }
   for road in [jog, Border { edges: [jog.edges[0], bulge], is_ring: false }] {
-    step = walk(road, Course { mark: pin(150.0, 0.0) }, rules_from([]), at(0.0, 0.0))
+    step = walk_along(road, Course { mark: pin(150.0, 0.0) }, rules_from([]), at(0.0, 0.0))
     expect step.edges.count(edge => edge.is_called) == road.edges.size
   }
 }

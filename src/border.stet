@@ -9,11 +9,11 @@ pub data Border { edges: List<Edge>, is_ring: Bool } where edges.size > 0
 // start of the edge after it. In a ring, `edge` keeps counting on a second lap.
 pub data Station { edge: Size, fraction: F64 = 0.0 }
 
-fn Station.is_before(self, other: Station) -> Bool {
+pub fn Station.is_before(self, other: Station) -> Bool {
   @edge < other.edge or (@edge == other.edge and @fraction < other.fraction)
 }
 
-fn Border.corner_count(self) -> Size {
+pub fn Border.corner_count(self) -> Size {
   if @is_ring { @edges.size } else { @edges.size + 1 }
 }
 
@@ -226,49 +226,9 @@ pub spec fn Border.is_at(self, station: Station, nearest: Station, tolerance: F6
   identical(@point(station), @point(nearest)) or apart <= tolerance or apart <= noise
 }
 
-// Where someone at a point gets onto the border: its first pass through the nearest place, or
-// the one at a corner that they name. The end of an open border leads nowhere, so it isn't chosen.
-pub fn Border.first_pass(self, point: Point, tolerance: F64, corner: Size? = none) -> Station {
-  claim @is_at(result, @locate(point, tolerance), tolerance)
-
-  nearest = @locate(point, tolerance)
-  passes = @passes(nearest, tolerance)
-  named = passes.first_where(pass => @is_corner(pass, corner) and pass.edge < @edges.size)
-  named else @first_of(passes, nearest, tolerance)
-}
-
-// Where someone who walks on from `start` next passes the place that's nearest to a point. On a
-// ring, that may be a whole lap away, as it is if they're there already. If they name a corner
-// that's still ahead, they go on to that pass.
-pub fn Border.next_pass(
-  self,
-  start: Station,
-  point: Point,
-  tolerance: F64,
-  corner: Size? = none,
-) -> Station {
-  // It's the nearest place, unless that lies behind on an open border.
-  spec located = @locate(point, tolerance)
-  claim @is_at(result, located, tolerance)
-    or (not @is_ring and located.edge <= start.edge and identical(result, start))
-
-  nearest = @locate(point, tolerance)
-  passes = @passes(nearest, tolerance)
-  first = passes.find_where(pass => start.is_before(pass) and @length(start, pass) > tolerance)
-  ahead = passes[(first else passes.size)..]
-  if ahead.first_where(pass => @is_corner(pass, corner)) is some(named) { return named }
-  if @is_ring and passes.find_where(pass => @completes_lap(start, pass, tolerance)) is some(lap) {
-    return @first_of(passes[lap..], nearest, tolerance)
-  }
-
-  if not ahead.is_empty() { return @first_of(ahead, nearest, tolerance) }
-  if @is_ring { panic("a ring passes each of its places on every lap") }
-  if start.is_before(nearest) { nearest } else { start }
-}
-
 // Each station at which the border goes through the same place as `nearest`, in order. A ring is
 // gone around three times, since a pass can straddle the end of a lap.
-fn Border.passes(self, nearest: Station, tolerance: F64) -> List<Station> {
+pub fn Border.passes(self, nearest: Station, tolerance: F64) -> List<Station> {
   claim every station in result { @is_at(station, nearest, tolerance) }
 
   // Only a corner gets the tolerance, or the two sides of a narrow point would count as one line.
@@ -299,11 +259,6 @@ fn Border.station_by(self, corner: Size, place: Point, reach: F64) -> Station? {
   Station { edge: corner, fraction: edge.nearest_fraction(place) }
 }
 
-pub fn Border.is_corner(self, station: Station, corner: Size?) -> Bool {
-  index = corner else return false
-  station.fraction == 0.0 and station.edge % @corner_count() == index % @corner_count()
-}
-
 fn Border.lap_after(self, station: Station) -> Station {
   claim if @is_ring { identical(@point(result), @point(station)) }
 
@@ -311,14 +266,14 @@ fn Border.lap_after(self, station: Station) -> Station {
 }
 
 // Whether `stop` is one lap on from `start`, to within the tolerance.
-fn Border.completes_lap(self, start: Station, stop: Station, tolerance: F64) -> Bool {
+pub fn Border.completes_lap(self, start: Station, stop: Station, tolerance: F64) -> Bool {
   lap = @lap_after(start)
   apart = if stop.is_before(lap) { @length(stop, lap) } else { @length(lap, stop) }
   start.is_before(stop) and apart <= tolerance
 }
 
 // Short edges can put several corners in the first pass, and then it's the one nearest the place.
-fn Border.first_of(self, passes: [Station], nearest: Station, tolerance: F64) -> Station {
+pub fn Border.first_of(self, passes: [Station], nearest: Station, tolerance: F64) -> Station {
   claim any pass in passes { identical(result, pass) }
 
   count = passes.find_where(pass => @length(passes[0], pass) > 2.0 * tolerance) else passes.size

@@ -46,16 +46,6 @@ test "a ring ends at the first corner after a lap" {
     == (Station { edge: 6 }, 50.0)
 }
 
-test "a place that's behind is a lap away on a ring, and out of reach on an open border" {
-  start = Station { edge: 0, fraction: 0.5 }
-  expect square().next_pass(start, at(75.0, 0.0), 0.01) == Station { edge: 0, fraction: 0.75 }
-  expect square().next_pass(start, at(25.0, 0.0), 0.01) == Station { edge: 4, fraction: 0.25 }
-  expect square().next_pass(start, at(50.009, 0.0), 0.01).edge == 4
-  expect square().next_pass(start, at(50.011, 0.0), 0.01).edge == 0
-  open = Border { edges: square().edges[..3], is_ring: false }
-  expect open.next_pass(start, at(25.0, 0.0), 0.01) == start
-}
-
 test "a bearing meets a line that's just ahead, and not one that it just misses" {
   expect is_at(square().aim(at(40.0, -0.02), pi / 2.0, 0.01), 40.0, 0.0)
   hook = Border {

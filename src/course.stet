@@ -6,17 +6,7 @@ import ./rules { Mark, Rules, is_fixed_by }
 import ./step { Obstacle, Override, Step }
 
 // The evidence for one line.
-pub data Course {
-  bearing: F64? = none,
-  distance: F64? = none,
-  mark: Mark? = none,
-  // Along a neighbor, the corners of that line which the deed names for this one's ends. They're
-  // counted from 0 in the direction of travel, and tell one pass through a place from another.
-  start_corner: Size? = none,
-  end_corner: Size? = none,
-  // If it names both, how many of the line's edges lead from the one to the other.
-  edge_count: Size? = none,
-}
+pub data Course { bearing: F64? = none, distance: F64? = none, mark: Mark? = none }
 
 // A bearing or a distance is kept if it outranks the landmark. Whichever doesn't is bent to come as
 // near to the landmark as it can. Returns none if the evidence doesn't fix a point.

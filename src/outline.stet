@@ -103,22 +103,6 @@ pub fn Outline.border(self) -> Border {
   Border { edges: if @is_open and edges.size > 0 { edges } else { @ring() }, is_ring: not @is_open }
 }
 
-// How many of the border's edges come before a numbered corner.
-pub fn Outline.edges_before(self, number: Int) -> Size {
-  @steps[..number - 1].sum(step => step.edges.size)
-}
-
-// How many of the border's edges lead forward from one numbered corner to another. It's once around
-// a parcel to the same corner, and its last is the same as its first unless there's a gap. Returns
-// none if a boundary doesn't have the second corner after the first.
-pub fn Outline.edges_between(self, from: Int, to: Int, tolerance: F64) -> Size? {
-  onward = @edges_before(to) - @edges_before(from)
-  if from < to { return onward }
-  if @is_open { return none }
-  is_same = from == @steps.size + 1 and to == 1 and not @has_gap(tolerance)
-  onward + @ring().size * if is_same { 2 } else { 1 }
-}
-
 pub fn Outline.override_count(self) -> Int {
   @ties.sum(step => step.overrides.size) + @steps.sum(step => step.overrides.size)
 }

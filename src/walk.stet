@@ -1,13 +1,14 @@
 // Walks each parcel of a deed, call by call, under one reading.
 import ./along
 import ./course { Course }
-import ./deed { Call, Deed, Fit, Parcel, Place, Reading, Route, Turn }
+import ./deed { Call, Deed, Direction, Fit, Parcel, Place, Reading, Turn }
 import ./fit { line_on_paper }
 import ./geometry { Edge, Point, angle_between }
 import ./outline { Outline, end_of }
 import ./rules { Mark, Rules, is_fixed_by }
 import ./source_line { Problem }
 import ./step { Step }
+import ./track { Track }
 
 // There's an outline for each of the deed's parcels, in the same order.
 pub data Survey { reading: Reading, outlines: List<Outline> }
@@ -86,7 +87,7 @@ spec fn Ground.honors(self, call: Call, stance: Stance, beginning: Point, step: 
 
   rules = Rules { ranking: @reading.ranking, tolerance: @deed.tolerance }
   mark = @goal(call, stance.at, beginning)
-  course = @course(call, mark)
+  course = Course { bearing: call.bearing, distance: call.distance, mark }
   if not ends_rightly(call, mark, rules, stance, step.end) { return false }
   match call.route {
     :straight => course.is_shown_by(step, rules, stance.at)
@@ -94,7 +95,8 @@ spec fn Ground.honors(self, call: Call, stance: Stance, beginning: Point, step: 
     :along(parcel, direction) => {
       neighbor = @outlines.get(parcel) else return false
       line = if direction is :forward { neighbor.border() } else { neighbor.border().reversed() }
-      along.is_along(step, line, course, rules, stance.at)
+      track = @track(call, parcel, direction)
+      identical(track.border, line) and along.is_along(step, track, course, rules, stance.at)
     }
   }
 }
@@ -251,47 +253,19 @@ fn Ground.walk_call(self, call: Call, stance: Stance, beginning: Point) -> Step 
     }
   }
 
-  course = @course(call, mark)
+  course = Course { bearing: call.bearing, distance: call.distance, mark }
   match call.route {
     :straight => course.walk(@rules(), stance.at)
     :curve(curve) => curve.walk(@rules(), stance.at, stance.heading, call.bearing, mark)
-    :along(parcel, :forward) => along.walk(@outlines[parcel].border(), course, @rules(), stance.at)
-    :along(parcel, :backward) => {
-      along.walk(@outlines[parcel].border().reversed(), course, @rules(), stance.at)
+    :along(parcel, direction) => {
+      along.walk(@track(call, parcel, direction), course, @rules(), stance.at)
     }
   }
 }
 
-fn Ground.course(self, call: Call, mark: Mark?) -> Course {
-  claim identical(
-    (result.bearing, result.distance, result.mark),
-    (call.bearing, call.distance, mark),
-  )
-
-  Course {
-    bearing: call.bearing,
-    distance: call.distance,
-    mark,
-    start_corner: @corner_on(call.route, call.start),
-    end_corner: @corner_on(call.route, call.end()),
-    edge_count: @edge_count(call),
-  }
-}
-
-// How many edges a call along a neighbor spans, if it's from one of their corners to another.
-fn Ground.edge_count(self, call: Call) -> Size? {
-  :along(neighbor, direction) = call.route else return none
-  from = try call.start?.corner_of(neighbor)
-  to = try call.end()?.corner_of(neighbor)
-  (first, second) = if direction is :forward { (from, to) } else { (to, from) }
-  @outlines[neighbor].edges_between(first, second, @deed.tolerance)
-}
-
-// Which corner a place is on the line that a call runs along, if it's named as one of that line's.
-fn Ground.corner_on(self, route: Route, place: Place?) -> Size? {
-  :along(neighbor, direction) = route else return none
-  before = @outlines[neighbor].edges_before(try place?.corner_of(neighbor))
-  if direction is :forward { before } else { @outlines[neighbor].border().edges.size - before }
+fn Ground.track(self, call: Call, neighbor: Size, direction: Direction) -> Track {
+  (from, to) = (call.start?.corner_of(neighbor), call.end()?.corner_of(neighbor))
+  Track(@outlines[neighbor], direction, from, to, @deed.tolerance)
 }
 
 fn Ground.mark_at(self, place: Place) -> Mark {
