@@ -4,7 +4,7 @@ import ./course { Course }
 import ./geometry { Edge, Point }
 import ./precedence { Evidence }
 import ./rules { Mark, Rules, is_fixed_by }
-import ./step { Discrepancy, Obstacle, Override, Step }
+import ./step { Obstacle, Override, Step }
 import ./track { Track }
 
 // The line is borrowed as far as the landmark or the distance, or else it's shown to be ignored.
@@ -272,17 +272,13 @@ fn follow(track: Track, start: Station, course: Course, rules: Rules, from: Poin
     overrides.push(Override { discrepancy: :line_joined(join), prevailing: [:adjoiner] })
   }
 
-  whole = Edge { from, to: leave.to }
-  if course.bearing is some(called)
-      and rules.directions_conflict(called, whole.chord_bearing(), whole.chord()) {
-    discrepancy = Discrepancy.bearing(called, whole.chord_bearing())
-    overrides.push(Override { discrepancy, prevailing: stronger_than(course, rules, :bearing) })
+  if course.missed_bearing(rules, from, leave.to) is some(missed) {
+    overrides.push(yielding_to_line(missed, rules, :bearing))
   }
 
   walked = way_out.distance(track, start, rules)
-  if course.distance is some(called) and rules.conflict(called, walked) {
-    discrepancy = Discrepancy.distance(called, walked)
-    overrides.push(Override { discrepancy, prevailing: stronger_than(course, rules, :distance) })
+  if course.missed_distance(rules, walked) is some(missed) {
+    overrides.push(yielding_to_line(missed, rules, :distance))
   }
 
   if leave.chord() > rules.tolerance {
@@ -314,9 +310,8 @@ fn unless_empty(edge: Edge) -> List<Edge> {
   if edge.from == edge.to { [] } else { [edge] }
 }
 
-// The landmark and the line, so far as they outrank a bearing or a distance.
-fn stronger_than(course: Course, rules: Rules, figure: Evidence) -> List<Evidence> {
-  var kinds = course.mark_above(rules.ranking, figure)
-  if rules.ranking.outranks(:adjoiner, figure) { kinds.push_unique(:adjoiner) }
-  kinds
+// A bearing or a distance that's missed yields to the line too, if that outranks it.
+fn yielding_to_line(take missed: Override, rules: Rules, figure: Evidence) -> Override {
+  if rules.ranking.outranks(:adjoiner, figure) { missed.prevailing.push_unique(:adjoiner) }
+  missed
 }

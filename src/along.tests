@@ -1,7 +1,7 @@
 import ./border { Border, square }
 import ./geometry { Corners, Spot, at, edges_through, is_at, point_of }
 import ./rules { Mark, rules_from }
-import ./step { overridden }
+import ./step { Discrepancy, overridden }
 
 fn pin(north: F64, east: F64) -> Mark { Mark { kind: :artificial, at: at(north, east) } }
 

@@ -30,20 +30,25 @@ pub fn Course.end(self, ranking: Ranking, from: Point) -> Point? {
 // so a slip there can't hide an override.
 pub fn Course.overrides(self, rules: Rules, from: Point, to: Point) -> List<Override> {
   var found = List<Override>()
-  length = from.distance_to(to)
-  heading = from.bearing_to(to)
-  if @bearing is some(called) and rules.directions_conflict(called, heading, length) {
-    prevailing = @mark_above(rules.ranking, :bearing)
-    found.push(Override { discrepancy: :bearing(called, heading), prevailing })
-  }
-
-  if @distance is some(called) and rules.conflict(called, length) {
-    prevailing = @mark_above(rules.ranking, :distance)
-    found.push(Override { discrepancy: :distance(called, length), prevailing })
-  }
-
+  if @missed_bearing(rules, from, to) is some(missed) { found.push(missed) }
+  if @missed_distance(rules, from.distance_to(to)) is some(missed) { found.push(missed) }
   if @missed_mark(rules, to) is some(missed) { found.push(missed) }
   found
+}
+
+pub fn Course.missed_bearing(self, rules: Rules, from: Point, to: Point) -> Override? {
+  called = try @bearing
+  walked = from.bearing_to(to)
+  if not rules.directions_conflict(called, walked, from.distance_to(to)) { return none }
+  prevailing = @mark_above(rules.ranking, :bearing)
+  Override { discrepancy: :bearing(called, walked), prevailing }
+}
+
+pub fn Course.missed_distance(self, rules: Rules, walked: F64) -> Override? {
+  called = try @distance
+  if not rules.conflict(called, walked) { return none }
+  prevailing = @mark_above(rules.ranking, :distance)
+  Override { discrepancy: :distance(called, walked), prevailing }
 }
 
 pub fn Course.missed_mark(self, rules: Rules, end: Point) -> Override? {

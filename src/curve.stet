@@ -166,16 +166,15 @@ pub fn Curve.walk(
   }
 
   var overrides = @figure_overrides(rules, edge, course.mark_above(rules.ranking, :distance))
-  turned_by = course.mark_above(rules.ranking, :bearing)
-  if chord_bearing is some(called)
-      and rules.directions_conflict(called, edge.chord_bearing(), edge.chord()) {
-    discrepancy = Discrepancy.bearing(called, edge.chord_bearing())
-    overrides.push(Override { discrepancy, prevailing: turned_by })
+
+  // A course's bearing that only comes from the tangent isn't one that the deed gives.
+  if chord_bearing is not none and course.missed_bearing(rules, from, edge.to) is some(missed) {
+    overrides.push(missed)
   }
 
   if tangent is some(called) and not leaves_on(rules, edge, called) {
     discrepancy = Discrepancy.tangent(called, edge.start_heading())
-    overrides.push(Override { discrepancy, prevailing: turned_by })
+    overrides.push(Override { discrepancy, prevailing: course.mark_above(rules.ranking, :bearing) })
   }
 
   if course.missed_mark(rules, edge.to) is some(missed) { overrides.push(missed) }
