@@ -1,5 +1,5 @@
 // Walks a call along a neighbor's boundary.
-import ./border { Station }
+import ./border { Border, Station }
 import ./course { Course }
 import ./geometry { Edge, Point }
 import ./precedence { Evidence }
@@ -165,39 +165,134 @@ fn holds_against_line(course: Course, rules: Rules, figure: Evidence) -> Bool {
     and course.mark_above(rules.ranking, figure).is_empty()
 }
 
-// Where a call leaves the border, and any point that it then goes straight on to.
-data Exit { station: Station, on_to: Point? = none, is_by_mark: Bool }
+// The neighbor's points never move. If the walker is off the line at either end, a separate
+// connecting line makes up the difference.
+fn follow(track: Track, start: Station, course: Course, rules: Rules, from: Point) -> Step {
+  proved require identical(start, track.first_pass(from, rules.tolerance))
 
-// What the call's distance is held to. A sideways step to a landmark doesn't count, but going on
-// past a corner does.
-fn Exit.distance(self, track: Track, start: Station, rules: Rules) -> F64 {
-  foot = track.border.point(@station)
-  end = @on_to else foot
-  track.border.length(start, @station)
-    + if @is_by_mark {
-      track.border.overshoot(@station, end, rules.tolerance)
-    } else {
-      foot.distance_to(end)
-    }
-}
-
-// Where a call steps to from `foot`, which is where it leaves the line for its landmark. A
-// bearing that the line meets and the landmark doesn't is held against the landmark alone.
-fn step_off(course: Course, mark: Mark, rules: Rules, from: Point, foot: Point) -> Point? {
-  if rules.ranking.outranks(:adjoiner, mark.kind) { return none }
-  if course.bearing is some(kept)
-      and not rules.ranking.outranks(mark.kind, :bearing)
-      and is_off_bearing(rules, from, kept, mark.at)
-      and not is_off_bearing(rules, from, kept, foot) {
-    abreast = from.abreast(kept, mark.at)
-    return if foot.distance_to(abreast) <= rules.tolerance { none } else { abreast }
+  claim if succeeds {
+    borrows_to_mark(result, track, course, rules, from)
+      or borrows_for_distance(result, track, course, rules, from)
   }
 
-  mark.at
+  exit = choose_exit(track, start, course, rules, from)
+  join = Edge { from, to: track.border.point(start), is_called: false }
+  leave = Edge { from: track.border.point(exit.station), to: exit.end, is_called: false }
+  edges = unless_empty(join) + track.border.between(start, exit.station) + unless_empty(leave)
+  Step { edges, end: exit.end, overrides: overrides_along(course, rules, join, leave, exit) }
 }
 
-fn is_off_bearing(rules: Rules, from: Point, bearing: F64, end: Point) -> Bool {
-  rules.directions_conflict(bearing, from.bearing_to(end), from.distance_to(end))
+fn unless_empty(edge: Edge) -> List<Edge> {
+  if edge.from == edge.to { [] } else { [edge] }
+}
+
+// Compares each instruction with the way that was followed, from its start to its end.
+fn overrides_along(
+  course: Course,
+  rules: Rules,
+  join: Edge,
+  leave: Edge,
+  exit: Exit,
+) -> List<Override> {
+  var found = List<Override>()
+  if join.chord() > rules.tolerance {
+    found.push(Override { discrepancy: :line_joined(join), prevailing: [:adjoiner] })
+  }
+
+  if course.missed_bearing(rules, join.from, exit.end) is some(missed) {
+    found.push(yielding_to_line(missed, rules, :bearing))
+  }
+
+  if course.missed_distance(rules, exit.distance) is some(missed) {
+    found.push(yielding_to_line(missed, rules, :distance))
+  }
+
+  if leave.chord() > rules.tolerance {
+    found.push(Override { discrepancy: :line_left(leave), prevailing: [exit.beats_line] })
+  }
+
+  if course.missed_mark(rules, exit.end) is some(missed) {
+    found.push(Override { ..missed, prevailing: [exit.beats_mark] })
+  }
+
+  found
+}
+
+// A bearing or a distance that's missed yields to the line too, if that outranks it.
+fn yielding_to_line(take missed: Override, rules: Rules, figure: Evidence) -> Override {
+  if rules.ranking.outranks(:adjoiner, figure) { missed.prevailing.push_unique(:adjoiner) }
+  missed
+}
+
+// How a call that follows the line comes to its end.
+data Exit {
+  // Where it leaves the line, and where it ends. They differ if it steps off or goes straight on.
+  station: Station,
+  end: Point,
+  // What the called distance is held to.
+  distance: F64,
+  // The evidence that prevails if the end is off the line, and if it misses the landmark.
+  beats_line: Evidence,
+  beats_mark: Evidence,
+}
+
+// A call ends by its landmark, unless it has a distance that outranks the landmark. Even then it
+// steps off the line to a landmark that this distance agrees with.
+fn choose_exit(track: Track, start: Station, course: Course, rules: Rules, from: Point) -> Exit {
+  if course.mark is some(mark) {
+    if course.distance is none or rules.ranking.outranks(mark.kind, :distance) {
+      return exit_by_mark(mark, track, start, course, rules, from)
+    }
+
+    if not rules.ranking.outranks(:adjoiner, mark.kind) {
+      by_mark = exit_by_mark(mark, track, start, course, rules, from)
+      if course.missed_distance(rules, by_mark.distance) is none { return by_mark }
+    }
+  }
+
+  distance = course.distance else panic("the parser asks for a distance or a landmark")
+  exit_by_distance(distance, track.border, start, rules)
+}
+
+// Only a distance that outranks the line goes straight on past its end.
+fn exit_by_distance(distance: F64, border: Border, start: Station, rules: Rules) -> Exit {
+  (station, left_over) = border.advance(start, distance, rules.tolerance)
+  foot = border.point(station)
+  end = if left_over > rules.tolerance and rules.ranking.outranks(:distance, :adjoiner) {
+    heading = border.heading_at(station.edge, rules.tolerance) else fail Obstacle.no_line
+    foot.moved(heading, left_over)
+  } else {
+    foot
+  }
+
+  Exit {
+    station,
+    end,
+    distance: border.length(start, station) + foot.distance_to(end),
+    beats_line: :distance,
+    beats_mark: :distance,
+  }
+}
+
+// A sideways step to the landmark doesn't count in the distance, but going on past a corner does.
+fn exit_by_mark(
+  mark: Mark,
+  track: Track,
+  start: Station,
+  course: Course,
+  rules: Rules,
+  from: Point,
+) -> Exit {
+  border = track.border
+  station = stop_for(mark, track, start, course, rules, from)
+  end = step_off(course, mark, rules, from, border.point(station))
+  Exit {
+    station,
+    end,
+    distance: border.length(start, station) + border.overshoot(station, end, rules.tolerance),
+    beats_line: mark.kind,
+    beats_mark: if rules.ranking.outranks(:adjoiner, mark.kind) { :adjoiner } else { :bearing },
+  }
 }
 
 // How far a call follows the line for its landmark: to the nearest place, or only to a corner that
@@ -230,88 +325,21 @@ fn stop_for(
   if fits_bearing or fits_distance { nearest } else { corner }
 }
 
-fn exit(track: Track, start: Station, course: Course, rules: Rules, from: Point) -> Exit {
-  if course.mark is some(mark) {
-    station = stop_for(mark, track, start, course, rules, from)
-    on_to = step_off(course, mark, rules, from, track.border.point(station))
-    by_mark = Exit { station, on_to, is_by_mark: true }
-    distance = course.distance else return by_mark
-    if rules.ranking.outranks(mark.kind, :distance) { return by_mark }
-    if not rules.ranking.outranks(:adjoiner, mark.kind)
-        and not rules.conflict(distance, by_mark.distance(track, start, rules)) {
-      return by_mark
-    }
+// Where a call steps to from `foot`, which is where it leaves the line for its landmark. A
+// bearing that the line meets and the landmark doesn't is held against the landmark alone.
+fn step_off(course: Course, mark: Mark, rules: Rules, from: Point, foot: Point) -> Point {
+  if rules.ranking.outranks(:adjoiner, mark.kind) { return foot }
+  if course.bearing is some(kept)
+      and not rules.ranking.outranks(mark.kind, :bearing)
+      and is_off_bearing(rules, from, kept, mark.at)
+      and not is_off_bearing(rules, from, kept, foot) {
+    abreast = from.abreast(kept, mark.at)
+    return if foot.distance_to(abreast) <= rules.tolerance { foot } else { abreast }
   }
 
-  distance = course.distance else panic("the parser asks for a distance or a landmark")
-  (station, left_over) = track.border.advance(start, distance, rules.tolerance)
-  goes_on = left_over > rules.tolerance and rules.ranking.outranks(:distance, :adjoiner)
-  if not goes_on { return Exit { station, is_by_mark: false } }
-  heading = track.border.heading_at(station.edge, rules.tolerance) else fail Obstacle.no_line
-  Exit { station, on_to: track.border.point(station).moved(heading, left_over), is_by_mark: false }
+  mark.at
 }
 
-// The neighbor's points never move. If the walker is off the line at either end, a separate
-// connecting line makes up the difference.
-fn follow(track: Track, start: Station, course: Course, rules: Rules, from: Point) -> Step {
-  proved require identical(start, track.first_pass(from, rules.tolerance))
-
-  claim if succeeds {
-    borrows_to_mark(result, track, course, rules, from)
-      or borrows_for_distance(result, track, course, rules, from)
-  }
-
-  way_out = exit(track, start, course, rules, from)
-  Exit { station, on_to, is_by_mark } = way_out
-  join = Edge { from, to: track.border.point(start), is_called: false }
-  foot = track.border.point(station)
-  leave = Edge { from: foot, to: on_to else foot, is_called: false }
-  edges = unless_empty(join) + track.border.between(start, station) + unless_empty(leave)
-  var overrides = List<Override>()
-  if join.chord() > rules.tolerance {
-    overrides.push(Override { discrepancy: :line_joined(join), prevailing: [:adjoiner] })
-  }
-
-  if course.missed_bearing(rules, from, leave.to) is some(missed) {
-    overrides.push(yielding_to_line(missed, rules, :bearing))
-  }
-
-  walked = way_out.distance(track, start, rules)
-  if course.missed_distance(rules, walked) is some(missed) {
-    overrides.push(yielding_to_line(missed, rules, :distance))
-  }
-
-  if leave.chord() > rules.tolerance {
-    winner = if is_by_mark and course.mark is some(mark) { mark.kind } else { Evidence.distance }
-    overrides.push(Override { discrepancy: :line_left(leave), prevailing: [winner] })
-  }
-
-  if course.mark is some(mark) and course.missed_mark(rules, leave.to) is some(missed) {
-    holder: Evidence = if rules.ranking.outranks(:adjoiner, mark.kind) {
-      :adjoiner
-    } else {
-      :bearing
-    }
-
-    overrides.push(Override { ..missed, prevailing: [if is_by_mark { holder } else { :distance }] })
-  }
-
-  step = Step { edges, end: leave.to, overrides }
-  prove step.answers_for_bearing(rules, course.bearing, from)
-  prove step.answers_for_mark(rules, course.mark)
-  prove step.answers_for_distance(rules, course.distance, walked)
-  prove borrows(step, track, course, rules, from, station)
-  prove if is_by_mark { borrows_to_mark(step, track, course, rules, from) }
-  prove if not is_by_mark { borrows_for_distance(step, track, course, rules, from) }
-  step
-}
-
-fn unless_empty(edge: Edge) -> List<Edge> {
-  if edge.from == edge.to { [] } else { [edge] }
-}
-
-// A bearing or a distance that's missed yields to the line too, if that outranks it.
-fn yielding_to_line(take missed: Override, rules: Rules, figure: Evidence) -> Override {
-  if rules.ranking.outranks(:adjoiner, figure) { missed.prevailing.push_unique(:adjoiner) }
-  missed
+fn is_off_bearing(rules: Rules, from: Point, bearing: F64, end: Point) -> Bool {
+  rules.directions_conflict(bearing, from.bearing_to(end), from.distance_to(end))
 }

@@ -1,4 +1,4 @@
-import ./border { Border, square }
+import ./border { square }
 import ./geometry { Corners, Spot, at, edges_through, is_at, point_of }
 import ./rules { Mark, rules_from }
 import ./step { Discrepancy, overridden }
