@@ -2,6 +2,7 @@
 import ./border { Border, Station }
 import ./course { Course }
 import ./geometry { Edge, Point }
+import ./heading { overshoot, straight_ahead, straight_on }
 import ./precedence { Evidence }
 import ./rules { Mark, Rules, is_fixed_by }
 import ./step { Obstacle, Override, Step }
@@ -27,7 +28,7 @@ spec fn borrows_to_mark(
   start = track.first_pass(from, rules.tolerance)
   stop = stop_for(mark, track, start, course, rules, from)
   length =
-    track.border.length(start, stop) + track.border.overshoot(stop, step.end, rules.tolerance)
+    track.border.length(start, stop) + overshoot(track.border, stop, step.end, rules.tolerance)
   keeps_to_line = rules.ranking.outranks(:adjoiner, mark.kind)
   if course.distance is some(called)
       and not rules.ranking.outranks(mark.kind, :distance)
@@ -259,7 +260,7 @@ fn exit_by_distance(distance: F64, border: Border, start: Station, rules: Rules)
   (station, left_over) = border.advance(start, distance, rules.tolerance)
   foot = border.point(station)
   end = if left_over > rules.tolerance and rules.ranking.outranks(:distance, :adjoiner) {
-    heading = border.heading_at(station.edge, rules.tolerance) else fail Obstacle.no_line
+    heading = straight_ahead(border, station.edge, rules.tolerance) else fail Obstacle.no_line
     foot.moved(heading, left_over)
   } else {
     foot
@@ -289,7 +290,7 @@ fn exit_by_mark(
   Exit {
     station,
     end,
-    distance: border.length(start, station) + border.overshoot(station, end, rules.tolerance),
+    distance: border.length(start, station) + overshoot(border, station, end, rules.tolerance),
     beats_line: mark.kind,
     beats_mark: if rules.ranking.outranks(:adjoiner, mark.kind) { :adjoiner } else { :bearing },
   }
@@ -315,7 +316,7 @@ fn stop_for(
 
   nearest = track.next_pass(start, mark.at, rules.tolerance)
   if rules.ranking.outranks(:adjoiner, mark.kind) { return nearest }
-  corner = track.border.straight_on(start, nearest, mark.at, rules.tolerance) else return nearest
+  corner = straight_on(track.border, start, nearest, mark.at, rules.tolerance) else return nearest
 
   // A figure that fits the nearest place shows that the deed does turn the corner.
   fits_bearing = course.bearing is some(bearing)

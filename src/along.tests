@@ -208,7 +208,7 @@ test "a line that a call's figures agree with is borrowed, wherever its pin lies
   course = Course { bearing: from.bearing_to(theirs.end), distance: each(none, length), mark }
   step = walk_along(border, course, rules_from(first), from)
   expect not overridden(step).any(each => each is :line_ignored(_, _))
-  borrowed = step.edges.filter(edge => not step.is_connector(edge))
+  borrowed = step.edges.filter(edge => not step.lists_as_added(edge))
   expect borrowed.sum(edge => edge.length()).is_near(length, 0.02)
 }
 

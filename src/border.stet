@@ -100,10 +100,14 @@ fn miss(from: Point, heading: F64, point: Point) -> F64 {
   from.abreast(heading, point).distance_to(point)
 }
 
+// A line of sight goes on forever, but `meetings` takes its direction from an edge's two ends. This
+// far apart, rounding the ends hardly turns it, even at the largest coordinates.
+const sight_feet = 1e6
+
 // Where a line of sight could meet an edge: where it crosses that edge's line or circle, where it
 // comes nearest to a circle that it doesn't cross, or at the ends of an edge that it runs along.
 fn contacts(edge: Edge, from: Point, heading: F64, tolerance: F64) -> List<Point> {
-  crossings = Edge { from, to: from.moved(heading, 1e6) }.meetings(edge)
+  crossings = Edge { from, to: from.moved(heading, sight_feet) }.meetings(edge)
   if edge.circle() is some(circle) {
     return if crossings.is_empty() { [from.abreast(heading, circle.center)] } else { crossings }
   }
@@ -169,55 +173,6 @@ pub fn Border.between(self, start: Station, stop: Station) -> List<Edge> {
 
 pub fn Border.length(self, start: Station, stop: Station) -> F64 {
   @between(start, stop).sum(edge => edge.length())
-}
-
-// The way that someone faces on reaching a corner. An edge within the tolerance is too short to
-// say.
-pub fn Border.heading_at(self, corner: Size, tolerance: F64) -> F64? {
-  for index in reverse 0..corner {
-    if @edge(index).length() > tolerance { return @edge(index).end_heading() }
-  }
-
-  none
-}
-
-// How far past a corner a point lies, for someone who gets there and keeps straight on.
-pub fn Border.overshoot(self, station: Station, point: Point, tolerance: F64) -> F64 {
-  if station.fraction > 0.0 { return 0.0 }
-  heading = @heading_at(station.edge, tolerance) else return 0.0
-  max(@point(station).ahead(heading, point), 0.0)
-}
-
-// The corner to leave at for a point, if the border turns away from it on the way to `stop`, its
-// nearest place. It's the last corner that has the point within 15° of straight ahead, so long as
-// `stop` is more than 30° off from there.
-pub fn Border.straight_on(
-  self,
-  start: Station,
-  stop: Station,
-  point: Point,
-  tolerance: F64,
-) -> Station? {
-  claim if result is some(corner) {
-    corner.fraction == 0.0 and start.edge < corner.edge <= stop.edge
-  }
-
-  foot = @point(stop)
-  if foot.distance_to(point) <= tolerance { return none }
-  for index in reverse start.edge..stop.edge {
-    side = @edge(index)
-    if not (side.is_called and side.length() > tolerance and faces(side, point, 15.0)) { continue }
-    if side.to.distance_to(foot) <= tolerance or faces(side, foot, 30.0) { return none }
-    return Station { edge: index + 1 }
-  }
-
-  none
-}
-
-// Whether a point is within some degrees of straight ahead at a side's end. Rounding can't tip it.
-fn faces(side: Edge, point: Point, degrees: F64) -> Bool {
-  side.to.ahead(side.end_heading(), point) + noise
-    >= side.to.distance_to(point) * degrees.to_radians().cos()
 }
 
 // The station is at the same place as `nearest`, though it may be on another pass.

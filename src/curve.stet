@@ -111,7 +111,7 @@ spec fn answers_for_tangent(step: Step, rules: Rules, called: F64, edge: Edge) -
     or step.shows(:tangent(called, edge.start_heading()))
 }
 
-// `heading` is the way that the previous call was facing when it ended.
+// `heading` is the one that a tangent takes from the calls before.
 pub fn Curve.walk(
   self,
   rules: Rules,

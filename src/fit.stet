@@ -1,6 +1,7 @@
 // Plots the line between a fit's two places as the description's own figures give it.
 import ./deed { Call, Fit, Parcel, Place }
 import ./geometry { Edge, Point }
+import ./heading { tangent_after }
 import ./source_line { Problem }
 
 // Only this line's bearing and length mean anything, and not where it lies.
@@ -13,8 +14,7 @@ pub fn line_on_paper(parcel: Parcel, fit: Fit, tolerance: F64) -> Edge {
       fail Problem { line: fit.line, message }
     }
 
-    // As in a walk, an edge within the tolerance is too short for a tangent to continue.
-    if edge.chord() > tolerance { heading = edge.end_heading() }
+    heading = tangent_after([edge], tolerance) else heading
     at = edge.to
   }
 

@@ -39,7 +39,8 @@ pub data Edge {
   from: Point,
   to: Point,
   sweep: F64 = 0.0,
-  // No deed calls for a gap or a connecting line, and borrowing one doesn't change that.
+  // No deed calls for a gap or a connecting line, and borrowing one doesn't change that. This is
+  // for headings. What a report marks is `Step.lists_as_added`.
   is_called: Bool = true,
 }
 

@@ -65,7 +65,7 @@ fn step_rows(label: Str, call: Call, step: Step) -> List<List<Text>> {
   if edges.is_empty() { return [row(label, step.end, "{call.line}", feet_text(0.0))] }
   List.filled_by(edges.size, i => {
     edge = edges[i]
-    how = edge_text(edge) + if step.is_connector(edge) { ", a connecting line" } else { "" }
+    how = edge_text(edge) + if step.lists_as_added(edge) { ", a connecting line" } else { "" }
     row(if i == edges.size - 1 { label } else { "" }, edge.to, "{call.line}", how)
   })
 }

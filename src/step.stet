@@ -32,23 +32,13 @@ pub table Obstacle | message: Str {
   wrong_side       | "no tangent curve to that side reaches its landmark"
 }
 
-// Whether this step lists an edge as added to get onto or off a neighbor's line.
-pub fn Step.is_connector(self, edge: Edge) -> Bool {
+// Whether the step's overrides list this edge as added, to get onto or off a neighbor's line. Not
+// every edge that isn't called is listed. One may be within the tolerance, or be a neighbor's own
+// gap or connecting line, which this step only borrowed.
+pub fn Step.lists_as_added(self, edge: Edge) -> Bool {
   @overrides.any(override => {
     override.discrepancy is :line_joined(added) | :line_left(added) and added == edge
   })
-}
-
-// The way that the step faces at its end. An edge within the tolerance is too short to say, and a
-// gap or a connecting line isn't what a tangent curve was meant to continue.
-pub fn Step.heading(self, tolerance: F64) -> F64? {
-  claim if result is some(heading) {
-    any edge in @edges { edge.is_called and identical(heading, edge.end_heading()) }
-  }
-
-  claim if @edges.any(edge => edge.is_called and edge.chord() > tolerance) { result is not none }
-
-  @edges.last_where(edge => edge.is_called and edge.chord() > tolerance)?.end_heading()
 }
 
 pub spec fn Step.shows(self, discrepancy: Discrepancy) -> Bool {

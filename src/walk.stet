@@ -4,6 +4,7 @@ import ./course { Course }
 import ./deed { Call, Deed, Direction, Fit, Parcel, Place, Reading, Turn }
 import ./fit { line_on_paper }
 import ./geometry { Edge, Point, angle_between }
+import ./heading { tangent_after }
 import ./outline { Outline, end_of }
 import ./rules { Mark, Rules, is_fixed_by }
 import ./source_line { Problem }
@@ -44,7 +45,7 @@ fn Ground.rules(self) -> Rules {
   Rules { ranking: @reading.ranking, tolerance: @deed.tolerance }
 }
 
-// Where the walker stands, and which way the last line was facing.
+// Where the walker stands, and the heading that a tangent curve would take.
 data Stance { at: Point, heading: F64? }
 
 // The stance after some steps. One with no heading leaves the walker facing as before.
@@ -53,7 +54,7 @@ spec fn Stance.after(self, steps: [Step], tolerance: F64) -> Stance {
 
   last = steps.last() else return self
   before = @after(steps[..steps.size - 1], tolerance)
-  Stance { at: last.end, heading: last.heading(tolerance) else before.heading }
+  Stance { at: last.end, heading: tangent_after(last.edges, tolerance) else before.heading }
 }
 
 // A neighbor's corner is where its own walk put it.
@@ -233,7 +234,8 @@ fn Ground.walk_calls(self, calls: [Call], turn: Turn?, edit stance: Stance) -> L
       fail Problem { line: call.line, message }
     }
 
-    stance = Stance { at: step.end, heading: step.heading(@deed.tolerance) else stance.heading }
+    heading = tangent_after(step.edges, @deed.tolerance) else stance.heading
+    stance = Stance { at: step.end, heading }
     steps.push(step)
   }
 
