@@ -1,5 +1,6 @@
 // What has to be said wherever an outline is used, if its own figures didn't close it.
-import ./deed { Deed, Parcel }
+import ./closure { Closure }
+import ./deed { Deed }
 import ./measures { feet_text }
 import ./outline { Outline }
 import ./walk { Survey }
@@ -11,45 +12,13 @@ pub fn caveat(deed: Deed, survey: Survey, index: Size) -> Text? {
     or (result is some(words) and words.contains(feet_text(survey.outlines[index].gap().chord())))
 
   outline = survey.outlines[index]
-  if outline.fails_to_close(deed) {
-    return "does not close, by " + feet_text(outline.gap().chord())
+  closure = Closure(deed, deed.parcels[index], outline)
+  match closure.verdict {
+    :does_not_close => "does not close, by " + feet_text(outline.gap().chord())
+    :by_ratio =>
+      "closes by its ratio, with a gap of " + feet_text(outline.gap().chord()) + closure.remark()
+    :within_tolerance => if closure.help is none { none } else { "closes" + closure.remark() }
   }
-
-  how = closed_by(deed.parcels[index], outline)
-  if not outline.has_gap(deed.tolerance) { return "closes, but {try how}" }
-  remark = how.map(words => ", but {words}") else ""
-  "closes by its ratio, with a gap of " + feet_text(outline.gap().chord()) + remark
-}
-
-// How an outline that closes was helped to.
-pub fn closed_by(parcel: Parcel, outline: Outline) -> Text? {
-  // Any override of the last call earns the remark, except that it missed the beginning.
-  claim if not outline.is_open {
-    (result == "with its last call overridden")
-      == any each in outline.steps[outline.steps.size - 1].overrides {
-        parcel.calls[parcel.calls.size - 1].target is not some(:beginning)
-          or each.discrepancy is not :landmark(_, _)
-      }
-  }
-
-  // A last call that was stretched or bent to make the outline close never goes unremarked.
-  claim if not outline.is_open and result is none {
-    every each in outline.steps[outline.steps.size - 1].overrides {
-      each.discrepancy is :landmark(_, _)
-    }
-  }
-
-  if outline.is_open { return none }
-  call = parcel.calls.last() else panic("a parcel has a call")
-  step = outline.steps.last() else panic("each call has a step")
-
-  // Missing the beginning is just the gap, which the standard has allowed.
-  is_to_beginning = call.target is some(:beginning)
-  if step.overrides.any(each => not (is_to_beginning and each.discrepancy is :landmark(_, _))) {
-    return "with its last call overridden"
-  }
-
-  if call.is_measured() { none } else { "by a last call that isn't fully measured" }
 }
 
 // The text has the size of the outline's gap, if that's over the tolerance.

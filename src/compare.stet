@@ -1,7 +1,8 @@
 // Sets side by side the parcels that different readings produce.
 import unicode
 import ./basis { turn_words, turns_to_give }
-import ./caveat { closed_by, exception_caveats, gives_gaps_within }
+import ./caveat { exception_caveats, gives_gaps_within }
+import ./closure { Closure }
 import ./deed { Deed }
 import ./geometry { Edge }
 import ./land { Land, least_area }
@@ -56,13 +57,10 @@ fn summary(deed: Deed, surveys: [Survey], index: Size) -> Text {
     outline = survey.outlines[index]
     land = Land(deed, survey, index)
     extent = land.extent()
+    closure = Closure(deed, deed.parcels[index], outline)
     var remarks = List<Text>()
-    if outline.fails_to_close(deed) {
-      remarks.push("DOES NOT CLOSE")
-    } else if closed_by(deed.parcels[index], outline) is some(how) {
-      remarks.push("closes, but {how}")
-    }
-
+    if closure.verdict is :does_not_close { remarks.push("DOES NOT CLOSE") }
+    if closure.help is not none { remarks.push("closes" + closure.remark()) }
     if extent.tangled >= least_area { remarks.push("crosses itself") }
     if land.is_provisional { remarks.push("area is provisional") }
     rows.push([

@@ -19,13 +19,12 @@ pub type Land {
 // A parcel closes, and so do its exceptions and theirs.
 pub spec fn closes_throughout(deed: Deed, survey: Survey, parcel: Size) -> Bool {
   deed.with_exceptions(parcel) is some(order) and every index in order {
-    index < survey.outlines.size and survey.outlines[index].owes_no_gap(deed)
+    index < survey.outlines.size and survey.outlines[index].closes(deed)
   }
 }
 
 pub fn Land.new(deed: Deed, survey: Survey, parcel: Size) -> Land {
   claim result.is_provisional == not closes_throughout(deed, survey, parcel)
-  claim if not survey.outlines[parcel].owes_no_gap(deed) { result.is_provisional }
 
   order = deed.with_exceptions(parcel) else panic("the parser refuses circular exceptions")
   positions = Map.of_pairs(List.filled_by(order.size, i => (order[i], i)))

@@ -52,7 +52,7 @@ pub spec fn Outline.ends_within(self, tolerance: F64) -> Bool {
 
 // It ends within the tolerance of its beginning, or its ratio meets the file's standard, or it's a
 // boundary that needn't close.
-pub spec fn Outline.owes_no_gap(self, deed: Deed) -> Bool {
+pub spec fn Outline.closes(self, deed: Deed) -> Bool {
   gap = end_of(@start, @steps).distance_to(@start)
   walked = length_of(@steps.flat_map(step => step.edges))
   @is_open
@@ -69,7 +69,7 @@ pub fn Outline.has_gap(self, tolerance: F64) -> Bool {
 }
 
 pub fn Outline.fails_to_close(self, deed: Deed) -> Bool {
-  claim result == not @owes_no_gap(deed)
+  claim result == not @closes(deed)
 
   // A file that sets no standard has no gap excused, and no standard fails a gap that's too small
   // to be a conflict.

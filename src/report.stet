@@ -1,7 +1,8 @@
 // Writes what a walk found, for people to read.
 import unicode
 import ./basis { turn_words, turns_to_give }
-import ./caveat { closed_by, exception_caveats, gives_gaps_within }
+import ./caveat { exception_caveats, gives_gaps_within }
+import ./closure { Closure }
 import ./deed { Call, Deed, Parcel, Turn }
 import ./geometry { Edge, Point, angle_between, noise }
 import ./land { Extent, Land, least_area }
@@ -14,7 +15,7 @@ pub fn report(deed: Deed, survey: Survey, index: Size) -> Text {
   // A parcel's gap is always printed, and so are its overrides. Its exceptions' gaps are with the
   // areas.
   claim deed.parcels[index].is_open
-    or result.contains(closure(deed, deed.parcels[index], survey.outlines[index]))
+    or result.contains(closure_text(deed, deed.parcels[index], survey.outlines[index]))
   claim deed.parcels[index].is_open or result.contains(areas(deed, survey, index))
   claim result.ends_with(overrides(deed, survey, index))
   claim result.contains(turns(deed, survey, index))
@@ -24,7 +25,7 @@ pub fn report(deed: Deed, survey: Survey, index: Size) -> Text {
   order = survey.reading.ranking.order.map(kind => kind.name).join(" > ")
   var findings = indented(neighbor_warnings(deed, survey, parcel))
   if not parcel.is_open {
-    verdict = closure(deed, parcel, outline)
+    verdict = closure_text(deed, parcel, outline)
     findings = "  " + verdict + areas(deed, survey, index) + findings
   }
 
@@ -83,20 +84,28 @@ pub fn edge_text(edge: Edge) -> Text {
   "curve {side}, radius {feet_text(circle.radius)}, arc {feet_text(edge.length())}, chord {chord}"
 }
 
-fn closure(deed: Deed, parcel: Parcel, outline: Outline) -> Text {
-  claim result.starts_with(if outline.owes_no_gap(deed) { "Closes" } else { "DOES NOT CLOSE" })
+fn closure_text(deed: Deed, parcel: Parcel, outline: Outline) -> Text {
+  claim result.starts_with(if outline.closes(deed) { "Closes" } else { "DOES NOT CLOSE" })
   claim result.contains(edge_text(outline.gap()))
 
   // A gap over the tolerance never passes without the ratio that it was judged by.
-  claim outline.gap().chord() <= deed.tolerance
+  claim outline.ends_within(deed.tolerance)
     or result.ends_with(" (1 in {number_text(outline.ratio(), 0)}).\n")
 
-  is_within_tolerance = outline.gap().chord() <= deed.tolerance
-  ratio = if is_within_tolerance { "" } else { " (1 in {number_text(outline.ratio(), 0)})" }
-  gap = "gap back to the beginning is {edge_text(outline.gap())}{ratio}"
-  if outline.fails_to_close(deed) { return "DOES NOT CLOSE: the {gap}.\n" }
-  how = closed_by(parcel, outline) else return "Closes: the {gap}.\n"
-  "Closes, but {how}: the {gap}.\n"
+  closure = Closure(deed, parcel, outline)
+  verdict: Text = if closure.verdict is :does_not_close {
+    "DOES NOT CLOSE"
+  } else {
+    "Closes" + closure.remark()
+  }
+
+  ratio: Text = if closure.verdict is :within_tolerance {
+    ""
+  } else {
+    " (1 in {number_text(outline.ratio(), 0)})"
+  }
+
+  "{verdict}: the gap back to the beginning is {edge_text(outline.gap())}{ratio}.\n"
 }
 
 fn areas(deed: Deed, survey: Survey, index: Size) -> Text {
