@@ -18,6 +18,8 @@ const font_size = 13.0
 // Red is kept for outlines that don't close.
 const colors: List<Text> = ["#1f5fa8", "#c77700", "#2a8a4a", "#8445a8", "#0b8a8f", "#6b5b45"]
 
+fn reading_color(position: Size) -> Str { colors[position % colors.size] }
+
 // The color of an outline's gap, and of what the legend says about how it closes.
 fn closure_color(outline: Outline, deed: Deed) -> Text {
   if outline.fails_to_close(deed) { "#d01818" } else { "gray" }
@@ -152,46 +154,88 @@ pub fn plat(deed: Deed, surveys: [Survey], chosen: [Size]) -> Text {
   require surveys.size > 0, chosen.size > 0
 
   parcels = Set.of(chosen + chosen.flat_map(index => deed.exceptions_within(index))).keys()
+  frame = frame_around(surveys, parcels)
+  var shapes = frame.outlines(deed, surveys, parcels)
+  shapes.append(frame.names(deed, surveys[0], parcels))
+  shapes.append(frame.landmarks(deed))
+  var legend = reading_rows(deed, surveys, chosen, parcels)
+  legend.push(("gray", "North is up. The page is {feet_text(width / frame.scale)} wide."))
+  shapes.append(frame.legend(legend))
+  page(shapes, frame.height + row_height * F64(legend.size))
+}
+
+fn frame_around(surveys: [Survey], parcels: [Size]) -> Frame {
   edges = surveys.flat_map(survey => parcels.flat_map(index => survey.outlines[index].ring()))
-  frame = Frame(edges.flat_map(edge => edge.quarters()).map(edge => edge.from))
-  var shapes = List<Html>(), legend = List<(Text, Text)>()
+  Frame(edges.flat_map(edge => edge.quarters()).map(edge => edge.from))
+}
+
+// The first reading is drawn last, so that it's on top.
+fn Frame.outlines(self, deed: Deed, surveys: [Survey], parcels: [Size]) -> List<Html> {
+  var shapes = List<Html>()
   for i, survey in reverse surveys {
     for index in parcels {
-      shapes.push(frame.outline(survey.outlines[index], colors[i % colors.size], deed))
+      shapes.push(@outline(survey.outlines[index], reading_color(i), deed))
     }
   }
 
-  for i, survey in surveys {
-    legend.push((colors[i % colors.size], "Reading {survey.reading.name}"))
-    for sentence in turn_sentences(deed, survey, chosen) {
-      for row in rows_of(sentence) { legend.push(("gray", row)) }
-    }
+  shapes
+}
 
-    legend.append(caveat_rows(deed, survey, parcels))
-  }
-
+fn Frame.names(self, deed: Deed, survey: Survey, parcels: [Size]) -> List<Html> {
+  var shapes = List<Html>()
   for index in parcels {
-    at = middle(surveys[0].outlines[index])
-    is_excepted = deed.parcels.any(parcel => parcel.exceptions.has(index))
-    shapes.push(label(frame.x(at), frame.y(at), "middle", "black", deed.parcels[index].name))
-    if is_excepted {
-      shapes.push(label(frame.x(at), frame.y(at) + 15.0, "middle", "gray", "excepted"))
+    at = middle(survey.outlines[index])
+    shapes.push(label(@x(at), @y(at), "middle", "black", deed.parcels[index].name))
+    if deed.parcels.any(parcel => parcel.exceptions.has(index)) {
+      shapes.push(label(@x(at), @y(at) + 15.0, "middle", "gray", "excepted"))
     }
   }
 
+  shapes
+}
+
+fn Frame.landmarks(self, deed: Deed) -> List<Html> {
+  var shapes = List<Html>()
   for landmark in deed.landmarks {
-    (x, y) = (frame.x(landmark.mark.at), frame.y(landmark.mark.at))
-    if not (0.0 <= x <= width and 0.0 <= y <= frame.height) { continue }
+    (x, y) = (@x(landmark.mark.at), @y(landmark.mark.at))
+    if not (0.0 <= x <= width and 0.0 <= y <= @height) { continue }
     shapes.push("<circle cx='{x}' cy='{y}' r='3'/>\n")
     shapes.push(label(x, y - 9.0, "middle", "black", landmark.name))
   }
 
-  legend.push(("gray", "North is up. The page is {feet_text(width / frame.scale)} wide."))
-  for i, (color, text) in legend {
-    shapes.push(label(margin, frame.height + row_height * F64(i), "start", color, text))
+  shapes
+}
+
+// The legend's rows for each reading, with their colors: its name, its turns and how outlines
+// close.
+fn reading_rows(
+  deed: Deed,
+  surveys: [Survey],
+  chosen: [Size],
+  parcels: [Size],
+) -> List<(Text, Text)> {
+  var rows = List<(Text, Text)>()
+  for i, survey in surveys {
+    rows.push((reading_color(i), "Reading {survey.reading.name}"))
+    for sentence in turn_sentences(deed, survey, chosen) {
+      for row in rows_of(sentence) { rows.push(("gray", row)) }
+    }
+
+    rows.append(caveat_rows(deed, survey, parcels))
   }
 
-  height = frame.height + row_height * F64(legend.size)
+  rows
+}
+
+// The legend goes below the frame.
+fn Frame.legend(self, rows: [(Text, Text)]) -> List<Html> {
+  List.filled_by(rows.size, i => {
+    (color, text) = rows[i]
+    label(margin, @height + row_height * F64(i), "start", color, text)
+  })
+}
+
+fn page(shapes: [Html], height: F64) -> Text {
   svg: Html = """
     <svg xmlns='http://www.w3.org/2000/svg' viewBox='0 0 {width} {height}' font-family='sans-serif' font-size='{font_size}'>
     <rect width='{width}' height='{height}' fill='white'/>
