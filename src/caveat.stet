@@ -1,6 +1,7 @@
 // What has to be said wherever an outline is used, if its own figures didn't close it.
 import ./closure { Closure }
 import ./deed { Deed }
+import ./layout { indented }
 import ./measures { feet_text }
 import ./outline { Outline }
 import ./walk { Survey }
@@ -41,7 +42,7 @@ pub fn exception_caveats(deed: Deed, survey: Survey, parcel: Size, opening: Str)
   var text = ""
   for hole in deed.exceptions_within(parcel) {
     words = caveat(deed, survey, hole) else continue
-    text += "{opening} {deed.parcels[hole].name} {words}.\n"
+    text += indented(1, "{opening} {deed.parcels[hole].name} {words}.")
   }
 
   text

@@ -1,14 +1,13 @@
 // Sets side by side the parcels that different readings produce.
-import unicode
 import ./basis { turn_words, turns_to_give }
 import ./caveat { exception_caveats, gives_gaps_within }
 import ./closure { Closure }
 import ./deed { Deed }
 import ./geometry { Edge }
 import ./land { Land, least_area }
-import ./measures { area_text, feet_text }
+import ./layout { indented, indented_table }
+import ./measures { area_text, edge_text, feet_text }
 import ./outline { Outline }
-import ./report { edge_text, indented }
 import ./separation { separation }
 import ./step { Step }
 import ./walk { Survey }
@@ -23,16 +22,17 @@ pub fn comparison(deed: Deed, surveys: [Survey], index: Size) -> Text {
   parcel = deed.parcels[index]
   var sections = List<Text>()
   for other in surveys[1..] {
-    var text = if parcel.is_open { "" } else { shared_land(deed, surveys[0], other, index) }
+    var text = indented(1, "From {surveys[0].reading.name} to {other.reading.name}:")
+    if not parcel.is_open { text += shared_land(deed, surveys[0], other, index) }
     text += moved_corners(deed, surveys[0], other, index)
     text += moved_lines(surveys[0].outlines[index], other.outlines[index], deed.tolerance)
-    sections.push("From {surveys[0].reading.name} to {other.reading.name}:\n{indented(text)}")
+    sections.push(text)
   }
 
   heading = "{parcel.name}\n\n" + turns(deed, surveys, index)
-  changes = indented(sections.join("\n"))
+  changes = sections.join("\n")
   if parcel.is_open { return heading + changes }
-  heading + indented(summary(deed, surveys, index)) + caveats(deed, surveys, index) + "\n" + changes
+  heading + summary(deed, surveys, index) + caveats(deed, surveys, index) + "\n" + changes
 }
 
 fn turns(deed: Deed, surveys: [Survey], index: Size) -> Text {
@@ -44,7 +44,8 @@ fn turns(deed: Deed, surveys: [Survey], index: Size) -> Text {
   var text = ""
   for survey in surveys {
     for part in parts {
-      text += "  Under {survey.reading.name}, bearings of {turn_words(deed, survey, part)}\n"
+      words = turn_words(deed, survey, part)
+      text += indented(1, "Under {survey.reading.name}, bearings of {words}")
     }
   }
 
@@ -72,7 +73,7 @@ fn summary(deed: Deed, surveys: [Survey], index: Size) -> Text {
     ])
   }
 
-  unicode.format_table(rows, [:left, :right, :right, :right])
+  indented_table(1, rows, [:left, :right, :right, :right])
 }
 
 fn caveats(deed: Deed, surveys: [Survey], index: Size) -> Text {
@@ -80,7 +81,7 @@ fn caveats(deed: Deed, surveys: [Survey], index: Size) -> Text {
 
   var text = ""
   for survey in surveys {
-    text += exception_caveats(deed, survey, index, "  Under {survey.reading.name}, the exception")
+    text += exception_caveats(deed, survey, index, "Under {survey.reading.name}, the exception")
   }
 
   text
@@ -101,8 +102,8 @@ fn shared_land(deed: Deed, first: Survey, second: Survey, index: Size) -> Text {
   ]
 
   is_provisional = land.is_provisional or other.is_provisional
-  unicode.format_table(rows, [:left, :right])
-    + if is_provisional { "These areas are provisional.\n" } else { "" }
+  indented_table(2, rows, [:left, :right])
+    + if is_provisional { indented(2, "These areas are provisional.") } else { "" }
 }
 
 fn moved_corners(deed: Deed, first: Survey, second: Survey, index: Size) -> Text {
@@ -110,10 +111,12 @@ fn moved_corners(deed: Deed, first: Survey, second: Survey, index: Size) -> Text
   for number in 1..=deed.parcels[index].calls.size + 1 {
     from = first.outlines[index].corner(number)
     shift = Edge { from, to: second.outlines[index].corner(number) }
-    if shift.chord() > deed.tolerance { text += "Corner {number} moves {edge_text(shift)}\n" }
+    if shift.chord() > deed.tolerance {
+      text += indented(2, "Corner {number} moves {edge_text(shift)}")
+    }
   }
 
-  if text.is_empty() { "No corner moves.\n" } else { text }
+  if text.is_empty() { indented(2, "No corner moves.") } else { text }
 }
 
 // A line that only goes with its corners isn't listed, since they've told of it already.
@@ -127,7 +130,7 @@ fn moved_lines(first: Outline, second: Outline, tolerance: F64) -> Text {
     )
     line_move = separation(line_of(step), line_of(second.steps[i]))
     if line_move - corner_move > tolerance {
-      text += "The line from corner {from} to corner {to} moves {feet_text(line_move)}\n"
+      text += indented(2, "The line from corner {from} to corner {to} moves {feet_text(line_move)}")
     }
   }
 

@@ -1,5 +1,6 @@
-// Reads and writes lengths, areas, angles and bearings.
+// Reads and writes lengths, areas, angles and bearings, and writes edges.
 import math { pi }
+import ./geometry { Edge, noise }
 import ./source_line { SourceLine }
 
 // Within these limits, rounding moves a point by far less than the last digit that's printed.
@@ -159,4 +160,13 @@ pub fn bearing_text(bearing: F64) -> Text {
   north_or_south = if bearing.cos() > -slack { "N" } else { "S" }
   east_or_west = if bearing.sin() > -slack { "E" } else { "W" }
   "{north_or_south} {angle_text(bearing.sin().abs().atan2(bearing.cos().abs()))} {east_or_west}"
+}
+
+// A line with no length has no bearing.
+pub fn edge_text(edge: Edge) -> Text {
+  if edge.chord() < noise { return feet_text(0.0) }
+  chord = "{bearing_text(edge.chord_bearing())} {feet_text(edge.chord())}"
+  circle = edge.circle() else return chord
+  side = if edge.sweep > 0.0 { "right" } else { "left" }
+  "curve {side}, radius {feet_text(circle.radius)}, arc {feet_text(edge.length())}, chord {chord}"
 }

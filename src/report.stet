@@ -1,12 +1,12 @@
 // Writes what a walk found, for people to read.
-import unicode
 import ./basis { turn_words, turns_to_give }
 import ./caveat { exception_caveats, gives_gaps_within }
 import ./closure { Closure }
 import ./deed { Call, Deed, Parcel, Turn }
 import ./geometry { Edge, Point, angle_between, noise }
 import ./land { Extent, Land, least_area }
-import ./measures { angle_text, area_text, bearing_text, feet_text, number_text }
+import ./layout { indented, indented_table }
+import ./measures { angle_text, area_text, bearing_text, edge_text, feet_text, number_text }
 import ./outline { Outline }
 import ./step { Discrepancy, Override, Step }
 import ./walk { Survey }
@@ -23,17 +23,17 @@ pub fn report(deed: Deed, survey: Survey, index: Size) -> Text {
   parcel = deed.parcels[index]
   outline = survey.outlines[index]
   order = survey.reading.ranking.order.map(kind => kind.name).join(" > ")
-  var findings = indented(neighbor_warnings(deed, survey, parcel))
+  var findings = neighbor_warnings(deed, survey, parcel)
   if not parcel.is_open {
     verdict = closure_text(deed, parcel, outline)
-    findings = "  " + verdict + areas(deed, survey, index) + findings
+    findings = indented(1, verdict) + areas(deed, survey, index) + findings
   }
 
   if not findings.is_empty() { findings += "\n" }
   standard = deed.standard.map(least => "; closure 1 in {least.with_commas()}") else ""
   terms = "({order}; tolerance {feet_text(deed.tolerance)}{standard})"
   heading = "{parcel.name}, under reading {survey.reading.name}\n{terms}\n"
-  walked = "\n" + indented(corners(parcel, outline)) + "\n"
+  walked = "\n" + corners(parcel, outline) + "\n"
   heading + turns(deed, survey, index) + walked + findings + overrides(deed, survey, index)
 }
 
@@ -48,16 +48,12 @@ fn turns(deed: Deed, survey: Survey, index: Size) -> Text {
   text
 }
 
-pub fn indented(text: Str) -> Text {
-  text.lines().map(line => if line.is_empty() { "\n" } else { "  {line}\n" }).join("")
-}
-
 fn corners(parcel: Parcel, outline: Outline) -> Text {
   var rows: List<List<Text>> = [["Corner", "North", "East", "Line", "Reached by"]]
   for i, tie in outline.ties { rows.append(step_rows("tie", parcel.ties[i], tie)) }
   rows.push(row("1", outline.start, "", "the point of beginning"))
   for i, step in outline.steps { rows.append(step_rows("{i + 2}", parcel.calls[i], step)) }
-  unicode.format_table(rows, [:right, :right, :right, :right])
+  indented_table(1, rows, [:right, :right, :right, :right])
 }
 
 // A step along a neighbor may have several edges, or none. Only the last ends at a numbered corner.
@@ -71,17 +67,8 @@ fn step_rows(label: Str, call: Call, step: Step) -> List<List<Text>> {
   })
 }
 
-fn row(label: Str, at: Point, line: Str, how: Str) -> List<Text> {
+fn row(label: Str, at: Point, take line: Text, take how: Text) -> List<Text> {
   [label, number_text(at.north, 2), number_text(at.east, 2), line, how]
-}
-
-// A line with no length has no bearing.
-pub fn edge_text(edge: Edge) -> Text {
-  if edge.chord() < noise { return feet_text(0.0) }
-  chord = "{bearing_text(edge.chord_bearing())} {feet_text(edge.chord())}"
-  circle = edge.circle() else return chord
-  side = if edge.sweep > 0.0 { "right" } else { "left" }
-  "curve {side}, radius {feet_text(circle.radius)}, arc {feet_text(edge.length())}, chord {chord}"
 }
 
 fn closure_text(deed: Deed, parcel: Parcel, outline: Outline) -> Text {
@@ -90,7 +77,7 @@ fn closure_text(deed: Deed, parcel: Parcel, outline: Outline) -> Text {
 
   // A gap over the tolerance never passes without the ratio that it was judged by.
   claim outline.ends_within(deed.tolerance)
-    or result.ends_with(" (1 in {number_text(outline.ratio(), 0)}).\n")
+    or result.ends_with(" (1 in {number_text(outline.ratio(), 0)}).")
 
   closure = Closure(deed, parcel, outline)
   verdict: Text = if closure.verdict is :does_not_close {
@@ -105,7 +92,7 @@ fn closure_text(deed: Deed, parcel: Parcel, outline: Outline) -> Text {
     " (1 in {number_text(outline.ratio(), 0)})"
   }
 
-  "{verdict}: the gap back to the beginning is {edge_text(outline.gap())}{ratio}.\n"
+  "{verdict}: the gap back to the beginning is {edge_text(outline.gap())}{ratio}."
 }
 
 fn areas(deed: Deed, survey: Survey, index: Size) -> Text {
@@ -120,7 +107,8 @@ fn areas(deed: Deed, survey: Survey, index: Size) -> Text {
     ""
   }
 
-  var text = "Area: {area_text(extent.net)}{caveat}.\n" + exceptions(deed, survey, parcel, extent)
+  var text = indented(1, "Area: {area_text(extent.net)}{caveat}.")
+  text += exceptions(deed, survey, parcel, extent)
   if parcel.stated_area is some(stated) {
     (walked, when) = if stated.is_gross {
       (extent.gross, " before exceptions")
@@ -129,39 +117,37 @@ fn areas(deed: Deed, survey: Survey, index: Size) -> Text {
     }
 
     difference = area_difference(walked - stated.square_feet)
-    text += "The deed states {area_text(stated.square_feet)}{when}. {difference}\n"
+    text += indented(1, "The deed states {area_text(stated.square_feet)}{when}. {difference}")
   }
 
-  indented(text)
-    + exception_caveats(deed, survey, index, "  The exception")
-    + crossing_warning(extent)
+  text + exception_caveats(deed, survey, index, "The exception") + crossing_warning(extent)
 }
 
 fn crossing_warning(extent: Extent) -> Text {
   if extent.tangled < least_area { return "" }
-  "  WARNING: the outline crosses itself, around {area_text(extent.tangled)}.\n"
+  indented(1, "WARNING: the outline crosses itself, around {area_text(extent.tangled)}.")
 }
 
 fn exceptions(deed: Deed, survey: Survey, parcel: Parcel, extent: Extent) -> Text {
   if parcel.exceptions.is_empty() { return "" }
-  var text = "Within the outline: {area_text(extent.gross)}\n"
+  var text = indented(2, "Within the outline: {area_text(extent.gross)}")
   for i, index in parcel.exceptions {
     excepted = extent.exceptions[i]
-    text += "Less {deed.parcels[index].name}: {area_text(excepted.inside)}"
+    var words = "Less {deed.parcels[index].name}: {area_text(excepted.inside)}"
     if excepted.outside >= least_area {
-      text += "; its other {area_text(excepted.outside)} lie outside"
+      words += "; its other {area_text(excepted.outside)} lie outside"
     }
 
-    if survey.outlines[index].fails_to_close(deed) { text += "; it DOES NOT CLOSE" }
-    text += "\n"
+    if survey.outlines[index].fails_to_close(deed) { words += "; it DOES NOT CLOSE" }
+    text += indented(2, words)
   }
 
   overlap = extent.exceptions.sum(excepted => excepted.inside) - (extent.gross - extent.net)
   if overlap >= least_area {
-    text += "Plus their overlap, so it's taken once: {area_text(overlap)}\n"
+    text += indented(2, "Plus their overlap, so it's taken once: {area_text(overlap)}")
   }
 
-  indented(text)
+  text
 }
 
 fn area_difference(extra: F64) -> Text {
@@ -173,7 +159,8 @@ fn neighbor_warnings(deed: Deed, survey: Survey, parcel: Parcel) -> Text {
   var text = ""
   for index in Set.of((parcel.ties + parcel.calls).filter_map(call => call.neighbor())) {
     if survey.outlines[index].fails_to_close(deed) {
-      text += "WARNING: this uses the line of {deed.parcels[index].name}, which doesn't close.\n"
+      name = deed.parcels[index].name
+      text += indented(1, "WARNING: this uses the line of {name}, which doesn't close.")
     }
   }
 
@@ -193,7 +180,6 @@ spec fn lists_steps(text: Str, calls: [Call], by: Turn?, steps: [Step]) -> Bool 
   }
 }
 
-// These lines carry their own indentation, so the claims can follow them into the report.
 fn overrides(deed: Deed, survey: Survey, index: Size) -> Text {
   // No override is left out, in the parcel or in its exceptions at any depth.
   claim lists_overrides(result, deed.parcels[index], survey.outlines[index])
@@ -202,7 +188,7 @@ fn overrides(deed: Deed, survey: Survey, index: Size) -> Text {
   }
 
   own = outline_overrides(deed.parcels[index], survey.outlines[index])
-  var text: Text = if own.is_empty() { "  Overridden: nothing.\n" } else { "  Overridden:\n" + own }
+  var text = indented(1, if own.is_empty() { "Overridden: nothing." } else { "Overridden:" }) + own
   holes = deed.exceptions_within(index).sorted()
   for i, hole in holes {
     invariant every done in holes[..i] {
@@ -211,7 +197,7 @@ fn overrides(deed: Deed, survey: Survey, index: Size) -> Text {
 
     lines = outline_overrides(deed.parcels[hole], survey.outlines[hole])
     if lines.is_empty() { continue }
-    text += "  Overridden in the exception {deed.parcels[hole].name}:\n" + lines
+    text += indented(1, "Overridden in the exception {deed.parcels[hole].name}:") + lines
   }
 
   text
@@ -232,7 +218,7 @@ fn call_overrides(calls: [Call], by: Turn?, steps: [Step]) -> Text {
     invariant lists_steps(text, calls, by, steps[..i])
 
     if step.overrides.is_empty() { continue }
-    text += "    Line {calls[i].line}: {calls[i].text}\n"
+    text += indented(2, "Line {calls[i].line}: {calls[i].text}")
     for override in step.overrides { text += override_line(override, before_turn(calls[i], by)) }
   }
 
@@ -249,7 +235,7 @@ fn override_line(override: Override, written: F64?) -> Text {
 
   winners = override.prevailing.map(kind => kind.label).join(" and ")
   cause = if winners.is_empty() { "the call's other figures" } else { winners }
-  "      {discrepancy_text(override.discrepancy, written)}; yields to {cause}\n"
+  indented(3, "{discrepancy_text(override.discrepancy, written)}; yields to {cause}")
 }
 
 fn discrepancy_text(discrepancy: Discrepancy, written: F64? = none) -> Text {

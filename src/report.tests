@@ -10,6 +10,11 @@ pub fn report_of(text: Str) -> Text {
   report(deed, walk.survey(deed, deed.readings[0]), deed.parcels.size - 1)
 }
 
+// Moves some expected lines in by one level.
+fn shifted(text: Str) -> Text {
+  text.lines().map(line => if line.is_empty() { "\n" } else { "  {line}\n" }).join("")
+}
+
 const two_sides = "parcel A\nbegin at oak\nthence north 30 feet\nthence east 40 feet\n"
 
 test "an outline that's pulled shut says so" {
@@ -65,7 +70,7 @@ test "exceptions are itemized, and a stated area is gross before them and net af
   holes = plot_text("A", Plot { south: 0, west: 0, height: 2, width: 2 })
     + plot_text("B", Plot { south: 1, west: 1, height: 6, width: 1 })
   farm = holes + plot_text("Farm", Plot { south: 0, west: 0, height: 5, width: 5 })
-  expect report_of(farm + "containing 25 square feet\nexcept A\nexcept B").contains(indented("""
+  expect report_of(farm + "containing 25 square feet\nexcept A\nexcept B").contains(shifted("""
     Area: 18 sq ft (0.0004 acres).
       Within the outline: 25 sq ft (0.0006 acres)
       Less A: 4 sq ft (0.0001 acres)
@@ -107,15 +112,14 @@ test "a tie's overrides are listed under its own line, before those of the calls
         distance: called 100.00 ft, walked 110.00 ft (10.00 ft longer); yields to the artificial landmark
 
     """
-  call_lines = indented("""
+  call_lines = shifted("""
     Line 9: south 111 feet to oak
       distance: called 111.00 ft, walked 110.00 ft (1.00 ft shorter); yields to the natural landmark
     """)
   text = report_of(ties + "thence to oak")
-  expect text.ends_with(indented(tie_lines))
+  expect text.ends_with(shifted(tie_lines))
   expect text.contains("     tie  110.00  0.00     7  N 0°00'00\" E 110.00 ft\n")
-  expect report_of(ties + "thence south 111 feet to oak")
-    .ends_with(indented(tie_lines + call_lines))
+  expect report_of(ties + "thence south 111 feet to oak").ends_with(shifted(tie_lines + call_lines))
 }
 
 test "a gap just over the tolerance is flagged wherever the outline is used" {
@@ -126,7 +130,7 @@ test "a gap just over the tolerance is flagged wherever the outline is used" {
 }
 
 test "a call with no length still has its corner" {
-  expect report_of("boundary A\nbegin at oak\nthence to oak").ends_with(indented("""
+  expect report_of("boundary A\nbegin at oak\nthence to oak").ends_with(shifted("""
          2   0.00  0.00     7  0.000 ft
 
     Overridden: nothing.
