@@ -180,7 +180,14 @@ fn follow(track: Track, start: Station, course: Course, rules: Rules, from: Poin
   join = Edge { from, to: track.border.point(start), is_called: false }
   leave = Edge { from: track.border.point(exit.station), to: exit.end, is_called: false }
   edges = unless_empty(join) + track.border.between(start, exit.station) + unless_empty(leave)
-  Step { edges, end: exit.end, overrides: overrides_along(course, rules, join, leave, exit) }
+  step = Step { edges, end: exit.end, overrides: overrides_along(course, rules, join, leave, exit) }
+
+  // One kind of instruction at a time is much quicker to prove than all of them at once.
+  prove step.answers_for_bearing(rules, course.bearing, from)
+  prove step.answers_for_mark(rules, course.mark)
+  prove step.answers_for_distance(rules, course.distance, exit.distance)
+  prove borrows(step, track, course, rules, from, exit.station)
+  step
 }
 
 fn unless_empty(edge: Edge) -> List<Edge> {
