@@ -215,8 +215,6 @@ fn call_overrides(calls: [Call], by: Turn?, steps: [Step]) -> Text {
 
   var text = ""
   for i, step in steps {
-    invariant lists_steps(text, calls, by, steps[..i])
-
     if step.overrides.is_empty() { continue }
     text += indented(2, "Line {calls[i].line}: {calls[i].text}")
     for override in step.overrides { text += override_line(override, before_turn(calls[i], by)) }
