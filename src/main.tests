@@ -142,3 +142,18 @@ test "a deed may mix old units with its own" with scenarios {
     """
   expect_output("walk - --parcel Farm", input, expected)
 }
+
+const readme: [u8] = embed "../README.md"
+const readme_deed: [u8] = embed "../examples/lot.deed"
+
+test "the README shows its deed, and what its command prints" with scenarios {
+  command = "walk examples/lot.deed --reading customary"
+  text = try readme_deed.utf8()
+  scenarios.run(main, autostart: false, files: [("examples/lot.deed", text)], () => {
+    outcome = run_command(command)
+    expect outcome.exit_code == 0
+    for shown in ["```\n{text}```", "tmp/deed {command}\n", "```\n{outcome.stdout}```"] {
+      expect readme.contains(shown)
+    }
+  })
+}
